@@ -59,6 +59,11 @@ pub fn Rule.signal(self, gestures: [Habit]) -> Signal {
   }
 }
 
+// The part that each of these gestures plays, in turn.
+pub fn Rule.signals(self, gestures: [Habit]) -> List<Signal> {
+  List.filled_by(gestures.size, at => @signal(gestures[..at + 1]))
+}
+
 table countdown(is_due: Bool, is_cue: Bool) -> Signal {
   true  | true  => :bid_and_arm
   true  | false => :bid

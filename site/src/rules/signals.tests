@@ -1,9 +1,6 @@
 import ./helpers { bids, habits }
 
-fn parts(rule: Rule, letters: Str) -> List<Signal> {
-  gestures = habits(letters)
-  List.filled_by(gestures.size, at => rule.signal(gestures[..at + 1]))
-}
+fn parts(rule: Rule, letters: Str) -> List<Signal> { rule.signals(habits(letters)) }
 
 test "each style of rule bids where its wording says" {
   expect bids(:plain(:a), habits("abaacd")) == "!.!!.."

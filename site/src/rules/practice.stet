@@ -1,0 +1,128 @@
+// Chooses what a collector does in a practice lot. A random search proposes scripts, and keeps one
+// only if it tells the collector's secret from every other rule that's still suspected.
+import random { Rng }
+import ./book { Entry }
+import ./signals { Habit, Rule, Signal }
+
+// How many gestures each collector makes in a lot.
+pub const lot_length = 8
+
+const proposal_count = 400
+
+// Returns a script that separates the suspects. `shown` has the signals that practice has had.
+pub fn plan(secret: Entry, suspects: [Entry], shown: [Signal], edit rng: Rng) -> List<Habit> {
+  claim result.size == lot_length
+  claim exposes_all(result, secret, suspects)
+
+  prove every suspect in suspects {
+    suspect.rule() == secret.rule() or separates(showcase(secret), secret.rule(), suspect.rule())
+  } by {
+    showcase_separates(secret, suspect)
+  }
+
+  var best = showcase(secret)
+  var best_merit = merit(best, secret, suspects, shown)
+  for _ in 0..proposal_count {
+    invariant best.size == lot_length and exposes_all(best, secret, suspects)
+
+    script = vary(best, edit rng)
+    if not exposes_all(script, secret, suspects) { continue }
+    script_merit = merit(script, secret, suspects, shown)
+    if script_merit >= best_merit { (best, best_merit) = (script, script_merit) }
+  }
+
+  best
+}
+
+// Whether each wrong suspect has a moment in the script at which a question would rule it out.
+pub fn exposes_all(script: [Habit], secret: Entry, suspects: [Entry]) -> Bool {
+  suspects.all(
+    suspect => suspect.rule() == secret.rule() or separates(script, secret.rule(), suspect.rule())
+  )
+}
+
+fn separates(script: [Habit], one: Rule, other: Rule) -> Bool {
+  claim result
+    == any made in 1..=script.size { one.stands(script[..made]) != other.stands(script[..made]) }
+
+  for made in 1..=script.size {
+    if one.stands(script[..made]) != other.stands(script[..made]) { return true }
+  }
+
+  false
+}
+
+// A script that tells this rule from every other in the book, and shows every signal that it has.
+// These were found by trying all scripts. The search starts here, so it can't come up empty.
+fn showcase(secret: Entry) -> List<Habit> {
+  (a, b, c, d) = (secret.order.first, secret.order.second, secret.order.third, secret.order.spare)
+  match secret.style {
+    :plain => [b, a, b, c, d, a, c, a]
+    :following => [d, a, c, a, d, b, a, a]
+    :delayed => [c, a, b, a, d, a, c, b]
+    :alternate => [d, a, b, a, c, a, d, a]
+    :armed => [b, d, a, c, d, b, a, b]
+    :covered => [a, b, a, c, d, b, c, b]
+    :cancellable => [d, b, d, a, c, b, a, b]
+    :disguised => [c, a, b, a, d, a, c, b]
+  }
+}
+
+proof fn showcase_separates(secret: Entry, other: Entry) {
+  claim other.rule() == secret.rule() or separates(showcase(secret), secret.rule(), other.rule())
+
+  script = showcase(secret)
+  (one, two) = (secret.rule(), other.rule())
+  prove one == two
+    or differ(script, one, two, 1)
+    or differ(script, one, two, 2)
+    or differ(script, one, two, 3)
+    or differ(script, one, two, 4)
+    or differ(script, one, two, 5)
+    or differ(script, one, two, 6)
+    or differ(script, one, two, 7)
+    or differ(script, one, two, 8)
+}
+
+spec fn differ(script: [Habit], one: Rule, other: Rule, made: Int) -> Bool {
+  one.stands(script[..made]) != other.stands(script[..made])
+}
+
+// A script is better if it shows more signals that are new, and then if it confuses fewer suspects.
+fn merit(script: [Habit], secret: Entry, suspects: [Entry], shown: [Signal]) -> (Int, Int) {
+  signals = secret.rule().signals(script)
+  new_count = Signal.all.count(signal => signals.has(signal) and not shown.has(signal))
+  (new_count, -confused_pairs(script, suspects))
+}
+
+// How many pairs of suspects would give the same answer at every moment of the script.
+fn confused_pairs(script: [Habit], suspects: [Entry]) -> Int {
+  var alike = Map<List<Bool>, Int>(), pairs = 0
+  for suspect in suspects {
+    edit count = alike.get_or_insert(suspect.rule().signals(script).map(signal => signal.is_bid), 0)
+    pairs += count
+    count += 1
+  }
+
+  pairs
+}
+
+// Changes a few gestures, moves one, or starts afresh.
+fn vary(script: [Habit], edit rng: Rng) -> List<Habit> {
+  require script.size == lot_length
+  claim result.size == lot_length
+
+  var varied: List<Habit> = script.list()
+  match rng.below(3) {
+    0 => varied[rng.below(lot_length)] = any_habit(edit rng)
+    1 => {
+      moved = varied.remove(rng.below(lot_length))
+      varied.insert(rng.below(lot_length), moved)
+    }
+    else => varied = List.filled_by(lot_length, _ => any_habit(edit rng))
+  }
+
+  varied
+}
+
+fn any_habit(edit rng: Rng) -> Habit { Habit.all[rng.below(Habit.all.size)] }
