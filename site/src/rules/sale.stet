@@ -1,0 +1,44 @@
+// Chooses what a collector does in a lot of the real sale, using only what practice has shown.
+import random { Rng }
+import ./practice { lot_length }
+import ./signals { Habit, Rule, Signal }
+
+const proposal_count = 24
+
+pub spec fn keeps_to(rule: Rule, script: [Habit], shown: [Signal]) -> Bool {
+  every made in 1..=script.size { shown.has(rule.signal(script[..made])) }
+}
+
+// Returns a script with a few bids and plenty of variety, in which every signal is one of `shown`.
+pub fn plan(rule: Rule, shown: [Signal], edit rng: Rng) -> List<Habit> {
+  claim keeps_to(rule, result, shown)
+
+  wanted_bids = rng.between(2, 3)
+  var best = wander(rule, shown, edit rng)
+  for _ in 0..proposal_count {
+    script = wander(rule, shown, edit rng)
+    if merit(rule, script, wanted_bids) > merit(rule, best, wanted_bids) { best = script }
+  }
+
+  best
+}
+
+// Picks one gesture after another at random. It stops early if any would be a new kind of signal.
+fn wander(rule: Rule, shown: [Signal], edit rng: Rng) -> List<Habit> {
+  claim keeps_to(rule, result, shown)
+
+  var script = List<Habit>()
+  for _ in 0..lot_length {
+    allowed = Habit.all.filter(habit => shown.has(rule.signal(copy script + [habit])))
+    if allowed.is_empty() { break }
+    script.push(allowed[rng.below(allowed.size)])
+  }
+
+  script
+}
+
+fn merit(rule: Rule, script: [Habit], wanted_bids: Int) -> (Bool, Int) {
+  signals = rule.signals(script)
+  bid_count = signals.count(signal => signal.is_bid)
+  (bid_count > 0, Set.of(signals).size - (bid_count - wanted_bids).abs())
+}
