@@ -1,0 +1,161 @@
+// One collector's evening: their secret, their patience, and everything that they've done.
+import random { Rng }
+import ./book { Entry }
+import ./practice
+import ./sale
+import ./signals { Rule, Signal }
+import ./track { Beat, Track }
+
+pub type Bidder {
+  pub readonly secret: Entry,
+  // The rules that the secret could be, before any question is asked.
+  pub readonly book: List<Entry>,
+  pub readonly full_patience: Size,
+  pub readonly practice_lots: List<Track> = [],
+  pub readonly sale_lots: List<Track> = [],
+}
+  claim @book.has(@secret)
+  // Nobody is asked more than they'll put up with.
+  claim @practice_lots.sum(lot => lot.mark_count()) <= @full_patience
+  // The sale uses no kind of signal that practice never showed.
+  claim every lot in @sale_lots {
+    every made in 1..=lot.script.size {
+      was_shown(@secret.rule(), @practice_lots, @secret.rule().signal(lot.script[..made]))
+    }
+  }
+
+// A gesture that was only planned hasn't been shown.
+fn was_shown(rule: Rule, lots: [Track], signal: Signal) -> Bool {
+  claim result == any lot in lots {
+    any made in 1..=lot.marks.size { rule.signal(lot.script[..made]) == signal }
+  }
+
+  lots.any(lot => rule.signals(lot.gestures()).has(signal))
+}
+
+pub fn Bidder.new(secret: Entry, take book: List<Entry>, patience: Size) -> Bidder {
+  require book.has(secret)
+
+  Bidder { secret, book, full_patience: patience }
+}
+
+pub fn Bidder.patience(self) -> Int {
+  claim result >= 0
+
+  @full_patience - @practice_lots.sum(lot => lot.mark_count())
+}
+
+// Whether a rule would have given all the answers that the player has had.
+pub fn Bidder.fits(self, rule: Rule) -> Bool {
+  @practice_lots.all(lot => lot.agrees(rule, @secret.rule()))
+}
+
+pub fn Bidder.suspects(self) -> List<Entry> {
+  claim every entry: Entry {
+    result.has(entry) == (@book.has(entry) and @fits(entry.rule()))
+  }
+
+  // No run of questions can lead the player away from the truth.
+  claim result.has(@secret)
+
+  @book.filter(entry => @fits(entry.rule()))
+}
+
+fn Bidder.shown(self) -> List<Signal> {
+  Signal.all.filter(signal => was_shown(@secret.rule(), @practice_lots, signal))
+}
+
+pub fn Bidder.begin_practice_lot(edit self, edit rng: Rng) {
+  require @sale_lots.is_empty()
+  claim @secret == old @secret and @practice_lots.size == old @practice_lots.size + 1
+  claim practice.exposes_all(
+    @practice_lots[@practice_lots.size - 1].script,
+    @secret,
+    (old self).suspects(),
+  )
+
+  script = practice.plan(@secret, @suspects(), @shown(), edit rng)
+  @practice_lots.push(Track(script))
+}
+
+pub fn Bidder.begin_sale_lot(edit self, edit rng: Rng) {
+  claim @secret == old @secret
+
+  script = sale.plan(@secret.rule(), @shown(), edit rng)
+  @sale_lots.push(Track(script))
+}
+
+pub fn Bidder.current_lot(self) -> read Track? {
+  if @sale_lots.is_empty() { @practice_lots.last() } else { @sale_lots.last() }
+}
+
+pub fn Bidder.make_gesture(edit self) {
+  claim @secret == old @secret
+
+  if not @sale_lots.is_empty() {
+    @sale_lots[@sale_lots.size - 1].advance()
+  } else if not @practice_lots.is_empty() {
+    @practice_lots[@practice_lots.size - 1].advance()
+  }
+}
+
+pub fn Bidder.close_sale_lot(edit self) {
+  claim @secret == old @secret
+
+  if not @sale_lots.is_empty() { @sale_lots[@sale_lots.size - 1].close() }
+}
+
+pub fn Bidder.can_be_asked(self) -> Bool {
+  lot = @practice_lots.last() else return false
+  @sale_lots.is_empty() and lot.can_mark() and @patience() > 0
+}
+
+// Asks whether a bid stands. The answer is none if they can't be asked now.
+pub fn Bidder.ask(edit self) -> Bool? {
+  claim (result is none) == not (old self).can_be_asked()
+  claim if result is some(answer) {
+    answer == @secret.rule().stands((old @practice_lots)[@practice_lots.size - 1].gestures())
+      and @patience() == (old self).patience() - 1
+  } else {
+    identical(self, old self)
+  }
+
+  claim @secret == old @secret
+
+  if not @can_be_asked() { return none }
+  edit lot = @practice_lots[@practice_lots.size - 1]
+  lot.mark()
+  @secret.rule().stands(lot.gestures())
+}
+
+pub fn Bidder.can_be_called(self) -> Bool {
+  lot = @sale_lots.last() else return false
+  lot.can_mark()
+}
+
+// Takes a bid from them in the sale, and says whether one stood. It's none if they can't be called
+// now.
+pub fn Bidder.call(edit self) -> Bool? {
+  claim (result is none) == not (old self).can_be_called()
+  claim if result is some(is_caught) {
+    is_caught == @secret.rule().stands((old @sale_lots)[@sale_lots.size - 1].gestures())
+      and not @can_be_called()
+  } else {
+    identical(self, old self)
+  }
+
+  claim @secret == old @secret
+
+  if not @can_be_called() { return none }
+  edit lot = @sale_lots[@sale_lots.size - 1]
+  lot.mark()
+  @secret.rule().stands(lot.gestures())
+}
+
+pub fn Bidder.practice_timeline(self) -> List<List<Beat>> {
+  @practice_lots.map(lot => lot.practice_beats(@secret.rule()))
+}
+
+pub fn Bidder.sale_timeline(self) -> List<List<Beat>> {
+  @sale_lots.map(lot => lot.sale_beats(@secret.rule()))
+}

@@ -1,0 +1,59 @@
+import random
+import ./book { Style }
+
+fn rehearsing(secret: Entry, patience: Size, edit rng: Rng) -> Bidder {
+  entries = book.entries(Style.all)
+  listed = entries.first_where(entry => entry.rule() == secret.rule()) else panic("not in the book")
+  var bidder = Bidder(listed, entries, patience)
+  bidder.begin_practice_lot(edit rng)
+  bidder
+}
+
+const armed = Entry { style: :armed, order: book.usual_order }
+
+test "each answer costs one patience, and a refused question costs nothing" {
+  var rng = random.new(1)
+  var bidder = rehearsing(armed, 2, edit rng)
+  expect bidder.ask() is none and bidder.patience() == 2
+  bidder.make_gesture()
+  expect bidder.ask() == false and bidder.patience() == 1
+  expect bidder.ask() is none and bidder.patience() == 1
+  bidder.make_gesture()
+  expect bidder.ask() is not none and bidder.patience() == 0
+  bidder.make_gesture()
+  expect bidder.ask() is none and bidder.patience() == 0
+}
+
+test "asking about every gesture of one lot leaves only the secret" (secret: Entry, seed: u8) {
+  var rng = random.new(seed)
+  var bidder = rehearsing(secret, 8, edit rng)
+  expect bidder.suspects().size == 88
+  for _ in 0..8 {
+    bidder.make_gesture()
+    _ = bidder.ask()
+  }
+
+  expect bidder.suspects().map(entry => entry.rule()) == [secret.rule()]
+}
+
+test "a signal that was planned for practice but never made stays out of the sale" {
+  var rng = random.new(1)
+  var bidder = rehearsing(armed, 8, edit rng)
+  bidder.make_gesture()
+  seen = armed.rule().signal(bidder.practice_lots[0].gestures())
+  bidder.begin_sale_lot(edit rng)
+  expect armed.rule().signals(bidder.sale_lots[0].script) == List.filled(8, seen)
+}
+
+test "once the sale has begun, a collector can be called but not asked" {
+  var rng = random.new(1)
+  var bidder = rehearsing(armed, 8, edit rng)
+  for _ in 0..8 { bidder.make_gesture() }
+  expect bidder.call() is none
+  bidder.begin_sale_lot(edit rng)
+  bidder.make_gesture()
+  expect bidder.ask() is none
+  expect bidder.call() == false
+  expect bidder.call() is none
+  expect bidder.patience() == 8
+}
