@@ -1,0 +1,70 @@
+fn Evening.finish_lot(edit self) {
+  while not @is_lot_over() { @play(:advance) }
+}
+
+test "the sale opens only once the first practice lot is over" {
+  var evening = Evening(:attic, 1)
+  for _ in 0..16 {
+    expect not evening.allows(:open_sale) and not evening.allows(:next_lot)
+    evening.play(:advance)
+  }
+
+  expect not evening.allows(:advance)
+  evening.play(:open_sale)
+  expect evening.stage == :sale and evening.lot_number == 1 and evening.scene() == :waiting
+}
+
+test "there are four practice lots at most, and three in the sale" {
+  var evening = Evening(:manor, 2)
+  for _ in 0..6 {
+    evening.finish_lot()
+    evening.play(:next_lot)
+  }
+
+  expect evening.stage == :practice and evening.lot_number == 4
+  evening.play(:open_sale)
+  for _ in 0..3 {
+    expect evening.stage == :sale
+    evening.finish_lot()
+    evening.play(:next_lot)
+  }
+
+  expect evening.stage == :over
+  expect evening.bidders.all(bidder => bidder.sale_timeline().map(lot => lot.size) == [8, 8, 8])
+}
+
+test "the last gestures of a lot can be called until the hammer falls" {
+  var evening = Evening(:attic, 3)
+  evening.finish_lot()
+  evening.play(:open_sale)
+  for _ in 0..17 { evening.play(:advance) }
+  expect evening.scene() == :going_once
+  evening.play(:advance)
+  expect evening.scene() == :going_twice and evening.allows(:address(0))
+  evening.play(:advance)
+  expect evening.scene() == :sold and not evening.allows(:address(0))
+}
+
+test "everyone has eight turns, and never two together" (seed: u32) {
+  seat_count = each(2, 3)
+  var rng = random.new(seed)
+  turns = draw_turns(seat_count, edit rng)
+  for seat in 0..seat_count { expect turns.count(turn => turn == seat) == 8 }
+  for at in 1..turns.size { expect turns[at] != turns[at - 1] }
+}
+
+type Burst { move: Move, times: Int where 1 <= it <= 30 }
+
+test "no run of moves does harm, and playing it again gives the same evening" (
+  seed: u8,
+  bursts: List<Burst>,
+) {
+  var evening = Evening(:attic, seed), again = Evening(:attic, seed)
+  for burst in bursts {
+    for _ in 0..burst.times { evening.play(burst.move) }
+    for _ in 0..burst.times { again.play(burst.move) }
+    expect evening.buyers.size == evening.bidders[0].sale_lots.size
+  }
+
+  expect evening.bidders == again.bidders
+}

@@ -1,0 +1,34 @@
+// The five evenings of the season, and how their secrets are dealt.
+import random { Rng }
+import ./book { Entry, Style }
+
+// Each evening's book has every style up to its hardest.
+pub table Programme | seat_count: Size | hardest: Style | patience: Size | has_clerk: Bool {
+  attic             | 2                | :delayed       | 6              | true
+  manor             | 2                | :armed         | 7              | true
+  museum            | 3                | :cancellable   | 9              | true
+  masque            | 3                | :disguised     | 9              | true
+  midnight          | 3                | :disguised     | 12             | false
+}
+
+pub fn Programme.styles(self) -> List<Style> {
+  Style.all.filter(style => Int(style) <= Int(@hardest))
+}
+
+pub fn Programme.next(self) -> Programme? { Programme.all.get(Int(self) + 1) }
+
+// A secret for each seat. No two are of one style, and somebody always has the hardest.
+pub fn Programme.deal(self, edit rng: Rng) -> List<Entry> {
+  var pile = book.entries(@styles())
+  rng.shuffle(edit pile)
+  pile.sort_by(entry => entry.style != @hardest)
+
+  var secrets = List<Entry>()
+  for entry in pile {
+    if not secrets.any(secret => secret.style == entry.style) { secrets.push(entry) }
+  }
+
+  secrets.truncate(@seat_count)
+  rng.shuffle(edit secrets)
+  secrets
+}
