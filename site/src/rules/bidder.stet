@@ -10,13 +10,13 @@ pub type Bidder {
   pub readonly secret: Entry,
   // The rules that the secret could be, before any question is asked.
   pub readonly book: List<Entry>,
-  pub readonly full_patience: Size,
+  pub readonly patience: Int,
   pub readonly practice_lots: List<Track> = [],
   pub readonly sale_lots: List<Track> = [],
 }
   claim @book.has(@secret)
   // Nobody is asked more than they'll put up with.
-  claim @practice_lots.sum(lot => lot.mark_count()) <= @full_patience
+  claim @patience >= 0
   // The sale uses no kind of signal that practice never showed.
   claim every lot in @sale_lots {
     every made in 1..=lot.script.size {
@@ -36,13 +36,7 @@ fn was_shown(rule: Rule, lots: [Track], signal: Signal) -> Bool {
 pub fn Bidder.new(secret: Entry, take book: List<Entry>, patience: Size) -> Bidder {
   require book.has(secret)
 
-  Bidder { secret, book, full_patience: patience }
-}
-
-pub fn Bidder.patience(self) -> Int {
-  claim result >= 0
-
-  @full_patience - @practice_lots.sum(lot => lot.mark_count())
+  Bidder { secret, book, patience }
 }
 
 // Whether a rule would have given all the answers that the player has had.
@@ -59,6 +53,14 @@ pub fn Bidder.suspects(self) -> List<Entry> {
   claim result.has(@secret)
 
   @book.filter(entry => @fits(entry.rule()))
+}
+
+// How many suspects would make the latest gesture a bid, and how many wouldn't.
+pub fn Bidder.split(self) -> (Int, Int) {
+  lot = @current_lot() else return (0, 0)
+  suspects = @suspects()
+  for_bid = suspects.count(suspect => suspect.rule().stands(lot.gestures()))
+  (for_bid, suspects.size - for_bid)
 }
 
 fn Bidder.shown(self) -> List<Signal> {
@@ -105,9 +107,17 @@ pub fn Bidder.close_sale_lot(edit self) {
   if not @sale_lots.is_empty() { @sale_lots[@sale_lots.size - 1].close() }
 }
 
+// Asking about two gestures running is badgering, and costs double. A lot separates the suspects so
+// well that otherwise the player could just ask about all of the first one.
+pub fn Bidder.question_cost(self) -> Int {
+  claim 1 <= result <= 2
+
+  if @practice_lots.last() is some(lot) and lot.was_previous_marked() { 2 } else { 1 }
+}
+
 pub fn Bidder.can_be_asked(self) -> Bool {
   lot = @practice_lots.last() else return false
-  @sale_lots.is_empty() and lot.can_mark() and @patience() > 0
+  @sale_lots.is_empty() and lot.can_mark() and @patience >= @question_cost()
 }
 
 // Asks whether a bid stands. The answer is none if they can't be asked now.
@@ -115,7 +125,7 @@ pub fn Bidder.ask(edit self) -> Bool? {
   claim (result is none) == not (old self).can_be_asked()
   claim if result is some(answer) {
     answer == @secret.rule().stands((old @practice_lots)[@practice_lots.size - 1].gestures())
-      and @patience() == (old self).patience() - 1
+      and @patience == old @patience - (old self).question_cost()
   } else {
     identical(self, old self)
   }
@@ -123,6 +133,7 @@ pub fn Bidder.ask(edit self) -> Bool? {
   claim @secret == old @secret
 
   if not @can_be_asked() { return none }
+  @patience -= @question_cost()
   edit lot = @practice_lots[@practice_lots.size - 1]
   lot.mark()
   @secret.rule().stands(lot.gestures())

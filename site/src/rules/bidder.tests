@@ -11,22 +11,26 @@ fn rehearsing(secret: Entry, patience: Size, edit rng: Rng) -> Bidder {
 
 const armed = Entry { style: :armed, order: book.usual_order }
 
-test "each answer costs one patience, and a refused question costs nothing" {
+test "an answer costs one patience, or two straight after another, and a refusal costs nothing" {
   var rng = random.new(1)
-  var bidder = rehearsing(armed, 2, edit rng)
-  expect bidder.ask() is none and bidder.patience() == 2
+  var bidder = rehearsing(armed, 4, edit rng)
+  expect bidder.ask() is none and bidder.patience == 4
   bidder.make_gesture()
-  expect bidder.ask() == false and bidder.patience() == 1
-  expect bidder.ask() is none and bidder.patience() == 1
+  expect bidder.ask() == false and bidder.patience == 3
+  expect bidder.ask() is none and bidder.patience == 3
   bidder.make_gesture()
-  expect bidder.ask() is not none and bidder.patience() == 0
+  expect bidder.ask() is not none and bidder.patience == 1
   bidder.make_gesture()
-  expect bidder.ask() is none and bidder.patience() == 0
+  expect bidder.ask() is none and bidder.patience == 1
+  bidder.make_gesture()
+  expect bidder.ask() is not none and bidder.patience == 0
+  for _ in 0..2 { bidder.make_gesture() }
+  expect bidder.ask() is none and bidder.patience == 0
 }
 
 test "asking about every gesture of one lot leaves only the secret" (secret: Entry, seed: u8) {
   var rng = random.new(seed)
-  var bidder = rehearsing(secret, 8, edit rng)
+  var bidder = rehearsing(secret, 15, edit rng)
   expect bidder.suspects().size == 88
   for _ in 0..8 {
     bidder.make_gesture()
@@ -55,5 +59,5 @@ test "once the sale has begun, a collector can be called but not asked" {
   expect bidder.ask() is none
   expect bidder.call() == false
   expect bidder.call() is none
-  expect bidder.patience() == 8
+  expect bidder.patience == 8
 }

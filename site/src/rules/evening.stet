@@ -6,7 +6,7 @@ import ./book
 import ./practice { lot_length }
 import ./programme { Programme }
 
-pub const most_practice_lots = 4
+pub const most_practice_lots = 5
 pub const sale_lot_count = 3
 
 // In the sale, "going once", "going twice" and the hammer each take a turn after the last gesture.

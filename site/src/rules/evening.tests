@@ -14,14 +14,14 @@ test "the sale opens only once the first practice lot is over" {
   expect evening.stage == :sale and evening.lot_number == 1 and evening.scene() == :waiting
 }
 
-test "there are four practice lots at most, and three in the sale" {
+test "there are five practice lots at most, and three in the sale" {
   var evening = Evening(:manor, 2)
   for _ in 0..6 {
     evening.finish_lot()
     evening.play(:next_lot)
   }
 
-  expect evening.stage == :practice and evening.lot_number == 4
+  expect evening.stage == :practice and evening.lot_number == 5
   evening.play(:open_sale)
   for _ in 0..3 {
     expect evening.stage == :sale

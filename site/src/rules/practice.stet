@@ -88,18 +88,31 @@ spec fn differ(script: [Habit], one: Rule, other: Rule, made: Int) -> Bool {
   one.stands(script[..made]) != other.stands(script[..made])
 }
 
-// A script is better if it shows more signals that are new, and then if it confuses fewer suspects.
-fn merit(script: [Habit], secret: Entry, suspects: [Entry], shown: [Signal]) -> (Int, Int) {
+// A script is better if it shows more signals that are new, then if it confuses fewer suspects, and
+// then if they disagree more often, which makes a single question worth more.
+fn merit(script: [Habit], secret: Entry, suspects: [Entry], shown: [Signal]) -> (Int, Int, Int) {
   signals = secret.rule().signals(script)
   new_count = Signal.all.count(signal => signals.has(signal) and not shown.has(signal))
-  (new_count, -confused_pairs(script, suspects))
+  answers = answers_to(script, suspects)
+  (new_count, -confused_pairs(answers), disagreements(answers))
 }
 
-// How many pairs of suspects would give the same answer at every moment of the script.
-fn confused_pairs(script: [Habit], suspects: [Entry]) -> Int {
-  var alike = Map<List<Bool>, Int>(), pairs = 0
-  for suspect in suspects {
-    edit count = alike.get_or_insert(suspect.rule().signals(script).map(signal => signal.is_bid), 0)
+// What one suspect would answer at each moment of a script.
+type Answers = [Bool; lot_length]
+
+fn answers_to(script: [Habit], suspects: [Entry]) -> List<Answers> {
+  suspects.map(suspect => {
+    var answers = [false; lot_length]
+    for at in 0..script.size { answers[at] = suspect.rule().stands(script[..at + 1]) }
+    answers
+  })
+}
+
+// How many pairs of suspects would give the same answer at every moment.
+fn confused_pairs(answers: [Answers]) -> Int {
+  var alike = Map<Answers, Int>(), pairs = 0
+  for row in answers {
+    edit count = alike.get_or_insert(row, 0)
     pairs += count
     count += 1
   }
@@ -107,7 +120,18 @@ fn confused_pairs(script: [Habit], suspects: [Entry]) -> Int {
   pairs
 }
 
-// Changes a few gestures, moves one, or starts afresh.
+// How many pairs of suspects would give different answers, added up over the moments.
+fn disagreements(answers: [Answers]) -> Int {
+  var total = 0
+  for at in 0..lot_length {
+    for_bid = answers.count(row => row[at])
+    total += for_bid * (answers.size - for_bid)
+  }
+
+  total
+}
+
+// Changes one gesture, moves one, or starts afresh.
 fn vary(script: [Habit], edit rng: Rng) -> List<Habit> {
   require script.size == lot_length
   claim result.size == lot_length

@@ -28,7 +28,8 @@ test "the first lot shows all that the showcase does, and confuses no more suspe
     script = plan(secret, whole_book, [], edit rng)
     shown = secret.rule().signals(script)
     expect secret.rule().signals(showcase(secret)).all(signal => shown.has(signal))
-    expect confused_pairs(script, whole_book) <= confused_pairs(showcase(secret), whole_book)
+    expect confused_pairs(answers_to(script, whole_book))
+      <= confused_pairs(answers_to(showcase(secret), whole_book))
   }
 }
 
@@ -41,9 +42,15 @@ test "when a few suspects are left, a lot tells each of them from each other" (s
 
 test "suspects are confused when they agree at every moment" {
   plain_rules = book.entries([:plain])
-  expect confused_pairs(habits("aaaa"), plain_rules) == 3
-  expect confused_pairs(habits("abab"), plain_rules) == 1
-  expect confused_pairs(habits("abca"), plain_rules) == 0
+  expect confused_pairs(answers_to(habits("aaaa"), plain_rules)) == 3
+  expect confused_pairs(answers_to(habits("abab"), plain_rules)) == 1
+  expect confused_pairs(answers_to(habits("abca"), plain_rules)) == 0
+}
+
+test "an even split counts for more than a lopsided one" {
+  expect disagreements(answers_to(habits("ab"), book.entries([:plain]))) == 1 * 3 + 1 * 3
+  expect disagreements(answers_to(habits("ab"), book.entries([:plain, :following])))
+    == 1 * 7 + 2 * 6
 }
 
 test "lots vary from one seed to the next" {

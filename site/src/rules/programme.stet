@@ -4,11 +4,11 @@ import ./book { Entry, Style }
 
 // Each evening's book has every style up to its hardest.
 pub table Programme | seat_count: Size | hardest: Style | patience: Size | has_clerk: Bool {
-  attic             | 2                | :delayed       | 6              | true
-  manor             | 2                | :armed         | 7              | true
-  museum            | 3                | :cancellable   | 9              | true
-  masque            | 3                | :disguised     | 9              | true
-  midnight          | 3                | :disguised     | 12             | false
+  attic             | 2                | :delayed       | 8              | true
+  manor             | 2                | :armed         | 11             | true
+  museum            | 3                | :cancellable   | 14             | true
+  masque            | 3                | :disguised     | 14             | true
+  midnight          | 3                | :disguised     | 14             | false
 }
 
 pub fn Programme.styles(self) -> List<Style> {

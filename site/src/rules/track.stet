@@ -20,8 +20,6 @@ pub fn Track.new(take script: List<Habit>) -> Track { Track { script } }
 
 pub fn Track.gestures(self) -> [Habit] { @script[..@marks.size] }
 
-pub fn Track.mark_count(self) -> Int { @marks.count(is_marked => is_marked) }
-
 pub fn Track.advance(edit self) {
   if not @is_closed and @marks.size < @script.size { @marks.push(false) }
 }
@@ -31,9 +29,10 @@ pub fn Track.close(edit self) { @is_closed = true }
 // Only the latest gesture can be marked, and only once.
 pub fn Track.can_mark(self) -> Bool { not @is_closed and @marks.last() == false }
 
+pub fn Track.was_previous_marked(self) -> Bool { @marks.get(@marks.size - 2) == true }
+
 pub fn Track.mark(edit self) {
   require @can_mark()
-  claim @mark_count() == old @mark_count() + 1
 
   @marks[@marks.size - 1] = true
 }
