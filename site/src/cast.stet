@@ -1,0 +1,31 @@
+// The collectors, and the gestures that their habits stand for.
+import random
+import ./rules/signals { Habit }
+
+pub table Gesture | label: Str     | article: Str {
+  nose            | "nose rub"     | "a"
+  ear             | "ear scratch"  | "an"
+  cough           | "cough"        | "a"
+  glasses         | "glasses fold" | "a"
+  hat             | "hat tip"      | "a"
+  watch           | "watch check"  | "a"
+  tie             | "tie tweak"    | "a"
+  yawn            | "yawn"         | "a"
+}
+
+pub table Collector | title: Str        | gestures: [Gesture; 4] {
+  marsh             | "Lady Marsh"      | [:nose, :glasses, :hat, :cough]
+  bagshot           | "Colonel Bagshot" | [:ear, :cough, :watch, :hat]
+  okoye             | "Dr. Okoye"       | [:nose, :ear, :glasses, :watch]
+  pym               | "Mr. Pym"         | [:nose, :tie, :yawn, :cough]
+  zhou              | "Madame Zhou"     | [:ear, :hat, :yawn, :watch]
+  rao               | "Professor Rao"   | [:glasses, :tie, :nose, :yawn]
+}
+
+pub fn Collector.gesture(self, habit: Habit) -> Gesture { @gestures[Int(habit)] }
+
+// Who takes the seats. It's drawn apart from the secrets, so a face gives nothing away.
+pub fn invite(seat_count: Size, seed: u32) -> List<Collector> {
+  var rng = random.stream(seed, 1)
+  rng.sample(Collector.all, seat_count)
+}

@@ -1,0 +1,5 @@
+test "a collector's four habits all look different" (collector: Collector) {
+  expect Set.of(Habit.all.map(habit => collector.gesture(habit))).size == 4
+}
+
+test "nobody takes two seats" (seed: u32) { expect Set.of(invite(3, seed)).size == 3 }
