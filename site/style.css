@@ -1,5 +1,44 @@
 @import "stet/look";
 
-/* The build works out the page's colors from this one. `stet doc PAGE-PARTS.look` has the other settings, and the classes. */
-@palette { color: #2a5bd7 }
-.gallery { display: grid; grid-template-columns: repeat(5, 1fr); background: #1d3b32 }
+@palette { color: #d9a441; gray: warm }
+
+/* The saleroom is lamplit whatever the device prefers. */
+:root {
+  color-scheme: dark;
+  --font-heading: "Iowan Old Style", "Palatino Linotype", Palatino, Georgia, "Liberation Serif", serif;
+  --radius: .5rem;
+  --page-width: 74.25rem;
+
+  --wall: #1f4035;
+  --wood: #2b190e;
+  --floor: #17100b;
+  --brass: #f0c75e;
+  --old-brass: #8a672f;
+  --cream: #f8eed8;
+  --faded: #cdb995;
+
+  --paper: #f8f0dc;
+  --ruling: #dccca6;
+  --ink: #2b1d14;
+  --pencil: #6b5840;
+  --yes: #1d6b3c;
+  --no: #a82c20;
+}
+
+body { background: var(--floor); color: var(--cream) }
+
+h1, h2, h3 { font-family: var(--font-heading); letter-spacing: 0 }
+
+button, select { border: 1px solid #7b5a32; background-color: #432a17; color: var(--cream) }
+button:hover { background-color: #553620 }
+button.primary { border-color: var(--brass); background-color: var(--brass); color: var(--ink); font-weight: 600 }
+button.primary:hover { background-color: #ffdb80 }
+button.ghost { border-color: transparent; background-color: transparent }
+button.ghost:hover { background-color: #fff2 }
+
+/* Controls that can't be used just now keep the keyboard's focus, so they aren't truly disabled. */
+button[aria-disabled="true"] { border-color: #fff2; background-color: transparent; color: #a08d70; opacity: 1; box-shadow: none }
+
+@media (prefers-reduced-motion: reduce) {
+  *, ::before { animation: none !important; transition: none !important }
+}

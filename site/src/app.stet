@@ -1,11 +1,7 @@
-import ./art/figure { Figure }
-import ./cast { Collector }
+import ./rules/programme { Programme }
+import ./views/saleroom { Saleroom }
 
-view Page() {
-  <main class="gallery">
-    for collector in Collector.all {
-      <Figure collector={collector} gesture={none}/>
-      for gesture in collector.gestures { <Figure collector={collector} gesture={gesture}/> }
-    }
-  </main>
+// The address names the evening and its seed, so a link gives a friend the very same puzzle.
+view Page(evening: Programme = :attic, seed: u32 = 1) at "/" {
+  <Saleroom programme={evening} seed={seed} key="{evening.name} {seed}"/>
 }

@@ -1,6 +1,83 @@
-import test_tabs { css, open_tab }
+import test_tabs { css, wait }
+import ./playing { address, address_button, bagshot, narration, open_attic, patience, rao, step }
 
-test "every collector is drawn at rest, and making each of their gestures" with test_tabs {
-  tab = open_tab("/")
-  expect tab.count(css(".doing-nothing")) == 6 and tab.count(css(".figure")) == 30
+with test_tabs
+
+test "the room waits for Play, and then moves at the chosen pace until it's paused" {
+  tab = open_attic()
+  wait(10s)
+  expect narration(tab) == "Press Play, and watch them closely."
+  tab.click("Play")
+  expect narration(tab) == "Colonel Bagshot: cough."
+  expect tab.count(css(".bagshot.doing-cough")) == 1 and tab.count(css(".rao.doing-nothing")) == 1
+  wait(2300ms)
+  expect narration(tab) == "Professor Rao: tie tweak."
+  expect tab.texts(css(".latest")) == ["cough", "tie tweak"]
+  tab.click("Pause")
+  wait(10s)
+  expect narration(tab) == "Professor Rao: tie tweak."
+  tab.type("Pace", "brisk")
+  tab.click("Play")
+  wait(1400ms)
+  expect narration(tab) == "Professor Rao: glasses fold."
+}
+
+test "a question stops the room, gets a true answer, and costs only that collector" {
+  tab = open_attic()
+  expect tab.is_disabled(address_button(bagshot))
+  step(tab, 5)
+  tab.click("Play")
+  address(tab, rao)
+  wait(10s)
+  expect narration(tab) == "Professor Rao: glasses fold."
+  expect tab.texts(css(".speech")) == ["A bid. Full marks."]
+  expect patience(tab) == ["Patience 8", "Patience 7"]
+  expect tab.is_disabled(address_button(rao))
+
+  address(tab, bagshot)
+  expect tab.texts(css(".speech")) == ["No bid! Piffle!", "A bid. Full marks."]
+  expect patience(tab) == ["Patience 7", "Patience 7"]
+  expect tab.count(css(".pips .spent")) == 2
+}
+
+test "badgering costs double, until patience runs out" {
+  tab = open_attic()
+  step(tab, 1)
+  address(tab, bagshot)
+  for _ in 0..3 {
+    step(tab, 2)
+    tab.click("Ask again? Costs 2. Colonel Bagshot")
+  }
+
+  expect patience(tab)[bagshot] == "Patience 1"
+  step(tab, 2)
+  expect tab.is_disabled("Too soon to ask. Colonel Bagshot")
+  step(tab, 2)
+  address(tab, bagshot)
+  step(tab, 2)
+  expect tab.is_disabled("Out of patience. Colonel Bagshot")
+}
+
+test "a lot stops at its end, where its last gesture can still be asked about" {
+  tab = open_attic()
+  expect tab.is_disabled("Next lot")
+  tab.click("Play")
+  wait(5m)
+  expect narration(tab) == "Professor Rao: nose rub. That ends the lot."
+  expect tab.is_disabled("Play") and tab.is_disabled("Step")
+  address(tab, bagshot)
+  expect tab.texts(css(".speech")) == ["A bid, by Jove!"]
+  tab.click("Next lot")
+  expect tab.is_visible("Practice lot 2 of 5") and tab.count(css(".speech")) == 0
+}
+
+test "the room waits while the tab is hidden" {
+  tab = open_attic()
+  tab.click("Play")
+  tab.hide()
+  wait(1m)
+  tab.show()
+  expect narration(tab) == "Colonel Bagshot: cough."
+  wait(2300ms)
+  expect narration(tab) == "Professor Rao: tie tweak."
 }

@@ -24,6 +24,22 @@ pub table Collector | title: Str        | gestures: [Gesture; 4] {
 
 pub fn Collector.gesture(self, habit: Habit) -> Gesture { @gestures[Int(habit)] }
 
+// What a collector says when a bid is put to them.
+pub table Collector.reply(self, is_bid: Bool) -> Str {
+  :marsh   | true  => "Naturally I bid."
+  :marsh   | false => "Certainly not!"
+  :bagshot | true  => "A bid, by Jove!"
+  :bagshot | false => "No bid! Piffle!"
+  :okoye   | true  => "Yes. Well observed."
+  :okoye   | false => "No. Look closer."
+  :pym     | true  => "Oh! Yes, I bid."
+  :pym     | false => "Me? Goodness, no."
+  :zhou    | true  => "But yes, darling."
+  :zhou    | false => "No, darling."
+  :rao     | true  => "A bid. Full marks."
+  :rao     | false => "No. See me after."
+}
+
 // Who takes the seats. It's drawn apart from the secrets, so a face gives nothing away.
 pub fn invite(seat_count: Size, seed: u32) -> List<Collector> {
   var rng = random.stream(seed, 1)

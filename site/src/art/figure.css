@@ -32,6 +32,7 @@
 :is(.marsh, .pym) .eyes { animation-duration: 3.7s }
 :is(.okoye, .rao) .eyes { animation-duration: 4.3s }
 
+.lips { vector-effect: non-scaling-stroke }
 .pleased .lips { scale: 1.35 2.2 }
 .pleased .brow { translate: 0 -3px }
 .cross .lips { scale: 1 -1.3 }
@@ -67,7 +68,3 @@
 @keyframes rub { 25% { rotate: 13deg } 75% { rotate: -13deg } }
 @keyframes cough { 40% { translate: 0 7px; rotate: -4deg } }
 @keyframes fold { to { scale: .8 1; rotate: -10deg } }
-
-@media (prefers-reduced-motion: reduce) {
-  .figure * { animation: none !important; transition: none }
-}

@@ -170,3 +170,13 @@ pub fn Bidder.practice_timeline(self) -> List<List<Beat>> {
 pub fn Bidder.sale_timeline(self) -> List<List<Beat>> {
   @sale_lots.map(lot => lot.sale_beats(@secret.rule()))
 }
+
+// What they've done in the lot that's under way.
+pub fn Bidder.current_beats(self) -> List<Beat> {
+  lot = @current_lot() else return []
+  if @sale_lots.is_empty() {
+    lot.practice_beats(@secret.rule())
+  } else {
+    lot.sale_beats(@secret.rule())
+  }
+}

@@ -1,0 +1,26 @@
+// What the page tests share.
+import test_tabs { BrowserTab, css, open_tab }
+
+// Two collectors take turns on this evening, and these are their secrets and first practice lots.
+// - Colonel Bagshot goes first, and bids with the second gesture after an ear scratch:
+//   cough, hat, cough, ear, watch, EAR, cough, HAT.
+// - Professor Rao bids with the gesture right after a glasses fold:
+//   tie, glasses, GLASSES, NOSE, yawn, yawn, yawn, nose.
+pub const attic = "/?evening=attic&seed=1"
+
+pub const bagshot = 0
+pub const rao = 1
+
+pub fn open_attic() -> BrowserTab { open_tab(attic) }
+
+pub fn step(tab: BrowserTab, times: Int) {
+  for _ in 0..times { tab.click("Step") }
+}
+
+pub fn address_button(seat: Int) -> Text { css(".seat:nth-child({seat + 1}) .address") }
+
+pub fn address(tab: BrowserTab, seat: Int) { tab.click(address_button(seat)) }
+
+pub fn narration(tab: BrowserTab) -> Text { tab.texts(css(".desk [role=status]")).join("") }
+
+pub fn patience(tab: BrowserTab) -> List<Text> { tab.texts(css(".patience")) }

@@ -1,0 +1,26 @@
+.desk {
+  position: sticky;
+  z-index: 5;
+  bottom: 0;
+  display: grid;
+  grid-template-columns: 1fr auto 1fr;
+  align-items: center;
+  gap: .5rem 1.5rem;
+  margin-top: auto;
+  padding: .6rem max(1rem, (100% - var(--page-width)) / 2 + 1rem);
+  border-top: 3px solid var(--old-brass);
+  background: var(--wood);
+  box-shadow: 0 -6px 18px #0008;
+}
+
+h2 { font-size: 1.05rem }
+.lot p { font-size: .88rem; color: var(--faded) }
+.transport, .onward { display: flex; gap: .5rem }
+.onward { justify-content: end }
+.play { min-width: 6.5rem }
+select { width: auto }
+
+@media (max-width: 900px) {
+  .desk { grid-template-columns: 100%; gap: .4rem; padding: .45rem .6rem }
+  .transport > *, .onward > * { flex: 1 }
+}

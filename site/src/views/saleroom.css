@@ -1,0 +1,23 @@
+.saleroom { display: flex; flex-direction: column; min-height: 100dvh; --portrait-height: clamp(11rem, 30vh, 17rem) }
+
+.manor { --wall: #27405c }
+.museum { --wall: #4d2a22 }
+.masque { --wall: #412a55 }
+.midnight { --wall: #171d33 }
+
+.room { position: relative; background: var(--wood); box-shadow: 0 6px 18px #0008 }
+.room :global(.wall) { position: absolute; width: 100%; height: calc(var(--portrait-height) + 3px); border-bottom: 3px solid var(--old-brass) }
+
+/* There's a lamp on each side of every seat. */
+.lamps { position: absolute; inset: calc(var(--portrait-height) * .4) 0 auto; display: flex; justify-content: center; gap: 22.75rem; overflow-x: clip }
+.lamps :global(.sconce) { flex: none; width: 2rem; filter: drop-shadow(0 0 14px #ffd98a) drop-shadow(0 0 36px #ffd98a) }
+
+.seats { display: grid; grid-auto-flow: column; grid-auto-columns: minmax(0, 24.75rem); justify-content: center }
+
+@media (max-width: 1200px) {
+  .lamps { display: none }
+}
+
+@media (max-width: 900px) {
+  .saleroom { --portrait-height: 10.5rem }
+}

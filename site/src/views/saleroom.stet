@@ -1,0 +1,23 @@
+// The screen for one evening.
+import ../art/wall { Sconce, Wall }
+import ../rules/programme { Programme }
+import ../session { session }
+import ./desk { Desk }
+import ./seat { Seat }
+
+pub view Saleroom(programme: Programme, seed: u32) {
+  live game = session(programme, seed)
+
+  <main class="saleroom {programme.name}">
+    <section class="room" aria-label="The room">
+      <Wall/>
+      <div class="lamps">
+        for _ in 0..=programme.seat_count { <Sconce/> }
+      </div>
+      <div class="seats">
+        for seat in 0..programme.seat_count { <Seat game={@game} seat={seat}/> }
+      </div>
+    </section>
+    <Desk game={@game}/>
+  </main>
+}

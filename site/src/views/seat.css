@@ -1,0 +1,82 @@
+.seat { position: relative; display: grid; grid-template-rows: var(--portrait-height) 1fr; min-width: 0 }
+
+.portrait { position: relative; display: flex; align-items: end; justify-content: center }
+.portrait :global(.figure) { position: relative; height: 96%; max-width: 100%; transition: filter .3s }
+.seat:not(.moving) :global(.figure) { filter: brightness(.8) }
+
+/* A spotlight picks out whoever has just moved. */
+.portrait::before {
+  content: "";
+  position: absolute;
+  inset: 0;
+  background: radial-gradient(closest-side, #ffe6ad59, transparent);
+  opacity: 0;
+  transition: opacity .3s;
+}
+.moving .portrait::before { opacity: 1 }
+
+.latest {
+  --symbol-size: 2.9rem;
+  position: absolute;
+  top: 1.1rem;
+  right: calc(50% + 5.2rem);
+  display: grid;
+  justify-items: center;
+  gap: .15rem;
+  width: 6rem;
+  font: 600 .8rem var(--font-sans);
+  opacity: .7;
+  transition: opacity .3s;
+}
+.moving .latest { opacity: 1; animation: pop .3s }
+
+.speech {
+  position: absolute;
+  z-index: 1;
+  top: .8rem;
+  left: calc(50% + 3.9rem);
+  max-width: 7.6rem;
+  padding: .45rem .7rem;
+  border-radius: 1rem 1rem 1rem .15rem;
+  background: var(--paper);
+  color: var(--yes);
+  font: italic 700 1rem/1.15 var(--font-heading);
+  box-shadow: 0 3px 10px #0007;
+  animation: pop .25s;
+}
+.speech.cross { color: var(--no) }
+
+.plate {
+  display: grid;
+  grid-template-columns: 1fr auto;
+  align-content: start;
+  align-items: center;
+  gap: .45rem .5rem;
+  padding: .7rem 1rem .8rem;
+}
+.plate > :nth-child(n + 3) { grid-column: 1 / -1 }
+h2 { font-size: 1.15rem; color: var(--cream) }
+
+.patience { display: grid; justify-items: end; gap: 2px; font-size: .75rem; line-height: 1; color: var(--faded) }
+.pips { display: flex; gap: 2px }
+.pips i { width: 6px; height: 9px; border-radius: 2px; background: var(--brass); transition: background .4s }
+.pips .spent { background: #0007 }
+
+.address { position: static; width: 100%; font-weight: 600 }
+.moving .address:not([aria-disabled="true"]) { background: var(--brass); color: var(--ink) }
+
+/* The whole collector can be clicked, and not only the button. */
+.address::after { content: ""; position: absolute; z-index: 2; inset: 0 }
+
+@keyframes pop { from { scale: .6 } 70% { scale: 1.08 } }
+
+@media (max-width: 900px) {
+  .portrait :global(.figure) { height: 74% }
+  .latest { --symbol-size: 2rem; top: .4rem; right: 0; left: 0; width: auto; display: flex; justify-content: center; align-items: center; gap: .3rem; font-size: .72rem }
+  .speech { top: auto; bottom: .3rem; left: .3rem; right: .3rem; max-width: none; padding: .3rem; border-radius: .7rem; font-size: .8rem; text-align: center }
+  .plate { grid-template-columns: 100%; justify-items: center; gap: .3rem; padding: .5rem .25rem }
+  h2 { font-size: .88rem; white-space: nowrap }
+  .patience { justify-items: center }
+  .pips i { width: 5px; height: 6px }
+  .address { min-height: 2.75rem; padding-inline: .2rem; font-size: .8rem; line-height: 1.1; white-space: normal }
+}

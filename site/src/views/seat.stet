@@ -1,0 +1,71 @@
+// One collector in the room, with what they last did and said, and the button that addresses them.
+import ../art/figure { Figure, Mood }
+import ../art/symbol { Symbol }
+import ../cast { Collector }
+import ../rules/bidder { Bidder }
+import ../rules/track { Verdict }
+import ../session { session }
+
+pub view Seat(game: session, seat: Int) {
+  live collector = game.collectors[seat]
+  live bidder = game.evening.bidders[seat]
+  live latest = @bidder.current_beats().last()
+  live gesture = @latest.map(beat => @collector.gesture(beat.habit))
+  live verdict = @latest?.verdict else :unmarked
+  live is_moving = game.evening.scene() == :gesture(seat)
+
+  <div class="seat" class.moving={@is_moving}>
+    <div class="portrait">
+      <Figure
+        collector={@collector}
+        gesture={if @is_moving { @gesture } else { none }}
+        mood={mood(@verdict)}
+      />
+      if @gesture is some(gesture) {
+        <p class="latest">
+          <Symbol gesture={gesture}/><span aria-hidden="true">{gesture.label}</span>
+        </p>
+      }
+      <div role="status">
+        if mood(@verdict) != :calm {
+          <p class="speech {mood(@verdict).name}">{@collector.reply(@verdict == :bid)}</p>
+        }
+      </div>
+    </div>
+    <div class="plate">
+      <h2>{@collector.title}</h2>
+      <Patience left={@bidder.patience} full={game.evening.programme.patience}/>
+      <button
+        class="address"
+        aria-label="{prompt(@bidder, @verdict)} {@collector.title}"
+        aria-disabled={not game.evening.allows(:address(seat))}
+        on.click={game.address(seat)}
+      >
+        {prompt(@bidder, @verdict)}
+      </button>
+    </div>
+  </div>
+}
+
+table mood(verdict: Verdict) -> Mood {
+  :bid    => :pleased
+  :no_bid => :cross
+  else    => :calm
+}
+
+fn prompt(bidder: Bidder, verdict: Verdict) -> Str {
+  if verdict == :bid { return "That was a bid." }
+  if verdict == :no_bid { return "That was no bid." }
+  if bidder.patience == 0 { return "Out of patience." }
+  if bidder.question_cost() == 1 { return "Was that a bid?" }
+  if bidder.can_be_asked() { "Ask again? Costs 2." } else { "Too soon to ask." }
+}
+
+view Patience(left: Int, full: Int) {
+  <p class="patience">
+    <span>"Patience {left}"</span>
+    <span class="pips" aria-hidden="true">
+      for pip in 0..full { <i class.spent={pip >= left}></i> }
+    </span>
+  </p>
+}
