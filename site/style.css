@@ -29,6 +29,8 @@ body { background: var(--floor); color: var(--cream) }
 
 h1, h2, h3 { font-family: var(--font-heading); letter-spacing: 0 }
 
+.paper { border-radius: .4rem; background: var(--paper); color: var(--ink); box-shadow: 0 3px 12px #0009 }
+
 button, select { border: 1px solid #7b5a32; background-color: #432a17; color: var(--cream) }
 button:hover { background-color: #553620 }
 button.primary { border-color: var(--brass); background-color: var(--brass); color: var(--ink); font-weight: 600 }

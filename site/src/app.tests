@@ -1,5 +1,7 @@
 import test_tabs { css, wait }
-import ./playing { address, address_button, bagshot, narration, open_attic, patience, rao, step }
+import ./playing {
+  address, address_button, bagshot, gestures, narration, notebook, open_attic, patience, rao, step,
+}
 
 with test_tabs
 
@@ -80,4 +82,38 @@ test "the room waits while the tab is hidden" {
   expect narration(tab) == "Colonel Bagshot: cough."
   wait(2300ms)
   expect narration(tab) == "Professor Rao: tie tweak."
+}
+
+test "the timeline has each collector's own gestures, and only the answers that were asked for" {
+  tab = open_attic()
+  expect gestures(tab, bagshot).is_empty()
+  step(tab, 6)
+  address(tab, bagshot)
+  address(tab, rao)
+  step(tab, 3)
+  expect gestures(tab, bagshot) == ["cough", "hat tip", "cough", "ear scratch", "watch check"]
+  expect gestures(tab, rao) == ["tie tweak", "glasses fold", "glasses fold", "nose rub"]
+  expect tab.texts(notebook(bagshot, ".beat")) == ["", "", "no", "", ""]
+  expect tab.texts(notebook(rao, ".beat")) == ["", "", "bid", ""]
+}
+
+test "the clerk's count and the signals that fit follow the answers" {
+  tab = open_attic()
+  expect tab.texts(css(".fitting")) == ["12 signals fit", "12 signals fit"]
+
+  // After tie, glasses, glasses, a bid could be: any glasses, right after glasses, or two after
+  // tie.
+  step(tab, 6)
+  expect tab.texts(css(".clerk"))[rao] == "Clerk: a bid under 3 of 12 signals"
+  address(tab, rao)
+  address(tab, bagshot)
+  expect tab.texts(css(".fitting")) == ["9 signals fit", "3 signals fit"]
+
+  // The nose rub that follows is a bid only if it's for being right after glasses.
+  step(tab, 2)
+  expect tab.texts(css(".clerk"))[rao] == "Clerk: a bid under 1 of 3 signals"
+  address(tab, rao)
+  expect tab.texts(css(".fitting"))[rao] == "Just 1 signal fits"
+  step(tab, 2)
+  expect tab.texts(css(".clerk"))[rao] == "Clerk: surely not a bid"
 }

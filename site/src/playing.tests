@@ -24,3 +24,13 @@ pub fn address(tab: BrowserTab, seat: Int) { tab.click(address_button(seat)) }
 pub fn narration(tab: BrowserTab) -> Text { tab.texts(css(".desk [role=status]")).join("") }
 
 pub fn patience(tab: BrowserTab) -> List<Text> { tab.texts(css(".patience")) }
+
+pub fn notebook(seat: Int, part: Str) -> Text { css(".notebook:nth-child({seat + 1}) {part}") }
+
+// The gestures in a collector's timeline, read from their symbols.
+pub fn gestures(tab: BrowserTab, seat: Int) -> List<Text> {
+  List.filled_by(tab.count(notebook(seat, ".lot:last-child .beat")), at => {
+    tab.attribute(notebook(seat, ".lot:last-child .beat:nth-child({at + 1}) .symbol"), "aria-label")
+      else panic("no label")
+  })
+}

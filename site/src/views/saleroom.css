@@ -14,6 +14,9 @@
 
 .seats { display: grid; grid-auto-flow: column; grid-auto-columns: minmax(0, 24.75rem); justify-content: center }
 
+.notebooks { display: flex; flex-wrap: wrap; justify-content: center; gap: 1rem; padding: .9rem .5rem 1.2rem }
+.notebooks > :global(*) { flex: 1 1 18rem; max-width: 23.75rem; min-width: 0 }
+
 @media (max-width: 1200px) {
   .lamps { display: none }
 }

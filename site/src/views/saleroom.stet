@@ -1,8 +1,10 @@
 // The screen for one evening.
+import widgets/tooltips
 import ../art/wall { Sconce, Wall }
 import ../rules/programme { Programme }
 import ../session { session }
 import ./desk { Desk }
+import ./notebook { Notebook }
 import ./seat { Seat }
 
 pub view Saleroom(programme: Programme, seed: u32) {
@@ -18,6 +20,10 @@ pub view Saleroom(programme: Programme, seed: u32) {
         for seat in 0..programme.seat_count { <Seat game={@game} seat={seat}/> }
       </div>
     </section>
+    <section class="notebooks" aria-label="Your notes">
+      for seat in 0..programme.seat_count { <Notebook game={@game} seat={seat}/> }
+    </section>
     <Desk game={@game}/>
+    <tooltips.Tooltips/>
   </main>
 }

@@ -52,7 +52,7 @@
   align-content: start;
   align-items: center;
   gap: .45rem .5rem;
-  padding: .7rem 1rem .8rem;
+  padding: .55rem 1rem;
 }
 .plate > :nth-child(n + 3) { grid-column: 1 / -1 }
 h2 { font-size: 1.15rem; color: var(--cream) }
@@ -68,6 +68,11 @@ h2 { font-size: 1.15rem; color: var(--cream) }
 /* The whole collector can be clicked, and not only the button. */
 .address::after { content: ""; position: absolute; z-index: 2; inset: 0 }
 
+.clerk { display: flex; justify-content: center; align-items: center; gap: .6rem; height: 1rem; color: #a8967a; font-size: .8rem; line-height: 1.1 }
+.clerk strong { color: var(--cream); font-weight: 500 }
+.scale { display: flex; flex: none; width: 4.5rem; height: .45rem; overflow: hidden; border-radius: 1rem; background: #fff3 }
+.scale i { background: #6fd394; transition: width .3s }
+
 @keyframes pop { from { scale: .6 } 70% { scale: 1.08 } }
 
 @media (max-width: 900px) {
@@ -78,5 +83,6 @@ h2 { font-size: 1.15rem; color: var(--cream) }
   h2 { font-size: .88rem; white-space: nowrap }
   .patience { justify-items: center }
   .pips i { width: 5px; height: 6px }
+  .clerk { flex-direction: column; justify-content: start; gap: .2rem; height: 2.2rem; font-size: .7rem; text-align: center }
   .address { min-height: 2.75rem; padding-inline: .2rem; font-size: .8rem; line-height: 1.1; white-space: normal }
 }

@@ -43,6 +43,7 @@ pub view Seat(game: session, seat: Int) {
       >
         {prompt(@bidder, @verdict)}
       </button>
+      if game.evening.programme.has_clerk { <Clerk bidder={@bidder}/> }
     </div>
   </div>
 }
@@ -67,5 +68,22 @@ view Patience(left: Int, full: Int) {
     <span class="pips" aria-hidden="true">
       for pip in 0..full { <i class.spent={pip >= left}></i> }
     </span>
+  </p>
+}
+
+// The clerk knows no secrets, and only counts what the signals that still fit would say.
+view Clerk(bidder: Bidder) {
+  live split = bidder.split()
+  live total = @split.0 + @split.1
+
+  <p class="clerk">
+    if bidder.can_be_asked() {
+      <span class="scale" aria-hidden="true"><i style.width="{100 * @split.0 / @total}%"></i></span>
+      match @split {
+        (0, _) => "Clerk: surely not a bid"
+        (_, 0) => "Clerk: surely a bid"
+        (for_bid, _) => <strong>"Clerk: a bid under {for_bid} of {@total} signals"</strong>
+      }
+    }
   </p>
 }

@@ -1,0 +1,27 @@
+.timeline { --symbol-size: min(2rem, 88%) }
+.lot { display: grid; grid-template-columns: .8rem 1fr; border-bottom: 1px solid var(--ruling) }
+.number { padding-top: 1.15rem; color: var(--pencil); font: italic .85rem var(--font-heading) }
+
+ol { display: grid; grid-template-columns: repeat(8, minmax(0, 1fr)); margin: 0; padding: 0; list-style: none }
+li { position: relative; display: grid; justify-items: center; align-content: start; height: 3.7rem; margin: 0; padding-top: .75rem }
+
+.to-come::before { content: ""; width: var(--symbol-size); aspect-ratio: 1; border: 1.5px dashed var(--ruling); border-radius: 50%; box-sizing: border-box }
+.beat :global(.symbol) { outline: 2.5px solid var(--verdict, transparent); animation: arrive .25s }
+
+.bid, .caught { --verdict: var(--yes) }
+.no_bid { --verdict: #5b5147 }
+.missed { --verdict: #9a5b00 }
+.wrong_call { --verdict: var(--no) }
+
+b {
+  position: absolute;
+  top: .15rem;
+  padding: 0 .25rem;
+  border-radius: .3rem;
+  background: var(--verdict);
+  color: white;
+  font-size: .62rem;
+  line-height: .85rem;
+}
+
+@keyframes arrive { from { scale: 0 } }
