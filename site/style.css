@@ -21,6 +21,7 @@
   --ruling: #dccca6;
   --ink: #2b1d14;
   --pencil: #6b5840;
+  --theory: #27498f;
   --yes: #1d6b3c;
   --no: #a82c20;
 }
@@ -29,7 +30,7 @@ body { background: var(--floor); color: var(--cream) }
 
 h1, h2, h3 { font-family: var(--font-heading); letter-spacing: 0 }
 
-.paper { border-radius: .4rem; background: var(--paper); color: var(--ink); box-shadow: 0 3px 12px #0009 }
+.paper { border-radius: .4rem; background: var(--paper); color: var(--ink); --ring: var(--theory); box-shadow: 0 3px 12px #0009 }
 
 button, select { border: 1px solid #7b5a32; background-color: #432a17; color: var(--cream) }
 button:hover { background-color: #553620 }

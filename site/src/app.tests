@@ -104,14 +104,14 @@ test "the clerk's count and the signals that fit follow the answers" {
   // After tie, glasses, glasses, a bid could be: any glasses, right after glasses, or two after
   // tie.
   step(tab, 6)
-  expect tab.texts(css(".clerk"))[rao] == "Clerk: a bid under 3 of 12 signals"
+  expect tab.texts(css(".clerk"))[rao] == "Clerk: 3 in 12 that it's a bid"
   address(tab, rao)
   address(tab, bagshot)
   expect tab.texts(css(".fitting")) == ["9 signals fit", "3 signals fit"]
 
   // The nose rub that follows is a bid only if it's for being right after glasses.
   step(tab, 2)
-  expect tab.texts(css(".clerk"))[rao] == "Clerk: a bid under 1 of 3 signals"
+  expect tab.texts(css(".clerk"))[rao] == "Clerk: 1 in 3 that it's a bid"
   address(tab, rao)
   expect tab.texts(css(".fitting"))[rao] == "Just 1 signal fits"
   step(tab, 2)

@@ -34,3 +34,11 @@ pub fn gestures(tab: BrowserTab, seat: Int) -> List<Text> {
       else panic("no label")
   })
 }
+
+pub fn choose_style(tab: BrowserTab, seat: Int, place: Int) {
+  tab.click(notebook(seat, ".styles button:nth-child({place})"))
+}
+
+pub fn choose_role(tab: BrowserTab, seat: Int, label: Str) {
+  tab.click(notebook(seat, "[aria-label='{label}']"))
+}

@@ -1,6 +1,7 @@
 // The state of the evening that's being played, and the clock that moves it along.
 import tab
 import ./cast
+import ./rules/book { Entry, Style }
 import ./rules/evening { Evening, Move }
 import ./rules/programme { Programme }
 
@@ -12,6 +13,7 @@ pub table Pace | label: Str | turn: Duration {
 
 pub helper session(programme: Programme, seed: u32) {
   pub var evening = Evening(programme, seed)
+  pub var theories: List<Entry?> = List.filled(programme.seat_count, none)
   pub var is_running = false
   pub var pace = Pace.steady
   pub live collectors = cast.invite(programme.seat_count, seed)
@@ -50,4 +52,19 @@ pub helper session(programme: Programme, seed: u32) {
   }
 
   pub fn next_lot() { play(:next_lot) }
+
+  pub fn set_theory(seat: Int, theory: Entry?) { @theories[seat] = theory }
+
+  // Choosing the same style again rubs the theory out. Another style keeps its habits.
+  pub fn choose_style(seat: Int, style: Style) {
+    theory = @theories[seat]
+    set_theory(
+      seat,
+      if theory?.style != style {
+        Entry { style, order: theory?.order else book.usual_order }
+      } else {
+        none
+      },
+    )
+  }
 }

@@ -44,6 +44,18 @@ pub fn Bidder.fits(self, rule: Rule) -> Bool {
   @practice_lots.all(lot => lot.agrees(rule, @secret.rule()))
 }
 
+// How many of those answers a rule would have given the other way.
+pub fn Bidder.clash_count(self, rule: Rule) -> Int {
+  var count = 0
+  for beats in @practice_timeline() {
+    for at, signal in track.read_by(beats, rule) {
+      if beats[at].clashes_with(signal) { count += 1 }
+    }
+  }
+
+  count
+}
+
 pub fn Bidder.suspects(self) -> List<Entry> {
   claim every entry: Entry {
     result.has(entry) == (@book.has(entry) and @fits(entry.rule()))

@@ -61,3 +61,14 @@ test "once the sale has begun, a collector can be called but not asked" {
   expect bidder.call() is none
   expect bidder.patience == 8
 }
+
+test "a theory is free of clashes just when it's still a suspect" (secret: Entry, asks: [Bool; 8]) {
+  var rng = random.new(1)
+  var bidder = rehearsing(secret, 15, edit rng)
+  for is_asked in asks {
+    bidder.make_gesture()
+    if is_asked { _ = bidder.ask() }
+  }
+
+  expect bidder.book.filter(entry => bidder.clash_count(entry.rule()) == 0) == bidder.suspects()
+}

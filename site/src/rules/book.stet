@@ -56,6 +56,14 @@ pub fn Entry.rule(self) -> Rule {
   }
 }
 
+// Gives a role to this habit. If another role had it, the two trade habits.
+pub fn Entry.with_role(self, role: Int, habit: Habit) -> Entry {
+  require 0 <= role < @style.role_count
+  claim result.style == @style and result.order.habits()[role] == habit
+
+  Entry { style: @style, order: @order.swapped(@order.habits()[role], habit) }
+}
+
 // An entry for each rule of these styles. Orders that differ only in unused habits give one rule.
 pub fn entries(styles: [Style]) -> List<Entry> {
   var found = List<Entry>()

@@ -1,12 +1,22 @@
 // One collector's part in one lot: what they'll do, how far they've got, and where the player
 // spoke.
-import ./signals { Habit, Rule }
+import ./signals { Habit, Rule, Signal }
 
 // What the timeline says about one gesture. The first three are for practice, and the rest for the
 // sale.
 pub type Verdict = unmarked | bid | no_bid | caught | missed | wrong_call
 
 pub data Beat { habit: Habit, verdict: Verdict }
+
+// Whether the player was told something other than what this signal would mean.
+pub fn Beat.clashes_with(self, signal: Signal) -> Bool {
+  @verdict == (if signal.is_bid { Verdict.no_bid } else { Verdict.bid })
+}
+
+// The part that each beat would play under a rule.
+pub fn read_by(beats: [Beat], rule: Rule) -> List<Signal> {
+  rule.signals(beats.map(beat => beat.habit))
+}
 
 pub type Track {
   pub readonly script: List<Habit>,

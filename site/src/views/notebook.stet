@@ -1,5 +1,6 @@
 // The auctioneer's page of notes on one collector.
 import ../session { session }
+import ./theory { TheoryEditor }
 import ./timeline { Timeline }
 
 pub view Notebook(game: session, seat: Int) {
@@ -14,6 +15,11 @@ pub view Notebook(game: session, seat: Int) {
         if @suspect_count == 1 { "Just 1 signal fits" } else { "{@suspect_count} signals fit" }
       </p>
     </header>
-    <Timeline collector={@collector} lots={@bidder.practice_timeline()}/>
+    <Timeline
+      collector={@collector}
+      lots={@bidder.practice_timeline()}
+      reading={game.theories[seat]?.rule()}
+    />
+    <TheoryEditor game={game} seat={seat}/>
   </article>
 }

@@ -82,7 +82,7 @@ view Clerk(bidder: Bidder) {
       match @split {
         (0, _) => "Clerk: surely not a bid"
         (_, 0) => "Clerk: surely a bid"
-        (for_bid, _) => <strong>"Clerk: a bid under {for_bid} of {@total} signals"</strong>
+        (for_bid, _) => <strong>"Clerk: {for_bid} in {@total} that it's a bid"</strong>
       }
     }
   </p>

@@ -2,15 +2,21 @@
 import ../art/symbol { Symbol }
 import ../cast { Collector }
 import ../rules/practice { lot_length }
+import ../rules/signals { Rule, Signal }
 import ../rules/track { Beat, Verdict }
+import ../wording
 
-pub view Timeline(collector: Collector, lots: [List<Beat>]) {
+// If there's a `reading`, each gesture has a note of what it would mean under that rule.
+pub view Timeline(collector: Collector, lots: [List<Beat>], reading: Rule? = none) {
   <div class="timeline">
     for at, beats in lots key at {
+      meanings = reading.map(rule => track.read_by(beats, rule)) else []
       <div class="lot">
         <span class="number" aria-hidden="true">{at + 1}</span>
         <ol aria-label="Lot {at + 1}">
-          for place, beat in beats key place { <Cell collector={collector} beat={beat}/> }
+          for place, beat in beats key place {
+            <Cell collector={collector} beat={beat} signal={meanings.get(place)}/>
+          }
           for _ in beats.size..lot_length { <li class="to-come" aria-hidden="true"></li> }
         </ol>
       </div>
@@ -18,12 +24,21 @@ pub view Timeline(collector: Collector, lots: [List<Beat>]) {
   </div>
 }
 
-view Cell(collector: Collector, beat: Beat) {
+view Cell(collector: Collector, beat: Beat, signal: Signal?) {
   live gesture = collector.gesture(beat.habit)
 
   <li class="beat {beat.verdict.name}" data-tip={@gesture.label}>
     <Symbol gesture={@gesture}/>
     if beat.verdict != :unmarked { <b>{tag(beat.verdict)}</b> }
+    if signal is some(meaning) {
+      <i class.for-bid={meaning.is_bid} class.clash={beat.clashes_with(meaning)}>
+        if beat.clashes_with(meaning) {
+          if meaning.is_bid { "bid?" } else { "no?" }
+        } else {
+          {wording.note(meaning)}
+        }
+      </i>
+    }
   </li>
 }
 

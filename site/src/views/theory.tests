@@ -1,0 +1,45 @@
+import test_tabs { css, open_tab }
+import ../playing { address, bagshot, choose_role, choose_style, notebook, open_attic, rao, step }
+
+with test_tabs
+
+test "a theory is penciled under the gestures, and judged against the answers" {
+  tab = open_attic()
+  step(tab, 6)
+  address(tab, rao)
+  expect tab.texts(notebook(rao, ".styles button")) == ["Plain 1", "Next 1", "Delayed 1"]
+
+  choose_style(tab, rao, 1)
+  expect tab.texts(notebook(rao, ".sentence")) == ["Bids with every glasses fold."]
+  expect tab.texts(notebook(rao, ".beat i")) == ["", "bid", "bid"]
+  expect tab.texts(notebook(rao, ".judgment")) == ["Fits so far, along with 2 others."]
+  expect tab.count(notebook(bagshot, ".sentence")) == 0
+
+  step(tab, 2)
+  address(tab, rao)
+  expect tab.texts(notebook(rao, ".beat i")) == ["", "bid", "bid", "no?"]
+  expect tab.texts(notebook(rao, ".judgment")) == ["Clashes with 1 answer."]
+  expect tab.texts(notebook(rao, ".ruled-out")) == ["Plain 0", "Delayed 0"]
+
+  choose_style(tab, rao, 2)
+  expect tab.texts(notebook(rao, ".beat i")) == ["", "arm", "bid+arm", "bid"]
+  expect tab.texts(notebook(rao, ".judgment")) == ["That's it. Nothing else fits."]
+  choose_role(tab, rao, "Cue: yawn")
+  expect tab.texts(notebook(rao, ".judgment")) == ["Clashes with 2 answers."]
+
+  choose_style(tab, rao, 2)
+  expect tab.count(notebook(rao, ".beat i")) == 0
+}
+
+test "the right theory gets no special treatment before the answers single it out" {
+  tab = open_attic()
+  choose_style(tab, rao, 2)
+  expect tab.texts(css(".judgment")) == ["Fits so far, along with 11 others."]
+}
+
+test "giving one gesture a second role makes the two roles trade" {
+  tab = open_tab("/?evening=manor&seed=1")
+  choose_style(tab, bagshot, 5)
+  choose_role(tab, bagshot, "Sign: ear scratch")
+  expect tab.texts(css(".sentence")) == ["Arms with a cough, then bids with the next ear scratch."]
+}

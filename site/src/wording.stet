@@ -1,0 +1,62 @@
+// How rules and signals are put to the player.
+import ./cast { Collector }
+import ./rules/book { Style }
+import ./rules/signals { Habit, Rule, Signal }
+
+pub table style_name(style: Style) -> Str {
+  :plain       => "Plain"
+  :following   => "Next"
+  :delayed     => "Delayed"
+  :alternate   => "Decoy"
+  :armed       => "Armed"
+  :covered     => "Vetoed"
+  :cancellable => "Canceled"
+  :disguised   => "Disguised"
+}
+
+// What each of a style's habits does, in the order that the style takes them.
+pub table role_names(style: Style) -> List<Str> {
+  :plain or :alternate   => ["Sign"]
+  :following or :delayed => ["Cue"]
+  :armed                 => ["Arms", "Sign"]
+  :covered               => ["Sign", "Veto"]
+  :cancellable           => ["Arms", "Sign", "Cancels"]
+  :disguised             => ["Sign", "Mask", "Stand-in"]
+}
+
+pub fn sentence(rule: Rule, collector: Collector) -> Text {
+  match rule {
+    :plain(sign) => "Bids with every {name(sign, collector)}."
+    :following(cue) => "Bids with the gesture right after {one(cue, collector)}."
+    :delayed(cue) => "Bids with the second gesture after {one(cue, collector)}."
+    :alternate(sign) => "Bids with every second {name(sign, collector)}. The others are decoys."
+    :armed(arm, sign) =>
+      "Arms with {one(arm, collector)}, then bids with the next {name(sign, collector)}."
+    :covered(sign, cover) =>
+      "Bids with every {name(sign, collector)}, except right after {one(cover, collector)}."
+    :cancellable(arm, sign, cancel) =>
+      "Arms with {one(arm, collector)}, then bids with the next {name(sign, collector)}, "
+        + "unless {one(cancel, collector)} cancels it first."
+    :disguised(sign, mask, stand_in) => "Bids with every {name(sign, collector)}, or while masked, with every {name(stand_in, collector)} instead. "
+      + "Each {name(mask, collector)} puts the mask on or takes it off."
+  }
+}
+
+fn name(habit: Habit, collector: Collector) -> Str { collector.gesture(habit).label }
+
+fn one(habit: Habit, collector: Collector) -> Text {
+  "{collector.gesture(habit).article} {name(habit, collector)}"
+}
+
+// The note that's penciled under a gesture.
+pub table note(signal: Signal) -> Str {
+  :fidget                => ""
+  :bid or :disguised_bid => "bid"
+  :arm                   => "arm"
+  :bid_and_arm           => "bid+arm"
+  :decoy                 => "decoy"
+  :cancel                => "cancel"
+  :canceled_bid          => "void"
+  :mask                  => "mask"
+  :unmask                => "unmask"
+}
