@@ -28,6 +28,7 @@
 
 body { background: var(--floor); color: var(--cream) }
 
+:where(:is(h1, h2, h3, p):not(dialog *)) { margin: 0 }
 h1, h2, h3 { font-family: var(--font-heading); letter-spacing: 0 }
 
 .paper { border-radius: .4rem; background: var(--paper); color: var(--ink); --ring: var(--theory); box-shadow: 0 3px 12px #0009 }

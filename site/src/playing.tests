@@ -6,6 +6,9 @@ import test_tabs { BrowserTab, css, open_tab }
 //   cough, hat, cough, ear, watch, EAR, cough, HAT.
 // - Professor Rao bids with the gesture right after a glasses fold:
 //   tie, glasses, GLASSES, NOSE, yawn, yawn, yawn, nose.
+// If the sale is opened after that lot, Rao goes first in two lots and Bagshot in the third.
+// - Bagshot bids with gestures 3, 7 and 8, then 4 and 6, and then 3, 5 and 8.
+// - Rao bids with gestures 4 and 5, then 4, 5 and 7, and then 4 and 5.
 pub const attic = "/?evening=attic&seed=1"
 
 pub const bagshot = 0
@@ -41,4 +44,19 @@ pub fn choose_style(tab: BrowserTab, seat: Int, place: Int) {
 
 pub fn choose_role(tab: BrowserTab, seat: Int, label: Str) {
   tab.click(notebook(seat, "[aria-label='{label}']"))
+}
+
+// Sits through one practice lot without a question, and opens the sale.
+pub fn skip_to_sale(tab: BrowserTab) {
+  while not tab.is_disabled("Step") { tab.click("Step") }
+  tab.click("Open the sale")
+  tab.click("Open it")
+}
+
+// Steps through a lot of the sale to its hammer, and calls whoever moves at each of these turns.
+pub fn sell_lot(tab: BrowserTab, turns: [Int]) {
+  for turn in 1..=19 {
+    tab.click("Step")
+    if turns.has(turn) { tab.click(css(".moving .address")) }
+  }
 }

@@ -1,9 +1,12 @@
 // The state of the evening that's being played, and the clock that moves it along.
 import tab
+import widgets/dialog
 import ./cast
+import ./catalog { pounds }
 import ./rules/book { Entry, Style }
 import ./rules/evening { Evening, Move }
 import ./rules/programme { Programme }
+import ./rules/score
 
 pub table Pace | label: Str | turn: Duration {
   gentle       | "Gentle"   | 3200ms
@@ -17,6 +20,17 @@ pub helper session(programme: Programme, seed: u32) {
   pub var is_running = false
   pub var pace = Pace.steady
   pub live collectors = cast.invite(programme.seat_count, seed)
+  pub live items = catalog.choose(seed)
+  pub live is_sale = @evening.stage == :sale
+
+  // These describe the lot that's up, and only mean something during the sale.
+  pub live item = @items.get(@evening.lot_number - 1) else @items[0]
+  pub live price = @item.price(score.of_lot(@evening.bidders, @evening.lot_number).caught)
+
+  pub live outcome: Text = match @evening.buyers.last() {
+    some(some(seat)) => "Sold to {@collectors[seat].title} for {pounds(@price)}!"
+    else => "Unsold. You caught no bids."
+  }
 
   // The room waits while the tab is hidden, so no bid goes by unseen.
   task keep_time {
@@ -45,13 +59,34 @@ pub helper session(programme: Programme, seed: u32) {
 
   pub fn set_pace(chosen: Pace) { @pace = chosen }
 
-  // A question stops the room.
+  // A question stops the room, but the sale waits for nobody.
   pub fn address(seat: Int) {
-    @is_running = false
+    if not @is_sale { @is_running = false }
     play(:address(seat))
   }
 
   pub fn next_lot() { play(:next_lot) }
+
+  pub action open_sale() {
+    skip if running
+
+    if not @evening.allows(:open_sale) { return }
+    @is_running = false
+    if @evening.has_more_to_learn() {
+      detail = "More than one signal still fits somebody, and there are no questions once the sale is open."
+      if not await dialog.confirm(
+        "Open the sale already?",
+        detail: detail,
+        accept: "Open it",
+        decline: "Keep practicing",
+      ) {
+        return
+      }
+    }
+
+    play(:open_sale)
+    Window.focus("play")
+  }
 
   pub fn set_theory(seat: Int, theory: Entry?) { @theories[seat] = theory }
 

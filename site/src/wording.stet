@@ -1,6 +1,7 @@
 // How rules and signals are put to the player.
 import ./cast { Collector }
 import ./rules/book { Style }
+import ./rules/score { Score }
 import ./rules/signals { Habit, Rule, Signal }
 
 pub table style_name(style: Style) -> Str {
@@ -59,4 +60,8 @@ pub table note(signal: Signal) -> Str {
   :canceled_bid          => "void"
   :mask                  => "mask"
   :unmask                => "unmask"
+}
+
+pub fn tally(score: Score) -> Text {
+  "{score.caught} caught · {score.missed} missed · {score.wrong_calls} wrong"
 }

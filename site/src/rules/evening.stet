@@ -57,6 +57,13 @@ pub fn Evening.is_lot_over(self) -> Bool {
   @turns_taken >= @turns.size + (if @stage == :practice { 0 } else { hammer_turns })
 }
 
+// Whether another practice lot could narrow down anybody's suspects.
+pub fn Evening.has_more_to_learn(self) -> Bool {
+  @stage == :practice
+    and @lot_number < most_practice_lots
+    and @bidders.any(bidder => bidder.patience > 0 and bidder.suspects().size > 1)
+}
+
 pub fn Evening.allows(self, move: Move) -> Bool {
   match move {
     :advance => not @is_lot_over()

@@ -13,12 +13,17 @@
   box-shadow: 0 -6px 18px #0008;
 }
 
-h2 { font-size: 1.05rem }
+.lot { display: flex; align-items: center; gap: .7rem }
+.lot :global(.antique) { flex: none; width: 3.2rem }
+h2 { font-size: 1.15rem; line-height: 1.3 }
+.price { display: inline-block; color: var(--brass); animation: raise .5s }
 .lot p { font-size: .88rem; color: var(--faded) }
 .transport, .onward { display: flex; gap: .5rem }
 .onward { justify-content: end }
-.play { min-width: 6.5rem }
+#play { min-width: 6.5rem }
 select { width: auto }
+
+@keyframes raise { 30% { scale: 1.4 } }
 
 @media (max-width: 900px) {
   .desk { grid-template-columns: 100%; gap: .4rem; padding: .45rem .6rem }

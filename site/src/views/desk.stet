@@ -1,20 +1,28 @@
 // The auctioneer's desk, which says where the lot has got to and has the controls that run it.
 import icons { Icon }
-import ../rules/evening { most_practice_lots }
+import ../art/antique { Antique }
+import ../catalog { pounds }
+import ../rules/evening { most_practice_lots, sale_lot_count }
 import ../session { Pace, session }
 
 pub view Desk(game: session) {
   <section class="desk" aria-label="The auctioneer's desk">
     <div class="lot">
-      <h2>"Practice lot {game.evening.lot_number} of {most_practice_lots}"</h2>
-      <p role="status">{narration(game)}</p>
+      if game.is_sale { <Antique item={game.item}/> }
+      <div>
+        <h2>
+          if game.is_sale {
+            "Lot {game.evening.lot_number} of {sale_lot_count} at "
+            <span class="price" key={game.price}>{pounds(game.price)}</span>
+          } else {
+            "Practice lot {game.evening.lot_number} of {most_practice_lots}"
+          }
+        </h2>
+        <p role="status">{narration(game)}</p>
+      </div>
     </div>
     <Transport game={game}/>
-    <div class="onward">
-      <button aria-disabled={not game.evening.allows(:next_lot)} on.click={game.next_lot()}>
-        "Next lot"
-      </button>
-    </div>
+    <Onward game={game}/>
   </section>
 }
 
@@ -23,16 +31,13 @@ view Transport(game: session) {
 
   <div class="transport">
     <button
-      class="play"
+      id="play"
       class.primary={not @is_over}
       aria-disabled={@is_over}
       on.click={game.toggle()}
     >
-      if game.is_running {
-        <Icon name={icons.pause}/>"Pause"
-      } else {
-        <Icon name={icons.play}/>"Play"
-      }
+      <Icon name={if game.is_running { icons.pause } else { icons.play }}/>
+      if game.is_running { "Pause" } else { "Play" }
     </button>
     <button aria-disabled={@is_over} on.click={game.step()}>
       <Icon name={icons.step_forward}/>"Step"
@@ -43,10 +48,47 @@ view Transport(game: session) {
   </div>
 }
 
+view Onward(game: session) {
+  live can_go_on = game.evening.allows(:next_lot)
+  live can_open = game.evening.allows(:open_sale)
+  live suggests_sale =
+    @can_open and game.evening.is_lot_over() and not game.evening.has_more_to_learn()
+
+  <div class="onward">
+    <button
+      class.primary={@can_go_on and not @suggests_sale}
+      aria-disabled={not @can_go_on}
+      on.click={game.next_lot()}
+    >
+      if game.is_sale and game.evening.lot_number == sale_lot_count {
+        "See the results"
+      } else {
+        "Next lot"
+      }
+    </button>
+    if not game.is_sale {
+      <button
+        class.primary={@suggests_sale}
+        aria-disabled={not @can_open}
+        on.click={game.open_sale()}
+      >
+        <Icon name={icons.gavel}/>"Open the sale"
+      </button>
+    }
+  </div>
+}
+
 fn narration(game: session) -> Text {
-  :gesture(seat) = game.evening.scene() else return "Press Play, and watch them closely."
-  collector = game.collectors[seat]
-  beat = game.evening.bidders[seat].current_beats().last() else return ""
-  ending = if game.evening.is_lot_over() { " That ends the lot." } else { "" }
-  "{collector.title}: {collector.gesture(beat.habit).label}.{ending}"
+  match game.evening.scene() {
+    :waiting => "Press Play, and watch them closely."
+    :going_once => "Going once…"
+    :going_twice => "Going twice…"
+    :sold => game.outcome
+    :gesture(seat) => {
+      collector = game.collectors[seat]
+      beat = game.evening.bidders[seat].current_beats().last() else return ""
+      ending = if game.evening.is_lot_over() { " That ends the lot." } else { "" }
+      "{collector.title}: {collector.gesture(beat.habit).label}.{ending}"
+    }
+  }
 }

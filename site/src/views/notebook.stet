@@ -1,5 +1,8 @@
 // The auctioneer's page of notes on one collector.
+import ../rules/score
 import ../session { session }
+import ../wording
+import ./crib { Crib }
 import ./theory { TheoryEditor }
 import ./timeline { Timeline }
 
@@ -11,15 +14,44 @@ pub view Notebook(game: session, seat: Int) {
   <article class="paper notebook" aria-label="Notes on {@collector.title}">
     <header>
       <h3>{@collector.title}</h3>
-      <p class="fitting" class.solved={@suspect_count == 1}>
-        if @suspect_count == 1 { "Just 1 signal fits" } else { "{@suspect_count} signals fit" }
-      </p>
+      if game.is_sale {
+        <p class="tally">{wording.tally(score.of_sale([@bidder]))}</p>
+      } else {
+        <p class="fitting" class.solved={@suspect_count == 1}>
+          if @suspect_count == 1 { "Just 1 signal fits" } else { "{@suspect_count} signals fit" }
+        </p>
+      }
     </header>
-    <Timeline
-      collector={@collector}
-      lots={@bidder.practice_timeline()}
-      reading={game.theories[seat]?.rule()}
-    />
-    <TheoryEditor game={game} seat={seat}/>
+    if game.is_sale {
+      <SaleNotes game={game} seat={seat}/>
+      <details><summary>"Practice notes"</summary><PracticeNotes game={game} seat={seat}/></details>
+    } else {
+      <PracticeNotes game={game} seat={seat}/>
+    }
   </article>
+}
+
+view PracticeNotes(game: session, seat: Int) {
+  <Timeline
+    collector={game.collectors[seat]}
+    lots={game.evening.bidders[seat].practice_timeline()}
+    reading={game.theories[seat]?.rule()}
+  />
+  <TheoryEditor game={game} seat={seat}/>
+}
+
+// The theory isn't penciled in here, since applying it on the spot is the player's job.
+view SaleNotes(game: session, seat: Int) {
+  <div class="sale">
+    <Timeline
+      collector={game.collectors[seat]}
+      lots={[game.evening.bidders[seat].current_beats()]}
+      first_number={game.evening.lot_number}
+    />
+    if game.theories[seat] is some(theory) {
+      <Crib entry={theory} collector={game.collectors[seat]}/>
+    } else {
+      <p class="no-theory">"You have no theory. Trust your eye!"</p>
+    }
+  </div>
 }

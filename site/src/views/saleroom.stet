@@ -1,10 +1,12 @@
 // The screen for one evening.
+import widgets/dialog
 import widgets/tooltips
 import ../art/wall { Sconce, Wall }
 import ../rules/programme { Programme }
 import ../session { session }
 import ./desk { Desk }
 import ./notebook { Notebook }
+import ./placard { Placard }
 import ./seat { Seat }
 
 pub view Saleroom(programme: Programme, seed: u32) {
@@ -19,11 +21,13 @@ pub view Saleroom(programme: Programme, seed: u32) {
       <div class="seats">
         for seat in 0..programme.seat_count { <Seat game={@game} seat={seat}/> }
       </div>
+      if @game.is_sale { <Placard game={@game}/> }
     </section>
     <section class="notebooks" aria-label="Your notes">
       for seat in 0..programme.seat_count { <Notebook game={@game} seat={seat}/> }
     </section>
     <Desk game={@game}/>
+    <dialog.ConfirmDialog/>
     <tooltips.Tooltips/>
   </main>
 }

@@ -54,7 +54,7 @@
   gap: .45rem .5rem;
   padding: .55rem 1rem;
 }
-.plate > :nth-child(n + 3) { grid-column: 1 / -1 }
+.address, .clerk, .plate:not(:has(.patience)) h2 { justify-self: center; grid-column: 1 / -1 }
 h2 { font-size: 1.15rem; color: var(--cream) }
 
 .patience { display: grid; justify-items: end; gap: 2px; font-size: .75rem; line-height: 1; color: var(--faded) }

@@ -9,17 +9,23 @@ import ../session { session }
 pub view Seat(game: session, seat: Int) {
   live collector = game.collectors[seat]
   live bidder = game.evening.bidders[seat]
-  live latest = @bidder.current_beats().last()
+  live beats = @bidder.current_beats()
+  live latest = @beats.last()
   live gesture = @latest.map(beat => @collector.gesture(beat.habit))
   live verdict = @latest?.verdict else :unmarked
   live is_moving = game.evening.scene() == :gesture(seat)
+
+  // A missed bid comes to light as the collector makes their next gesture.
+  live has_just_missed = @is_moving and @beats.get(@beats.size - 2)?.verdict == :missed
+  live reaction = if @verdict == :unmarked and @has_just_missed { Verdict.missed } else { @verdict }
+  live label = if game.is_sale { sale_prompt(@verdict) } else { practice_prompt(@bidder, @verdict) }
 
   <div class="seat" class.moving={@is_moving}>
     <div class="portrait">
       <Figure
         collector={@collector}
         gesture={if @is_moving { @gesture } else { none }}
-        mood={mood(@verdict)}
+        mood={mood(@reaction)}
       />
       if @gesture is some(gesture) {
         <p class="latest">
@@ -27,34 +33,50 @@ pub view Seat(game: session, seat: Int) {
         </p>
       }
       <div role="status">
-        if mood(@verdict) != :calm {
-          <p class="speech {mood(@verdict).name}">{@collector.reply(@verdict == :bid)}</p>
+        if mood(@reaction) != :calm {
+          <p class="speech {mood(@reaction).name}">{speech(@collector, @reaction)}</p>
         }
       </div>
     </div>
     <div class="plate">
       <h2>{@collector.title}</h2>
-      <Patience left={@bidder.patience} full={game.evening.programme.patience}/>
+      if not game.is_sale {
+        <Patience left={@bidder.patience} full={game.evening.programme.patience}/>
+      }
       <button
         class="address"
-        aria-label="{prompt(@bidder, @verdict)} {@collector.title}"
+        aria-label="{@label} {@collector.title}"
         aria-disabled={not game.evening.allows(:address(seat))}
         on.click={game.address(seat)}
       >
-        {prompt(@bidder, @verdict)}
+        {@label}
       </button>
-      if game.evening.programme.has_clerk { <Clerk bidder={@bidder}/> }
+      if game.evening.programme.has_clerk and not game.is_sale { <Clerk bidder={@bidder}/> }
     </div>
   </div>
 }
 
 table mood(verdict: Verdict) -> Mood {
-  :bid    => :pleased
-  :no_bid => :cross
-  else    => :calm
+  :unmarked       => :calm
+  :bid or :caught => :pleased
+  else            => :cross
 }
 
-fn prompt(bidder: Bidder, verdict: Verdict) -> Str {
+fn speech(collector: Collector, verdict: Verdict) -> Str {
+  if verdict == :missed {
+    "You missed my last bid!"
+  } else {
+    collector.reply(verdict is :bid | :caught)
+  }
+}
+
+table sale_prompt(verdict: Verdict) -> Str {
+  :caught     => "Bid taken."
+  :wrong_call => "That was no bid."
+  else        => "Take the bid!"
+}
+
+fn practice_prompt(bidder: Bidder, verdict: Verdict) -> Str {
   if verdict == :bid { return "That was a bid." }
   if verdict == :no_bid { return "That was no bid." }
   if bidder.patience == 0 { return "Out of patience." }

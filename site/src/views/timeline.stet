@@ -7,13 +7,18 @@ import ../rules/track { Beat, Verdict }
 import ../wording
 
 // If there's a `reading`, each gesture has a note of what it would mean under that rule.
-pub view Timeline(collector: Collector, lots: [List<Beat>], reading: Rule? = none) {
+pub view Timeline(
+  collector: Collector,
+  lots: [List<Beat>],
+  reading: Rule? = none,
+  first_number: Int = 1,
+) {
   <div class="timeline">
     for at, beats in lots key at {
       meanings = reading.map(rule => track.read_by(beats, rule)) else []
       <div class="lot">
-        <span class="number" aria-hidden="true">{at + 1}</span>
-        <ol aria-label="Lot {at + 1}">
+        <span class="number" aria-hidden="true">{first_number + at}</span>
+        <ol aria-label="Lot {first_number + at}">
           for place, beat in beats key place {
             <Cell collector={collector} beat={beat} signal={meanings.get(place)}/>
           }

@@ -1,0 +1,22 @@
+// What's for sale. Prices are in pounds.
+import random
+import ./rules/evening { sale_lot_count }
+
+pub table Item | title: Str                   | opening: Int | raise: Int {
+  pike         | "A pike with a grudge"       | 40           | 15
+  vase         | "A vase, nearly Ming"        | 300          | 75
+  clock        | "A clock, right twice daily" | 120          | 30
+  portrait     | "Somebody's great-aunt"      | 200          | 50
+  globe        | "A globe, largely guesswork" | 150          | 40
+  gramophone   | "A haunted gramophone"       | 90           | 25
+}
+
+// Only a bid that was caught raises the price.
+pub fn Item.price(self, caught: Int) -> Int { @opening + caught * @raise }
+
+pub fn choose(seed: u32) -> List<Item> {
+  var rng = random.stream(seed, 2)
+  rng.sample(Item.all, sale_lot_count)
+}
+
+pub fn pounds(amount: Int) -> Text { "£{amount.with_commas()}" }

@@ -1,0 +1,28 @@
+.placard, .call { position: absolute; z-index: 3; left: 50%; translate: -50% -50%; pointer-events: none; animation: rise .3s }
+
+.placard {
+  top: calc(var(--portrait-height) / 2);
+  display: flex;
+  align-items: center;
+  gap: 1rem;
+  width: min(29rem, 94%);
+  padding: .9rem 1.2rem;
+  outline: 3px double var(--old-brass);
+  outline-offset: -7px;
+}
+.placard :global(.antique) { flex: none; width: min(7.5rem, 22vw) }
+small { color: var(--pencil); letter-spacing: .12em; text-transform: uppercase }
+h2 { margin-bottom: .3rem; font-size: clamp(1.1rem, 4vw, 1.5rem); line-height: 1.15 }
+strong { color: var(--no); font: italic 700 1.15rem/1.2 var(--font-heading) }
+
+.call {
+  top: calc(var(--portrait-height) - 1.4rem);
+  padding: .1rem 1.4rem;
+  border-radius: 2rem;
+  background: var(--paper);
+  color: var(--ink);
+  font: italic 700 1.5rem var(--font-heading);
+  white-space: nowrap;
+}
+
+@keyframes rise { from { opacity: 0; scale: .85 } }
