@@ -1,6 +1,8 @@
 // What's for sale. Prices are in pounds.
 import random
+import ./rules/bidder { Bidder }
 import ./rules/evening { sale_lot_count }
+import ./rules/score
 
 pub table Item | title: Str                   | opening: Int | raise: Int {
   pike         | "A pike with a grudge"       | 40           | 15
@@ -13,6 +15,17 @@ pub table Item | title: Str                   | opening: Int | raise: Int {
 
 // Only a bid that was caught raises the price.
 pub fn Item.price(self, caught: Int) -> Int { @opening + caught * @raise }
+
+// What the lots fetched in all. One with no bid caught goes unsold.
+pub fn takings(items: [Item], bidders: [Bidder]) -> Int {
+  var total = 0
+  for at, item in items {
+    caught = score.of_lot(bidders, at + 1).caught
+    if caught > 0 { total += item.price(caught) }
+  }
+
+  total
+}
 
 pub fn choose(seed: u32) -> List<Item> {
   var rng = random.stream(seed, 2)

@@ -60,3 +60,13 @@ pub fn sell_lot(tab: BrowserTab, turns: [Int]) {
     if turns.has(turn) { tab.click(css(".moving .address")) }
   }
 }
+
+// The turns of the attic's three lots at which a bid stands.
+pub const every_bid: List<List<Int>> = [[6, 7, 9, 14, 16], [7, 8, 9, 12, 13], [5, 8, 9, 10, 15]]
+
+pub fn sell_lots(tab: BrowserTab, lots: [List<Int>]) {
+  for at, turns in lots {
+    sell_lot(tab, turns)
+    tab.click(if at == 2 { "See the results" } else { "Next lot" })
+  }
+}

@@ -7,27 +7,36 @@ import ../session { session }
 import ./desk { Desk }
 import ./notebook { Notebook }
 import ./placard { Placard }
+import ./results { Results }
 import ./seat { Seat }
 
 pub view Saleroom(programme: Programme, seed: u32) {
   live game = session(programme, seed)
 
   <main class="saleroom {programme.name}">
-    <section class="room" aria-label="The room">
-      <Wall/>
-      <div class="lamps">
-        for _ in 0..=programme.seat_count { <Sconce/> }
-      </div>
-      <div class="seats">
-        for seat in 0..programme.seat_count { <Seat game={@game} seat={seat}/> }
-      </div>
-      if @game.is_sale { <Placard game={@game}/> }
-    </section>
-    <section class="notebooks" aria-label="Your notes">
-      for seat in 0..programme.seat_count { <Notebook game={@game} seat={seat}/> }
-    </section>
-    <Desk game={@game}/>
+    if @game.evening.stage == :over {
+      <Results game={@game}/>
+    } else {
+      <Room game={@game}/>
+      <section class="notebooks" aria-label="Your notes">
+        for seat in 0..programme.seat_count { <Notebook game={@game} seat={seat}/> }
+      </section>
+      <Desk game={@game}/>
+    }
     <dialog.ConfirmDialog/>
     <tooltips.Tooltips/>
   </main>
+}
+
+view Room(game: session) {
+  <section class="room" aria-label="The room">
+    <Wall/>
+    <div class="lamps">
+      for _ in 0..=game.collectors.size { <Sconce/> }
+    </div>
+    <div class="seats">
+      for seat in 0..game.collectors.size { <Seat game={game} seat={seat}/> }
+    </div>
+    if game.is_sale { <Placard game={game}/> }
+  </section>
 }

@@ -1,0 +1,11 @@
+// The address names the evening and its seed, so a link gives a friend the very same puzzle.
+import router
+import ./rules/programme { Programme }
+
+const seed_count = 1_000_000
+
+pub fn address(programme: Programme, seed: u32) -> Href { "/?evening={programme.name}&seed={seed}" }
+
+pub fn begin_afresh(programme: Programme) {
+  router.push(address(programme, u32(Random.below(seed_count))))
+}

@@ -1,0 +1,46 @@
+import test_tabs { css, role }
+import ../playing { bagshot, choose_style, every_bid, open_attic, rao, sell_lots, skip_to_sale }
+
+with test_tabs
+
+test "a perfect sale wins three gavels, and the takings add up" {
+  tab = open_attic()
+  skip_to_sale(tab)
+  sell_lots(tab, every_bid)
+  expect tab.is_visible(role(:img, "3 of 3 gavels"))
+
+  // That's 120 + 5 × 30, 200 + 5 × 50 and 150 + 5 × 40.
+  expect tab.texts(css("dd")) == ["15 of 15", "0", "£1,070"]
+  expect tab.texts(css(".guess")) == ["You had no theory.", "You had no theory."]
+
+  tab.click("Copy link for a friend")
+  expect (tab.copied() else "").ends_with("/?evening=attic&seed=1")
+  tab.click("Next evening")
+  expect tab.address().contains("evening=manor") and tab.is_visible("Practice lot 1 of 5")
+}
+
+test "a patchy sale shows each secret beside the player's theory, and what went wrong" {
+  tab = open_attic()
+  choose_style(tab, bagshot, 1)
+  choose_style(tab, rao, 2)
+  skip_to_sale(tab)
+  sell_lots(tab, [[1, 6, 7, 9, 14], [], [5, 8]])
+  expect tab.is_visible(role(:img, "1 of 3 gavels"))
+
+  // The second lot went unsold, so that's 120 + 4 × 30 and 150 + 2 × 40.
+  expect tab.texts(css("dd")) == ["6 of 15", "1", "£470"]
+  expect tab.texts(css(".tally"))
+    == ["3 caught · 5 missed · 0 wrong", "3 caught · 4 missed · 1 wrong"]
+  expect tab.texts(css(".crib p")) == [
+    "Bids with the second gesture after an ear scratch.",
+    "Bids with the gesture right after a glasses fold.",
+  ]
+  expect tab.texts(css(".guess"))
+    == ["You thought: Bids with every ear scratch.", "Your theory was right."]
+  expect tab.texts(css(".secret:first-child .lot:first-child i"))
+    == ["arm", "", "bid", "", "arm", "arm", "bid+arm", "bid"]
+
+  tab.click("Again, with new secrets")
+  expect tab.address().contains("evening=attic") and not tab.address().ends_with("seed=1")
+  expect tab.count(css(".beat")) == 0 and tab.count(css(".sentence")) == 0
+}
