@@ -26,6 +26,12 @@
   --no: #a82c20;
 }
 
+/* Each evening has its own wallpaper. */
+.manor { --wall: #27405c }
+.museum { --wall: #4d2a22 }
+.masque { --wall: #412a55 }
+.midnight { --wall: #171d33 }
+
 body { background: var(--floor); color: var(--cream) }
 
 :where(:is(h1, h2, h3, p):not(dialog *)) { margin: 0 }

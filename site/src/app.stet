@@ -1,7 +1,13 @@
 import ./rules/programme { Programme }
+import ./views/foyer { Foyer }
 import ./views/saleroom { Saleroom }
 
-// The address names the evening and its seed, so a link gives a friend the very same puzzle.
-view Page(evening: Programme = :attic, seed: u32 = 1) at "/" {
-  <Saleroom programme={evening} seed={seed} key="{evening.name} {seed}"/>
+view Page(evening: Programme? = none, seed: u32 = 1) at "/" {
+  if evening is some(programme) {
+    <Saleroom programme={programme} seed={seed} key="{programme.name} {seed}"/>
+  } else {
+    <Foyer/>
+  }
 }
+
+view Elsewhere() at else { <Foyer/> }

@@ -1,8 +1,25 @@
 // How rules and signals are put to the player.
 import ./cast { Collector }
 import ./rules/book { Style }
+import ./rules/programme { Programme }
 import ./rules/score { Score }
 import ./rules/signals { Habit, Rule, Signal }
+
+pub table evening_name(programme: Programme) -> Str {
+  :attic    => "The Attic Clearance"
+  :manor    => "The Manor House"
+  :museum   => "The Museum Vault"
+  :masque   => "The Masked Ball"
+  :midnight => "The Midnight Sale"
+}
+
+pub table evening_blurb(programme: Programme) -> Str {
+  :attic    => "Start here. Two collectors, and a bid that may come a gesture or two late."
+  :manor    => "Two collectors, with decoys, and gestures that arm a bid."
+  :museum   => "Three collectors, who can cancel a bid before it lands."
+  :masque   => "Three collectors, and signals that change under a disguise."
+  :midnight => "Every trick in the book, and the clerk has gone home."
+}
 
 pub table style_name(style: Style) -> Str {
   :plain       => "Plain"

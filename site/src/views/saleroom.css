@@ -1,10 +1,5 @@
 .saleroom { display: flex; flex-direction: column; min-height: 100dvh; --portrait-height: clamp(11rem, 30vh, 17rem) }
 
-.manor { --wall: #27405c }
-.museum { --wall: #4d2a22 }
-.masque { --wall: #412a55 }
-.midnight { --wall: #171d33 }
-
 .room { position: relative; background: var(--wood); box-shadow: 0 6px 18px #0008 }
 .room :global(.wall) { position: absolute; width: 100%; height: calc(var(--portrait-height) + 3px); border-bottom: 3px solid var(--old-brass) }
 

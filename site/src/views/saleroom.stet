@@ -4,16 +4,20 @@ import widgets/tooltips
 import ../art/wall { Sconce, Wall }
 import ../rules/programme { Programme }
 import ../session { session }
+import ../wording
 import ./desk { Desk }
 import ./notebook { Notebook }
 import ./placard { Placard }
 import ./results { Results }
 import ./seat { Seat }
+import ./top_bar { TopBar }
 
 pub view Saleroom(programme: Programme, seed: u32) {
   live game = session(programme, seed)
 
+  <title>"{wording.evening_name(programme)} · Was That a Bid"</title>
   <main class="saleroom {programme.name}">
+    <TopBar game={@game}/>
     if @game.evening.stage == :over {
       <Results game={@game}/>
     } else {

@@ -1,0 +1,70 @@
+// The first screen, where the player picks an evening.
+import ../art/figure { Figure }
+import ../art/wall { Wall }
+import ../cast { Collector, Gesture }
+import ../rules/programme { Programme }
+import ../rules/signals { Habit }
+import ../tickets
+import ../wording
+
+pub view Foyer() {
+  <title>"Was That a Bid"</title>
+  <main class="foyer">
+    <header>
+      <Wall/>
+      <h1>"Was That a Bid?"</h1>
+      <p>"You're the new auctioneer, and you've lost the book of secret bidding signals."</p>
+      <Crowd/>
+    </header>
+    <ol class="steps">
+      <li>
+        <b>"Watch."</b>" Run practice lots, and stop the room to ask whether a fidget was a bid."
+      </li>
+      <li>
+        <b>"Deduce."</b>
+        " Study the timeline, and work out each collector's rule before their patience runs out."
+      </li>
+      <li><b>"Sell."</b>" Run the real sale, and catch every bid as it's made."</li>
+    </ol>
+    <ol class="evenings" aria-label="Evenings">
+      for programme in Programme.all { <Ticket programme={programme}/> }
+    </ol>
+  </main>
+}
+
+view Crowd() {
+  var mover = Collector.okoye
+  var gesture: Gesture? = :nose
+
+  task fidget {
+    loop {
+      await sleep(1700ms)
+      others = Collector.all.filter(collector => collector != @mover)
+      @mover = others[Random.below(others.size)]
+      @gesture = @mover.gesture(Habit.all[Random.below(Habit.all.size)])
+    }
+  }
+
+  <div class="crowd">
+    for collector in Collector.all {
+      <Figure collector={collector} gesture={if collector == @mover { @gesture } else { none }}/>
+    }
+  </div>
+}
+
+view Ticket(programme: Programme) {
+  <li class="paper ticket {programme.name}">
+    <small>"Evening {Int(programme) + 1}"</small>
+    <h2>{wording.evening_name(programme)}</h2>
+    <p>{wording.evening_blurb(programme)}</p>
+    <footer>
+      <button
+        class.primary={programme == :attic}
+        aria-label="Begin {wording.evening_name(programme)}"
+        on.click={tickets.begin_afresh(programme)}
+      >
+        "Begin"
+      </button>
+    </footer>
+  </li>
+}
