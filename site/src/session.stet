@@ -4,21 +4,16 @@ import widgets/dialog
 import ./cast
 import ./catalog { pounds }
 import ./rules/book { Entry, Style }
-import ./rules/evening { Evening, Move }
+import ./rules/evening { Move, replay }
 import ./rules/programme { Programme }
 import ./rules/score
-
-pub table Pace | label: Str | turn: Duration {
-  gentle       | "Gentle"   | 3200ms
-  steady       | "Steady"   | 2200ms
-  brisk        | "Brisk"    | 1300ms
-}
+import ./saves
 
 pub helper session(programme: Programme, seed: u32) {
-  pub var evening = Evening(programme, seed)
-  pub var theories: List<Entry?> = List.filled(programme.seat_count, none)
+  var progress = saves.load(programme, seed)
+  pub var evening = replay(programme, seed, saves.load(programme, seed).moves)
   pub var is_running = false
-  pub var pace = Pace.steady
+
   pub live collectors = cast.invite(programme.seat_count, seed)
   pub live items = catalog.choose(seed)
   pub live is_sale = @evening.stage == :sale
@@ -37,18 +32,26 @@ pub helper session(programme: Programme, seed: u32) {
     run while @is_running and tab.visible
 
     loop {
-      await sleep(@pace.turn)
+      await sleep(saves.pace.turn)
       play(:advance)
     }
   }
 
   fn play(move: Move) {
+    if not @evening.allows(move) { return }
     @evening.play(move)
     if @evening.is_lot_over() { @is_running = false }
+
+    @progress.moves.push(move)
+    @progress.is_over = @evening.stage == :over
+    saves.save(programme, @progress)
+    if @progress.is_over {
+      saves.award(programme, score.of_sale(@evening.bidders).gavels())
+    }
   }
 
   pub fn toggle() {
-    @is_running = not @is_running
+    @is_running = not @is_running and @evening.allows(:advance)
     if @is_running { play(:advance) }
   }
 
@@ -56,8 +59,6 @@ pub helper session(programme: Programme, seed: u32) {
     @is_running = false
     play(:advance)
   }
-
-  pub fn set_pace(chosen: Pace) { @pace = chosen }
 
   // A question stops the room, but the sale waits for nobody.
   pub fn address(seat: Int) {
@@ -88,18 +89,21 @@ pub helper session(programme: Programme, seed: u32) {
     Window.focus("play")
   }
 
-  pub fn set_theory(seat: Int, theory: Entry?) { @theories[seat] = theory }
+  pub fn theory(seat: Int) -> Entry? { @progress.theories.get(seat) }
+
+  pub fn set_theory(seat: Int, entry: Entry?) {
+    if entry is some(chosen) {
+      @progress.theories[seat] = chosen
+    } else {
+      _ = @progress.theories.swap_remove(seat)
+    }
+
+    saves.save(programme, @progress)
+  }
 
   // Choosing the same style again rubs the theory out. Another style keeps its habits.
   pub fn choose_style(seat: Int, style: Style) {
-    theory = @theories[seat]
-    set_theory(
-      seat,
-      if theory?.style != style {
-        Entry { style, order: theory?.order else book.usual_order }
-      } else {
-        none
-      },
-    )
+    if theory(seat)?.style == style { return set_theory(seat, none) }
+    set_theory(seat, Entry { style, order: theory(seat)?.order else book.usual_order })
   }
 }

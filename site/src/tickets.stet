@@ -4,8 +4,8 @@ import ./rules/programme { Programme }
 
 const seed_count = 1_000_000
 
-pub fn address(programme: Programme, seed: u32) -> Href { "/?evening={programme.name}&seed={seed}" }
-
-pub fn begin_afresh(programme: Programme) {
-  router.push(address(programme, u32(Random.below(seed_count))))
+pub fn open(programme: Programme, seed: u32) {
+  router.push("/?evening={programme.name}&seed={seed}")
 }
+
+pub fn begin_afresh(programme: Programme) { open(programme, u32(Random.below(seed_count))) }

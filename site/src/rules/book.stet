@@ -1,4 +1,5 @@
 // The book of signals: the styles that a rule comes in, and every rule of each style.
+import json { Json }
 import ./signals { Habit, Rule }
 
 pub table Style | role_count: Int {
@@ -12,6 +13,8 @@ pub table Style | role_count: Int {
   disguised     | 3
 }
 
+pub Style is Json
+
 // The four habits in some order. A style gives its roles to the first few, so no habit has two.
 pub data Order { first: Habit, second: Habit, third: Habit, spare: Habit }
   where first != second
@@ -20,6 +23,8 @@ pub data Order { first: Habit, second: Habit, third: Habit, spare: Habit }
     and second != third
     and second != spare
     and third != spare
+
+pub Order is Json
 
 pub const usual_order = Order { first: :a, second: :b, third: :c, spare: :d }
 
@@ -41,6 +46,7 @@ fn swap(habit: Habit, one: Habit, other: Habit) -> Habit {
 
 // One entry in the book. Both a collector's secret and the player's theory of it are entries.
 pub data Entry { style: Style, order: Order }
+pub Entry is Json
 
 pub fn Entry.rule(self) -> Rule {
   Order { first, second, third, .. } = @order

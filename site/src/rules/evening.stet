@@ -1,5 +1,6 @@
 // A whole evening, from the first practice lot to the last hammer. Its seed and the player's moves
 // decide everything that happens.
+import json { Json }
 import random { Rng }
 import ./bidder { Bidder }
 import ./book
@@ -16,6 +17,7 @@ pub type Stage = practice | sale | over
 
 // To address a seat is to ask a question in practice, and to take a bid in the sale.
 pub type Move = advance | address(seat: Int) | next_lot | open_sale
+pub Move is Json
 
 // Where the current lot has got to.
 pub type Scene = waiting | gesture(seat: Int) | going_once | going_twice | sold
@@ -40,6 +42,12 @@ pub fn Evening.new(programme: Programme, seed: u32) -> Evening {
   bidders = programme.deal(edit rng).map(secret => Bidder(secret, copy entries, programme.patience))
   var evening = Evening { programme, bidders, rng }
   evening.begin_lot()
+  evening
+}
+
+pub fn replay(programme: Programme, seed: u32, moves: [Move]) -> Evening {
+  var evening = Evening(programme, seed)
+  for move in moves { evening.play(move) }
   evening
 }
 

@@ -1,4 +1,5 @@
 // The five evenings of the season, and how their secrets are dealt.
+import json { Json }
 import random { Rng }
 import ./book { Entry, Style }
 
@@ -10,6 +11,8 @@ pub table Programme | seat_count: Size | hardest: Style | patience: Size | has_c
   masque            | 3                | :disguised     | 14             | true
   midnight          | 3                | :disguised     | 14             | false
 }
+
+pub Programme is Json
 
 pub fn Programme.styles(self) -> List<Style> {
   Style.all.filter(style => Int(style) <= Int(@hardest))

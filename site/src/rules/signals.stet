@@ -1,8 +1,10 @@
 // What a collector's gestures mean. Nothing here knows about time, luck or the rest of the room, so
 // an answer can depend only on the rule and the gestures that are passed in.
+import json { Json }
 
 // Every collector has four habits. Which gesture each one is, such as a cough, is up to the cast.
 pub type Habit = a | b | c | d
+pub Habit is Json
 
 pub type Rule =
   | plain(sign: Habit)

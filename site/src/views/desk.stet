@@ -3,7 +3,8 @@ import icons { Icon }
 import ../art/antique { Antique }
 import ../catalog { pounds }
 import ../rules/evening { most_practice_lots, sale_lot_count }
-import ../session { Pace, session }
+import ../saves { Pace }
+import ../session { session }
 
 pub view Desk(game: session) {
   <section class="desk" aria-label="The auctioneer's desk">
@@ -42,7 +43,7 @@ view Transport(game: session) {
     <button aria-disabled={@is_over} on.click={game.step()}>
       <Icon name={icons.step_forward}/>"Step"
     </button>
-    <select aria-label="Pace" value={game.pace} on.change={game.set_pace(value)}>
+    <select aria-label="Pace" value={saves.pace} on.change={saves.set_pace(value)}>
       for pace in Pace.all { <option value={pace.name}>{pace.label}</option> }
     </select>
   </div>

@@ -16,7 +16,8 @@ li { margin: 0 }
 
 .evenings { grid-template-columns: repeat(auto-fit, minmax(12.5rem, 1fr)) }
 .ticket { display: flex; flex-direction: column; gap: .3rem; overflow: hidden; padding: 0 .9rem .9rem }
-.ticket small { margin: 0 -.9rem .4rem; padding: .4rem .9rem; background: var(--wall); color: var(--cream); font-size: .72rem; letter-spacing: .12em; text-transform: uppercase }
+.stub { display: flex; justify-content: space-between; align-items: center; height: 2.1rem; margin: 0 -.9rem .4rem; padding: 0 .9rem; background: var(--wall); color: var(--cream); font-size: .8rem }
+small { color: inherit; font-size: .72rem; letter-spacing: .12em; text-transform: uppercase }
 h2 { font-size: 1.2rem; line-height: 1.15 }
 .ticket p { flex: 1; color: var(--pencil); font-size: .88rem; line-height: 1.35 }
 footer { display: flex; gap: .4rem; margin-top: .5rem }

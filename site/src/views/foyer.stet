@@ -4,8 +4,10 @@ import ../art/wall { Wall }
 import ../cast { Collector, Gesture }
 import ../rules/programme { Programme }
 import ../rules/signals { Habit }
+import ../saves
 import ../tickets
 import ../wording
+import ./gavels { Gavels }
 
 pub view Foyer() {
   <title>"Was That a Bid"</title>
@@ -53,18 +55,38 @@ view Crowd() {
 }
 
 view Ticket(programme: Programme) {
+  live name = wording.evening_name(programme)
+  live unfinished = saves.unfinished(programme)
+  live is_up_next = Programme.all.first_where(it => saves.best(it) is none) == programme
+
   <li class="paper ticket {programme.name}">
-    <small>"Evening {Int(programme) + 1}"</small>
-    <h2>{wording.evening_name(programme)}</h2>
+    <div class="stub">
+      <small>"Evening {Int(programme) + 1}"</small>
+      if saves.best(programme) is some(best) { <Gavels count={best}/> }
+    </div>
+    <h2>{@name}</h2>
     <p>{wording.evening_blurb(programme)}</p>
     <footer>
-      <button
-        class.primary={programme == :attic}
-        aria-label="Begin {wording.evening_name(programme)}"
-        on.click={tickets.begin_afresh(programme)}
-      >
-        "Begin"
-      </button>
+      if @unfinished is some(seed) {
+        <button
+          class="primary"
+          aria-label="Resume {@name}"
+          on.click={tickets.open(programme, seed)}
+        >
+          "Resume"
+        </button>
+        <button aria-label="Restart {@name}" on.click={tickets.begin_afresh(programme)}>
+          "Restart"
+        </button>
+      } else {
+        <button
+          class.primary={@is_up_next}
+          aria-label="Begin {@name}"
+          on.click={tickets.begin_afresh(programme)}
+        >
+          "Begin"
+        </button>
+      }
     </footer>
   </li>
 }

@@ -35,7 +35,7 @@ view PracticeNotes(game: session, seat: Int) {
   <Timeline
     collector={game.collectors[seat]}
     lots={game.evening.bidders[seat].practice_timeline()}
-    reading={game.theories[seat]?.rule()}
+    reading={game.theory(seat)?.rule()}
   />
   <TheoryEditor game={game} seat={seat}/>
 }
@@ -48,7 +48,7 @@ view SaleNotes(game: session, seat: Int) {
       lots={[game.evening.bidders[seat].current_beats()]}
       first_number={game.evening.lot_number}
     />
-    if game.theories[seat] is some(theory) {
+    if game.theory(seat) is some(theory) {
       <Crib entry={theory} collector={game.collectors[seat]}/>
     } else {
       <p class="no-theory">"You have no theory. Trust your eye!"</p>

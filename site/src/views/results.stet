@@ -81,7 +81,7 @@ view Secret(game: session, seat: Int) {
       <h3>{@collector.title}</h3>
       <p class="tally">{wording.tally(@own)}</p>
       <Crib entry={@bidder.secret} collector={@collector}/>
-      match game.theories[seat] {
+      match game.theory(seat) {
         none => <p class="guess">"You had no theory."</p>
         some(theory) if theory.rule() == @bidder.secret.rule() => <p class="guess right">
           "Your theory was right."

@@ -11,7 +11,7 @@ pub view TheoryEditor(game: session, seat: Int) {
   live collector = game.collectors[seat]
   live bidder = game.evening.bidders[seat]
   live suspects = @bidder.suspects()
-  live theory = game.theories[seat]
+  live theory = game.theory(seat)
 
   <div class="theory">
     <div class="styles" role="group" aria-label="Style of signal">

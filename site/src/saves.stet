@@ -1,0 +1,62 @@
+// What the browser keeps between visits.
+import json { Json }
+import storage
+import ./rules/book { Entry }
+import ./rules/evening { Move }
+import ./rules/programme { Programme }
+import ./rules/score { Gavels }
+
+// An evening is kept as its moves and played again, so no saved text can put it in a state that the
+// rules wouldn't reach.
+pub data Progress is Json {
+  seed: u32,
+  moves: List<Move> = [],
+  theories: Map<Int, Entry> = Map(),
+  is_over: Bool = false,
+}
+
+data Season is Json {
+  latest: Map<Programme, Progress> = Map(),
+  best: Map<Programme, Gavels> = Map(),
+}
+
+pub table Pace | label: Str | turn: Duration {
+  gentle       | "Gentle"   | 3200ms
+  steady       | "Steady"   | 2200ms
+  brisk        | "Brisk"    | 1300ms
+}
+
+pub Pace is Json
+
+data Settings is Json { pace: Pace = :steady }
+
+live season = storage.slot("was-that-a-bid.season", Season {})
+live settings = storage.slot("was-that-a-bid.settings", Settings {})
+
+pub live pace = @settings.value.pace
+
+pub fn set_pace(chosen: Pace) { @settings.change(it => it.pace = chosen) }
+
+pub fn best(programme: Programme) -> Gavels? { @season.value.best.get(programme) }
+
+// The seed of an evening that was left partway.
+pub fn unfinished(programme: Programme) -> u32? {
+  progress = try @season.value.latest.get(programme)
+  if progress.is_over { none } else { progress.seed }
+}
+
+pub fn load(programme: Programme, seed: u32) -> Progress {
+  if @season.value.latest.get(programme) is some(progress) and progress.seed == seed {
+    return progress
+  }
+
+  Progress { seed }
+}
+
+pub fn save(programme: Programme, progress: Progress) {
+  @season.change(it => it.latest[programme] = copy progress)
+}
+
+pub fn award(programme: Programme, gavels: Gavels) {
+  @season.change(it => it.best[programme] = max(gavels, it.best.get(programme) else 0))
+}

@@ -1,0 +1,75 @@
+import test_tabs { css, open_tab, role, wait }
+import ./playing {
+  address, attic, choose_style, every_bid, narration, open_attic, patience, rao, sell_lots,
+  skip_to_sale, step,
+}
+
+with test_tabs
+
+const season_key = "was-that-a-bid.season"
+
+test "a reload comes back paused, with the same gestures, patience, theory and pace" {
+  tab = open_attic()
+  tab.type("Pace", "gentle")
+  step(tab, 6)
+  address(tab, rao)
+  choose_style(tab, rao, 2)
+  before = tab.screen()
+  tab.reload()
+  wait(10s)
+  expect tab.screen() == before
+  expect patience(tab) == ["Patience 8", "Patience 7"] and tab.value("Pace") == "gentle"
+}
+
+test "an evening that was left running stops, and can be resumed or restarted" {
+  tab = open_attic()
+  tab.click("Play")
+  tab.click("All evenings")
+  wait(1m)
+  tab.click("Resume The Attic Clearance")
+  expect narration(tab) == "Colonel Bagshot: cough."
+  tab.click("All evenings")
+  tab.click("Restart The Attic Clearance")
+  expect tab.count(css(".beat")) == 0
+}
+
+test "the foyer keeps the best result, and points to the next evening" {
+  set_time_limit(60s)
+  tab = open_attic()
+  skip_to_sale(tab)
+  sell_lots(tab, every_bid)
+  tab.visit("/?evening=attic&seed=2")
+  skip_to_sale(tab)
+  sell_lots(tab, [[], [], []])
+  expect tab.is_visible(role(:img, "0 of 3 gavels"))
+  tab.click("All evenings")
+  expect tab.is_visible(role(:img, "3 of 3 gavels")) and tab.count(css(".gavels")) == 1
+  expect tab.attribute(css(".ticket .primary"), "aria-label") == "Begin The Manor House"
+}
+
+test "two tabs can play different evenings at once" {
+  (first, second) = (open_attic(), open_tab("/?evening=manor&seed=1"))
+  first.click("Play")
+  second.click("Play")
+  wait(5s)
+  first.reload()
+  second.reload()
+  expect first.count(css(".beat")) == 3 and second.count(css(".beat")) == 3
+}
+
+test "saved moves that the rules forbid are passed over" {
+  tab = open_tab("/")
+  moves = `["open_sale","advance",{"address":9},{"address":0},{"address":0},"next_lot"]`
+  tab.store(:local, season_key, `{"latest":[["attic",{"seed":1,"moves":` + moves + `}]]}`)
+  tab.visit(attic)
+  expect tab.is_visible("Practice lot 1 of 5") and patience(tab) == ["Patience 7", "Patience 8"]
+}
+
+test "the game goes on when its save is damaged, or can't be written" {
+  tab = open_tab("/")
+  tab.store(:local, season_key, "not json")
+  tab.visit(attic)
+  tab.set_storage_full(true)
+  step(tab, 2)
+  expect narration(tab) == "Professor Rao: tie tweak."
+}
