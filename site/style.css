@@ -39,7 +39,7 @@ h1, h2, h3 { font-family: var(--font-heading); letter-spacing: 0 }
 
 .paper { border-radius: .4rem; background: var(--paper); color: var(--ink); --ring: var(--theory); box-shadow: 0 3px 12px #0009 }
 
-button, select { border: 1px solid #7b5a32; background-color: #432a17; color: var(--cream) }
+button { border: 1px solid #7b5a32; background-color: #432a17; color: var(--cream) }
 button:hover { background-color: #553620 }
 button.primary { border-color: var(--brass); background-color: var(--brass); color: var(--ink); font-weight: 600 }
 button.primary:hover { background-color: #ffdb80 }

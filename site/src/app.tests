@@ -18,7 +18,7 @@ test "the room waits for Play, and then moves at the chosen pace until it's paus
   tab.click("Pause")
   wait(10s)
   expect narration(tab) == "Professor Rao: tie tweak."
-  tab.type("Pace", "brisk")
+  tab.click("Pace: Steady")
   tab.click("Play")
   wait(1400ms)
   expect narration(tab) == "Professor Rao: glasses fold."

@@ -35,7 +35,9 @@ live settings = storage.slot("was-that-a-bid.settings", Settings {})
 
 pub live pace = @settings.value.pace
 
-pub fn set_pace(chosen: Pace) { @settings.change(it => it.pace = chosen) }
+pub fn cycle_pace() {
+  @settings.change(it => it.pace = Pace.all[(Int(it.pace) + 1) % Pace.all.size])
+}
 
 pub fn best(programme: Programme) -> Gavels? { @season.value.best.get(programme) }
 

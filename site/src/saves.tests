@@ -10,7 +10,8 @@ const season_key = "was-that-a-bid.season"
 
 test "a reload comes back paused, with the same gestures, patience, theory and pace" {
   tab = open_attic()
-  tab.type("Pace", "gentle")
+  tab.click("Pace: Steady")
+  tab.click("Pace: Brisk")
   step(tab, 6)
   address(tab, rao)
   choose_style(tab, rao, 2)
@@ -18,7 +19,7 @@ test "a reload comes back paused, with the same gestures, patience, theory and p
   tab.reload()
   wait(10s)
   expect tab.screen() == before
-  expect patience(tab) == ["Patience 8", "Patience 7"] and tab.value("Pace") == "gentle"
+  expect patience(tab) == ["Patience 8", "Patience 7"] and tab.is_visible("Pace: Gentle")
 }
 
 test "an evening that was left running stops, and can be resumed or restarted" {

@@ -13,6 +13,7 @@ pub helper session(programme: Programme, seed: u32) {
   var progress = saves.load(programme, seed)
   pub var evening = replay(programme, seed, saves.load(programme, seed).moves)
   pub var is_running = false
+  pub var is_help_open = false
 
   pub live collectors = cast.invite(programme.seat_count, seed)
   pub live items = catalog.choose(seed)
@@ -88,6 +89,10 @@ pub helper session(programme: Programme, seed: u32) {
     play(:open_sale)
     Window.focus("play")
   }
+
+  pub fn open_help() { (@is_help_open, @is_running) = (true, false) }
+
+  pub fn close_help() { @is_help_open = false }
 
   pub fn theory(seat: Int) -> Entry? { @progress.theories.get(seat) }
 

@@ -20,8 +20,7 @@ h2 { font-size: 1.15rem; line-height: 1.3 }
 .lot p { font-size: .88rem; color: var(--faded) }
 .transport, .onward { display: flex; gap: .5rem }
 .onward { justify-content: end }
-#play { min-width: 6.5rem }
-select { width: auto }
+#play, #pace { min-width: 6.2rem }
 
 @keyframes raise { 30% { scale: 1.4 } }
 

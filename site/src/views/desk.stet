@@ -3,7 +3,7 @@ import icons { Icon }
 import ../art/antique { Antique }
 import ../catalog { pounds }
 import ../rules/evening { most_practice_lots, sale_lot_count }
-import ../saves { Pace }
+import ../saves
 import ../session { session }
 
 pub view Desk(game: session) {
@@ -35,17 +35,24 @@ view Transport(game: session) {
       id="play"
       class.primary={not @is_over}
       aria-disabled={@is_over}
+      aria-keyshortcuts="p"
       on.click={game.toggle()}
     >
       <Icon name={if game.is_running { icons.pause } else { icons.play }}/>
       if game.is_running { "Pause" } else { "Play" }
     </button>
-    <button aria-disabled={@is_over} on.click={game.step()}>
+    <button aria-disabled={@is_over} aria-keyshortcuts="s" on.click={game.step()}>
       <Icon name={icons.step_forward}/>"Step"
     </button>
-    <select aria-label="Pace" value={saves.pace} on.change={saves.set_pace(value)}>
-      for pace in Pace.all { <option value={pace.name}>{pace.label}</option> }
-    </select>
+    // This isn't a select, which would swallow the shortcuts for as long as it had the focus.
+    <button
+      id="pace"
+      aria-label="Pace: {saves.pace.label}"
+      data-tip="Change the pace"
+      on.click={saves.cycle_pace()}
+    >
+      <Icon name={icons.gauge}/>{saves.pace.label}
+    </button>
   </div>
 }
 

@@ -1,11 +1,15 @@
 // The screen for one evening.
 import widgets/dialog
+import widgets/shortcuts
 import widgets/tooltips
 import ../art/wall { Sconce, Wall }
+import ../commands
 import ../rules/programme { Programme }
 import ../session { session }
 import ../wording
+import ./coach { Coach }
 import ./desk { Desk }
+import ./help { Help }
 import ./notebook { Notebook }
 import ./placard { Placard }
 import ./results { Results }
@@ -14,19 +18,29 @@ import ./top_bar { TopBar }
 
 pub view Saleroom(programme: Programme, seed: u32) {
   live game = session(programme, seed)
+  var listener = shortcuts.Listener()
 
   <title>"{wording.evening_name(programme)} · Was That a Bid"</title>
-  <main class="saleroom {programme.name}">
+  <main
+    class="saleroom {programme.name}"
+    on.keydown={
+      if @listener.press(event, commands.available(@game)) is some(shortcut) {
+        commands.run(@game, shortcut)
+      }
+    }
+  >
     <TopBar game={@game}/>
     if @game.evening.stage == :over {
       <Results game={@game}/>
     } else {
       <Room game={@game}/>
+      if programme == :attic and not @game.is_sale { <Coach game={@game}/> }
       <section class="notebooks" aria-label="Your notes">
         for seat in 0..programme.seat_count { <Notebook game={@game} seat={seat}/> }
       </section>
       <Desk game={@game}/>
     }
+    if @game.is_help_open { <Help game={@game}/> }
     <dialog.ConfirmDialog/>
     <tooltips.Tooltips/>
   </main>

@@ -64,6 +64,7 @@ h2 { font-size: 1.15rem; color: var(--cream) }
 
 .address { position: static; width: 100%; font-weight: 600 }
 .moving .address:not([aria-disabled="true"]) { background: var(--brass); color: var(--ink) }
+kbd { padding: 0 .35rem; border: 1px solid; border-radius: .25rem; background: none; box-shadow: none; color: inherit; font-size: .7rem; opacity: .6 }
 
 /* The whole collector can be clicked, and not only the button. */
 .address::after { content: ""; position: absolute; z-index: 2; inset: 0 }

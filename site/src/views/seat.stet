@@ -49,7 +49,7 @@ pub view Seat(game: session, seat: Int) {
         aria-disabled={not game.evening.allows(:address(seat))}
         on.click={game.address(seat)}
       >
-        {@label}
+        {@label}<kbd class="wide-only">{seat + 1}</kbd>
       </button>
       if game.evening.programme.has_clerk and not game.is_sale { <Clerk bidder={@bidder}/> }
     </div>

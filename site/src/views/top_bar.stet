@@ -12,7 +12,11 @@ pub view TopBar(game: session) {
       {wording.evening_name(game.evening.programme)}" "
       <small>{stage_name(game.evening.stage)}</small>
     </h1>
-    <div class="tools"></div>
+    <div class="tools">
+      <button class="ghost" aria-label="How to play" on.click={game.open_help()}>
+        <Icon name={icons.book_open}/><span class="wide-only">"How to play"</span>
+      </button>
+    </div>
   </header>
 }
 

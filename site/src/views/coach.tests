@@ -1,0 +1,25 @@
+import test_tabs { css }
+import ../playing { address, bagshot, choose_style, open_attic, rao, step }
+
+test "the advice follows a new player from the first gesture to the sale" with test_tabs {
+  tab = open_attic()
+  expect tab.has_text(css(".coach"), "Press Play")
+  step(tab, 6)
+  expect tab.has_text(css(".coach"), "Click a collector")
+  address(tab, rao)
+  expect tab.has_text(css(".coach"), "Keep asking")
+  step(tab, 2)
+  address(tab, rao)
+  expect tab.has_text(css(".coach"), "One signal fits Professor Rao")
+  choose_style(tab, rao, 2)
+  for turns in [3, 4] {
+    expect tab.has_text(css(".coach"), "Keep asking")
+    step(tab, turns)
+    address(tab, bagshot)
+  }
+
+  choose_style(tab, bagshot, 3)
+  expect tab.has_text(css(".coach"), "Play out this lot")
+  step(tab, 1)
+  expect tab.has_text(css(".coach"), "Open the sale when")
+}

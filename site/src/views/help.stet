@@ -1,0 +1,66 @@
+// How to play, with a worked example of each style of signal that tonight's collectors might use.
+import widgets/dialog
+import widgets/shortcuts
+import ../cast { Collector }
+import ../commands
+import ../rules/book { Entry, Style }
+import ../rules/signals { Habit }
+import ../rules/track { Beat }
+import ../session { session }
+import ../wording
+import ./timeline { Timeline }
+
+// The examples use this collector's gestures, whoever is in the room.
+const model = Collector.marsh
+
+pub view Help(game: session) {
+  <dialog.Dialog class="help" aria-label="How to play" on.close={game.close_help()}>
+    <header>
+      <h2>"How to play"</h2>
+      <button on.click={game.close_help()}>"Close"</button>
+    </header>
+    <ul>
+      <li>
+        "Each collector has one secret signal. Only their own gestures count, and every lot starts afresh."
+      </li>
+      <li>"A bid stands until that collector's next gesture, or until the hammer falls."</li>
+      <li>
+        "In practice, a question costs 1 patience, or 2 if you asked about their previous gesture too."
+      </li>
+      if game.evening.programme.has_clerk {
+        <li>
+          "The clerk counts how many of the signals that still fit would make a gesture a bid. The nearer that is to half, the more a question will tell you."
+        </li>
+      }
+      <li>
+        "In the sale, click a collector while their bid stands. A wrong call cancels out a catch, and three gavels take a perfect sale."
+      </li>
+    </ul>
+    <h3>"Tonight's styles of signal"</h3>
+    <p>"These are only examples. Any of a collector's gestures can play any part."</p>
+    <div class="examples">
+      for style in game.evening.programme.styles() { <Example style={style}/> }
+    </div>
+    <h3>"Keys"</h3>
+    <shortcuts.Sheet commands={commands.available(game)}/>
+  </dialog.Dialog>
+}
+
+view Example(style: Style) {
+  live rule = Entry { style, order: book.usual_order }.rule()
+  live beats = example(style).map(habit => Beat { habit, verdict: :unmarked })
+
+  <section class="paper">
+    <p><b>"{wording.style_name(style)}. "</b>{wording.sentence(@rule, model)}</p>
+    <Timeline collector={model} lots={[copy @beats]} reading={@rule}/>
+  </section>
+}
+
+table example(style: Style) -> [Habit; 8] {
+  :plain or :following or :delayed => [:b, :a, :c, :d, :b, :a, :d, :c]
+  :alternate                       => [:a, :b, :a, :c, :a, :d, :b, :a]
+  :armed                           => [:b, :a, :c, :b, :b, :d, :a, :b]
+  :covered                         => [:a, :c, :b, :a, :d, :b, :c, :a]
+  :cancellable                     => [:a, :d, :b, :a, :c, :b, :a, :b]
+  :disguised                       => [:a, :c, :b, :a, :c, :b, :c, :a]
+}
