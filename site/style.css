@@ -32,10 +32,14 @@
 .masque { --wall: #412a55 }
 .midnight { --wall: #171d33 }
 
+/* Whatever has the focus is scrolled clear of the desk. */
+html { scroll-padding-bottom: 6.5rem }
 body { background: var(--floor); color: var(--cream) }
 
 :where(:is(h1, h2, h3, p):not(dialog *)) { margin: 0 }
 h1, h2, h3 { font-family: var(--font-heading); letter-spacing: 0 }
+
+dialog { background: #24160d; color: var(--cream) }
 
 .paper { border-radius: .4rem; background: var(--paper); color: var(--ink); --ring: var(--theory); box-shadow: 0 3px 12px #0009 }
 

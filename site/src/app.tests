@@ -1,6 +1,7 @@
-import test_tabs { css, wait }
+import test_tabs { css, open_tab, wait }
 import ./playing {
-  address, address_button, bagshot, gestures, narration, notebook, open_attic, patience, rao, step,
+  address, address_button, bagshot, choose_style, gestures, narration, notebook, open_attic,
+  patience, rao, skip_to_sale, step,
 }
 
 with test_tabs
@@ -116,4 +117,37 @@ test "the clerk's count and the signals that fit follow the answers" {
   expect tab.texts(css(".fitting"))[rao] == "Just 1 signal fits"
   step(tab, 2)
   expect tab.texts(css(".clerk"))[rao] == "Clerk: surely not a bid"
+}
+
+test "a click on a collector's face asks them too" {
+  tab = open_attic()
+  step(tab, 2)
+  tab.point_at(css(".seat:nth-child(2)"), 200.0, 100.0)
+  tab.pointer_down()
+  wait(200ms)
+  tab.pointer_up()
+  expect patience(tab) == ["Patience 8", "Patience 7"]
+}
+
+test "on a phone, the whole sale can be followed without scrolling" {
+  set_time_limit(60s)
+  tab = open_tab("/")
+  tab.resize(390, 760)
+  expect not tab.overflows_horizontally(css("html"))
+  tab.visit("/?evening=masque&seed=5")
+  for seat in 0..3 { choose_style(tab, seat, 7) }
+  expect not tab.overflows_horizontally(css("html"))
+  skip_to_sale(tab)
+  wait(1s)
+  notes = tab.bounding_box(css(".notebook:last-child"))
+  expect tab.bounding_box(css(".room")).y >= 0.0
+  expect notes.y + notes.height <= tab.bounding_box(css(".desk")).y
+}
+
+test "clicking about at random never breaks the page" {
+  set_time_limit(120s)
+  tab = open_attic()
+  step(tab, 16)
+  tab.run_random_steps(60)
+  expect tab.count(css("main")) == 1
 }

@@ -67,7 +67,11 @@ pub helper session(programme: Programme, seed: u32) {
     play(:address(seat))
   }
 
-  pub fn next_lot() { play(:next_lot) }
+  pub fn next_lot() {
+    if not @evening.allows(:next_lot) { return }
+    play(:next_lot)
+    if @evening.stage != :over { return_to_room() }
+  }
 
   pub action open_sale() {
     skip if running
@@ -87,7 +91,7 @@ pub helper session(programme: Programme, seed: u32) {
     }
 
     play(:open_sale)
-    Window.focus("play")
+    return_to_room()
   }
 
   pub fn open_help() { (@is_help_open, @is_running) = (true, false) }
@@ -111,4 +115,10 @@ pub helper session(programme: Programme, seed: u32) {
     if theory(seat)?.style == style { return set_theory(seat, none) }
     set_theory(seat, Entry { style, order: theory(seat)?.order else book.usual_order })
   }
+}
+
+// The player may have scrolled down to their notes, and a lot is about to start.
+fn return_to_room() {
+  Window.focus("play")
+  Window.scroll_to("top-bar")
 }

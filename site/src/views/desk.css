@@ -24,7 +24,15 @@ h2 { font-size: 1.15rem; line-height: 1.3 }
 
 @keyframes raise { 30% { scale: 1.4 } }
 
+/* The ways onward share the top row, well away from a thumb that's tapping Step. */
 @media (max-width: 900px) {
-  .desk { grid-template-columns: 100%; gap: .4rem; padding: .45rem .6rem }
-  .transport > *, .onward > * { flex: 1 }
+  .desk { grid-template-columns: 1fr auto; gap: .35rem; padding: .4rem .6rem }
+  .lot { gap: .4rem }
+  .lot :global(.antique) { width: 2rem }
+  .lot p { position: absolute; width: 1px; height: 1px; overflow: hidden; clip-path: inset(50%) }
+  h2 { font-size: 1rem; line-height: 1.1 }
+  .onward { grid-area: 1 / 2; gap: .35rem }
+  .onward :global(svg) { display: none }
+  .transport { grid-column: 1 / -1; gap: .35rem }
+  .transport > * { flex: 1; min-height: 2.5rem }
 }

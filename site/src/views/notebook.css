@@ -8,3 +8,15 @@ h3 { font-size: 1rem; font-style: italic }
 .no-theory { padding: .6rem 0; color: var(--pencil); font: italic 1rem var(--font-heading); text-align: center }
 details { margin: 0; padding: 0; border: 0 }
 summary { padding: .2rem 0; color: var(--pencil); font-size: .85rem }
+
+/* On a phone, all three collectors' notes have to fit under the room during the sale. */
+@media (max-width: 600px) {
+  .notebook:has(.sale) { position: relative; padding: .25rem .6rem; --row-height: 3rem }
+  .notebook:has(.sale) header { padding: 0; border: 0 }
+  .tally, .sale :global(.crib ul), .no-theory { display: none }
+  .sale :global(.lot) { border: 0 }
+  .sale :global(.crib) { padding: 0 }
+  .sale :global(.crib p) { font-size: .9rem; line-height: 1.1 }
+  details { --row-height: 3.9rem }
+  summary { position: absolute; top: .1rem; right: .6rem; font-size: .75rem }
+}

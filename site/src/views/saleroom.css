@@ -18,4 +18,5 @@
 
 @media (max-width: 900px) {
   .saleroom { --portrait-height: 10.5rem }
+  .notebooks { gap: .4rem; padding-top: .5rem }
 }

@@ -1,8 +1,9 @@
 .seat { position: relative; display: grid; grid-template-rows: var(--portrait-height) 1fr; min-width: 0 }
 
-.portrait { position: relative; display: flex; align-items: end; justify-content: center }
+.portrait { position: relative; display: flex; align-items: end; justify-content: center; user-select: none }
+.portrait:has(+ .plate .address:not([aria-disabled="true"])) { cursor: pointer }
 .portrait :global(.figure) { position: relative; height: 96%; max-width: 100%; transition: filter .3s }
-.seat:not(.moving) :global(.figure) { filter: brightness(.8) }
+.waiting :global(.figure) { filter: brightness(.84) }
 
 /* A spotlight picks out whoever has just moved. */
 .portrait::before {
@@ -62,12 +63,9 @@ h2 { font-size: 1.15rem; color: var(--cream) }
 .pips i { width: 6px; height: 9px; border-radius: 2px; background: var(--brass); transition: background .4s }
 .pips .spent { background: #0007 }
 
-.address { position: static; width: 100%; font-weight: 600 }
+.address { width: 100%; font-weight: 600 }
 .moving .address:not([aria-disabled="true"]) { background: var(--brass); color: var(--ink) }
 kbd { padding: 0 .35rem; border: 1px solid; border-radius: .25rem; background: none; box-shadow: none; color: inherit; font-size: .7rem; opacity: .6 }
-
-/* The whole collector can be clicked, and not only the button. */
-.address::after { content: ""; position: absolute; z-index: 2; inset: 0 }
 
 .clerk { display: flex; justify-content: center; align-items: center; gap: .6rem; height: 1rem; color: #a8967a; font-size: .8rem; line-height: 1.1 }
 .clerk strong { color: var(--cream); font-weight: 500 }
@@ -84,6 +82,6 @@ kbd { padding: 0 .35rem; border: 1px solid; border-radius: .25rem; background: n
   h2 { font-size: .88rem; white-space: nowrap }
   .patience { justify-items: center }
   .pips i { width: 5px; height: 6px }
-  .clerk { flex-direction: column; justify-content: start; gap: .2rem; height: 2.2rem; font-size: .7rem; text-align: center }
+  .clerk { flex-direction: column; justify-content: start; gap: .2rem; height: 2.2rem; font-size: .7rem; text-align: center; text-wrap: balance }
   .address { min-height: 2.75rem; padding-inline: .2rem; font-size: .8rem; line-height: 1.1; white-space: normal }
 }

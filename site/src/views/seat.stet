@@ -20,8 +20,13 @@ pub view Seat(game: session, seat: Int) {
   live reaction = if @verdict == :unmarked and @has_just_missed { Verdict.missed } else { @verdict }
   live label = if game.is_sale { sale_prompt(@verdict) } else { practice_prompt(@bidder, @verdict) }
 
-  <div class="seat" class.moving={@is_moving}>
-    <div class="portrait">
+  <div
+    class="seat"
+    class.moving={@is_moving}
+    class.waiting={not @is_moving and game.evening.scene() is :gesture(_)}
+  >
+    // A click on the collector does the same as the button below, which is the keyboard's way in.
+    <div class="portrait" role="presentation" on.click={game.address(seat)}>
       <Figure
         collector={@collector}
         gesture={if @is_moving { @gesture } else { none }}

@@ -20,13 +20,6 @@ pub view TheoryEditor(game: session, seat: Int) {
         <button
           class.ruled-out={count == 0}
           aria-pressed={@theory?.style == style}
-          data-tip={
-            if count == 0 {
-              "Your answers rule this style out"
-            } else {
-              "{count} of this style still fit"
-            }
-          }
           on.click={game.choose_style(seat, style)}
         >
           <span>{wording.style_name(style)}</span>" "<small>{count}</small>
@@ -38,7 +31,9 @@ pub view TheoryEditor(game: session, seat: Int) {
       <p class="sentence">{wording.sentence(theory.rule(), @collector)}</p>
       <Judgment clash_count={@bidder.clash_count(theory.rule())} suspect_count={@suspects.size}/>
     } else {
-      <p class="hint">"Pick a style to try a theory. It's penciled in under the gestures."</p>
+      <p class="hint">
+        "The numbers say how many signals of each style still fit. Pick one to pencil in a theory."
+      </p>
     }
   </div>
 }

@@ -3,7 +3,7 @@
 .number { padding-top: 1.15rem; color: var(--pencil); font: italic .85rem var(--font-heading) }
 
 ol { display: grid; grid-template-columns: repeat(8, minmax(0, 1fr)); margin: 0; padding: 0; list-style: none }
-li { position: relative; display: grid; justify-items: center; align-content: start; height: 3.9rem; margin: 0; padding-top: .75rem }
+li { position: relative; display: grid; justify-items: center; align-content: start; height: var(--row-height, 3.9rem); margin: 0; padding-top: .75rem }
 
 .to-come::before { content: ""; width: var(--symbol-size); aspect-ratio: 1; border: 1.5px dashed var(--ruling); border-radius: 50%; box-sizing: border-box }
 .beat :global(.symbol) { outline: 2.5px solid var(--verdict, transparent); animation: arrive .25s }

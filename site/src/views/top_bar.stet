@@ -4,7 +4,7 @@ import ../session { session }
 import ../wording
 
 pub view TopBar(game: session) {
-  <header class="top-bar">
+  <header id="top-bar" class="top-bar">
     <a href="/" aria-label="All evenings">
       <Icon name={icons.chevron_left}/><span class="wide-only">"Was That a Bid?"</span>
     </a>
