@@ -130,7 +130,7 @@ test "a click on a collector's face asks them too" {
 }
 
 test "on a phone, the whole sale can be followed without scrolling" {
-  set_time_limit(60s)
+  set_time_limit(120s)
   tab = open_tab("/")
   tab.resize(390, 760)
   expect not tab.overflows_horizontally(css("html"))

@@ -1,5 +1,5 @@
 // What the page tests share.
-import test_tabs { BrowserTab, css, open_tab }
+import test_tabs { BrowserTab, css, open_blank_tab }
 
 // Two collectors take turns on this evening, and these are their secrets and first practice lots.
 // - Colonel Bagshot goes first, and bids with the second gesture after an ear scratch:
@@ -14,7 +14,15 @@ pub const attic = "/?evening=attic&seed=1"
 pub const bagshot = 0
 pub const rao = 1
 
-pub fn open_attic() -> BrowserTab { open_tab(attic) }
+// The simulated browser can't make sounds, and the real one is far slower, so most tests are muted.
+pub fn open_muted(link: Str) -> BrowserTab {
+  tab = open_blank_tab()
+  tab.store(:local, "was-that-a-bid.settings", `{"is_muted":true}`)
+  tab.visit(link)
+  tab
+}
+
+pub fn open_attic() -> BrowserTab { open_muted(attic) }
 
 pub fn step(tab: BrowserTab, times: Int) {
   for _ in 0..times { tab.click("Step") }

@@ -28,12 +28,15 @@ pub table Pace | label: Str | turn: Duration {
 
 pub Pace is Json
 
-data Settings is Json { pace: Pace = :steady }
+data Settings is Json { pace: Pace = :steady, is_muted: Bool = false }
 
 live season = storage.slot("was-that-a-bid.season", Season {})
 live settings = storage.slot("was-that-a-bid.settings", Settings {})
 
 pub live pace = @settings.value.pace
+pub live is_muted = @settings.value.is_muted
+
+pub fn toggle_sound() { @settings.change(it => it.is_muted = not it.is_muted) }
 
 pub fn cycle_pace() {
   @settings.change(it => it.pace = Pace.all[(Int(it.pace) + 1) % Pace.all.size])

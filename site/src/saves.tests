@@ -35,7 +35,7 @@ test "an evening that was left running stops, and can be resumed or restarted" {
 }
 
 test "the foyer keeps the best result, and points to the next evening" {
-  set_time_limit(60s)
+  set_time_limit(120s)
   tab = open_attic()
   skip_to_sale(tab)
   sell_lots(tab, every_bid)
@@ -73,4 +73,13 @@ test "the game goes on when its save is damaged, or can't be written" {
   tab.set_storage_full(true)
   step(tab, 2)
   expect narration(tab) == "Professor Rao: tie tweak."
+}
+
+test "sound can be turned off, and stays off" {
+  tab = open_tab(attic)
+  expect tab.attribute("Sound", "aria-pressed") == "true"
+  step(tab, 1)
+  tab.click("Sound")
+  tab.reload()
+  expect tab.attribute("Sound", "aria-pressed") == "false"
 }

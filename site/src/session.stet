@@ -4,10 +4,11 @@ import widgets/dialog
 import ./cast
 import ./catalog { pounds }
 import ./rules/book { Entry, Style }
-import ./rules/evening { Move, replay }
+import ./rules/evening { Evening, Move, replay }
 import ./rules/programme { Programme }
 import ./rules/score
 import ./saves
+import ./sound { Effect }
 
 pub helper session(programme: Programme, seed: u32) {
   var progress = saves.load(programme, seed)
@@ -42,6 +43,7 @@ pub helper session(programme: Programme, seed: u32) {
     if not @evening.allows(move) { return }
     @evening.play(move)
     if @evening.is_lot_over() { @is_running = false }
+    if effect_of(move, @evening) is some(effect) { sound.play(effect) }
 
     @progress.moves.push(move)
     @progress.is_over = @evening.stage == :over
@@ -121,4 +123,16 @@ pub helper session(programme: Programme, seed: u32) {
 fn return_to_room() {
   Window.focus("play")
   Window.scroll_to("top-bar")
+}
+
+// The sound for a move that has just been made. Every gesture sounds alike, so none is given away.
+fn effect_of(move: Move, after: Evening) -> Effect? {
+  match move {
+    :advance => if after.scene() == :sold { :hammer } else { :fidget }
+    :address(seat) => {
+      beat = try after.bidders[seat].current_beats().last()
+      if beat.verdict is :bid | :caught { :yes } else { :no }
+    }
+    :next_lot | :open_sale => none
+  }
 }

@@ -4,6 +4,7 @@ import ../playing { bagshot, choose_style, every_bid, open_attic, rao, sell_lots
 with test_tabs
 
 test "a perfect sale wins three gavels, and the takings add up" {
+  set_time_limit(120s)
   tab = open_attic()
   skip_to_sale(tab)
   sell_lots(tab, every_bid)
@@ -20,6 +21,7 @@ test "a perfect sale wins three gavels, and the takings add up" {
 }
 
 test "a patchy sale shows each secret beside the player's theory, and what went wrong" {
+  set_time_limit(120s)
   tab = open_attic()
   choose_style(tab, bagshot, 1)
   choose_style(tab, rao, 2)

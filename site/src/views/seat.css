@@ -77,7 +77,7 @@ kbd { padding: 0 .35rem; border: 1px solid; border-radius: .25rem; background: n
 @media (max-width: 900px) {
   .portrait :global(.figure) { height: 74% }
   .latest { --symbol-size: 2rem; top: .4rem; right: 0; left: 0; width: auto; display: flex; justify-content: center; align-items: center; gap: .3rem; font-size: .72rem }
-  .speech { top: auto; bottom: .3rem; left: .3rem; right: .3rem; max-width: none; padding: .3rem; border-radius: .7rem; font-size: .8rem; text-align: center }
+  .speech { top: auto; bottom: .3rem; left: .3rem; right: .3rem; width: fit-content; max-width: none; margin: auto; padding: .3rem .6rem; border-radius: .7rem; font-size: .8rem; text-align: center }
   .plate { grid-template-columns: 100%; justify-items: center; gap: .3rem; padding: .5rem .25rem }
   h2 { font-size: .88rem; white-space: nowrap }
   .patience { justify-items: center }

@@ -1,5 +1,6 @@
 import icons { Icon }
 import ../rules/evening { Stage }
+import ../saves
 import ../session { session }
 import ../wording
 
@@ -13,6 +14,14 @@ pub view TopBar(game: session) {
       <small>{stage_name(game.evening.stage)}</small>
     </h1>
     <div class="tools">
+      <button
+        class="ghost icon"
+        aria-label="Sound"
+        aria-pressed={not saves.is_muted}
+        on.click={saves.toggle_sound()}
+      >
+        <Icon name={if saves.is_muted { icons.volume_x } else { icons.volume_2 }}/>
+      </button>
       <button class="ghost" aria-label="How to play" on.click={game.open_help()}>
         <Icon name={icons.book_open}/><span class="wide-only">"How to play"</span>
       </button>
