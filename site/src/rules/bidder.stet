@@ -3,7 +3,7 @@ import random { Rng }
 import ./book { Entry }
 import ./practice
 import ./sale
-import ./signals { Rule, Signal }
+import ./signals { Habit, Rule, Signal }
 import ./track { Beat, Track }
 
 pub type Bidder {
@@ -33,6 +33,12 @@ fn was_shown(rule: Rule, lots: [Track], signal: Signal) -> Bool {
   lots.any(lot => rule.signals(lot.gestures()).has(signal))
 }
 
+// The gestures that have been made in the last of these lots.
+spec fn recorded(lots: [Track]) -> [Habit] {
+  lot = lots.last() else return []
+  lot.script[..lot.marks.size]
+}
+
 pub fn Bidder.new(secret: Entry, take book: List<Entry>, patience: Size) -> Bidder {
   require book.has(secret)
 
@@ -41,6 +47,14 @@ pub fn Bidder.new(secret: Entry, take book: List<Entry>, patience: Size) -> Bidd
 
 // Whether a rule would have given all the answers that the player has had.
 pub fn Bidder.fits(self, rule: Rule) -> Bool {
+  claim result == every lot in @practice_lots {
+    every at, is_asked in lot.marks {
+      if is_asked {
+        rule.stands(lot.script[..at + 1]) == @secret.rule().stands(lot.script[..at + 1])
+      }
+    }
+  }
+
   @practice_lots.all(lot => lot.agrees(rule, @secret.rule()))
 }
 
@@ -136,7 +150,7 @@ pub fn Bidder.can_be_asked(self) -> Bool {
 pub fn Bidder.ask(edit self) -> Bool? {
   claim (result is none) == not (old self).can_be_asked()
   claim if result is some(answer) {
-    answer == @secret.rule().stands((old @practice_lots)[@practice_lots.size - 1].gestures())
+    answer == @secret.rule().stands(recorded(old @practice_lots))
       and @patience == old @patience - (old self).question_cost()
   } else {
     identical(self, old self)
@@ -161,7 +175,7 @@ pub fn Bidder.can_be_called(self) -> Bool {
 pub fn Bidder.call(edit self) -> Bool? {
   claim (result is none) == not (old self).can_be_called()
   claim if result is some(is_caught) {
-    is_caught == @secret.rule().stands((old @sale_lots)[@sale_lots.size - 1].gestures())
+    is_caught == @secret.rule().stands(recorded(old @sale_lots))
       and not @can_be_called()
   } else {
     identical(self, old self)

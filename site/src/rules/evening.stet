@@ -97,6 +97,11 @@ pub fn Evening.play(edit self, move: Move) {
   claim @bidders.size == old @bidders.size
   claim every seat, bidder in @bidders { bidder.secret == (old @bidders)[seat].secret }
 
+  // Speaking to one collector does nothing to the others.
+  claim every other, bidder in @bidders {
+    if move is :address(seat) and seat != other { identical(bidder, (old @bidders)[other]) }
+  }
+
   if not @allows(move) { return }
   match move {
     :advance => @advance()

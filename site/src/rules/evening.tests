@@ -1,3 +1,5 @@
+import ./signals { Habit }
+
 fn Evening.finish_lot(edit self) {
   while not @is_lot_over() { @play(:advance) }
 }
@@ -67,4 +69,18 @@ test "no run of moves does harm, and playing it again gives the same evening" (
   }
 
   expect evening.bidders == again.bidders
+}
+
+test "the first lot is played in full, and shows every signal that each collector has" (
+  programme: Programme,
+  seed: u32,
+  gestures: List<Habit>,
+) {
+  var evening = Evening(programme, seed)
+  evening.finish_lot()
+  for bidder in evening.bidders {
+    shown = bidder.secret.rule().signals(bidder.practice_lots[0].gestures())
+    expect shown.size == 8
+    expect bidder.secret.rule().signals(gestures).all(signal => shown.has(signal))
+  }
 }

@@ -36,6 +36,11 @@ pub fn plan(secret: Entry, suspects: [Entry], shown: [Signal], edit rng: Rng) ->
 
 // Whether each wrong suspect has a moment in the script at which a question would rule it out.
 pub fn exposes_all(script: [Habit], secret: Entry, suspects: [Entry]) -> Bool {
+  claim result == every suspect in suspects {
+    suspect.rule() == secret.rule()
+      or any made in 1..=script.size { differ(script, secret.rule(), suspect.rule(), made) }
+  }
+
   suspects.all(
     suspect => suspect.rule() == secret.rule() or separates(script, secret.rule(), suspect.rule())
   )

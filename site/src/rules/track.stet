@@ -28,9 +28,13 @@ pub type Track {
 
 pub fn Track.new(take script: List<Habit>) -> Track { Track { script } }
 
+// The gestures that have been made so far.
 pub fn Track.gestures(self) -> [Habit] { @script[..@marks.size] }
 
 pub fn Track.advance(edit self) {
+  // What's been recorded is never rewritten.
+  claim @script == old @script and (@marks == old @marks or @marks == old @marks + [false])
+
   if not @is_closed and @marks.size < @script.size { @marks.push(false) }
 }
 
@@ -43,6 +47,7 @@ pub fn Track.was_previous_marked(self) -> Bool { @marks.get(@marks.size - 2) == 
 
 pub fn Track.mark(edit self) {
   require @can_mark()
+  claim @script == old @script and @marks == (old @marks)[..@marks.size - 1] + [true]
 
   @marks[@marks.size - 1] = true
 }
