@@ -29,7 +29,7 @@ pub view Results(game: session) {
       </dl>
       <div class="choices">
         if @programme.next() is some(next) {
-          <button class="primary" on.click={tickets.begin_afresh(next)}>
+          <button class="primary" on.click={tickets.begin_or_resume(next)}>
             "Next evening"<Icon name={icons.arrow_right}/>
           </button>
         }

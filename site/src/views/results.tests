@@ -1,5 +1,7 @@
 import test_tabs { css, role }
-import ../playing { bagshot, choose_style, every_bid, open_attic, rao, sell_lots, skip_to_sale }
+import ../playing {
+  attic, bagshot, choose_style, every_bid, open_attic, open_muted, rao, sell_lots, skip_to_sale,
+}
 
 with test_tabs
 
@@ -45,4 +47,16 @@ test "a patchy sale shows each secret beside the player's theory, and what went 
   tab.click("Again, with new secrets")
   expect tab.address().contains("evening=attic") and not tab.address().ends_with("seed=1")
   expect tab.count(css(".beat")) == 0 and tab.count(css(".sentence")) == 0
+}
+
+test "going on to the next evening picks up one that was left partway" {
+  set_time_limit(120s)
+  tab = open_muted("/?evening=manor&seed=9")
+  tab.click("Step")
+  tab.visit(attic)
+  skip_to_sale(tab)
+  sell_lots(tab, [[], [], []])
+  expect tab.texts(css("dd")) == ["0 of 15", "0", "£0"]
+  tab.click("Next evening")
+  expect tab.address() == "/?evening=manor&seed=9" and tab.count(css(".beat")) == 1
 }
