@@ -12,5 +12,9 @@ pub fn open(programme: Programme, seed: u32) {
 pub fn begin_afresh(programme: Programme) { open(programme, u32(Random.below(seed_count))) }
 
 pub fn begin_or_resume(programme: Programme) {
-  if saves.unfinished(programme) is some(seed) { open(programme, seed) } else { begin_afresh(programme) }
+  if saves.unfinished(programme) is some(seed) {
+    open(programme, seed)
+  } else {
+    begin_afresh(programme)
+  }
 }

@@ -175,8 +175,7 @@ pub fn Bidder.can_be_called(self) -> Bool {
 pub fn Bidder.call(edit self) -> Bool? {
   claim (result is none) == not (old self).can_be_called()
   claim if result is some(is_caught) {
-    is_caught == @secret.rule().stands(recorded(old @sale_lots))
-      and not @can_be_called()
+    is_caught == @secret.rule().stands(recorded(old @sale_lots)) and not @can_be_called()
   } else {
     identical(self, old self)
   }

@@ -23,6 +23,7 @@ pub fn plan(secret: Entry, suspects: [Entry], shown: [Signal], edit rng: Rng) ->
   var best = showcase(secret)
   var best_merit = merit(best, secret, suspects, shown)
   for _ in 0..proposal_count {
+    // However the search goes, the script in hand is always good enough to use.
     invariant best.size == lot_length and exposes_all(best, secret, suspects)
 
     script = vary(best, edit rng)
@@ -73,6 +74,7 @@ fn showcase(secret: Entry) -> List<Habit> {
   }
 }
 
+// Naming the eight moments lets the prover work through every pair of rules.
 proof fn showcase_separates(secret: Entry, other: Entry) {
   claim other.rule() == secret.rule() or separates(showcase(secret), secret.rule(), other.rule())
 
