@@ -106,6 +106,7 @@ test "the clerk's count and the signals that fit follow the answers" {
   // tie.
   step(tab, 6)
   expect tab.texts(css(".clerk"))[rao] == "Clerk: 3 in 12 that it's a bid"
+  expect (tab.attribute(css(".seat:nth-child(2) .scale i"), "style") else "").contains("25%")
   address(tab, rao)
   address(tab, bagshot)
   expect tab.texts(css(".fitting")) == ["9 signals fit", "3 signals fit"]

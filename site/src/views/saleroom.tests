@@ -85,6 +85,7 @@ test "each lot has its own price and buyer, and a wrong call buys nothing" {
   expect tab.texts(css(".placard p")) == ["Sold to Professor Rao for £150!"]
   tab.click("Next lot")
   expect tab.texts(css(".desk h2")) == ["Lot 2 of 3 at £200"]
+  expect tab.texts(css(".sale .number")) == ["2", "2"]
   sell_lot(tab, [1])
   expect tab.texts(css(".placard p")) == ["Unsold. You caught no bids."]
 }

@@ -1,5 +1,8 @@
 import test_tabs { css, open_tab }
-import ../playing { address, bagshot, choose_role, choose_style, notebook, open_attic, rao, step }
+import ../playing {
+  address, bagshot, choose_role, choose_style, notebook, open_attic, open_muted, rao, skip_to_sale,
+  step,
+}
 
 with test_tabs
 
@@ -42,4 +45,16 @@ test "giving one gesture a second role makes the two roles trade" {
   choose_style(tab, bagshot, 5)
   choose_role(tab, bagshot, "Sign: ear scratch")
   expect tab.texts(css(".sentence")) == ["Arms with a cough, then bids with the next ear scratch."]
+}
+
+test "each role shows its own gesture, in the editor and in the sale" {
+  tab = open_muted("/?evening=manor&seed=1")
+  choose_style(tab, bagshot, 5)
+  choose_role(tab, bagshot, "Sign: hat tip")
+  expect tab.count(css(".role [aria-pressed=true]")) == 2
+  expect tab.attribute("Arms: ear scratch", "aria-pressed") == "true"
+  expect tab.attribute("Sign: hat tip", "aria-pressed") == "true"
+  skip_to_sale(tab)
+  expect tab.texts(css(".crib li:has(.ear)")) == ["Arms"]
+  expect tab.texts(css(".crib li:has(.hat)")) == ["Sign"]
 }
