@@ -1,3 +1,14 @@
+.curtain {
+  position: absolute;
+  z-index: 2;
+  inset: 0 0 auto;
+  height: var(--portrait-height);
+  background:
+    linear-gradient(#0007, transparent 35%, transparent 80%, #0006),
+    repeating-linear-gradient(90deg, #4f111c, #8c2233 1.6rem, #a02c3c 2.1rem, #4f111c 3.8rem);
+  animation: fall .45s ease-out;
+}
+
 .placard, .call { position: absolute; z-index: 3; left: 50%; translate: -50% -50%; pointer-events: none; animation: rise .3s }
 
 .placard {
@@ -26,3 +37,4 @@ strong { color: var(--no); font: italic 700 1.15rem/1.2 var(--font-heading) }
 }
 
 @keyframes rise { from { opacity: 0; scale: .85 } }
+@keyframes fall { from { height: 0 } }

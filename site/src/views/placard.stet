@@ -15,7 +15,9 @@ pub view Placard(game: session) {
   }
 }
 
+// A curtain comes down between lots, and the card hangs in front of it.
 view Card(game: session, children: view()) {
+  <div class="curtain"></div>
   <div class="paper placard">
     <Antique item={game.item}/>
     <div>

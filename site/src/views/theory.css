@@ -1,7 +1,8 @@
 .theory { display: grid; gap: .55rem; padding-top: .6rem }
 
-.styles { display: grid; grid-template-columns: repeat(auto-fit, minmax(4.9rem, 1fr)); gap: .25rem }
+.styles { display: flex; flex-wrap: wrap; gap: .25rem }
 .styles button {
+  flex: 1 0 22%;
   gap: .25rem;
   height: 1.9rem;
   min-height: 0;
@@ -11,6 +12,7 @@
   color: var(--ink);
   font-size: .78rem;
 }
+.styles:has(:last-child:nth-child(5)) button { flex-basis: 18% }
 .styles button:hover { background: #0001 }
 .styles small { color: inherit; font-size: .68rem; opacity: .75 }
 .styles .ruled-out { border-color: var(--ruling); color: #85735a }
