@@ -1,7 +1,7 @@
 import test_tabs { css, open_tab, role, wait }
 import ./playing {
-  address, attic, choose_style, every_bid, narration, open_attic, patience, rao, sell_lots,
-  skip_to_sale, step,
+  address, attic, choose_style, every_bid, gestures, narration, notebook, open_attic, open_muted,
+  patience, rao, sell_lots, skip_to_sale, step,
 }
 
 with test_tabs
@@ -56,6 +56,28 @@ test "two tabs can play different evenings at once" {
   first.reload()
   second.reload()
   expect first.count(css(".beat")) == 3 and second.count(css(".beat")) == 3
+}
+
+// The text is as the first release wrote it, and the evening is the one in deals.tests.
+test "an old save of the masked ball opens with the same gestures, answers and theory" {
+  tab = open_muted("/")
+  four_turns = `"advance","advance","advance","advance",`
+  round = [1, 2, 0].map(seat => four_turns + `{"address":` + "{seat}" + `},`).join("")
+  moves = "[" + round + round + `"next_lot",` + round + `"advance"]`
+  theory = `{"style":"disguised","order":{"first":"c","second":"b","third":"d","spare":"a"}}`
+  progress = `{"seed":1,"moves":` + moves + `,"theories":[[0,` + theory + `]],"is_over":false}`
+  tab.store(:local, season_key, `{"latest":[["masque",` + progress + `]],"best":[]}`)
+  tab.reload()
+  tab.click("Resume The Masked Ball")
+
+  expect tab.is_visible("Practice lot 2 of 5")
+  expect patience(tab) == ["Patience 11", "Patience 11", "Patience 11"]
+  expect gestures(tab, 0) == ["watch check", "cough", "hat tip", "watch check"]
+  expect gestures(tab, 1) == ["nose rub", "yawn", "tie tweak", "yawn"]
+  expect gestures(tab, 2) == ["glasses fold", "cough", "nose rub", "hat tip", "cough"]
+  expect tab.texts(notebook(1, ".beat")) == ["bid", "", "", "", "", "no", "", "", "no", "", "", ""]
+  expect tab.texts(notebook(0, ".lot:last-child .beat i")) == ["bid", "mask", "bid", "decoy"]
+  expect tab.count(css(".clash")) == 0
 }
 
 test "saved moves that the rules forbid are passed over" {

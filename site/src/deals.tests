@@ -1,0 +1,141 @@
+// A save is a seed and a list of moves, and a link is just a seed. They only mean the same evening
+// for as long as a seed deals the same collectors, secrets, scripts and turns, so these tests pin
+// those. If one fails, players' unfinished evenings would come back with different lots and
+// answers. Don't just paste in the new values: either undo the change, or give up the old saves by
+// renaming the season's slot in saves.stet.
+import codec
+import sha256
+import ./cast
+import ./catalog
+import ./rules/book { Style }
+import ./rules/evening { Evening, Move, replay }
+import ./rules/programme { Programme }
+import ./rules/track { Beat, Verdict }
+
+// A whole evening's moves, in which the player speaks to the next seat along after every few turns.
+// They're made without looking at the game, as a save's are.
+fn moves_for(programme: Programme, practice_lot_count: Int, turns_between: Int) -> List<Move> {
+  var moves = List<Move>(), turn = 0
+  for lot in 1..=practice_lot_count + 3 {
+    for _ in 0..8 * programme.seat_count + (if lot > practice_lot_count { 3 } else { 0 }) {
+      moves.push(:advance)
+      turn += 1
+      if turn % turns_between == 0 {
+        moves.push(:address(turn / turns_between % programme.seat_count))
+      }
+    }
+
+    moves.push(if lot == practice_lot_count { :open_sale } else { :next_lot })
+  }
+
+  moves
+}
+
+table tag(verdict: Verdict) -> Str {
+  :unmarked              => ""
+  :bid or :caught        => "+"
+  :no_bid or :wrong_call => "-"
+  :missed                => "?"
+}
+
+fn written(lots: [List<Beat>]) -> Text {
+  lots.map(beats => beats.map(beat => beat.habit.name + tag(beat.verdict)).join("")).join(" ")
+}
+
+// All that the seed and the moves decide.
+fn transcript(programme: Programme, seed: u32, moves: [Move]) -> List<Text> {
+  var evening = Evening(programme, seed), turns = ""
+  for move in moves {
+    evening.play(move)
+    if move == :advance and evening.scene() is :gesture(seat) { turns.add("{seat}") }
+    if move is :next_lot | :open_sale { turns.add(" ") }
+  }
+
+  expect evening.stage == :over
+  var lines = List<Text>()
+  for seat, collector in cast.invite(programme.seat_count, seed) {
+    bidder = evening.bidders[seat]
+    roles = bidder.secret.order.habits()[..bidder.secret.style.role_count]
+    lines.push(
+      "{collector.name}, {bidder.secret.style.name} {roles.map(habit => habit.name).join("")}, "
+        + "patience {bidder.patience}"
+    )
+    lines.push("practice {written(bidder.practice_timeline())}")
+    lines.push("sale {written(bidder.sale_timeline())}")
+  }
+
+  for lot in turns.words() { lines.push("turns {lot}") }
+  lines.push(catalog.choose(seed).map(item => item.name).join(" "))
+  lines
+}
+
+// Between them, these two evenings have the styles that cancel, veto and disguise a bid.
+test "a saved evening at the museum comes back as it was played" {
+  expect transcript(:museum, 1, moves_for(:museum, 2, 4)) == [
+    "bagshot, cancellable acd, patience 10",
+    "practice bcad-cdac+ cdca-dcbc-",
+    "sale ac?ad-ac?dc- ada-bc?ac+c bc-dada-ac?",
+    "rao, covered ac, patience 10",
+    "practice a+bdac-bca da+cac-aba",
+    "sale a?c-dcd-a?ba? dcba?d-ba?a+ da?a+a?bcbc-",
+    "marsh, armed ad, patience 10",
+    "practice db-abcd+ad cb-dbdad+d",
+    "sale ad?c-acd?b-d ab-d?bd-ad?c d-dbad+dcd-",
+    "turns 021012012120102012012102",
+    "turns 102102012102012012120102",
+    "turns 012102021021201021201201",
+    "turns 210201012102102012021201",
+    "turns 021201021201210210102102",
+    "clock portrait globe",
+  ]
+}
+
+test "a saved evening at the masked ball comes back as it was played" {
+  expect transcript(:masque, 1, moves_for(:masque, 2, 4)) == [
+    "bagshot, disguised cbd, patience 10",
+    "practice cbda-cdba- cbdc-abcd-",
+    "sale c?aba-cd?ab- c?bd+acbd-d db-d?bac+c?a",
+    "rao, covered dc, patience 10",
+    "practice d+bcdab-ac c-dbda-ddd",
+    "sale c-dbad?d+d?b ad?ccd-d?ba- d?d?c-cdbd+b",
+    "marsh, following a, patience 10",
+    "practice bc-dacb-aa bda-cdba-a",
+    "sale ab?c-aa?c?c-d b-aa?c?d-bdb b-dcdc-aa?b+",
+    "turns 102012102102102102012012",
+    "turns 021021021201201021021210",
+    "turns 102021210210210120201021",
+    "turns 012012120102102102102012",
+    "turns 201201201210210102021210",
+    "clock portrait globe",
+  ]
+}
+
+// The last two are the largest seed that the foyer deals, and the largest that a link can have.
+const seeds: List<u32> = List.filled_by(38, seed => u32(seed)) + [999_999, 4_294_967_295]
+
+table pinned_digest(programme: Programme) -> Str {
+  :attic    => "ce9b55e6a53e6c43"
+  :manor    => "9cde588d44d2537e"
+  :museum   => "91bdfc2921cf1533"
+  :masque   => "ca5accc22f9094ba"
+  :midnight => "ca5accc22f9094ba"
+}
+
+// Later lots are planned from the answers so far, so each seed gets a different run of questions.
+test "every evening's saves come back as they were played, however long the practice" {
+  set_time_limit(120s)
+  programme = each(Programme.attic, :manor, :museum, :masque, :midnight)
+  var lines = List<Text>()
+  for at, seed in seeds {
+    lines.append(transcript(programme, seed, moves_for(programme, 1 + at % 5, 2 + at % 7)))
+  }
+
+  expect codec.hex(sha256.sha256(lines.join("\n"))[..8]) == pinned_digest(programme)
+}
+
+test "the pinned seeds deal every style that each evening has" {
+  programme = each(Programme.attic, :manor, :museum, :masque, :midnight)
+  dealt =
+    seeds.flat_map(seed => Evening(programme, seed).bidders.map(bidder => bidder.secret.style))
+  expect Style.all.filter(style => dealt.has(style)) == programme.styles()
+}
