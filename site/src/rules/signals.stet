@@ -39,6 +39,8 @@ pub fn Rule.stands(self, gestures: [Habit]) -> Bool {
 
 // The part that the last of these gestures plays.
 pub fn Rule.signal(self, gestures: [Habit]) -> Signal {
+  claim result == kind_by_the_book(self, gestures)
+
   habit = gestures.last() else return :fidget
   before = gestures[..gestures.size - 1]
 
@@ -63,6 +65,9 @@ pub fn Rule.signal(self, gestures: [Habit]) -> Signal {
 
 // The part that each of these gestures plays, in turn.
 pub fn Rule.signals(self, gestures: [Habit]) -> List<Signal> {
+  claim result.size == gestures.size
+  claim every at, signal in result { signal == @signal(gestures[..at + 1]) }
+
   List.filled_by(gestures.size, at => @signal(gestures[..at + 1]))
 }
 
@@ -125,6 +130,46 @@ spec fn is_bid_by_the_book(rule: Rule, gestures: [Habit]) -> Bool {
   }
 }
 
+// Each kind of signal in plain terms. This shares nothing with the code that it checks.
+spec fn kind_by_the_book(rule: Rule, gestures: [Habit]) -> Signal {
+  now = gestures.size - 1
+  if now < 0 { return :fidget }
+  habit = gestures[now]
+
+  if is_bid_by_the_book(rule, gestures) {
+    return match rule {
+      :following(cue) | :delayed(cue) if habit == cue => :bid_and_arm
+      :disguised(_, mask, _) if gestures[..now].count(it => it == mask) % 2 == 1 => :disguised_bid
+      else => :bid
+    }
+  }
+
+  match rule {
+    // A sign that's no bid was canceled if it would otherwise have been one, and else is a decoy.
+    :covered(sign, _) if habit == sign => :canceled_bid
+    :cancellable(arm, sign, _) if is_bid_by_the_book(:armed(arm, sign), gestures) => :canceled_bid
+    :alternate(sign) | :armed(_, sign) | :cancellable(_, sign, _) | :disguised(sign, _, _)
+      if habit == sign => :decoy
+
+    :following(arm) | :delayed(arm) | :armed(arm, _) | :cancellable(arm, _, _) if habit == arm =>
+      :arm
+
+    // A veto always counts as a cancel, but the other kind only does if it has a bid to stop.
+    :covered(_, cover) if habit == cover => :cancel
+    :cancellable(arm, sign, cancel)
+      if habit == cancel and any start in 0..now {
+        gestures[start] == arm
+          and every at in start + 1..now { gestures[at] != sign and gestures[at] != cancel }
+      } => :cancel
+
+    // The mask goes on the first time, comes off the second, and so on.
+    :disguised(_, mask, _) if habit == mask => {
+      if gestures.count(it => it == mask) % 2 == 1 { :mask } else { :unmask }
+    }
+    else => :fidget
+  }
+}
+
 // Nobody buys a lot just by sitting still.
 pub proof fn stillness_is_no_bid(rule: Rule) { claim not rule.stands([]) }
 
@@ -133,4 +178,24 @@ pub proof fn canceling_works(gestures: [Habit], arm: Habit, sign: Habit, cancel:
   require arm != cancel and gestures.size >= 2 and gestures[gestures.size - 2] == cancel
   claim not Rule.cancellable(arm, sign, cancel).stands(gestures)
   claim not Rule.covered(sign, cancel).stands(gestures)
+}
+
+// A player who goes by the kinds that are penciled in isn't misled about the next gesture. Once the
+// mask is on, only the stand-in bids, and once it's off, only the sign does.
+pub proof fn masks_work(gestures: [Habit], sign: Habit, mask: Habit, stand_in: Habit) {
+  require gestures.size >= 2
+
+  rule = Rule.disguised(sign, mask, stand_in)
+  (previous, habit) = (rule.signal(gestures[..gestures.size - 1]), gestures[gestures.size - 1])
+  claim if previous == :mask { rule.stands(gestures) == (habit == stand_in) }
+  claim if previous == :unmask { rule.stands(gestures) == (habit == sign) }
+}
+
+// Nor are they misled by an arming, since the sign is a bid if it comes next.
+pub proof fn arming_works(gestures: [Habit], arm: Habit, sign: Habit, cancel: Habit) {
+  require gestures.size >= 2 and gestures[gestures.size - 1] == sign
+
+  claim every rule in [Rule.armed(arm, sign), :cancellable(arm, sign, cancel)] {
+    if rule.signal(gestures[..gestures.size - 1]) == :arm { rule.stands(gestures) }
+  }
 }
