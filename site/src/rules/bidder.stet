@@ -4,7 +4,7 @@ import ./book { Entry }
 import ./practice
 import ./sale
 import ./signals { Habit, Rule, Signal }
-import ./track { Beat, Track }
+import ./track { Beat, Track, is_practice_record, is_sale_record }
 
 pub type Bidder {
   pub readonly secret: Entry,
@@ -189,15 +189,28 @@ pub fn Bidder.call(edit self) -> Bool? {
 }
 
 pub fn Bidder.practice_timeline(self) -> List<List<Beat>> {
+  // The page shows these, so they have to be read by the collector's own rule.
+  claim result.size == @practice_lots.size
+  claim every at, lot in @practice_lots { is_practice_record(result[at], lot, @secret.rule()) }
+
   @practice_lots.map(lot => lot.practice_beats(@secret.rule()))
 }
 
 pub fn Bidder.sale_timeline(self) -> List<List<Beat>> {
+  claim result.size == @sale_lots.size
+  claim every at, lot in @sale_lots { is_sale_record(result[at], lot, @secret.rule()) }
+
   @sale_lots.map(lot => lot.sale_beats(@secret.rule()))
 }
 
 // What they've done in the lot that's under way.
 pub fn Bidder.current_beats(self) -> List<Beat> {
+  claim match (@sale_lots.last(), @practice_lots.last()) {
+    (some(lot), _) => is_sale_record(result, lot, @secret.rule())
+    (none, some(lot)) => is_practice_record(result, lot, @secret.rule())
+    (none, none) => result.is_empty()
+  }
+
   lot = @current_lot() else return []
   if @sale_lots.is_empty() {
     lot.practice_beats(@secret.rule())
