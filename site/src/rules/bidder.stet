@@ -4,7 +4,9 @@ import ./book { Entry }
 import ./practice
 import ./sale
 import ./signals { Habit, Rule, Signal }
-import ./track { Beat, Track, is_practice_record, is_sale_record }
+import ./track {
+  Beat, Track, Verdict, carries_on, is_marked_from, is_practice_record, is_sale_record,
+}
 
 pub type Bidder {
   pub readonly secret: Entry,
@@ -23,6 +25,71 @@ pub type Bidder {
       was_shown(@secret.rule(), @practice_lots, @secret.rule().signal(lot.script[..made]))
     }
   }
+  // Only the sale has a hammer.
+  claim every lot in @practice_lots { not lot.is_closed }
+  claim every method { keeps_record(old self, self) }
+
+// The rule and the book never change, nothing that's recorded is rewritten, and patience never
+// comes back. Once the sale has begun, practice is left just as it ended.
+pub spec fn keeps_record(was: Bidder, now: Bidder) -> Bool {
+  now.secret == was.secret
+    and now.book == was.book
+    and now.patience <= was.patience
+    and keeps_lots(was.practice_lots, now.practice_lots)
+    and keeps_lots(was.sale_lots, now.sale_lots)
+    and (was.sale_lots.is_empty() or now.practice_lots == was.practice_lots)
+}
+
+// Only the last lot can change, and only by carrying on.
+spec fn keeps_lots(was: [Track], now: [Track]) -> Bool {
+  now.size >= was.size and every at, lot in was {
+    if at == was.size - 1 { carries_on(lot, now[at]) } else { now[at] == lot }
+  }
+}
+
+// Whether the last of these lots is still open, with a latest gesture that hasn't been spoken to.
+spec fn has_open_gesture(lots: [Track]) -> Bool {
+  lot = lots.last() else return false
+  not lot.is_closed and lot.marks.size > 0 and not lot.marks[lot.marks.size - 1]
+}
+
+// A question costs 2 if the gesture before this one was asked about, and otherwise 1.
+spec fn fair_cost(lots: [Track]) -> Int {
+  lot = lots.last() else return 1
+  if lot.marks.size >= 2 and lot.marks[lot.marks.size - 2] { 2 } else { 1 }
+}
+
+// Whether the latest gesture in these lots has gained a mark, and nothing else has happened to
+// them.
+spec fn gained_mark(was: [Track], now: [Track]) -> Bool {
+  last = was.size - 1
+  last >= 0
+    and now.size == was.size
+    and now[..last] == was[..last]
+    and is_marked_from(was[last], now[last])
+}
+
+// A question is owed an answer if it's practice, the gesture is a new one, and it can be paid for.
+pub spec fn owes_answer(bidder: Bidder) -> Bool {
+  bidder.sale_lots.is_empty()
+    and has_open_gesture(bidder.practice_lots)
+    and bidder.patience >= fair_cost(bidder.practice_lots)
+}
+
+// All that a question does: it's paid for, and it's recorded.
+pub spec fn has_answered(was: Bidder, now: Bidder) -> Bool {
+  now.patience == was.patience - fair_cost(was.practice_lots)
+    and gained_mark(was.practice_lots, now.practice_lots)
+    and now.sale_lots == was.sale_lots
+}
+
+// A call has to be taken once for each gesture of the sale, up to the next one or the hammer.
+pub spec fn owes_call(bidder: Bidder) -> Bool { has_open_gesture(bidder.sale_lots) }
+
+// All that a call does: it's recorded, and costs nothing.
+pub spec fn has_been_called(was: Bidder, now: Bidder) -> Bool {
+  now.patience == was.patience and gained_mark(was.sale_lots, now.sale_lots)
+}
 
 // A gesture that was only planned hasn't been shown.
 fn was_shown(rule: Rule, lots: [Track], signal: Signal) -> Bool {
@@ -41,6 +108,8 @@ spec fn recorded(lots: [Track]) -> [Habit] {
 
 pub fn Bidder.new(secret: Entry, take book: List<Entry>, patience: Size) -> Bidder {
   require book.has(secret)
+  claim result.secret == secret and result.book == old book and result.patience == patience
+  claim result.practice_lots.is_empty() and result.sale_lots.is_empty()
 
   Bidder { secret, book, patience }
 }
@@ -95,7 +164,7 @@ fn Bidder.shown(self) -> List<Signal> {
 
 pub fn Bidder.begin_practice_lot(edit self, edit rng: Rng) {
   require @sale_lots.is_empty()
-  claim @secret == old @secret and @practice_lots.size == old @practice_lots.size + 1
+  claim @practice_lots.size == old @practice_lots.size + 1
   claim practice.exposes_all(
     @practice_lots[@practice_lots.size - 1].script,
     @secret,
@@ -107,8 +176,6 @@ pub fn Bidder.begin_practice_lot(edit self, edit rng: Rng) {
 }
 
 pub fn Bidder.begin_sale_lot(edit self, edit rng: Rng) {
-  claim @secret == old @secret
-
   script = sale.plan(@secret.rule(), @shown(), edit rng)
   @sale_lots.push(Track(script))
 }
@@ -118,8 +185,6 @@ pub fn Bidder.current_lot(self) -> read Track? {
 }
 
 pub fn Bidder.make_gesture(edit self) {
-  claim @secret == old @secret
-
   if not @sale_lots.is_empty() {
     @sale_lots[@sale_lots.size - 1].advance()
   } else if not @practice_lots.is_empty() {
@@ -128,20 +193,20 @@ pub fn Bidder.make_gesture(edit self) {
 }
 
 pub fn Bidder.close_sale_lot(edit self) {
-  claim @secret == old @secret
-
   if not @sale_lots.is_empty() { @sale_lots[@sale_lots.size - 1].close() }
 }
 
 // Asking about two gestures running is badgering, and costs double. A lot separates the suspects so
 // well that otherwise the player could just ask about all of the first one.
 pub fn Bidder.question_cost(self) -> Int {
-  claim 1 <= result <= 2
+  claim 1 <= result <= 2 and result == fair_cost(@practice_lots)
 
   if @practice_lots.last() is some(lot) and lot.was_previous_marked() { 2 } else { 1 }
 }
 
 pub fn Bidder.can_be_asked(self) -> Bool {
+  claim result == owes_answer(self)
+
   lot = @practice_lots.last() else return false
   @sale_lots.is_empty() and lot.can_mark() and @patience >= @question_cost()
 }
@@ -156,7 +221,19 @@ pub fn Bidder.ask(edit self) -> Bool? {
     identical(self, old self)
   }
 
-  claim @secret == old @secret
+  claim if result is not none { has_answered(old self, self) }
+
+  // Patience is never spent for nothing. The answer is there in the timeline, and it rules out just
+  // those rules that would have answered otherwise.
+  claim if result is some(answer) {
+    @current_beats().last()?.verdict == if answer { Verdict.bid } else { Verdict.no_bid }
+  }
+
+  claim every rule: Rule {
+    if result is some(answer) {
+      @fits(rule) == ((old self).fits(rule) and rule.stands(recorded(@practice_lots)) == answer)
+    }
+  }
 
   if not @can_be_asked() { return none }
   @patience -= @question_cost()
@@ -166,6 +243,8 @@ pub fn Bidder.ask(edit self) -> Bool? {
 }
 
 pub fn Bidder.can_be_called(self) -> Bool {
+  claim result == owes_call(self)
+
   lot = @sale_lots.last() else return false
   lot.can_mark()
 }
@@ -180,7 +259,12 @@ pub fn Bidder.call(edit self) -> Bool? {
     identical(self, old self)
   }
 
-  claim @secret == old @secret
+  claim if result is not none { has_been_called(old self, self) }
+
+  // A bid that's called in time is always shown as caught.
+  claim if result is some(is_caught) {
+    @current_beats().last()?.verdict == if is_caught { Verdict.caught } else { Verdict.wrong_call }
+  }
 
   if not @can_be_called() { return none }
   edit lot = @sale_lots[@sale_lots.size - 1]
