@@ -1,7 +1,7 @@
 // One collector's evening: their secret, their patience, and everything that they've done.
 import random { Rng }
-import ./book { Entry }
-import ./practice
+import ./book { Entry, has_kind }
+import ./practice { lot_length, shows }
 import ./sale
 import ./signals { Habit, Rule, Signal }
 import ./track {
@@ -25,8 +25,14 @@ pub type Bidder {
       was_shown(@secret.rule(), @practice_lots, @secret.rule().signal(lot.script[..made]))
     }
   }
-  // Only the sale has a hammer.
-  claim every lot in @practice_lots { not lot.is_closed }
+  // Each practice lot has a whole script, and no hammer.
+  claim every lot in @practice_lots { lot.script.size == lot_length and not lot.is_closed }
+  // The first one has every kind of signal that the collector's rule can give.
+  claim every signal: Signal {
+    if @practice_lots.first() is some(first) and has_kind(@secret.style, signal) {
+      shows(first.script, @secret.rule(), signal)
+    }
+  }
   claim every method { keeps_record(old self, self) }
 
 // The rule and the book never change, nothing that's recorded is rewritten, and patience never

@@ -1,6 +1,6 @@
 // The book of signals: the styles that a rule comes in, and every rule of each style.
 import json { Json }
-import ./signals { Habit, Rule }
+import ./signals { Habit, Rule, Signal }
 
 pub table Style | role_count: Int {
   plain         | 1
@@ -60,6 +60,23 @@ pub fn Entry.rule(self) -> Rule {
     :cancellable => :cancellable(first, second, third)
     :disguised => :disguised(first, second, third)
   }
+}
+
+// The kinds of signal that a rule of each style can give.
+pub spec fn has_kind(style: Style, signal: Signal) -> Bool {
+  signal is :fidget | :bid or match style {
+    :plain => false
+    :following | :delayed => signal is :arm | :bid_and_arm
+    :alternate => signal == :decoy
+    :armed => signal is :arm | :decoy
+    :covered => signal is :cancel | :canceled_bid
+    :cancellable => signal is :arm | :decoy | :cancel | :canceled_bid
+    :disguised => signal is :decoy | :mask | :unmask | :disguised_bid
+  }
+}
+
+pub proof fn has_no_other_kinds(entry: Entry, gestures: [Habit]) {
+  claim has_kind(entry.style, entry.rule().signal(gestures))
 }
 
 // Gives a role to this habit. If another role had it, the two trade habits.

@@ -1,7 +1,7 @@
 // Chooses what a collector does in a practice lot. A random search proposes scripts, and keeps one
 // only if it tells the collector's secret from every other rule that's still suspected.
 import random { Rng }
-import ./book { Entry }
+import ./book { Entry, has_kind }
 import ./signals { Habit, Rule, Signal }
 
 // How many gestures each collector makes in a lot.
@@ -14,6 +14,11 @@ pub fn plan(secret: Entry, suspects: [Entry], shown: [Signal], edit rng: Rng) ->
   claim result.size == lot_length
   claim exposes_all(result, secret, suspects)
 
+  // Whatever kind of signal the collector has, practice has shown it already or this script does.
+  claim every signal: Signal {
+    if has_kind(secret.style, signal) { shown.has(signal) or shows(result, secret.rule(), signal) }
+  }
+
   prove every suspect in suspects {
     suspect.rule() == secret.rule() or separates(showcase(secret), secret.rule(), suspect.rule())
   } by {
@@ -25,6 +30,8 @@ pub fn plan(secret: Entry, suspects: [Entry], shown: [Signal], edit rng: Rng) ->
   for _ in 0..proposal_count {
     // However the search goes, the script in hand is always good enough to use.
     invariant best.size == lot_length and exposes_all(best, secret, suspects)
+    invariant best_merit.0 == new_kind_count(best, secret.rule(), shown)
+    invariant best_merit.0 >= new_kind_count(showcase(secret), secret.rule(), shown)
 
     script = vary(best, edit rng)
     if not exposes_all(script, secret, suspects) { continue }
@@ -32,6 +39,7 @@ pub fn plan(secret: Entry, suspects: [Entry], shown: [Signal], edit rng: Rng) ->
     if script_merit >= best_merit { (best, best_merit) = (script, script_merit) }
   }
 
+  proof shows_what_showcase_does(best, secret, shown)
   best
 }
 
@@ -95,9 +103,59 @@ spec fn differ(script: [Habit], one: Rule, other: Rule, made: Int) -> Bool {
   one.stands(script[..made]) != other.stands(script[..made])
 }
 
+pub spec fn shows(script: [Habit], rule: Rule, signal: Signal) -> Bool {
+  any made in 1..=script.size { rule.signal(script[..made]) == signal }
+}
+
+spec fn new_kind_count(script: [Habit], rule: Rule, shown: [Signal]) -> Int {
+  Signal.all.count(signal => shows(script, rule, signal) and not shown.has(signal))
+}
+
+proof fn showcase_shows_every_kind(secret: Entry, signal: Signal) {
+  require has_kind(secret.style, signal)
+  claim shows(showcase(secret), secret.rule(), signal)
+
+  (script, rule) = (showcase(secret), secret.rule())
+  prove rule.signal(script[..1]) == signal
+    or rule.signal(script[..2]) == signal
+    or rule.signal(script[..3]) == signal
+    or rule.signal(script[..4]) == signal
+    or rule.signal(script[..5]) == signal
+    or rule.signal(script[..6]) == signal
+    or rule.signal(script[..7]) == signal
+    or rule.signal(script[..8]) == signal
+}
+
+// The showcase has every kind, so a script with as many new kinds must have the same ones.
+proof fn shows_what_showcase_does(script: [Habit], secret: Entry, shown: [Signal]) {
+  require new_kind_count(script, secret.rule(), shown)
+    >= new_kind_count(showcase(secret), secret.rule(), shown)
+  claim every signal: Signal {
+    if has_kind(secret.style, signal) { shown.has(signal) or shows(script, secret.rule(), signal) }
+  }
+
+  prove every signal: Signal {
+    if has_kind(secret.style, signal) { shows(showcase(secret), secret.rule(), signal) }
+  } by {
+    showcase_shows_every_kind(secret, signal)
+  }
+
+  prove every signal: Signal {
+    if shows(script, secret.rule(), signal) { has_kind(secret.style, signal) }
+  } by {
+    prove every made in 1..=script.size {
+      has_kind(secret.style, secret.rule().signal(script[..made]))
+    } by {
+      book.has_no_other_kinds(secret, script[..made])
+    }
+  }
+}
+
 // A script is better if it shows more signals that are new, then if it confuses fewer suspects, and
 // then if they disagree more often, which makes a single question worth more.
 fn merit(script: [Habit], secret: Entry, suspects: [Entry], shown: [Signal]) -> (Int, Int, Int) {
+  claim result.0 == new_kind_count(script, secret.rule(), shown)
+
   signals = secret.rule().signals(script)
   new_count = Signal.all.count(signal => signals.has(signal) and not shown.has(signal))
   answers = answers_to(script, suspects)
