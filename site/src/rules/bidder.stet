@@ -181,8 +181,33 @@ pub fn Bidder.begin_practice_lot(edit self, edit rng: Rng) {
   @practice_lots.push(Track(script))
 }
 
+// Whether their first practice lot has been played in full.
+pub spec fn is_rehearsed(bidder: Bidder) -> Bool {
+  bidder.practice_lots.first() is some(first) and first.marks.size == lot_length
+}
+
+// Whether a lot has a whole script, with a bid to catch.
+pub spec fn is_worth_selling(lot: Track, rule: Rule) -> Bool {
+  lot.script.size == lot_length and sale.has_bid(rule, lot.script)
+}
+
 pub fn Bidder.begin_sale_lot(edit self, edit rng: Rng) {
-  script = sale.plan(@secret.rule(), @shown(), edit rng)
+  claim @sale_lots.size == old @sale_lots.size + 1
+  claim if is_rehearsed(self) {
+    is_worth_selling(@sale_lots[@sale_lots.size - 1], @secret.rule())
+  }
+
+  var script = sale.plan(@secret.rule(), @shown(), edit rng)
+
+  // For a rule that cancels, the search comes back with no bid about once in ten million lots. The
+  // collector then repeats their first practice lot, which always has one.
+  if not sale.has_bid(@secret.rule(), script)
+      and @practice_lots.first() is some(first)
+      and first.marks.size == lot_length {
+    prove shows(first.script, @secret.rule(), :bid)
+    script = first.script
+  }
+
   @sale_lots.push(Track(script))
 }
 

@@ -9,9 +9,20 @@ pub spec fn keeps_to(rule: Rule, script: [Habit], shown: [Signal]) -> Bool {
   every made in 1..=script.size { shown.has(rule.signal(script[..made])) }
 }
 
-// Returns a script with a few bids and plenty of variety, in which every signal is one of `shown`.
+spec fn allows_anything(rule: Rule, shown: [Signal]) -> Bool {
+  every gestures: List<Habit> { shown.has(rule.signal(gestures)) }
+}
+
+pub fn has_bid(rule: Rule, script: [Habit]) -> Bool {
+  claim result == any made in 1..=script.size { rule.stands(script[..made]) }
+
+  rule.signals(script).any(signal => signal.is_bid)
+}
+
+// Looks for a script with a few bids and plenty of variety. Every signal in it is one of `shown`.
 pub fn plan(rule: Rule, shown: [Signal], edit rng: Rng) -> List<Habit> {
   claim keeps_to(rule, result, shown)
+  claim if allows_anything(rule, shown) { result.size == lot_length }
 
   wanted_bids = rng.between(2, 3)
   var best = wander(rule, shown, edit rng)
@@ -26,6 +37,7 @@ pub fn plan(rule: Rule, shown: [Signal], edit rng: Rng) -> List<Habit> {
 // Picks one gesture after another at random. It stops early if any would be a new kind of signal.
 fn wander(rule: Rule, shown: [Signal], edit rng: Rng) -> List<Habit> {
   claim keeps_to(rule, result, shown)
+  claim if allows_anything(rule, shown) { result.size == lot_length }
 
   var script = List<Habit>()
   for _ in 0..lot_length {
