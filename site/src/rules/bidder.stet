@@ -168,14 +168,32 @@ fn Bidder.shown(self) -> List<Signal> {
   Signal.all.filter(signal => was_shown(@secret.rule(), @practice_lots, signal))
 }
 
+// Whether these lots are as they were, with one more in which nothing has happened yet.
+spec fn gained_lot(was: [Track], now: [Track]) -> Bool {
+  now.size == was.size + 1
+    and now[..was.size] == was
+    and now[was.size].marks.is_empty()
+    and not now[was.size].is_closed
+}
+
+// All that a new practice lot does. Its script can rule out each wrong rule that fits so far.
+pub spec fn has_begun_practice_lot(was: Bidder, now: Bidder) -> Bool {
+  now.patience == was.patience
+    and now.sale_lots.is_empty()
+    and gained_lot(was.practice_lots, now.practice_lots)
+    and every entry in was.book {
+      if entry.rule() != was.secret.rule() and was.fits(entry.rule()) {
+        script = now.practice_lots[was.practice_lots.size].script
+        any made in 1..=script.size {
+          entry.rule().stands(script[..made]) != was.secret.rule().stands(script[..made])
+        }
+      }
+    }
+}
+
 pub fn Bidder.begin_practice_lot(edit self, edit rng: Rng) {
   require @sale_lots.is_empty()
-  claim @practice_lots.size == old @practice_lots.size + 1
-  claim practice.exposes_all(
-    @practice_lots[@practice_lots.size - 1].script,
-    @secret,
-    (old self).suspects(),
-  )
+  claim has_begun_practice_lot(old self, self)
 
   script = practice.plan(@secret, @suspects(), @shown(), edit rng)
   @practice_lots.push(Track(script))
@@ -191,8 +209,15 @@ pub spec fn is_worth_selling(lot: Track, rule: Rule) -> Bool {
   lot.script.size == lot_length and sale.has_bid(rule, lot.script)
 }
 
+// All that a new lot of the sale does.
+pub spec fn has_begun_sale_lot(was: Bidder, now: Bidder) -> Bool {
+  now.patience == was.patience
+    and now.practice_lots == was.practice_lots
+    and gained_lot(was.sale_lots, now.sale_lots)
+}
+
 pub fn Bidder.begin_sale_lot(edit self, edit rng: Rng) {
-  claim @sale_lots.size == old @sale_lots.size + 1
+  claim has_begun_sale_lot(old self, self)
   claim if is_rehearsed(self) {
     is_worth_selling(@sale_lots[@sale_lots.size - 1], @secret.rule())
   }
@@ -215,7 +240,27 @@ pub fn Bidder.current_lot(self) -> read Track? {
   if @sale_lots.is_empty() { @practice_lots.last() } else { @sale_lots.last() }
 }
 
+// The lots of the part of the evening that they've got to.
+pub spec fn lots_in_play(bidder: Bidder) -> [Track] {
+  if bidder.sale_lots.is_empty() { bidder.practice_lots } else { bidder.sale_lots }
+}
+
+// All that a turn does: the next gesture in the script is made, if the lot is open and has one.
+pub spec fn has_moved(was: Bidder, now: Bidder) -> Bool {
+  (before, after) = (lots_in_play(was), lots_in_play(now))
+  now.patience == was.patience
+    and now.practice_lots.size == was.practice_lots.size
+    and now.sale_lots.size == was.sale_lots.size
+    and if before.last() is some(lot) {
+      can_move = not lot.is_closed and lot.marks.size < lot.script.size
+      after[after.size - 1].marks == (if can_move { lot.marks + [false] } else { lot.marks })
+        and after[after.size - 1].is_closed == lot.is_closed
+    }
+}
+
 pub fn Bidder.make_gesture(edit self) {
+  claim has_moved(old self, self)
+
   if not @sale_lots.is_empty() {
     @sale_lots[@sale_lots.size - 1].advance()
   } else if not @practice_lots.is_empty() {
@@ -223,7 +268,19 @@ pub fn Bidder.make_gesture(edit self) {
   }
 }
 
+// All that the hammer does: the lot is closed as it stands.
+pub spec fn has_heard_hammer(was: Bidder, now: Bidder) -> Bool {
+  last = was.sale_lots.size - 1
+  now.patience == was.patience
+    and last >= 0
+    and now.sale_lots.size == was.sale_lots.size
+    and now.sale_lots[last].marks == was.sale_lots[last].marks
+    and now.sale_lots[last].is_closed
+}
+
 pub fn Bidder.close_sale_lot(edit self) {
+  claim if not (old @sale_lots).is_empty() { has_heard_hammer(old self, self) }
+
   if not @sale_lots.is_empty() { @sale_lots[@sale_lots.size - 1].close() }
 }
 

@@ -2,7 +2,7 @@
 // decide everything that happens.
 import json { Json }
 import random { Rng }
-import ./bidder { Bidder }
+import ./bidder { Bidder, is_rehearsed, is_worth_selling, lots_in_play }
 import ./book
 import ./practice { lot_length }
 import ./programme { Programme }
@@ -27,22 +27,57 @@ pub type Evening {
   pub readonly bidders: List<Bidder>,
   pub readonly stage: Stage = :practice,
   // This counts from 1, and starts again with the sale.
-  pub readonly lot_number: Int = 0,
+  pub readonly lot_number: Int = 1,
   // For each lot of the sale, the seat whose bid was caught last.
   pub readonly buyers: List<Int?> = [],
   // The seats, in the order in which they move during this lot.
-  turns: List<Int> = [],
+  turns: List<Int>,
   turns_taken: Size = 0,
   rng: Rng,
+}
+  claim 1 <= @lot_number <= (if @stage == :practice { most_practice_lots } else { sale_lot_count })
+  claim is_fair_order(@turns, @bidders.size)
+  claim @turns_taken <= @turns.size + (if @stage == :practice { 0 } else { hammer_turns })
+  claim if @stage == :over {
+    @lot_number == sale_lot_count and @turns_taken == @turns.size + hammer_turns
+  }
+  // Everyone is on the same lot, and has made a gesture for each of their turns in it. It's closed
+  // by the hammer, and no sooner. The lots before it were played in full, and closed if in the
+  // sale.
+  claim every seat, bidder in @bidders {
+    lots = lots_in_play(bidder)
+    bidder.sale_lots.is_empty() == (@stage == :practice)
+      and lots.size == @lot_number
+      and lots[@lot_number - 1].marks.size
+        == @turns[..min(@turns_taken, @turns.size)].count_of(seat)
+      and lots[@lot_number - 1].is_closed == (@turns_taken == @turns.size + hammer_turns)
+      and every at in 0..@lot_number - 1 {
+        lots[at].marks.size == lot_length and lots[at].is_closed == (@stage != :practice)
+      }
+  }
+  // The sale comes after a whole practice lot, and each of its lots has a bid from everyone.
+  claim every bidder in @bidders {
+    every lot in bidder.sale_lots {
+      is_rehearsed(bidder) and is_worth_selling(lot, bidder.secret.rule())
+    }
+  }
+
+// Each seat has a turn for each gesture in a script, there are no other turns, and nobody who has
+// company moves twice running.
+spec fn is_fair_order(turns: [Int], seat_count: Int) -> Bool {
+  (every turn in turns { 0 <= turn < seat_count })
+    and every seat in 0..seat_count { turns.count_of(seat) == lot_length }
+    and every at in 1..turns.size { seat_count == 1 or turns[at] != turns[at - 1] }
 }
 
 pub fn Evening.new(programme: Programme, seed: u32) -> Evening {
   var rng = random.new(seed)
   entries = book.entries(programme.styles())
-  bidders = programme.deal(edit rng).map(secret => Bidder(secret, copy entries, programme.patience))
-  var evening = Evening { programme, bidders, rng }
-  evening.begin_lot()
-  evening
+  var bidders =
+    programme.deal(edit rng).map(secret => Bidder(secret, copy entries, programme.patience))
+  for edit bidder in bidders { bidder.begin_practice_lot(edit rng) }
+  turns = draw_turns(bidders.size, edit rng)
+  Evening { programme, bidders, turns, rng }
 }
 
 pub fn replay(programme: Programme, seed: u32, moves: [Move]) -> Evening {
@@ -51,13 +86,15 @@ pub fn replay(programme: Programme, seed: u32, moves: [Move]) -> Evening {
   evening
 }
 
-pub fn Evening.scene(self) -> Scene {
-  if @turns_taken == 0 { return :waiting }
-  match @turns_taken - @turns.size {
+pub fn Evening.scene(self) -> Scene { scene_after(@turns_taken, @turns) }
+
+fn scene_after(turns_taken: Size, turns: [Int]) -> Scene {
+  if turns_taken == 0 { return :waiting }
+  match turns_taken - turns.size {
     1 => :going_once
     2 => :going_twice
     3 => :sold
-    else => :gesture(@turns[@turns_taken - 1])
+    else => :gesture(turns[turns_taken - 1])
   }
 }
 
@@ -107,17 +144,16 @@ pub fn Evening.play(edit self, move: Move) {
     :advance => @advance()
     :address(seat) => @address(seat)
     :next_lot if @stage == :sale and @lot_number == sale_lot_count => @stage = :over
-    :next_lot => @begin_lot()
-    :open_sale => {
-      (@stage, @lot_number) = (:sale, 0)
-      @begin_lot()
-    }
+    :next_lot => @begin_lot(@stage, @lot_number + 1)
+    :open_sale => @begin_lot(:sale, 1)
   }
 }
 
 fn Evening.advance(edit self) {
+  proved require not @is_lot_over()
+
   @turns_taken += 1
-  match @scene() {
+  match scene_after(@turns_taken, @turns) {
     :gesture(seat) => @bidders[seat].make_gesture()
     :sold => for edit bidder in @bidders { bidder.close_sale_lot() }
     else => {}
@@ -132,7 +168,16 @@ fn Evening.address(edit self, seat: Int) {
   }
 }
 
-fn Evening.begin_lot(edit self) {
+fn Evening.begin_lot(edit self, stage: Stage, lot_number: Int) {
+  proved require if stage == @stage {
+    @allows(:next_lot)
+      and lot_number == @lot_number + 1
+      and (stage == :practice or lot_number <= sale_lot_count)
+  } else {
+    @allows(:open_sale) and stage == :sale and lot_number == 1
+  }
+
+  (@stage, @lot_number) = (stage, lot_number)
   for edit bidder in @bidders {
     if @stage == :practice {
       bidder.begin_practice_lot(edit @rng)
@@ -142,7 +187,6 @@ fn Evening.begin_lot(edit self) {
   }
 
   if @stage == :sale { @buyers.push(none) }
-  @lot_number += 1
   @turns = draw_turns(@bidders.size, edit @rng)
   @turns_taken = 0
 }
@@ -150,13 +194,30 @@ fn Evening.begin_lot(edit self) {
 // Everyone moves once in each round. Nobody moves twice running, so a bid stands for two turns at
 // least.
 fn draw_turns(seat_count: Size, edit rng: Rng) -> List<Int> {
+  claim is_fair_order(result, seat_count)
+
   var turns = List<Int>()
-  for _ in 0..lot_length {
-    var round = List.filled_by(seat_count, seat => Int(seat))
-    rng.shuffle(edit round)
+  for round_count in 0..lot_length {
+    invariant every seat in 0..seat_count { turns.count_of(seat) == round_count }
+    invariant every at in 1..turns.size { seat_count == 1 or turns[at] != turns[at - 1] }
+
+    var round = draw_round(seat_count, edit rng)
     if round.first() == turns.last() { round.reverse() }
     turns.append(round)
   }
 
   turns
+}
+
+fn draw_round(seat_count: Size, edit rng: Rng) -> List<Int> {
+  claim result.size == seat_count and every seat in result { 0 <= seat < seat_count }
+  claim every seat in 0..seat_count { result.count_of(seat) == 1 }
+  claim every later in 0..result.size {
+    every earlier in 0..later { result[earlier] != result[later] }
+  }
+
+  var round = List.filled_by(seat_count, seat => Int(seat))
+  prove round == range_list(0, seat_count)
+  rng.shuffle(edit round)
+  round
 }
