@@ -107,7 +107,7 @@ fn was_shown(rule: Rule, lots: [Track], signal: Signal) -> Bool {
 }
 
 // The gestures that have been made in the last of these lots.
-spec fn recorded(lots: [Track]) -> [Habit] {
+pub spec fn recorded(lots: [Track]) -> [Habit] {
   lot = lots.last() else return []
   lot.script[..lot.marks.size]
 }
@@ -176,19 +176,25 @@ spec fn gained_lot(was: [Track], now: [Track]) -> Bool {
     and not now[was.size].is_closed
 }
 
-// All that a new practice lot does. Its script can rule out each wrong rule that fits so far.
+// Whether, for each wrong rule that fits the answers so far, the script has a gesture at which a
+// question would rule it out.
+pub spec fn separates_suspects(script: [Habit], bidder: Bidder) -> Bool {
+  every entry in bidder.book {
+    (suspect, secret) = (entry.rule(), bidder.secret.rule())
+    if suspect != secret and bidder.fits(suspect) {
+      any made in 1..=script.size {
+        suspect.stands(script[..made]) != secret.stands(script[..made])
+      }
+    }
+  }
+}
+
+// All that a new practice lot does.
 pub spec fn has_begun_practice_lot(was: Bidder, now: Bidder) -> Bool {
   now.patience == was.patience
     and now.sale_lots.is_empty()
     and gained_lot(was.practice_lots, now.practice_lots)
-    and every entry in was.book {
-      if entry.rule() != was.secret.rule() and was.fits(entry.rule()) {
-        script = now.practice_lots[was.practice_lots.size].script
-        any made in 1..=script.size {
-          entry.rule().stands(script[..made]) != was.secret.rule().stands(script[..made])
-        }
-      }
-    }
+    and separates_suspects(now.practice_lots[was.practice_lots.size].script, was)
 }
 
 pub fn Bidder.begin_practice_lot(edit self, edit rng: Rng) {
@@ -209,18 +215,17 @@ pub spec fn is_worth_selling(lot: Track, rule: Rule) -> Bool {
   lot.script.size == lot_length and sale.has_bid(rule, lot.script)
 }
 
-// All that a new lot of the sale does.
+// All that a new lot of the sale does. After a whole practice lot, it's one that's worth selling.
 pub spec fn has_begun_sale_lot(was: Bidder, now: Bidder) -> Bool {
   now.patience == was.patience
     and now.practice_lots == was.practice_lots
     and gained_lot(was.sale_lots, now.sale_lots)
+    and (not is_rehearsed(was)
+      or is_worth_selling(now.sale_lots[was.sale_lots.size], was.secret.rule()))
 }
 
 pub fn Bidder.begin_sale_lot(edit self, edit rng: Rng) {
   claim has_begun_sale_lot(old self, self)
-  claim if is_rehearsed(self) {
-    is_worth_selling(@sale_lots[@sale_lots.size - 1], @secret.rule())
-  }
 
   var script = sale.plan(@secret.rule(), @shown(), edit rng)
 

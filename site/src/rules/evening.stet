@@ -2,7 +2,11 @@
 // decide everything that happens.
 import json { Json }
 import random { Rng }
-import ./bidder { Bidder, is_rehearsed, is_worth_selling, lots_in_play }
+import ./bidder {
+  Bidder, has_answered, has_been_called, has_begun_practice_lot, has_begun_sale_lot,
+  has_heard_hammer, has_moved, is_rehearsed, is_worth_selling, keeps_record, lots_in_play,
+  owes_answer, owes_call, recorded, separates_suspects,
+}
 import ./book
 import ./practice { lot_length }
 import ./programme { Programme }
@@ -61,6 +65,13 @@ pub type Evening {
       is_rehearsed(bidder) and is_worth_selling(lot, bidder.secret.rule())
     }
   }
+  claim @buyers.size == (if @stage == :practice { 0 } else { @lot_number })
+  // Nobody's rule changes during the evening, and no move rewrites an earlier lot or an answer.
+  claim every method {
+    @programme == old @programme
+      and @bidders.size == old @bidders.size
+      and every seat, bidder in @bidders { keeps_record((old @bidders)[seat], bidder) }
+  }
 
 // Each seat has a turn for each gesture in a script, there are no other turns, and nobody who has
 // company moves twice running.
@@ -71,11 +82,19 @@ spec fn is_fair_order(turns: [Int], seat_count: Int) -> Bool {
 }
 
 pub fn Evening.new(programme: Programme, seed: u32) -> Evening {
+  claim result.programme == programme and result.stage == :practice and result.lot_number == 1
+  claim result.scene() == :waiting
+  claim every bidder in result.bidders {
+    bidder.book == book.entries(programme.styles())
+      and bidder.patience == programme.patience
+      and separates_suspects(bidder.practice_lots[0].script, bidder)
+  }
+
   var rng = random.new(seed)
   entries = book.entries(programme.styles())
   var bidders =
     programme.deal(edit rng).map(secret => Bidder(secret, copy entries, programme.patience))
-  for edit bidder in bidders { bidder.begin_practice_lot(edit rng) }
+  begin_practice_lots(edit bidders, edit rng)
   turns = draw_turns(bidders.size, edit rng)
   Evening { programme, bidders, turns, rng }
 }
@@ -98,7 +117,27 @@ fn scene_after(turns_taken: Size, turns: [Int]) -> Scene {
   }
 }
 
+// Whether everyone has made all their gestures in this lot.
+spec fn have_all_moved(bidders: [Bidder]) -> Bool {
+  every bidder in bidders { recorded(lots_in_play(bidder)).size == lot_length }
+}
+
+proof fn all_have_moved_when_turns_end(evening: Evening) {
+  claim have_all_moved(evening.bidders) == (evening.turns_taken >= evening.turns.size)
+
+  // Whoever is next has a gesture left to make.
+  (turns, taken) = (evening.turns, evening.turns_taken)
+  if taken < turns.size {
+    seat = turns[taken]
+    prove turns[..taken].count_of(seat) < lot_length
+    prove recorded(lots_in_play(evening.bidders[seat])).size < lot_length
+  }
+}
+
 pub fn Evening.is_lot_over(self) -> Bool {
+  claim result == if @stage == :practice { have_all_moved(@bidders) } else { @scene() == :sold }
+
+  proof all_have_moved_when_turns_end(self)
   @turns_taken >= @turns.size + (if @stage == :practice { 0 } else { hammer_turns })
 }
 
@@ -110,6 +149,22 @@ pub fn Evening.has_more_to_learn(self) -> Bool {
 }
 
 pub fn Evening.allows(self, move: Move) -> Bool {
+  claim if move == :advance { result == not @is_lot_over() }
+
+  // Nobody is refused a question that they can pay for, or a call that's in time.
+  claim if move is :address(seat) {
+    result == (@bidders.get(seat) is some(bidder) and (owes_answer(bidder) or owes_call(bidder)))
+  }
+
+  // No lot of the sale is cut short, and the evening can always go on until it's over.
+  claim if move == :next_lot {
+    result == (@is_lot_over() and (@stage == :sale or (@stage == :practice and @lot_number < 5)))
+  }
+
+  claim if move == :open_sale {
+    result == (@stage == :practice and every bidder in @bidders { is_rehearsed(bidder) })
+  }
+
   match move {
     :advance => not @is_lot_over()
     :address(seat) => {
@@ -126,13 +181,84 @@ pub fn Evening.allows(self, move: Move) -> Bool {
   }
 }
 
+// A turn is one collector's next gesture. Once everyone has finished, it's "going once", then
+// "going twice", and then the hammer.
+spec fn has_taken_turn(was: Evening, now: Evening) -> Bool {
+  is_in_order = match was.scene() {
+    :going_once => now.scene() == :going_twice
+    :going_twice => now.scene() == :sold
+    _ if have_all_moved(was.bidders) => now.scene() == :going_once
+    else => now.scene() is :gesture(seat) and 0 <= seat < now.bidders.size
+  }
+
+  is_in_order
+    and is_same_lot(was, now)
+    and now.buyers == was.buyers
+    and every seat, bidder in now.bidders {
+      before = was.bidders[seat]
+      if now.scene() == :gesture(seat) {
+        has_moved(before, bidder)
+          and recorded(lots_in_play(bidder)).size == recorded(lots_in_play(before)).size + 1
+      } else if now.scene() == :sold {
+        has_heard_hammer(before, bidder)
+      } else {
+        bidder == before
+      }
+    }
+}
+
+// The question or the call is recorded, and no time passes. A bid that's caught takes the lot.
+spec fn has_addressed(was: Evening, now: Evening, seat: Int) -> Bool {
+  (before, after) = (was.bidders[seat], now.bidders[seat])
+  is_caught = before.secret.rule().stands(recorded(before.sale_lots))
+  is_same_lot(was, now)
+    and now.scene() == was.scene()
+    and (if was.stage == :practice {
+      has_answered(before, after)
+    } else {
+      has_been_called(before, after)
+    })
+    and now.buyers
+      == if is_caught { was.buyers.with_item_at(was.lot_number - 1, seat) } else { was.buyers }
+}
+
+spec fn is_same_lot(was: Evening, now: Evening) -> Bool {
+  now.stage == was.stage and now.lot_number == was.lot_number
+}
+
+spec fn has_begun_lot(was: Evening, now: Evening) -> Bool {
+  now.scene() == :waiting
+    and if now.stage == :practice {
+      every seat, bidder in now.bidders { has_begun_practice_lot(was.bidders[seat], bidder) }
+    } else {
+      now.buyers == was.buyers + [none]
+        and every seat, bidder in now.bidders { has_begun_sale_lot(was.bidders[seat], bidder) }
+    }
+}
+
 // Makes the move if it's allowed, and otherwise does nothing.
 pub fn Evening.play(edit self, move: Move) {
   claim if not (old self).allows(move) { identical(self, old self) }
 
-  // Nobody's rule changes during the evening.
-  claim @bidders.size == old @bidders.size
-  claim every seat, bidder in @bidders { bidder.secret == (old @bidders)[seat].secret }
+  claim if (old self).allows(move) {
+    match move {
+      :advance => has_taken_turn(old self, self)
+      :address(seat) => has_addressed(old self, self, seat)
+      :next_lot if old @stage == :sale and old @lot_number == 3 =>
+        @stage == :over and @bidders == old @bidders and @buyers == old @buyers
+      :next_lot => has_begun_lot(old self, self)
+        and @stage == old @stage
+        and @lot_number == old @lot_number + 1
+      :open_sale => has_begun_lot(old self, self) and @stage == :sale and @lot_number == 1
+    }
+  }
+
+  // A bid that's made last in a lot can still be called at "going once" and at "going twice".
+  claim every seat, bidder in @bidders {
+    if move == :advance and @scene() is :going_once | :going_twice {
+      owes_call(bidder) == owes_call((old @bidders)[seat])
+    }
+  }
 
   // Speaking to one collector does nothing to the others.
   claim every other, bidder in @bidders {
@@ -151,7 +277,9 @@ pub fn Evening.play(edit self, move: Move) {
 
 fn Evening.advance(edit self) {
   proved require not @is_lot_over()
+  claim has_taken_turn(old self, self)
 
+  proof all_have_moved_when_turns_end(self)
   @turns_taken += 1
   match scene_after(@turns_taken, @turns) {
     :gesture(seat) => @bidders[seat].make_gesture()
@@ -177,18 +305,37 @@ fn Evening.begin_lot(edit self, stage: Stage, lot_number: Int) {
     @allows(:open_sale) and stage == :sale and lot_number == 1
   }
 
+  claim has_begun_lot(old self, self) and @stage == stage and @lot_number == lot_number
+
   (@stage, @lot_number) = (stage, lot_number)
-  for edit bidder in @bidders {
-    if @stage == :practice {
-      bidder.begin_practice_lot(edit @rng)
-    } else {
-      bidder.begin_sale_lot(edit @rng)
-    }
+  if stage == :practice {
+    begin_practice_lots(edit @bidders, edit @rng)
+  } else {
+    begin_sale_lots(edit @bidders, edit @rng)
+    @buyers.push(none)
   }
 
-  if @stage == :sale { @buyers.push(none) }
   @turns = draw_turns(@bidders.size, edit @rng)
   @turns_taken = 0
+}
+
+fn begin_practice_lots(edit bidders: [Bidder], edit rng: Rng) {
+  proved require every bidder in bidders { bidder.sale_lots.is_empty() }
+  claim every seat, bidder in bidders {
+    was = (old bidders)[seat]
+    has_begun_practice_lot(was, bidder) and keeps_record(was, bidder)
+  }
+
+  for edit bidder in bidders { bidder.begin_practice_lot(edit rng) }
+}
+
+fn begin_sale_lots(edit bidders: [Bidder], edit rng: Rng) {
+  claim every seat, bidder in bidders {
+    was = (old bidders)[seat]
+    has_begun_sale_lot(was, bidder) and keeps_record(was, bidder)
+  }
+
+  for edit bidder in bidders { bidder.begin_sale_lot(edit rng) }
 }
 
 // Everyone moves once in each round. Nobody moves twice running, so a bid stands for two turns at
