@@ -135,9 +135,25 @@ pub fn Bidder.fits(self, rule: Rule) -> Bool {
 
 // How many of those answers a rule would have given the other way.
 pub fn Bidder.clash_count(self, rule: Rule) -> Int {
+  claim result >= 0 and (result == 0) == @fits(rule)
+
   var count = 0
-  for beats in @practice_timeline() {
+  for done, beats in @practice_timeline() {
+    invariant count >= 0
+    invariant (count == 0)
+      == every lot in @practice_lots[..done] { lot.agrees(rule, @secret.rule()) }
+
+    spec lot = @practice_lots[done]
+    spec before = count
+    prove beats.map(beat => beat.habit) == lot.script[..lot.marks.size]
     for at, signal in track.read_by(beats, rule) {
+      invariant count >= before
+      invariant (count == before) == every earlier in 0..at {
+        if lot.marks[earlier] {
+          rule.stands(lot.script[..earlier + 1]) == @secret.rule().stands(lot.script[..earlier + 1])
+        }
+      }
+
       if beats[at].clashes_with(signal) { count += 1 }
     }
   }
@@ -158,6 +174,13 @@ pub fn Bidder.suspects(self) -> List<Entry> {
 
 // How many suspects would make the latest gesture a bid, and how many wouldn't.
 pub fn Bidder.split(self) -> (Int, Int) {
+  claim if not @practice_lots.is_empty() {
+    gestures = recorded(lots_in_play(self))
+    result.0 == @book.count(entry => @fits(entry.rule()) and entry.rule().stands(gestures))
+      and result.1
+        == @book.count(entry => @fits(entry.rule()) and not entry.rule().stands(gestures))
+  }
+
   lot = @current_lot() else return (0, 0)
   suspects = @suspects()
   for_bid = suspects.count(suspect => suspect.rule().stands(lot.gestures()))
