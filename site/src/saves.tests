@@ -1,7 +1,7 @@
 import test_tabs { css, open_tab, role, wait }
 import ./playing {
-  address, attic, choose_style, every_bid, gestures, narration, notebook, open_attic, open_muted,
-  patience, rao, sell_lots, skip_to_sale, step,
+  address, attic, bagshot, choose_style, every_bid, gestures, narration, notebook, open_attic,
+  open_muted, patience, rao, sell_lots, skip_to_sale, step,
 }
 
 with test_tabs
@@ -56,6 +56,18 @@ test "two tabs can play different evenings at once" {
   first.reload()
   second.reload()
   expect first.count(css(".beat")) == 3 and second.count(css(".beat")) == 3
+}
+
+test "if two tabs play one evening, the save is the last one's whole game, and never a mixture" {
+  (first, second) = (open_attic(), open_attic())
+  step(first, 2)
+  step(second, 6)
+  address(first, rao)
+  address(second, bagshot)
+  step(first, 1)
+  before = first.screen()
+  second.reload()
+  expect second.screen() == before and patience(second) == ["Patience 8", "Patience 7"]
 }
 
 // The text is as the first release wrote it, and the evening is the one in deals.tests.
