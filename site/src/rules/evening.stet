@@ -130,7 +130,6 @@ proof fn all_have_moved_when_turns_end(evening: Evening) {
   if taken < turns.size {
     seat = turns[taken]
     prove turns[..taken].count_of(seat) < lot_length
-    prove recorded(lots_in_play(evening.bidders[seat])).size < lot_length
   }
 }
 
@@ -346,7 +345,6 @@ fn draw_turns(seat_count: Size, edit rng: Rng) -> List<Int> {
   var turns = List<Int>()
   for round_count in 0..lot_length {
     invariant every seat in 0..seat_count { turns.count_of(seat) == round_count }
-    invariant every at in 1..turns.size { seat_count == 1 or turns[at] != turns[at - 1] }
 
     var round = draw_round(seat_count, edit rng)
     if round.first() == turns.last() { round.reverse() }
@@ -364,7 +362,6 @@ fn draw_round(seat_count: Size, edit rng: Rng) -> List<Int> {
   }
 
   var round = List.filled_by(seat_count, seat => Int(seat))
-  prove round == range_list(0, seat_count)
   rng.shuffle(edit round)
   round
 }

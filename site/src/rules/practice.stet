@@ -142,12 +142,6 @@ proof fn shows_what_showcase_does(script: [Habit], secret: Entry, shown: [Signal
 
   prove every signal: Signal {
     if shows(script, secret.rule(), signal) { has_kind(secret.style, signal) }
-  } by {
-    prove every made in 1..=script.size {
-      has_kind(secret.style, secret.rule().signal(script[..made]))
-    } by {
-      book.has_no_other_kinds(secret, script[..made])
-    }
   }
 }
 

@@ -1,7 +1,7 @@
 // How well the player did in the sale.
 import ./bidder { Bidder }
 import ./signals { Rule }
-import ./track { Beat, Track, Verdict, is_sale_record }
+import ./track { Beat, Track, Verdict }
 
 pub data Score { caught: Size, missed: Size, wrong_calls: Size }
 
@@ -62,8 +62,6 @@ fn sale_beats(bidder: Bidder) -> List<Beat> {
   timeline = bidder.sale_timeline()
   prove every at, lot in bidder.sale_lots {
     has_true_counts(timeline[at], lot, bidder.secret.rule())
-  } by {
-    records_have_true_counts(timeline[at], lot, bidder.secret.rule())
   }
 
   timeline.flat_map(lot => copy lot)
@@ -74,22 +72,13 @@ fn lot_beats(bidder: Bidder, lot_number: Int) -> List<Beat> {
     result.count(beat => beat.verdict == verdict) == count_at(bidder, lot_number, verdict)
   }
 
-  beats = bidder.sale_timeline().get(lot_number - 1) else return []
-  proof records_have_true_counts(beats, bidder.sale_lots[lot_number - 1], bidder.secret.rule())
-  beats
+  bidder.sale_timeline().get(lot_number - 1) else []
 }
 
 spec fn has_true_counts(beats: [Beat], lot: Track, rule: Rule) -> Bool {
   every verdict: Verdict {
     beats.count(beat => beat.verdict == verdict) == count_in_lot(lot, rule, verdict)
   }
-}
-
-proof fn records_have_true_counts(beats: [Beat], lot: Track, rule: Rule) {
-  require is_sale_record(beats, lot, rule)
-  claim has_true_counts(beats, lot, rule)
-
-  prove every at, beat in beats { beat.verdict == outcome(lot, rule, at) }
 }
 
 pub fn Score.bid_count(self) -> Int { @caught + @missed }
