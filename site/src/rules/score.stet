@@ -72,7 +72,9 @@ fn lot_beats(bidder: Bidder, lot_number: Int) -> List<Beat> {
     result.count(beat => beat.verdict == verdict) == count_at(bidder, lot_number, verdict)
   }
 
-  bidder.sale_timeline().get(lot_number - 1) else []
+  // With `else []` in place of this return, the proof of `of_lot` takes half a minute.
+  beats = bidder.sale_timeline().get(lot_number - 1) else return []
+  beats
 }
 
 spec fn has_true_counts(beats: [Beat], lot: Track, rule: Rule) -> Bool {
