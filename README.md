@@ -16,25 +16,35 @@ There are five evenings, which build from 12 possible signals to 88, with gestur
 It's written in Stet and needs Node 22.15 or later to build. Stet's pages are experimental, and this one has been tried only in Chromium.
 
 ## The rules that it keeps
+The proofs are about the game in site/src/rules, for every seed and every run of moves. They stop at the values that it hands to the page, and they don't rule out a panic.
 
 **Whether a bid stands depends only on that collector's recorded gestures and fixed rule.**
-- Proved: every answer in practice and every call in the sale is decided by the collector's rule and the gestures that they've made so far in that lot. No move changes a rule, and speaking to one collector does nothing to another.
+- Proved: the timelines, from which the page takes every answer and mark, have just the gestures that were made, in the script's order. Each answer in practice and each mark in the sale is decided by that collector's secret and their gestures so far in that lot. A gesture in practice has no mark unless you asked about it.
 - Proved: each style of rule bids exactly where a separate, plain definition says. A collector who hasn't moved hasn't bid, and the gesture after a cancel or a veto is never a bid.
-- Only tested: that the sentences on the page match those definitions, and that the gesture drawn is the one recorded.
+- Proved: no move changes a rule, an earlier lot, a gesture that was made or an answer that was given. A turn moves only the collector whose turn it is, and speaking to one does nothing to another.
+- Proved: each gesture of the sale can be called once, up to that collector's next gesture or the hammer. Nobody moves twice running, and the hammer comes only after everyone's last gesture, "going once" and "going twice".
+- Only tested: that the page draws those gestures and marks, and that the sentence for a secret describes its rule. For all eight styles, a test plays a whole evening from the screen alone, and holds each collector to the sentence that's revealed.
 
 **Practice is chosen to separate the rules that still fit your questions.**
-- Proved: for each wrong rule that fits your answers when a practice lot is drawn up, that lot's script has a gesture at which a question would rule it out.
-- Proved: the rules that still fit are exactly those in the evening's book that agree with all your answers, and the true one is always among them.
-- Only tested: that every script is played in full, and that the search prefers those which tell the wrong rules from each other too.
+- Proved: for each wrong rule that fits your answers when a practice lot is drawn up, that collector's script has a gesture at which a question would rule it out. The script is played in full unless you open the sale partway. You may not have the patience left to ask.
+- Proved: each answer is recorded, and rules out just the rules that would have answered otherwise. The rules that still fit are exactly those in the evening's book that agree with all your answers, and the true one is always among them.
+- Proved: the clerk counts just those rules, and a theory has no clashes exactly when it agrees with every answer.
+- Only tested: which rules are in each evening's book, how the secrets are dealt, how many clashes a wrong theory has, and that the search prefers scripts which tell the wrong rules from each other too.
+- Checked at run time: that a collector's secret is in the book, as they're seated.
 
 **The sale uses no kind of signal that practice never showed.** A kind of signal is the part that a gesture plays: a bid, an arming, a cancel, a canceled bid, a decoy, a mask going on or off, a disguised bid, a bid that also arms, or a mere fidget.
-- Proved: each gesture in the sale is of a kind that the same collector really made in practice, whether or not you asked about it.
-- Only tested: that the first practice lot shows every kind that a collector has, and that each lot of the sale is full and has a bid from everyone.
+- Proved: each gesture in the sale is of a kind that the same collector really made in practice, whether or not you asked about it. Each gesture's kind is the one that a separate, plain definition gives.
+- Proved: the first practice lot shows every kind that a collector's rule can give, and the sale can't open until it's been played in full.
+- Proved: each lot of the sale is played in full, and has a bid from everyone.
 
 **Questions cost patience, and the score is fair.**
-- Proved: an answer costs 1 or 2 patience, a refused question costs nothing, and patience never goes below zero. A gesture can't be called twice.
-- Proved: a gesture is marked as caught only if you called it and it was a bid, and once a lot is closed, every bid is marked as caught or missed. Three gavels take at least one catch, no misses and no wrong calls.
-- Only tested: when a question costs 2, adding up the marks, the prices, the clerk's count and the clashes.
+- Proved: in practice, a question about a collector's latest gesture is answered if you haven't yet asked it and they have the patience. It costs 1, or 2 if you asked about their gesture before it in that lot. A refused question costs nothing, and patience never goes below zero or comes back.
+- Proved: a gesture is caught exactly when you called it and it was a bid, and is a wrong call when you called it and it wasn't. A bid that you didn't call is missed once it no longer stands, and no sooner. The scores of each lot and of the sale count just those marks, and a lot goes to whoever's bid was caught last.
+- Proved: each gavel takes a third of the bids, after a catch is taken off for each wrong call. You win three exactly when you've called every bid and nothing else.
+- Only tested: the prices and the takings.
+
+**A saved evening, or a link, comes back as the same game.** A save is a seed and a list of moves, which are played again.
+- Only tested: site/src/deals.tests pins the collectors, secrets, scripts, turns and answers of 40 whole games of each evening, which between them have every style. Nothing at run time notices if a seed deals differently, so read the top of that file before you change how lots are planned.
 
 Everything about the screens, the clock, the keys and saving is only tested. Patience doesn't guarantee a solution: a simulated careful player is tested to pin down at least nine secrets in ten. Nobody has listened to the sounds.
 
@@ -42,6 +52,7 @@ Everything about the screens, the clock, the keys and saving is only tested. Pat
 - Every lot starts afresh, so nothing stays armed or masked from the one before.
 - A bid stands until that collector's next gesture, or the hammer. A canceling gesture stops a bid that's on its way, and never takes back one that stood.
 - You can ask only about a collector's latest gesture.
+- For a collector who can cancel, about one search in ten million finds no script with a bid for a lot of the sale. They then repeat their first practice lot.
 - The sale opens once the first practice lot is over. It can be paused and stepped like practice, so it doesn't take quick hands.
 
 ## The code
