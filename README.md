@@ -23,7 +23,7 @@ The proofs are about the game in site/src/rules, for every seed and every run of
 - Proved: each style of rule bids exactly where a separate, plain definition says. A collector who hasn't moved hasn't bid, and the gesture after a cancel or a veto is never a bid.
 - Proved: no move changes a rule, an earlier lot, a gesture that was made or an answer that was given. A turn moves only the collector whose turn it is, and speaking to one does nothing to another.
 - Proved: each gesture of the sale can be called once, up to that collector's next gesture or the hammer. Nobody moves twice running, and the hammer comes only after everyone's last gesture, "going once" and "going twice".
-- Only tested: that the page draws those gestures and marks, and that the sentence for a secret describes its rule. For all eight styles, a test plays a whole evening from the screen alone, and holds each collector to the sentence that's revealed.
+- Only tested: that the page draws those gestures and marks, which rule an entry in the book stands for (`Entry.rule`, which the claims share with the code), and that the sentence for a secret describes that rule. For all eight styles, a test plays a whole evening from the screen alone, and holds each collector to the sentence that's revealed.
 
 **Practice is chosen to separate the rules that still fit your questions.**
 - Proved: for each wrong rule that fits your answers when a practice lot is drawn up, that collector's script has a gesture at which a question would rule it out. The script is played in full unless you open the sale partway. You may not have the patience left to ask.
