@@ -1,7 +1,7 @@
 import test_tabs { css, open_tab, role, wait }
 import ./playing {
-  address, attic, bagshot, choose_style, every_bid, gestures, narration, notebook, open_attic,
-  open_muted, patience, rao, sell_lots, skip_to_sale, step,
+  address, attic, choose_style, every_bid, gestures, narration, notebook, open_attic, open_muted,
+  patience, rao, sell_lots, skip_to_sale, step,
 }
 
 with test_tabs
@@ -58,16 +58,17 @@ test "two tabs can play different evenings at once" {
   expect first.count(css(".beat")) == 3 and second.count(css(".beat")) == 3
 }
 
-test "if two tabs play one evening, the save is the last one's whole game, and never a mixture" {
-  (first, second) = (open_attic(), open_attic())
-  step(first, 2)
-  step(second, 6)
-  address(first, rao)
-  address(second, bagshot)
-  step(first, 1)
-  before = first.screen()
-  second.reload()
-  expect second.screen() == before and patience(second) == ["Patience 8", "Patience 7"]
+test "a tab that was left open doesn't undo what's been played in another" {
+  (left_open, played) = (open_attic(), open_attic())
+  left_open.hide()
+  step(played, 6)
+  address(played, rao)
+  played.close()
+  left_open.show()
+  choose_style(left_open, rao, 2)
+  left_open.reload()
+  expect gestures(left_open, rao) == ["tie tweak", "glasses fold", "glasses fold"]
+  expect patience(left_open) == ["Patience 8", "Patience 7"]
 }
 
 // The text is as the first release wrote it, and the evening is the one in deals.tests.
