@@ -15,8 +15,8 @@ pub const bagshot = 0
 pub const rao = 1
 
 // The simulated browser can't make sounds, and the real one is far slower, so most tests are muted.
-pub fn open_muted(link: Str) -> BrowserTab {
-  tab = open_blank_tab()
+pub fn open_muted(link: Str, browser: Str = "tab") -> BrowserTab {
+  tab = open_blank_tab(browser: browser)
   tab.store(:local, "was-that-a-bid.settings", `{"is_muted":true}`)
   tab.visit(link)
   tab

@@ -1,24 +1,9 @@
 // What the browser keeps between visits.
 import json { Json }
 import storage
-import ./rules/book { Entry }
-import ./rules/evening { Move }
 import ./rules/programme { Programme }
 import ./rules/score { Gavels }
-
-// An evening is kept as its moves and played again, so no saved text can put it in a state that the
-// rules wouldn't reach.
-pub data Progress is Json {
-  seed: u32,
-  moves: List<Move> = [],
-  theories: Map<Int, Entry> = Map(),
-  is_over: Bool = false,
-}
-
-data Season is Json {
-  latest: Map<Programme, Progress> = Map(),
-  best: Map<Programme, Gavels> = Map(),
-}
+import ./season { Progress, Season }
 
 pub table Pace | label: Str | turn: Duration {
   gentle       | "Gentle"   | 3200ms
@@ -30,7 +15,7 @@ pub Pace is Json
 
 data Settings is Json { pace: Pace = :steady, is_muted: Bool = false }
 
-live season = storage.slot("was-that-a-bid.season", Season {})
+live season = storage.slot("was-that-a-bid.season", Season())
 live settings = storage.slot("was-that-a-bid.settings", Settings {})
 
 pub live pace = @settings.value.pace
@@ -59,9 +44,9 @@ pub fn load(programme: Programme, seed: u32) -> Progress {
 }
 
 pub fn save(programme: Programme, progress: Progress) {
-  @season.change(it => it.latest[programme] = copy progress)
+  @season.change(it => it.keep(programme, progress))
 }
 
 pub fn award(programme: Programme, gavels: Gavels) {
-  @season.change(it => it.best[programme] = max(gavels, it.best.get(programme) else 0))
+  @season.change(it => it.award(programme, gavels))
 }

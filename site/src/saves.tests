@@ -1,4 +1,5 @@
-import test_tabs { css, open_tab, role, wait }
+import random
+import test_tabs { BrowserTab, css, open_tab, role, wait }
 import ./playing {
   address, attic, choose_style, every_bid, gestures, narration, notebook, open_attic, open_muted,
   patience, rao, sell_lots, skip_to_sale, step,
@@ -69,6 +70,36 @@ test "a tab that was left open doesn't undo what's been played in another" {
   left_open.reload()
   expect gestures(left_open, rao) == ["tie tweak", "glasses fold", "glasses fold"]
   expect patience(left_open) == ["Patience 8", "Patience 7"]
+}
+
+type Act = step_on | ask_bagshot | ask_rao | go_on | pencil_in | reload
+
+fn perform(tab: BrowserTab, act: Act) {
+  match act {
+    :step_on => for _ in 0..4 { tab.press("s") }
+    :ask_bagshot => tab.press("1")
+    :ask_rao => tab.press("2")
+    :go_on => tab.press("n")
+    :pencil_in => choose_style(tab, rao, 2)
+    :reload => tab.reload()
+  }
+}
+
+// Opening three tabs is slow, so this draws a few long runs in place of many short ones.
+test "an evening that's played in two tabs goes just as it would in one" {
+  set_time_limit(120s)
+  var rng = random.new(each(0..4))
+  (first, second) = (open_attic(), open_attic())
+  alone = open_muted(attic, browser: "another")
+  for _ in 0..40 {
+    act = Act.all[rng.below(Act.all.size)]
+    perform(if rng.below(2) == 0 { first } else { second }, act)
+    perform(alone, act)
+    expect first.screen() == alone.screen() and second.screen() == alone.screen()
+  }
+
+  first.reload()
+  expect first.screen() == alone.screen()
 }
 
 // The text is as the first release wrote it, and the evening is the one in deals.tests.

@@ -1,0 +1,47 @@
+// The player's games and best results, and how they may change. saves.stet keeps them in the
+// browser.
+import json { Json }
+import ./rules/book { Entry }
+import ./rules/evening { Move }
+import ./rules/programme { Programme }
+import ./rules/score { Gavels }
+
+// An evening is kept as its moves and played again, so no saved text can put it in a state that the
+// rules wouldn't reach.
+pub data Progress is Json {
+  seed: u32,
+  moves: List<Move> = [],
+  theories: Map<Int, Entry> = Map(),
+  is_over: Bool = false,
+}
+
+pub type Season {
+  pub readonly latest: Map<Programme, Progress> = Map(),
+  pub readonly best: Map<Programme, Gavels> = Map(),
+}
+  // No move that's been saved is taken back or changed, whichever tab saves next.
+  claim every method {
+    every programme, was in old @latest {
+      @latest.get(programme) is some(now) and (now.seed != was.seed or has_moves_of(now, was))
+    }
+  }
+  // A best result never gets worse.
+  claim every method {
+    every programme, was in old @best { @best.get(programme) is some(now) and now >= was }
+  }
+
+pub Season is Json
+
+spec fn has_moves_of(now: Progress, was: Progress) -> Bool {
+  now.moves.size >= was.moves.size and every at, move in was.moves { now.moves[at] == move }
+}
+
+pub fn Season.new() -> Season { Season {} }
+
+pub fn Season.keep(edit self, programme: Programme, progress: Progress) {
+  @latest[programme] = progress
+}
+
+pub fn Season.award(edit self, programme: Programme, gavels: Gavels) {
+  @best[programme] = max(gavels, @best.get(programme) else 0)
+}
