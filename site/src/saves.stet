@@ -35,12 +35,9 @@ pub fn unfinished(programme: Programme) -> u32? {
   if progress.is_over { none } else { progress.seed }
 }
 
-pub fn load(programme: Programme, seed: u32) -> Progress {
-  if @season.value.latest.get(programme) is some(progress) and progress.seed == seed {
-    return progress
-  }
-
-  Progress { seed }
+pub fn load(programme: Programme, seed: u32) -> Progress? {
+  progress = try @season.value.latest.get(programme)
+  if progress.seed == seed { progress } else { none }
 }
 
 pub fn save(programme: Programme, progress: Progress) {

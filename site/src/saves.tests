@@ -72,6 +72,28 @@ test "a tab that was left open doesn't undo what's been played in another" {
   expect patience(left_open) == ["Patience 8", "Patience 7"]
 }
 
+test "when two tabs press Play on one evening, only the later one runs it" {
+  (first, second) = (open_attic(), open_attic())
+  first.click("Play")
+  wait(1s)
+  second.click("Play")
+  wait(5s)
+  expect first.is_visible("Play") and second.is_visible("Pause")
+  expect first.count(css(".beat")) == 4 and second.count(css(".beat")) == 4
+}
+
+test "a tab keeps its moves when another writes back an older save" {
+  tab = open_attic()
+  step(tab, 2)
+  older = tab.stored(:local, season_key) else panic("nothing was saved")
+  step(tab, 2)
+  tab.store(:local, season_key, older)
+  expect tab.count(css(".beat")) == 4
+  step(tab, 1)
+  tab.reload()
+  expect tab.count(css(".beat")) == 5
+}
+
 type Act = step_on | ask_bagshot | ask_rao | go_on | pencil_in | reload
 
 fn perform(tab: BrowserTab, act: Act) {

@@ -15,6 +15,11 @@ pub data Progress is Json {
   is_over: Bool = false,
 }
 
+// Whether this game has all of the other's moves, and more.
+pub fn Progress.is_ahead_of(self, other: Progress) -> Bool {
+  @moves.size > other.moves.size and @moves[..other.moves.size] == other.moves
+}
+
 pub type Season {
   pub readonly latest: Map<Programme, Progress> = Map(),
   pub readonly best: Map<Programme, Gavels> = Map(),
@@ -38,7 +43,18 @@ spec fn has_moves_of(now: Progress, was: Progress) -> Bool {
 
 pub fn Season.new() -> Season { Season {} }
 
+// Saves a game, unless another tab has saved moves of it that this one lacks.
 pub fn Season.keep(edit self, programme: Programme, progress: Progress) {
+  claim match (old @latest).get(programme) {
+    some(was) if was.seed == progress.seed and not has_moves_of(progress, was) =>
+      identical(self, old self)
+    else => @latest.get(programme) == progress
+  }
+
+  if @latest.get(programme) is some(saved) and saved.seed == progress.seed {
+    if progress.moves != saved.moves and not progress.is_ahead_of(saved) { return }
+  }
+
   @latest[programme] = progress
 }
 

@@ -8,11 +8,13 @@ import ./rules/evening { Evening, Move, replay }
 import ./rules/programme { Programme }
 import ./rules/score
 import ./saves
+import ./season { Progress }
 import ./sound { Effect }
 
 pub helper session(programme: Programme, seed: u32) {
-  var progress = saves.load(programme, seed)
-  pub var evening = replay(programme, seed, saves.load(programme, seed).moves)
+  live saved = saves.load(programme, seed)
+  var progress = @saved else Progress { seed }
+  pub var evening = replay(programme, seed, @progress.moves)
   pub var is_running = false
   pub var is_help_open = false
 
@@ -37,6 +39,18 @@ pub helper session(programme: Programme, seed: u32) {
       await sleep(saves.pace.turn)
       play(:advance)
     }
+  }
+
+  // The same game may be open in another tab. If two tabs save at the same instant, an older copy
+  // of this game can be written back, and that isn't followed.
+  task follow_other_tabs {
+    run while tab.visible
+    restart on @saved
+
+    latest = @saved else return
+    if latest == @progress or @progress.is_ahead_of(latest) { return }
+    (@progress, @is_running) = (latest, false)
+    @evening = replay(programme, seed, @progress.moves)
   }
 
   fn play(move: Move) {
