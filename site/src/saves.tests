@@ -124,6 +124,16 @@ test "an evening that's played in two tabs goes just as it would in one" {
   expect first.screen() == alone.screen()
 }
 
+test "trying a friend's link doesn't lose the game that was left partway" {
+  tab = open_attic()
+  step(tab, 6)
+  address(tab, rao)
+  tab.visit("/?evening=attic&seed=2")
+  tab.press("s")
+  tab.visit(attic)
+  expect tab.count(css(".beat")) == 6 and patience(tab) == ["Patience 8", "Patience 7"]
+}
+
 // The text is as the first release wrote it, and the evening is the one in deals.tests.
 test "an old save of the masked ball opens with the same gestures, answers and theory" {
   tab = open_muted("/")
