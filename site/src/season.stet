@@ -24,10 +24,11 @@ pub type Season {
   pub readonly latest: Map<Programme, Progress> = Map(),
   pub readonly best: Map<Programme, Gavels> = Map(),
 }
-  // No move that's been saved is taken back or changed, whichever tab saves next.
+  // No move that's been saved is taken back or changed, whichever tab saves next. A game only makes
+  // way for another once it's over.
   claim every method {
     every programme, was in old @latest {
-      @latest.get(programme) is some(now) and (now.seed != was.seed or has_moves_of(now, was))
+      @latest.get(programme) is some(now) and carries_on(was, now)
     }
   }
   // A best result never gets worse.
@@ -37,7 +38,8 @@ pub type Season {
 
 pub Season is Json
 
-spec fn has_moves_of(now: Progress, was: Progress) -> Bool {
+spec fn carries_on(was: Progress, now: Progress) -> Bool {
+  if now.seed != was.seed { return was.is_over }
   now.moves.size >= was.moves.size and every at, move in was.moves { now.moves[at] == move }
 }
 
@@ -46,8 +48,7 @@ pub fn Season.new() -> Season { Season {} }
 // Saves a game, unless another tab has saved moves of it that this one lacks.
 pub fn Season.keep(edit self, programme: Programme, progress: Progress) {
   claim match (old @latest).get(programme) {
-    some(was) if was.seed == progress.seed and not has_moves_of(progress, was) =>
-      identical(self, old self)
+    some(was) if not carries_on(was, progress) => identical(self, old self)
     else => @latest.get(programme) == progress
   }
 
