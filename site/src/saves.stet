@@ -44,6 +44,10 @@ pub fn save(programme: Programme, progress: Progress) {
   @season.change(it => it.keep(programme, progress))
 }
 
+pub fn give_up(programme: Programme, seed: u32) {
+  @season.change(it => it.give_up(programme, seed))
+}
+
 pub fn award(programme: Programme, gavels: Gavels) {
   @season.change(it => it.award(programme, gavels))
 }

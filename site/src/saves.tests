@@ -32,7 +32,9 @@ test "an evening that was left running stops, and can be resumed or restarted" {
   expect narration(tab) == "Colonel Bagshot: cough."
   tab.click("All evenings")
   tab.click("Restart The Attic Clearance")
-  expect tab.count(css(".beat")) == 0
+  tab.click("Give it up")
+  tab.reload()
+  expect tab.count(css(".beat")) == 0 and tab.count(role(:dialog)) == 0
 }
 
 test "the foyer keeps the best result, and points to the next evening" {
@@ -132,6 +134,53 @@ test "trying a friend's link doesn't lose the game that was left partway" {
   tab.press("s")
   tab.visit(attic)
   expect tab.count(css(".beat")) == 6 and patience(tab) == ["Patience 8", "Patience 7"]
+}
+
+test "a player who won't give up their game is taken back to it" {
+  tab = open_attic()
+  step(tab, 3)
+  tab.click("All evenings")
+  tab.click("Restart The Attic Clearance")
+  expect tab.is_focused("Resume it")
+  if each(true, false) { tab.click("Resume it") } else { tab.press("escape") }
+  tab.press("s")
+  expect tab.address() == attic and tab.count(css(".beat")) == 4
+  tab.back()
+  expect tab.is_visible("Resume The Attic Clearance")
+}
+
+test "Back leaves the question unanswered, and the game as it was" {
+  tab = open_attic()
+  step(tab, 3)
+  tab.click("All evenings")
+  tab.click("Restart The Attic Clearance")
+  tab.back()
+  wait(1s)
+  tab.click("Resume The Attic Clearance")
+  expect tab.count(css(".beat")) == 3
+}
+
+test "a game that's given up in another tab stops, and can still be chosen instead" {
+  first = open_attic()
+  first.click("Play")
+  second = open_tab("/?evening=attic&seed=2")
+  second.click("Give it up")
+  second.press("s")
+  expect second.count(css(".beat")) == 1
+  wait(1m)
+  first.click("Give it up")
+  second.click("Resume it")
+  expect second.address() == attic and narration(second) == "Colonel Bagshot: cough."
+}
+
+test "a game can be given up for another when nothing can be saved" {
+  tab = open_attic()
+  step(tab, 3)
+  tab.visit("/?evening=attic&seed=2")
+  tab.set_storage_full(true)
+  tab.click("Give it up")
+  step(tab, 2)
+  expect tab.count(css(".beat")) == 2
 }
 
 // The text is as the first release wrote it, and the evening is the one in deals.tests.

@@ -25,8 +25,8 @@ pub type Season {
   pub readonly best: Map<Programme, Gavels> = Map(),
 }
   // No move that's been saved is taken back or changed, whichever tab saves next. A game only makes
-  // way for another once it's over.
-  claim every method {
+  // way for another once it's over, or has been given up.
+  claim every method except [give_up] {
     every programme, was in old @latest {
       @latest.get(programme) is some(now) and carries_on(was, now)
     }
@@ -45,18 +45,30 @@ spec fn carries_on(was: Progress, now: Progress) -> Bool {
 
 pub fn Season.new() -> Season { Season {} }
 
-// Saves a game, unless another tab has saved moves of it that this one lacks.
+// Saves a game, unless that would lose moves: another tab's in this game, or an unfinished game's.
 pub fn Season.keep(edit self, programme: Programme, progress: Progress) {
   claim match (old @latest).get(programme) {
     some(was) if not carries_on(was, progress) => identical(self, old self)
     else => @latest.get(programme) == progress
   }
 
-  if @latest.get(programme) is some(saved) and saved.seed == progress.seed {
-    if progress.moves != saved.moves and not progress.is_ahead_of(saved) { return }
+  if @latest.get(programme) is some(saved) {
+    has_its_moves = progress.moves == saved.moves or progress.is_ahead_of(saved)
+    can_replace = if progress.seed == saved.seed { has_its_moves } else { saved.is_over }
+    if not can_replace { return }
   }
 
   @latest[programme] = progress
+}
+
+pub fn Season.give_up(edit self, programme: Programme, seed: u32) {
+  // Only the game that's named goes, even if another tab has just put a different one in its place.
+  claim every evening: Programme {
+    was = (old @latest).get(evening)
+    @latest.get(evening) == if evening == programme and was?.seed == seed { none } else { was }
+  }
+
+  if @latest.get(programme)?.seed == seed { _ = @latest.swap_remove(programme) }
 }
 
 pub fn Season.award(edit self, programme: Programme, gavels: Gavels) {

@@ -10,6 +10,8 @@ import ./rules/score
 import ./saves
 import ./season { Progress }
 import ./sound { Effect }
+import ./tickets
+import ./wording
 
 pub helper session(programme: Programme, seed: u32) {
   live saved = saves.load(programme, seed)
@@ -51,6 +53,28 @@ pub helper session(programme: Programme, seed: u32) {
     if latest == @progress or @progress.is_ahead_of(latest) { return }
     (@progress, @is_running) = (latest, false)
     @evening = replay(programme, seed, @progress.moves)
+  }
+
+  // The browser keeps one game of each evening, so the player has to choose if there are two.
+  task choose_game {
+    run while @evening.stage != :over
+    restart on saves.unfinished(programme)
+
+    other_seed = saves.unfinished(programme) else return
+    if other_seed == seed { return }
+    @is_running = false
+    if await dialog.confirm(
+      "Give up your unfinished game?",
+      detail: "You have another game of {wording.evening_name(programme)} under way, and only one can be kept.",
+      accept: "Give it up",
+      decline: "Resume it",
+      is_destructive: true,
+    ) {
+      saves.give_up(programme, other_seed)
+      saves.save(programme, @progress)
+    } else {
+      tickets.open_instead(programme, other_seed)
+    }
   }
 
   fn play(move: Move) {

@@ -5,9 +5,12 @@ import ./saves
 
 const seed_count = 1_000_000
 
-pub fn open(programme: Programme, seed: u32) {
-  router.push("/?evening={programme.name}&seed={seed}")
-}
+fn address(programme: Programme, seed: u32) -> Href { "/?evening={programme.name}&seed={seed}" }
+
+pub fn open(programme: Programme, seed: u32) { router.push(address(programme, seed)) }
+
+// The game that was turned down leaves the history, so that Back doesn't offer it again.
+pub fn open_instead(programme: Programme, seed: u32) { router.replace(address(programme, seed)) }
 
 pub fn begin_afresh(programme: Programme) { open(programme, u32(Random.below(seed_count))) }
 
