@@ -23,3 +23,21 @@ test "the advice follows a new player from the first gesture to the sale" with t
   step(tab, 1)
   expect tab.has_text(css(".coach"), "Open the sale when")
 }
+
+test "the advice isn't to give up while the last gesture of all is worth a question"
+    with test_tabs {
+  tab = open_attic()
+  step(tab, 1)
+  address(tab, bagshot)
+  for _ in 0..4 {
+    step(tab, 16)
+    tab.click("Next lot")
+  }
+
+  step(tab, 16)
+  expect tab.has_text(css(".clerk"), "that it's a bid")
+    and tab.has_text(css(".coach"), "Keep asking")
+  address(tab, bagshot)
+  address(tab, rao)
+  expect not tab.has_text(css(".coach"), "Keep asking")
+}

@@ -27,6 +27,18 @@ test "the sale waits for the first lot, and asks first if there's more to learn"
   expect tab.is_focused("Play")
 }
 
+test "the sale asks first in the last practice lot too" {
+  tab = open_attic()
+  for _ in 0..4 {
+    step(tab, 16)
+    tab.click("Next lot")
+  }
+
+  tab.click("Open the sale")
+  tab.click("Keep practicing")
+  expect tab.is_visible("Practice lot 5 of 5")
+}
+
 test "once every signal is pinned down, the sale is suggested and opens at once" {
   tab = open_attic()
   for turn in 1..=16 {
