@@ -95,3 +95,42 @@ test "a collector still bids in the sale when the search for a script finds no b
   expect bidder.current_beats().any(beat => beat.verdict == :missed)
   expect bidder.sale_lots[0].script == bidder.practice_lots[0].script
 }
+
+fn Evening.suspect_count(self) -> Int { @bidders.sum(bidder => bidder.suspects().size) }
+
+fn Evening.would_learn_by_asking(self) -> Bool {
+  for seat in 0..@bidders.size {
+    var asked = copy self
+    asked.play(:address(seat))
+    if asked.suspect_count() < @suspect_count() { return true }
+  }
+
+  false
+}
+
+type TurnCount = Int where 1 <= it <= 40
+
+// Whoever has just moved is asked at every so many turns, so patience may run out early or last.
+test "once there's said to be nothing more to learn, no question would teach anything" (
+  seed: u32,
+  turns_between: TurnCount,
+) {
+  var evening = Evening(:attic, seed), turn = 0, was_told_so = false
+  while evening.allows(:advance) or evening.allows(:next_lot) {
+    evening.play(if evening.is_lot_over() { :next_lot } else { :advance })
+    turn += 1
+    if turn % turns_between == 0 and evening.scene() is :gesture(seat) {
+      evening.play(:address(seat))
+    }
+
+    was_told_so = was_told_so or not evening.has_more_to_learn()
+    expect not (was_told_so and evening.would_learn_by_asking())
+
+    // Nor is the player held back once each collector is pinned down or out of patience.
+    if evening.bidders.all(bidder => bidder.patience == 0 or bidder.suspects().size == 1) {
+      expect not evening.has_more_to_learn()
+    }
+  }
+
+  expect evening.has_more_to_learn() == evening.would_learn_by_asking()
+}
