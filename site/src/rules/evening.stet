@@ -140,11 +140,17 @@ pub fn Evening.is_lot_over(self) -> Bool {
   @turns_taken >= @turns.size + (if @stage == :practice { 0 } else { hammer_turns })
 }
 
-// Whether another practice lot could narrow down anybody's suspects.
+// Whether a question could narrow down anybody's suspects, now or later in practice. It goes only
+// by what the player has seen, so it gives away nothing about the gestures to come.
 pub fn Evening.has_more_to_learn(self) -> Bool {
-  @stage == :practice
-    and @lot_number < most_practice_lots
-    and @bidders.any(bidder => bidder.patience > 0 and bidder.suspects().size > 1)
+  @stage == :practice and @bidders.any(bidder => {
+    (for_bid, against) = bidder.split()
+    if @lot_number == most_practice_lots and bidder.current_beats().size == lot_length {
+      bidder.can_be_asked() and for_bid > 0 and against > 0
+    } else {
+      bidder.patience > 0 and for_bid + against > 1
+    }
+  })
 }
 
 pub fn Evening.allows(self, move: Move) -> Bool {

@@ -22,8 +22,7 @@ fn advice(game: session) -> Text {
     }
   }
 
-  if evening.bidders.any(bidder => bidder.patience > 0 and bidder.suspects().size > 1)
-      and (not evening.is_lot_over() or evening.allows(:next_lot)) {
+  if evening.has_more_to_learn() {
     return "Each answer can rule out some signals. Keep asking until just one fits each collector."
   }
 
