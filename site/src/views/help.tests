@@ -1,5 +1,5 @@
 import test_tabs { css, open_tab, wait }
-import ../playing { narration, open_attic, patience }
+import ../playing { narration, open_attic, patience, skip_to_sale }
 
 with test_tabs
 
@@ -25,6 +25,15 @@ test "the keys still work after choosing a pace" {
   tab.click("Pace: Steady")
   tab.press("s")
   expect narration(tab) == "Colonel Bagshot: cough." and tab.is_visible("Pace: Brisk")
+}
+
+test "a long press on P doesn't rush through a lot of the sale" {
+  tab = open_attic()
+  skip_to_sale(tab)
+  tab.key_down("p")
+  for _ in 0..40 { tab.key_repeat("p") }
+  tab.key_up("p")
+  expect tab.count(css(".sale .beat")) == 1 and tab.is_visible("Pause")
 }
 
 test "help stops the room, and the keys do nothing behind it" {
