@@ -1,5 +1,8 @@
 import test_tabs { css, open_tab, wait }
-import ../playing { narration, open_attic, patience, skip_to_sale }
+import ../playing {
+  address_button, attic, bagshot, narration, notebook, open_attic, open_muted, patience,
+  skip_to_sale, step,
+}
 
 with test_tabs
 
@@ -34,6 +37,40 @@ test "a long press on P doesn't rush through a lot of the sale" {
   for _ in 0..40 { tab.key_repeat("p") }
   tab.key_up("p")
   expect tab.count(css(".sale .beat")) == 1 and tab.is_visible("Pause")
+}
+
+// Each shortcut, and Enter on each kind of button, with the room running or at the end of a lot.
+test "holding a key down does just what pressing it once does" {
+  set_time_limit(120s)
+  (key, button, is_lot_over) = each(
+    ("p", "Step", false),
+    ("s", "Step", false),
+    ("n", "Step", true),
+    ("enter", "Pause", false),
+    ("enter", "Step", false),
+    ("enter", "Pace: Steady", false),
+    ("enter", "Next lot", true),
+    ("enter", notebook(bagshot, ".styles button:first-child"), false),
+    ("1", "Step", false),
+    ("enter", address_button(bagshot), false),
+  )
+
+  tabs = [open_attic(), open_muted(attic, browser: "another")]
+  for tab in tabs {
+    // Only the sale runs on after a collector is spoken to.
+    if key == "1" or button == address_button(bagshot) { skip_to_sale(tab) }
+    if is_lot_over { step(tab, 16) } else { tab.click("Play") }
+    tab.focus(button)
+  }
+
+  tabs[0].press(key)
+  tabs[1].key_down(key)
+  for _ in 0..3 {
+    wait(2s)
+    tabs[1].key_repeat(key)
+  }
+
+  expect tabs[1].screen() == tabs[0].screen()
 }
 
 test "help stops the room, and the keys do nothing behind it" {
