@@ -20,15 +20,19 @@ pub view Saleroom(programme: Programme, seed: u32) {
   live game = session(programme, seed)
   var listener = shortcuts.Listener()
 
-  <title>"{wording.evening_name(programme)} · Was That a Bid"</title>
-  <main
-    class="saleroom {programme.name}"
-    on.keydown={
-      if @listener.press(event, commands.available(@game)) is some(shortcut) {
-        commands.run(@game, shortcut)
-      }
+  // No move can be taken back, so a key that's held down counts once. The browser would click a
+  // button again for each repeat of Enter.
+  fn press(key: KeyEvent) {
+    shortcut = @listener.press(key, commands.available(@game))
+    if key.repeat {
+      if key.key == "Enter" { key.prevent_default() }
+    } else if shortcut is some(pressed) {
+      commands.run(@game, pressed)
     }
-  >
+  }
+
+  <title>"{wording.evening_name(programme)} · Was That a Bid"</title>
+  <main class="saleroom {programme.name}" on.keydown={press(event)}>
     <TopBar game={@game}/>
     if @game.evening.stage == :over {
       <Results game={@game}/>
