@@ -1,4 +1,5 @@
 import test_tabs { css, open_tab, wait }
+import ../cast
 import ../playing {
   address_button, attic, bagshot, narration, notebook, open_attic, open_muted, patience,
   skip_to_sale, step,
@@ -93,4 +94,14 @@ test "an example is annotated by its own rule" {
   tab.press("?")
   expect tab.texts(css(".examples section:last-child i"))
     == ["bid", "", "mask", "decoy", "bid", "unmask", "", "bid"]
+}
+
+// A timeline names its symbols only to a pointer, and the examples have some that nobody in the
+// room may make.
+test "the keyboard alone can find the name of every symbol" {
+  tab = open_attic()
+  tab.press("?")
+  for gesture in cast.Gesture.all {
+    expect tab.texts(css(".help li:not(.beat):has(.symbol.{gesture.name})")) == [gesture.label]
+  }
 }
