@@ -1,7 +1,8 @@
 // How to play, with a worked example of each style of signal that tonight's collectors might use.
 import widgets/dialog
 import widgets/shortcuts
-import ../cast { Collector }
+import ../art/symbol { Symbol }
+import ../cast { Collector, Gesture }
 import ../commands
 import ../rules/book { Entry, Style }
 import ../rules/signals { Habit }
@@ -35,6 +36,12 @@ pub view Help(game: session) {
       <li>
         "In the sale, click a collector while their bid stands. A wrong call cancels out a catch, and three gavels take a perfect sale."
       </li>
+    </ul>
+    <h3>"Gestures"</h3>
+    <ul class="legend">
+      for gesture in Gesture.all {
+        <li><Symbol gesture={gesture}/><span aria-hidden="true">{gesture.label}</span></li>
+      }
     </ul>
     <h3>"Tonight's styles of signal"</h3>
     <p>"These are only examples. Any of a collector's gestures can play any part."</p>
