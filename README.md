@@ -16,7 +16,7 @@ There are five evenings, which build from 12 possible signals to 88, with gestur
 It's written in Stet and needs Node 22.15 or later to build. Stet's pages are experimental, and this one has been tried only in Chromium.
 
 ## The rules that it keeps
-The proofs are about the game in site/src/rules, for every seed and every run of moves. They stop at the values that it hands to the page, and they don't rule out a panic.
+The proofs are about the game in site/src/rules, for every seed and every run of moves, and about the saves in site/src/season.stet. They stop at the values that it hands to the page, and they don't rule out a panic.
 
 **Whether a bid stands depends only on that collector's recorded gestures and fixed rule.**
 - Proved: the timelines, from which the page takes every answer and mark, have just the gestures that were made, in the script's order. Each answer in practice and each mark in the sale is decided by that collector's secret and their gestures so far in that lot. A gesture in practice has no mark unless you asked about it.
@@ -46,7 +46,13 @@ The proofs are about the game in site/src/rules, for every seed and every run of
 **A saved evening, or a link, comes back as the same game.** A save is a seed and a list of moves, which are played again.
 - Only tested: site/src/deals.tests pins the collectors, secrets, scripts, turns and answers of 40 whole games of each evening, which between them have every style. Nothing at run time notices if a seed deals differently, so read the top of that file before you change how lots are planned.
 
-Everything about the screens, the clock, the keys and saving is only tested. Patience doesn't guarantee a solution: a simulated careful player is tested to pin down at least nine secrets in ten. Nobody has listened to the sounds.
+**An unfinished game isn't lost unless you give it up.**
+- Proved: no save takes back or changes a move that's already saved, or puts another game in the place of an unfinished one. Every other save is accepted, and a best result never gets worse. The proofs stop short of the browser's storage, and don't keep your theories from being replaced.
+- Proved: giving up a game drops just that one, and is done only after a yes in a dialog. That the dialog asks about that game is only tested.
+- Only tested: that each move is saved, and that tabs with the same game open keep in step. If two tabs save within a few milliseconds, one's save may be missing until its next move.
+- If the browser's storage is full, the page says so and plays on. If another tab saves in the meantime, this one may be unable to save again, even once there's room.
+
+Everything else about the screens, the clock and the keys is only tested, and so is the warning before the sale while a question could still teach you something. Patience doesn't guarantee a solution: a simulated careful player is tested to pin down at least nine secrets in ten. Nobody has listened to the sounds.
 
 ## Choices where the brief was silent
 - Every lot starts afresh, so nothing stays armed or masked from the one before.
@@ -54,13 +60,24 @@ Everything about the screens, the clock, the keys and saving is only tested. Pat
 - You can ask only about a collector's latest gesture.
 - For a collector who can cancel, about one search in ten million finds no script with a bid for a lot of the sale. They then repeat their first practice lot.
 - The sale opens once the first practice lot is over. It can be paused and stepped like practice, so it doesn't take quick hands.
+- One game of each evening is kept. If a link, Back or Restart opens another while that one is unfinished, you choose between them. A finished game is replaced without asking.
+- A key that's held down counts once.
+
+## Questions for the owner
+Changing any of the first three would change what seeds deal, and so spoil saved games and old links.
+- **Should the first practice lot vary more?** The search usually settles on the same script for a rule when the book is large. In the last two evenings, an armed collector makes one pattern of gestures about 99 times in 100, and a plain or canceling one over 80. Someone who plays often could learn to read the secret from it without asking.
+- **Is it enough to separate the secret from each wrong rule?** That's what's proved. Two wrong rules may still answer alike all through a lot, as they do in up to one lot in ten when ten rules fit. With all 88 in play, about 200 of the 3,828 pairs do.
+- **Should the masked ball and the midnight sale differ for one seed?** They deal the same game, so editing a link shows the midnight sale with a clerk. The foyer's random seeds meet once in a million.
+- **Should a save notice that its seed now deals differently?** Today only the tests do. A save could hold a digest of its lots, and be refused if they've changed.
+- **Should more than one unfinished game of an evening be kept?** You could then try a friend's link without giving up your own, but the foyer would have to list them.
 
 ## The code
 
 | In site/src | What it has |
 |-|-|
 | rules/ | The game, with no vars or views. Start with signals.stet, then practice.stet, bidder.stet and evening.stet |
-| session.stet, saves.stet | The evening being played and its clock, and what the browser keeps |
+| session.stet | The evening being played, and its clock |
+| season.stet, saves.stet | The rules for what's kept, and the browser's storage |
 | cast.stet, catalog.stet, wording.stet | The collectors, the lots, and how rules are put into words |
 | views/, art/ | The screens, and the SVG drawings |
 
