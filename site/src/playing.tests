@@ -14,6 +14,8 @@ pub const attic = "/?evening=attic&seed=1"
 pub const bagshot = 0
 pub const rao = 1
 
+pub const season_key = "was-that-a-bid.season"
+
 // The simulated browser can't make sounds, and the real one is far slower, so most tests are muted.
 pub fn open_muted(link: Str, browser: Str = "tab") -> BrowserTab {
   tab = open_blank_tab(browser: browser)

@@ -2,12 +2,10 @@ import random
 import test_tabs { BrowserTab, css, open_tab, role, wait }
 import ./playing {
   address, attic, choose_style, every_bid, gestures, narration, notebook, open_attic, open_muted,
-  patience, rao, sell_lots, skip_to_sale, step,
+  patience, rao, season_key, sell_lots, skip_to_sale, step,
 }
 
 with test_tabs
-
-const season_key = "was-that-a-bid.season"
 
 test "a reload comes back paused, with the same gestures, patience, theory and pace" {
   tab = open_attic()
