@@ -1,6 +1,7 @@
 // What the page does with a save that's out of date.
-import test_tabs { BrowserTab, css, role }
-import ./playing { open_muted, patience, season_key }
+import random { Rng }
+import test_tabs { BrowserTab, css, open_tab, role }
+import ./playing { choose_style, open_muted, patience, season_key }
 
 with test_tabs
 
@@ -52,5 +53,61 @@ test "an unfinished game from an earlier version isn't shown, and is kept until 
     expect not is_asking(tab) and shows_nothing_played(tab)
     expect patience(tab) == ["Patience 14", "Patience 14", "Patience 14"]
     tab.reload()
+  }
+}
+
+// A test can't edit the rules, but it has the same effect to edit what they're given.
+type Edit = untouched | other_seed | other_evening | lost_turn | other_seat_asked
+
+fn edited(season: Str, kind: Edit, seed: Int) -> Text {
+  match kind {
+    :untouched => season
+    :other_seed => season.replace(`"seed":` + "{seed},", `"seed":` + "{seed + 1},")
+    :other_evening => season.replace("masque", "museum")
+    :lost_turn => season.replace(`"moves":["advance",`, `"moves":[`)
+    :other_seat_asked => season.replace(`{"address":0}`, `{"address":1}`)
+  }
+}
+
+// Plays whole lots and then part of one, with a theory, and speaks to the first seat now and then.
+fn play_partway(tab: BrowserTab, practice_lot_count: Int, is_in_sale: Bool, edit rng: Rng) {
+  choose_style(tab, rng.below(3), rng.between(1, 7))
+  for lot in 1..=practice_lot_count + 1 {
+    is_last = lot > practice_lot_count
+    for turn in 1..=(if is_last { rng.between(3, 23) } else { 24 }) {
+      tab.press("s")
+      if turn % 9 == 3 { tab.press("1") }
+    }
+
+    if is_last { return }
+    if lot == practice_lot_count and is_in_sale {
+      tab.click("Open the sale")
+      tab.click("Open it")
+    } else {
+      tab.click("Next lot")
+    }
+  }
+}
+
+test "a saved game comes back exactly as it was played, or not at all" {
+  set_time_limit(120s)
+  (practice_lot_count, is_in_sale) = each((0, false), (2, false), (1, true))
+  var rng = random.new(practice_lot_count)
+  seed = rng.below(1_000_000)
+  tab = open_muted("/?evening=masque&seed={seed}")
+  play_partway(tab, practice_lot_count, is_in_sale, edit rng)
+  played = tab.screen()
+  expect open_tab(tab.address()).screen() == played
+  season = tab.stored(:local, season_key) else panic("nothing was saved")
+
+  for kind in Edit.all {
+    tab.visit("/")
+    tab.store(:local, season_key, edited(season, kind, seed))
+    tab.click(css(".ticket [aria-label^=Resume]"))
+    if kind == :untouched {
+      expect tab.screen() == played
+    } else {
+      expect is_asking(tab) and shows_nothing_played(tab)
+    }
   }
 }
