@@ -1,4 +1,5 @@
 // The collectors, and the gestures that their habits stand for.
+import json { Json }
 import random
 import ./rules/signals { Habit }
 
@@ -13,6 +14,8 @@ pub table Gesture | label: Str     | article: Str {
   yawn            | "yawn"         | "a"
 }
 
+pub Gesture is Json
+
 pub table Collector | title: Str        | gestures: [Gesture; 4] {
   marsh             | "Lady Marsh"      | [:nose, :glasses, :hat, :cough]
   bagshot           | "Colonel Bagshot" | [:ear, :cough, :watch, :hat]
@@ -21,6 +24,8 @@ pub table Collector | title: Str        | gestures: [Gesture; 4] {
   zhou              | "Madame Zhou"     | [:ear, :hat, :yawn, :watch]
   rao               | "Professor Rao"   | [:glasses, :tie, :nose, :yawn]
 }
+
+pub Collector is Json
 
 pub fn Collector.gesture(self, habit: Habit) -> Gesture { @gestures[Int(habit)] }
 

@@ -1,4 +1,5 @@
 // What's for sale. Prices are in pounds.
+import json { Json }
 import random
 import ./rules/bidder { Bidder }
 import ./rules/evening { sale_lot_count }
@@ -12,6 +13,8 @@ pub table Item | title: Str                   | opening: Int | raise: Int {
   globe        | "A globe, largely guesswork" | 150          | 40
   gramophone   | "A haunted gramophone"       | 90           | 25
 }
+
+pub Item is Json
 
 // Only a bid that was caught raises the price.
 pub fn Item.price(self, caught: Int) -> Int { @opening + caught * @raise }

@@ -2,9 +2,10 @@
 // browser.
 import json { Json }
 import ./rules/book { Entry }
-import ./rules/evening { Move }
+import ./rules/evening { Evening, Move }
 import ./rules/programme { Programme }
 import ./rules/score { Gavels }
+import ./sight { Sight }
 
 // An evening is kept as its moves and played again, so no saved text can put it in a state that the
 // rules wouldn't reach.
@@ -13,6 +14,32 @@ pub data Progress is Json {
   moves: List<Move> = [],
   theories: Map<Int, Entry> = Map(),
   is_over: Bool = false,
+  // Of what the player had at the start, and after each move. The earliest saves have none.
+  digests: List<u32> = [],
+}
+
+// A game before its first move.
+pub fn begin(programme: Programme, seed: u32) -> (Progress, Evening) {
+  evening = Evening(programme, seed)
+  (Progress { seed, digests: [Sight(evening, seed).digest()] }, evening)
+}
+
+pub fn Progress.record(edit self, move: Move, after: Evening) {
+  @moves.push(move)
+  @digests.push(Sight(after, @seed).digest())
+  @is_over = after.stage == :over
+}
+
+// Plays the game again. It's none if the save is out of date, which means that at some point that
+// gives the player something other than they had.
+pub fn Progress.resume(self, programme: Programme) -> Evening? {
+  var (again, evening) = begin(programme, @seed)
+  for move in @moves {
+    evening.play(move)
+    again.record(move, evening)
+  }
+
+  if again.digests == @digests { evening } else { none }
 }
 
 // Whether this game has all of the other's moves, and more.

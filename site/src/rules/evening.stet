@@ -18,6 +18,7 @@ pub const sale_lot_count = 3
 const hammer_turns = 3
 
 pub type Stage = practice | sale | over
+pub Stage is Json
 
 // To address a seat is to ask a question in practice, and to take a bid in the sale.
 pub type Move = advance | address(seat: Int) | next_lot | open_sale
@@ -25,6 +26,7 @@ pub Move is Json
 
 // Where the current lot has got to.
 pub type Scene = waiting | gesture(seat: Int) | going_once | going_twice | sold
+pub Scene is Json
 
 pub type Evening {
   pub readonly programme: Programme,

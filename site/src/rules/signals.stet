@@ -16,6 +16,8 @@ pub type Rule =
   | cancellable(arm: Habit, sign: Habit, cancel: Habit)
   | disguised(sign: Habit, mask: Habit, stand_in: Habit)
 
+pub Rule is Json
+
 // The kinds of signal, which are the parts that one gesture can play under a rule.
 pub table Signal | is_bid: Bool {
   fidget         | false

@@ -1,12 +1,15 @@
 // One collector's part in one lot: what they'll do, how far they've got, and where the player
 // spoke.
+import json { Json }
 import ./signals { Habit, Rule, Signal }
 
 // What the timeline says about one gesture. The first three are for practice, and the rest for the
 // sale.
 pub type Verdict = unmarked | bid | no_bid | caught | missed | wrong_call
+pub Verdict is Json
 
 pub data Beat { habit: Habit, verdict: Verdict }
+pub Beat is Json
 
 // Whether the player was told something other than what this signal would mean.
 pub fn Beat.clashes_with(self, signal: Signal) -> Bool {

@@ -1,0 +1,89 @@
+import random { Rng }
+import ./cast { Collector, Gesture }
+import ./catalog { Item }
+import ./rules/signals { Habit }
+
+// Makes this many moves at random, or stops at the end. It returns what the player had at each.
+fn play_at_random(
+  edit progress: Progress,
+  edit evening: Evening,
+  count: Int,
+  edit rng: Rng,
+) -> List<Sight> {
+  var sights: List<Sight> = [Sight(evening, progress.seed)]
+  while sights.size <= count and not progress.is_over {
+    choices = [Move.advance, :advance, :address(rng.below(3)), :next_lot, :open_sale]
+    move = choices[rng.below(choices.size)]
+    if not evening.allows(move) { continue }
+    evening.play(move)
+    progress.record(move, evening)
+    sights.push(Sight(evening, progress.seed))
+  }
+
+  sights
+}
+
+test "a game that's saved at any point is resumed just as it stood" (
+  programme: Programme,
+  seed: u32,
+) {
+  var rng = random.new(seed)
+  var (progress, evening) = begin(programme, seed)
+  _ = play_at_random(edit progress, edit evening, rng.below(200), edit rng)
+  resumed = progress.resume(programme) else panic("out of date")
+  expect resumed.bidders == evening.bidders and resumed.scene() == evening.scene()
+}
+
+type Difference = collector | symbol | secret | gesture | turn | answer | patience | item
+
+fn other_than<T: Equal + Copy>(choices: [T], value: T) -> T {
+  choices.first_where(choice => choice != value) else panic("no other choice")
+}
+
+// Changes one thing about the collector who has just moved.
+fn Sight.alter(edit self, difference: Difference, mover: Int) {
+  if difference == :turn { @scene = :gesture((mover + 1) % @seats.size) }
+  if difference == :item { @item = other_than(Item.all, @item else :pike) }
+  edit seat = @seats[mover]
+  last = seat.beats.size - 1
+  match difference {
+    :collector => seat.collector = other_than(Collector.all, seat.collector)
+    :symbol => seat.gestures[0] = other_than(Gesture.all, seat.gestures[0])
+    :secret => seat.secret = other_than([:plain(:a), :plain(:b)], seat.secret)
+    :gesture => seat.beats[last].habit = other_than(Habit.all, seat.beats[last].habit)
+    :answer => seat.beats[last].verdict = other_than([:bid, :no_bid], seat.beats[last].verdict)
+    :patience => seat.patience += 1
+    :turn | :item => {}
+  }
+}
+
+// This stands for a version of the page that dealt just one thing differently, in any lot so far.
+test "a save is out of date if the player had any one thing otherwise" (
+  programme: Programme,
+  seed: u32,
+) {
+  var rng = random.new(seed)
+  var (progress, evening) = begin(programme, seed)
+  sights = play_at_random(edit progress, edit evening, rng.between(1, 200), edit rng)
+  for difference in Difference.all {
+    var at = 0
+    while sights[at].scene is not :gesture(_) { at = rng.below(sights.size) }
+    var sight = copy sights[at], earlier = copy progress
+    if sight.scene is :gesture(mover) { sight.alter(difference, mover) }
+    earlier.digests[at] = sight.digest()
+    expect earlier.resume(programme) is none
+  }
+}
+
+test "a sight has the collectors, secrets, gestures, turn and answers of its moment" {
+  var evening = Evening(:masque, 5)
+  for _ in 0..10 { evening.play(:advance) }
+  evening.play(:address(0))
+  sight = Sight(evening, 5)
+  expect sight.scene == evening.scene() and sight.item is none
+  expect sight.seats.map(seat => seat.collector) == [:bagshot, :rao, :marsh]
+  expect sight.seats[1].gestures == [:glasses, :tie, :nose, :yawn]
+  expect sight.seats[1].secret == :armed(:d, :c)
+  expect sight.seats.map(seat => seat.patience) == [13, 14, 14]
+  expect sight.seats.map(seat => seat.beats) == evening.bidders.map(it => it.current_beats())
+}

@@ -1,0 +1,48 @@
+// What the player has had of a game at one moment. A save keeps a digest of this for each move, so
+// the page notices any edit that would make those moves play out differently.
+import fnv
+import json { Json }
+import ./cast { Collector, Gesture }
+import ./catalog { Item }
+import ./rules/evening { Evening, Scene, Stage }
+import ./rules/signals { Rule }
+import ./rules/track { Beat }
+
+// Gestures that are still to come are left out, so a change to those alone spoils no save.
+pub data Sight is Json {
+  stage: Stage,
+  lot_number: Int,
+  scene: Scene,
+  item: Item?,
+  seats: List<Seat>,
+}
+
+pub data Seat is Json {
+  collector: Collector,
+  gestures: [Gesture; 4],
+  secret: Rule,
+  patience: Int,
+  beats: List<Beat>,
+}
+
+pub fn Sight.new(evening: Evening, seed: u32) -> Sight {
+  collectors = cast.invite(evening.programme.seat_count, seed)
+  Sight {
+    stage: evening.stage,
+    lot_number: evening.lot_number,
+    scene: evening.scene(),
+    item: if evening.stage == :sale { catalog.choose(seed)[evening.lot_number - 1] } else { none },
+    seats: List.filled_by(evening.bidders.size, seat => {
+      (collector, bidder) = (collectors[seat], evening.bidders[seat])
+      Seat {
+        collector,
+        gestures: collector.gestures,
+        secret: bidder.secret.rule(),
+        patience: bidder.patience,
+        beats: bidder.current_beats(),
+      }
+    }),
+  }
+}
+
+pub fn Sight.digest(self) -> u32 { fnv.hash_32(json.encode(self).bytes) }
