@@ -1,14 +1,13 @@
-// A save is a seed and a list of moves, and a link is just a seed. They only mean the same evening
+// A link is just a seed, and a save is a seed and a list of moves. They only mean the same evening
 // for as long as a seed deals the same collectors, secrets, scripts and turns, so these tests pin
-// those. If one fails, players' unfinished evenings would come back with different lots and
-// answers. Don't just paste in the new values: either undo the change, or give up the old saves by
-// renaming the season's slot in saves.stet.
+// those. If one fails, the page will notice too, and players will lose their unfinished evenings.
+// So paste in the new values only if that's worth it.
 import codec
 import sha256
 import ./cast
 import ./catalog
 import ./rules/book { Style }
-import ./rules/evening { Evening, Move, replay }
+import ./rules/evening { Evening, Move }
 import ./rules/programme { Programme }
 import ./rules/track { Beat, Verdict }
 

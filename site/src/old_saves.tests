@@ -1,7 +1,7 @@
 // What the page does with a save that's out of date.
 import random { Rng }
-import test_tabs { BrowserTab, css, open_tab, role }
-import ./playing { choose_style, open_muted, patience, season_key }
+import test_tabs { BrowserTab, css, open_tab, role, wait }
+import ./playing { choose_style, open_muted, patience, season_key, step }
 
 with test_tabs
 
@@ -54,6 +54,99 @@ test "an unfinished game from an earlier version isn't shown, and is kept until 
     expect patience(tab) == ["Patience 14", "Patience 14", "Patience 14"]
     tab.reload()
   }
+}
+
+test "a link to another seed asks about the earlier version's game, and never offers to resume it" {
+  tab = open_old_browser()
+  saved = tab.stored(:local, season_key)
+  tab.visit("/?evening=masque&seed=6")
+  expect is_asking(tab) and tab.texts(css("dialog button")) == ["Not now", "Start the new game"]
+  tab.click("Not now")
+  expect tab.address() == "/" and tab.stored(:local, season_key) == saved
+
+  tab.visit("/?evening=masque&seed=6")
+  tab.click("Start the new game")
+  step(tab, 2)
+  tab.reload()
+  expect tab.address() == "/?evening=masque&seed=6" and not is_asking(tab)
+  expect tab.count(css(".beat")) == 2
+}
+
+test "a finished game from an earlier version is replaced without asking, and its result is kept" {
+  tab = open_old_browser()
+  tab.visit("/?evening=attic&seed={each(3, 4)}")
+  expect tab.is_visible("Practice lot 1 of 5") and shows_nothing_played(tab)
+  expect tab.count(role(:dialog)) == 0
+  step(tab, 2)
+  tab.reload()
+  expect tab.count(css(".beat")) == 2
+  tab.click("All evenings")
+  expect tab.is_visible(role(:img, "1 of 3 gavels")) and tab.is_visible("Resume The Masked Ball")
+}
+
+test "starting again keeps the best results, the pace, the sound and other evenings' games" {
+  tab = open_old_browser()
+  tab.visit("/?evening=manor&seed=1")
+  tab.click("Pace: Steady")
+  step(tab, 3)
+  tab.visit(ball)
+  tab.click("Start it again")
+  tab.visit("/")
+  expect tab.is_visible(role(:img, "1 of 3 gavels"))
+  tab.click("Resume The Manor House")
+  expect tab.count(css(".beat")) == 3 and tab.is_visible("Pace: Brisk")
+  expect tab.attribute("Sound", "aria-pressed") == "false"
+}
+
+test "an earlier version's game with only a theory in it is asked about too" {
+  tab = open_old_browser()
+  season = tab.stored(:local, season_key) else panic("nothing was saved")
+  tab.store(:local, season_key, season.replace(turns(10) + `{"address":0}`, ""))
+  tab.visit(ball)
+  expect is_asking(tab) and shows_nothing_played(tab)
+}
+
+test "Back leaves an earlier version's game as it was" {
+  tab = open_old_browser()
+  saved = tab.stored(:local, season_key)
+  tab.click("Restart The Masked Ball")
+  expect is_asking(tab)
+  tab.back()
+  wait(1s)
+  expect tab.address() == "/" and tab.stored(:local, season_key) == saved
+}
+
+test "when one tab starts the game again, another stops asking and follows it" {
+  first = open_old_browser()
+  first.visit(ball)
+  second = open_tab(ball)
+  expect is_asking(second)
+  first.click("Start it again")
+  step(first, 2)
+  expect not is_asking(second) and second.screen() == first.screen()
+}
+
+test "a game that's saved by a tab still on an earlier version isn't followed, or written over" {
+  tab = open_old_browser()
+  old_text = tab.stored(:local, season_key)
+  tab.visit(ball)
+  tab.click("Start it again")
+  tab.click("Play")
+  tab.store(:local, season_key, old_text)
+  wait(1m)
+  expect is_asking(tab) and tab.count(css(".beat")) == 1
+  expect tab.stored(:local, season_key) == old_text
+  tab.click("Start it again")
+  expect not is_asking(tab) and shows_nothing_played(tab)
+}
+
+test "an earlier version's game can be started again when nothing can be saved" {
+  tab = open_old_browser()
+  tab.visit(ball)
+  tab.set_storage_full(true)
+  tab.click("Start it again")
+  step(tab, 2)
+  expect not is_asking(tab) and tab.count(css(".beat")) == 2
 }
 
 // A test can't edit the rules, but it has the same effect to edit what they're given.

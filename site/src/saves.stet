@@ -3,7 +3,7 @@ import json { Json }
 import storage
 import ./rules/programme { Programme }
 import ./rules/score { Gavels }
-import ./season { Progress, Season }
+import ./season { Progress, Rival, Season }
 
 pub table Pace | label: Str | turn: Duration {
   gentle       | "Gentle"   | 3200ms
@@ -44,8 +44,12 @@ pub fn save(programme: Programme, progress: Progress) {
   @season.change(it => it.keep(programme, progress))
 }
 
-pub fn give_up(programme: Programme, seed: u32) {
-  @season.change(it => it.give_up(programme, seed))
+pub fn rival(programme: Programme, playing: Progress) -> Rival? {
+  @season.value.rival(programme, playing)
+}
+
+pub fn give_up(programme: Programme, game: Rival) {
+  @season.change(it => it.give_up(programme, game))
 }
 
 pub fn award(programme: Programme, gavels: Gavels) {

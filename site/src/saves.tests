@@ -4,6 +4,7 @@ import ./playing {
   address, attic, choose_style, every_bid, gestures, narration, notebook, open_attic, open_muted,
   patience, rao, season_key, sell_lots, skip_to_sale, step,
 }
+import ./rules/evening { Move }
 
 with test_tabs
 
@@ -181,14 +182,30 @@ test "a game can be given up for another when nothing can be saved" {
   expect tab.count(css(".beat")) == 2
 }
 
-// The text is as the first release wrote it, and the evening is the one in deals.tests.
-test "an old save of the masked ball opens with the same gestures, answers and theory" {
+// The field that ends a save of these moves with seed 1.
+fn digests_field(programme: Programme, moves: Str) -> Text {
+  var (progress, evening) = season.begin(programme, 1)
+  for move in json.decode<List<Move>>(moves) {
+    evening.play(move)
+    progress.record(move, evening)
+  }
+
+  `,"digests":` + json.encode(progress.digests) + "}"
+}
+
+// The evening is the one in deals.tests.
+test "a save of the masked ball opens with the same gestures, answers and theory" {
   tab = open_muted("/")
   four_turns = `"advance","advance","advance","advance",`
   round = [1, 2, 0].map(seat => four_turns + `{"address":` + "{seat}" + `},`).join("")
   moves = "[" + round + round + `"next_lot",` + round + `"advance"]`
   theory = `{"style":"disguised","order":{"first":"c","second":"b","third":"d","spare":"a"}}`
-  progress = `{"seed":1,"moves":` + moves + `,"theories":[[0,` + theory + `]],"is_over":false}`
+  progress = `{"seed":1,"moves":`
+    + moves
+    + `,"theories":[[0,`
+    + theory
+    + `]],"is_over":false`
+    + digests_field(:masque, moves)
   tab.store(:local, season_key, `{"latest":[["masque",` + progress + `]],"best":[]}`)
   tab.reload()
   tab.click("Resume The Masked Ball")
@@ -206,7 +223,8 @@ test "an old save of the masked ball opens with the same gestures, answers and t
 test "saved moves that the rules forbid are passed over" {
   tab = open_tab("/")
   moves = `["open_sale","advance",{"address":9},{"address":0},{"address":0},"next_lot"]`
-  tab.store(:local, season_key, `{"latest":[["attic",{"seed":1,"moves":` + moves + `}]]}`)
+  progress = `{"seed":1,"moves":` + moves + digests_field(:attic, moves)
+  tab.store(:local, season_key, `{"latest":[["attic",` + progress + "]]}")
   tab.visit(attic)
   expect tab.is_visible("Practice lot 1 of 5") and patience(tab) == ["Patience 7", "Patience 8"]
 }

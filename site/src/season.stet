@@ -24,6 +24,15 @@ pub fn begin(programme: Programme, seed: u32) -> (Progress, Evening) {
   (Progress { seed, digests: [Sight(evening, seed).digest()] }, evening)
 }
 
+// The saved game if there is one and it can be resumed, and otherwise a fresh one.
+pub fn open(programme: Programme, seed: u32, saved: Progress?) -> (Progress, Evening) {
+  if saved is some(progress) and progress.resume(programme) is some(evening) {
+    return (progress, evening)
+  }
+
+  begin(programme, seed)
+}
+
 pub fn Progress.record(edit self, move: Move, after: Evening) {
   @moves.push(move)
   @digests.push(Sight(after, @seed).digest())
@@ -42,20 +51,35 @@ pub fn Progress.resume(self, programme: Programme) -> Evening? {
   if again.digests == @digests { evening } else { none }
 }
 
+// Whether this is the other game, as it stands or played further.
+fn Progress.continues(self, other: Progress) -> Bool {
+  @seed == other.seed
+    and other.digests.size == other.moves.size + 1
+    and @moves.starts_with(other.moves)
+    and @digests.starts_with(other.digests)
+}
+
 // Whether this game has all of the other's moves, and more.
 pub fn Progress.is_ahead_of(self, other: Progress) -> Bool {
-  @moves.size > other.moves.size and @moves[..other.moves.size] == other.moves
+  @moves.size > other.moves.size and @continues(other)
+}
+
+// An unfinished game that's in the way of another, as the player is asked about it.
+pub data Rival { seed: u32, is_out_of_date: Bool }
+
+fn Progress.as_rival(self, programme: Programme) -> Rival {
+  Rival { seed: @seed, is_out_of_date: @resume(programme) is none }
 }
 
 pub type Season {
   pub readonly latest: Map<Programme, Progress> = Map(),
   pub readonly best: Map<Programme, Gavels> = Map(),
 }
-  // No move that's been saved is taken back or changed, whichever tab saves next. A game only makes
-  // way for another once it's over, or has been given up.
+  // No move that's been saved is taken back or changed, nor what came of it, whichever tab saves
+  // next. A game only makes way for another once it's over, or has been given up.
   claim every method except [give_up] {
     every programme, was in old @latest {
-      @latest.get(programme) is some(now) and carries_on(was, now)
+      @latest.get(programme) is some(now) and (now == was or may_replace(programme, was, now))
     }
   }
   // A best result never gets worse.
@@ -65,9 +89,18 @@ pub type Season {
 
 pub Season is Json
 
-spec fn carries_on(was: Progress, now: Progress) -> Bool {
+spec fn may_replace(programme: Programme, was: Progress, now: Progress) -> Bool {
   if now.seed != was.seed { return was.is_over }
-  now.moves.size >= was.moves.size and every at, move in was.moves { now.moves[at] == move }
+  carries_on(was, now) or (was.is_over and was.resume(programme) is none)
+}
+
+// No game carries on from a save that lacks a digest.
+spec fn carries_on(was: Progress, now: Progress) -> Bool {
+  was.digests.size == was.moves.size + 1
+    and now.moves.size >= was.moves.size
+    and now.digests.size >= was.digests.size
+    and (every at, move in was.moves { now.moves[at] == move })
+    and every at, digest in was.digests { now.digests[at] == digest }
 }
 
 pub fn Season.new() -> Season { Season {} }
@@ -75,27 +108,40 @@ pub fn Season.new() -> Season { Season {} }
 // Saves a game, unless that would lose moves: another tab's in this game, or an unfinished game's.
 pub fn Season.keep(edit self, programme: Programme, progress: Progress) {
   claim match (old @latest).get(programme) {
-    some(was) if not carries_on(was, progress) => identical(self, old self)
+    some(was) if not may_replace(programme, was, progress) => identical(self, old self)
     else => @latest.get(programme) == progress
   }
 
   if @latest.get(programme) is some(saved) {
-    has_its_moves = progress.moves == saved.moves or progress.is_ahead_of(saved)
-    can_replace = if progress.seed == saved.seed { has_its_moves } else { saved.is_over }
+    can_replace = progress.continues(saved)
+      or (saved.is_over and (progress.seed != saved.seed or saved.resume(programme) is none))
     if not can_replace { return }
   }
 
   @latest[programme] = progress
 }
 
-pub fn Season.give_up(edit self, programme: Programme, seed: u32) {
+// The unfinished game that has to be given up before this one can be saved. A game of the same seed
+// that isn't out of date is no rival, but this very game in another tab.
+pub fn Season.rival(self, programme: Programme, playing: Progress) -> Rival? {
+  saved = try @latest.get(programme)
+  if saved.is_over or playing.continues(saved) { return none }
+  rival = saved.as_rival(programme)
+  if rival.seed != playing.seed or rival.is_out_of_date { rival } else { none }
+}
+
+pub fn Season.give_up(edit self, programme: Programme, rival: Rival) {
   // Only the game that's named goes, even if another tab has just put a different one in its place.
   claim every evening: Programme {
     was = (old @latest).get(evening)
-    @latest.get(evening) == if evening == programme and was?.seed == seed { none } else { was }
+    is_named = evening == programme
+      and was is some(game)
+      and game.seed == rival.seed
+      and (game.resume(programme) is none) == rival.is_out_of_date
+    @latest.get(evening) == if is_named { none } else { was }
   }
 
-  if @latest.get(programme)?.seed == seed { _ = @latest.swap_remove(programme) }
+  if @latest.get(programme)?.as_rival(programme) == rival { _ = @latest.swap_remove(programme) }
 }
 
 pub fn Season.award(edit self, programme: Programme, gavels: Gavels) {

@@ -87,3 +87,38 @@ test "a sight has the collectors, secrets, gestures, turn and answers of its mom
   expect sight.seats.map(seat => seat.patience) == [13, 14, 14]
   expect sight.seats.map(seat => seat.beats) == evening.bidders.map(it => it.current_beats())
 }
+
+// An edit may show only late in a game, so a fresh one can look just like the start of its save.
+test "a save that's out of date makes way once it's over or given up, and no sooner" {
+  var rng = random.new(1)
+  var (saved, evening) = begin(:attic, 1)
+  fresh = copy saved
+  _ = play_at_random(edit saved, edit evening, each(30, 1000), edit rng)
+  var further = copy saved
+  _ = play_at_random(edit further, edit evening, 1, edit rng)
+  saved.digests[saved.moves.size] ^= 1
+
+  var season = Season()
+  season.keep(:attic, saved)
+  playing = each(fresh, further)
+  rival = Rival { seed: 1, is_out_of_date: true }
+  expect season.rival(:attic, playing) == if saved.is_over { none } else { rival }
+  season.keep(:attic, playing)
+  expect season.latest.get(:attic) == if saved.is_over { playing } else { saved }
+
+  // Another tab's yes to the same question doesn't drop the game that's taken its place.
+  season.give_up(:attic, rival)
+  season.keep(:attic, playing)
+  season.give_up(:attic, rival)
+  expect season.latest.get(:attic) == playing
+}
+
+test "a finished game that isn't out of date is safe from a tab that's behind" {
+  var rng = random.new(1)
+  var (saved, evening) = begin(:attic, 1)
+  _ = play_at_random(edit saved, edit evening, 1000, edit rng)
+  var season = Season()
+  season.keep(:attic, saved)
+  season.keep(:attic, begin(:attic, 1).0)
+  expect saved.is_over and season.latest.get(:attic) == saved
+}

@@ -4,19 +4,23 @@ import widgets/dialog
 import ./cast
 import ./catalog { pounds }
 import ./rules/book { Entry, Style }
-import ./rules/evening { Evening, Move, replay }
+import ./rules/evening { Evening, Move }
 import ./rules/programme { Programme }
 import ./rules/score
 import ./saves
-import ./season { Progress }
+import ./season { Rival }
 import ./sound { Effect }
 import ./tickets
 import ./wording
 
 pub helper session(programme: Programme, seed: u32) {
   live saved = saves.load(programme, seed)
-  var progress = @saved else Progress { seed }
-  pub var evening = replay(programme, seed, @progress.moves)
+  live rival = saves.rival(programme, @progress)
+
+  // The game as this tab first had it.
+  var opened = season.open(programme, seed, @saved)
+  var progress = @opened.0
+  pub var evening = @opened.1
   pub var is_running = false
   pub var is_help_open = false
 
@@ -51,30 +55,25 @@ pub helper session(programme: Programme, seed: u32) {
 
     latest = @saved else return
     if latest == @progress or @progress.is_ahead_of(latest) { return }
-    (@progress, @is_running) = (latest, false)
-    @evening = replay(programme, seed, @progress.moves)
+    resumed = latest.resume(programme) else return
+    (@progress, @evening, @is_running) = (latest, resumed, false)
   }
 
   // The browser keeps one game of each evening, so the player has to choose if there are two.
   task choose_game {
     run while @evening.stage != :over
-    restart on saves.unfinished(programme)
+    restart on @rival
 
-    other_seed = saves.unfinished(programme) else return
-    if other_seed == seed { return }
+    other = @rival else return
     @is_running = false
-    if await dialog.confirm(
-      "Give up your unfinished game?",
-      detail: "You have another game of {wording.evening_name(programme)} under way, and only one can be kept.",
-      accept: "Give it up",
-      decline: "Resume it",
-      is_destructive: true,
-    ) {
-      saves.give_up(programme, other_seed)
-      saves.save(programme, @progress)
-    } else {
-      tickets.open_instead(programme, other_seed)
+    if not await will_give_up(programme, other, is_same_seed: other.seed == seed) {
+      if other.is_out_of_date { return tickets.return_to_foyer() }
+      return tickets.open_instead(programme, other.seed)
     }
+
+    saves.give_up(programme, other)
+    if other.seed == seed { (@progress, @evening) = season.begin(programme, seed) }
+    saves.save(programme, @progress)
   }
 
   fn play(move: Move) {
@@ -83,8 +82,7 @@ pub helper session(programme: Programme, seed: u32) {
     if @evening.is_lot_over() { @is_running = false }
     if effect_of(move, @evening) is some(effect) { sound.play(effect) }
 
-    @progress.moves.push(move)
-    @progress.is_over = @evening.stage == :over
+    @progress.record(move, @evening)
     saves.save(programme, @progress)
     if @progress.is_over {
       saves.award(programme, score.of_sale(@evening.bidders).gavels())
@@ -155,6 +153,25 @@ pub helper session(programme: Programme, seed: u32) {
     if theory(seat)?.style == style { return set_theory(seat, none) }
     set_theory(seat, Entry { style, order: theory(seat)?.order else book.usual_order })
   }
+}
+
+fn will_give_up(programme: Programme, rival: Rival, is_same_seed: Bool) -> Bool {
+  if rival.is_out_of_date {
+    return await dialog.confirm(
+      "This game was saved by an earlier version, and can't be resumed.",
+      accept: if is_same_seed { "Start it again" } else { "Start the new game" },
+      decline: "Not now",
+      is_destructive: true,
+    )
+  }
+
+  await dialog.confirm(
+    "Give up your unfinished game?",
+    detail: "You have another game of {wording.evening_name(programme)} under way, and only one can be kept.",
+    accept: "Give it up",
+    decline: "Resume it",
+    is_destructive: true,
+  )
 }
 
 // The player may have scrolled down to their notes, and a lot is about to start.

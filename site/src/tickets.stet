@@ -12,6 +12,8 @@ pub fn open(programme: Programme, seed: u32) { router.push(address(programme, se
 // The game that was turned down leaves the history, so that Back doesn't offer it again.
 pub fn open_instead(programme: Programme, seed: u32) { router.replace(address(programme, seed)) }
 
+pub fn return_to_foyer() { router.replace("/") }
+
 pub fn begin_afresh(programme: Programme) { open(programme, u32(Random.below(seed_count))) }
 
 pub fn begin_or_resume(programme: Programme) {

@@ -101,12 +101,6 @@ pub fn Evening.new(programme: Programme, seed: u32) -> Evening {
   Evening { programme, bidders, turns, rng }
 }
 
-pub fn replay(programme: Programme, seed: u32, moves: [Move]) -> Evening {
-  var evening = Evening(programme, seed)
-  for move in moves { evening.play(move) }
-  evening
-}
-
 pub fn Evening.scene(self) -> Scene { scene_after(@turns_taken, @turns) }
 
 fn scene_after(turns_taken: Size, turns: [Int]) -> Scene {
