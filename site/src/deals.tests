@@ -3,6 +3,7 @@
 // those. If one fails, the page will notice too, and players will lose their unfinished evenings.
 // So paste in the new values only if that's worth it.
 import codec
+import json
 import sha256
 import ./cast
 import ./catalog
@@ -10,6 +11,8 @@ import ./rules/book { Style }
 import ./rules/evening { Evening, Move }
 import ./rules/programme { Programme }
 import ./rules/track { Beat, Verdict }
+import ./sight { Sight }
+import ./wording
 
 // A whole evening's moves, in which the player speaks to the next seat along after every few turns.
 // They're made without looking at the game, as a save's are.
@@ -137,4 +140,27 @@ test "the pinned seeds deal every style that each evening has" {
   dealt =
     seeds.flat_map(seed => Evening(programme, seed).bidders.map(bidder => bidder.secret.style))
   expect Style.all.filter(style => dealt.has(style)) == programme.styles()
+}
+
+test "an old link to the masked ball seats the same collectors, with the same secrets" {
+  seats = Sight(Evening(:masque, 5), 5).seats
+  lines = seats.map(it => "{it.collector.title}: {wording.sentence(it.secret, it.collector)}")
+  expect lines == [
+    "Colonel Bagshot: Bids with every ear scratch, except right after a hat tip.",
+    "Professor Rao: Arms with a yawn, then bids with the next nose rub.",
+    "Lady Marsh: Bids with every cough, or while masked, with every hat tip instead. "
+      + "Each glasses fold puts the mask on or takes it off.",
+  ]
+}
+
+// A link has no digest, so these values have to stay even when the lots change.
+test "old links to the first four evenings keep their collectors and secrets" {
+  set_time_limit(120s)
+  digests = [Programme.attic, :manor, :museum, :masque].map(programme => {
+    seats = seeds.flat_map(seed => Sight(Evening(programme, seed), seed).seats)
+    lines = seats.map(seat => "{seat.collector.name} {json.encode(seat.secret)}")
+    codec.hex(sha256.sha256(lines.join("\n"))[..8])
+  })
+
+  expect digests == ["3fb37f23de6d4340", "8833724fea0980bc", "8b40a8d0d238b3dc", "c3a968c0721a5ab1"]
 }
