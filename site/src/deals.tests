@@ -10,6 +10,7 @@ import ./catalog
 import ./rules/book { Style }
 import ./rules/evening { Evening, Move }
 import ./rules/programme { Programme }
+import ./rules/signals { Rule }
 import ./rules/track { Beat, Verdict }
 import ./sight { Sight }
 import ./wording
@@ -163,4 +164,18 @@ test "old links to the first four evenings keep their collectors and secrets" {
   })
 
   expect digests == ["3fb37f23de6d4340", "8833724fea0980bc", "8b40a8d0d238b3dc", "c3a968c0721a5ab1"]
+}
+
+fn secrets(programme: Programme, seed: u32) -> List<Rule> {
+  Evening(programme, seed).bidders.map(bidder => bidder.secret.rule())
+}
+
+test "the masked ball doesn't have the midnight sale's answers" {
+  set_time_limit(120s)
+  var same_count = 0
+  for seed in 1..=200 {
+    if secrets(:masque, u32(seed)) == secrets(:midnight, u32(seed)) { same_count += 1 }
+  }
+
+  expect same_count <= 2
 }
