@@ -1,6 +1,7 @@
 // The collectors, and the gestures that their habits stand for.
 import json { Json }
 import random
+import ./rules/programme { Programme }
 import ./rules/signals { Habit }
 
 pub table Gesture | label: Str     | article: Str {
@@ -46,7 +47,7 @@ pub table Collector.reply(self, is_bid: Bool) -> Str {
 }
 
 // Who takes the seats. It's drawn apart from the secrets, so a face gives nothing away.
-pub fn invite(seat_count: Size, seed: u32) -> List<Collector> {
-  var rng = random.stream(seed, 1)
-  rng.sample(Collector.all, seat_count)
+pub fn invite(programme: Programme, seed: u32) -> List<Collector> {
+  var rng = random.stream(programme.source(seed), 1)
+  rng.sample(Collector.all, programme.seat_count)
 }

@@ -3,6 +3,7 @@ import json { Json }
 import random
 import ./rules/bidder { Bidder }
 import ./rules/evening { sale_lot_count }
+import ./rules/programme { Programme }
 import ./rules/score
 
 pub table Item | title: Str                   | opening: Int | raise: Int {
@@ -30,8 +31,8 @@ pub fn takings(items: [Item], bidders: [Bidder]) -> Int {
   total
 }
 
-pub fn choose(seed: u32) -> List<Item> {
-  var rng = random.stream(seed, 2)
+pub fn choose(programme: Programme, seed: u32) -> List<Item> {
+  var rng = random.stream(programme.source(seed), 2)
   rng.sample(Item.all, sale_lot_count)
 }
 

@@ -8,7 +8,7 @@ import sha256
 import ./cast
 import ./catalog
 import ./rules/book { Style }
-import ./rules/evening { Evening, Move }
+import ./rules/evening { Evening, Move, Scene }
 import ./rules/programme { Programme }
 import ./rules/signals { Rule }
 import ./rules/track { Beat, Verdict }
@@ -56,7 +56,7 @@ fn transcript(programme: Programme, seed: u32, moves: [Move]) -> List<Text> {
 
   expect evening.stage == :over
   var lines = List<Text>()
-  for seat, collector in cast.invite(programme.seat_count, seed) {
+  for seat, collector in cast.invite(programme, seed) {
     bidder = evening.bidders[seat]
     roles = bidder.secret.order.habits()[..bidder.secret.style.role_count]
     lines.push(
@@ -68,7 +68,7 @@ fn transcript(programme: Programme, seed: u32, moves: [Move]) -> List<Text> {
   }
 
   for lot in turns.words() { lines.push("turns {lot}") }
-  lines.push(catalog.choose(seed).map(item => item.name).join(" "))
+  lines.push(catalog.choose(programme, seed).map(item => item.name).join(" "))
   lines
 }
 
@@ -178,4 +178,42 @@ test "the masked ball doesn't have the midnight sale's answers" {
   }
 
   expect same_count <= 2
+}
+
+// The claim in programme.stet doesn't say that each draw uses its source. By chance alone, two
+// games have the same collectors, or the same items, once in 120.
+test "two evenings with one book have nothing in common but by chance" {
+  set_time_limit(120s)
+  for at, one in Programme.all {
+    for other in Programme.all[..at].filter(it => it.styles() == one.styles()) {
+      var alike = [0; 6]
+      for seed in seeds {
+        (left, right) = (parts(one, seed), parts(other, seed))
+        for part in 0..alike.size {
+          if left[part] == right[part] { alike[part] += 1 }
+        }
+      }
+
+      expect alike.filter(count => count > 2) == []
+    }
+  }
+}
+
+// A game's collectors, secrets, first practice lot, first lot of the sale, turns and items.
+fn parts(programme: Programme, seed: u32) -> [Text; 6] {
+  var evening = Evening(programme, seed), scenes = List<Scene>()
+  while evening.allows(:advance) {
+    evening.play(:advance)
+    scenes.push(evening.scene())
+  }
+
+  evening.play(:open_sale)
+  [
+    json.encode(cast.invite(programme, seed)),
+    json.encode(evening.bidders.map(bidder => bidder.secret.rule())),
+    json.encode(evening.bidders.map(bidder => bidder.practice_lots[0].script)),
+    json.encode(evening.bidders.map(bidder => bidder.sale_lots[0].script)),
+    json.encode(scenes),
+    json.encode(catalog.choose(programme, seed)),
+  ]
 }

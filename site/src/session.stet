@@ -24,8 +24,8 @@ pub helper session(programme: Programme, seed: u32) {
   pub var is_running = false
   pub var is_help_open = false
 
-  pub live collectors = cast.invite(programme.seat_count, seed)
-  pub live items = catalog.choose(seed)
+  pub live collectors = cast.invite(programme, seed)
+  pub live items = catalog.choose(programme, seed)
   pub live is_sale = @evening.stage == :sale
 
   // These describe the lot that's up, and only mean something during the sale.

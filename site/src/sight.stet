@@ -26,12 +26,13 @@ pub data Seat is Json {
 }
 
 pub fn Sight.new(evening: Evening, seed: u32) -> Sight {
-  collectors = cast.invite(evening.programme.seat_count, seed)
+  collectors = cast.invite(evening.programme, seed)
+  items = catalog.choose(evening.programme, seed)
   Sight {
     stage: evening.stage,
     lot_number: evening.lot_number,
     scene: evening.scene(),
-    item: if evening.stage == :sale { catalog.choose(seed)[evening.lot_number - 1] } else { none },
+    item: if evening.stage == :sale { items[evening.lot_number - 1] } else { none },
     seats: List.filled_by(evening.bidders.size, seat => {
       (collector, bidder) = (collectors[seat], evening.bidders[seat])
       Seat {

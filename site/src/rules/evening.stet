@@ -92,7 +92,7 @@ pub fn Evening.new(programme: Programme, seed: u32) -> Evening {
       and separates_suspects(bidder.practice_lots[0].script, bidder)
   }
 
-  var rng = random.new(seed)
+  var rng = random.new(programme.source(seed))
   entries = book.entries(programme.styles())
   var bidders =
     programme.deal(edit rng).map(secret => Bidder(secret, copy entries, programme.patience))

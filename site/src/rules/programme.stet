@@ -20,6 +20,15 @@ pub fn Programme.styles(self) -> List<Style> {
 
 pub fn Programme.next(self) -> Programme? { Programme.all.get(Int(self) + 1) }
 
+// The number that all of a game's luck is drawn from.
+pub fn Programme.source(self, seed: u32) -> Int { seed }
+
+// Two evenings with one book could deal the same game, so no link to one has the other's luck.
+pub proof fn no_link_deals_another_evening(one: Programme, other: Programme, seed: u32, other_seed: u32) {
+  require one != other and one.hardest == other.hardest
+  claim one.source(seed) != other.source(other_seed)
+}
+
 // A secret for each seat. No two are of one style, and somebody always has the hardest.
 pub fn Programme.deal(self, edit rng: Rng) -> List<Entry> {
   var pile = book.entries(@styles())
