@@ -121,7 +121,7 @@ table pinned_digest(programme: Programme) -> Str {
   :manor    => "9cde588d44d2537e"
   :museum   => "91bdfc2921cf1533"
   :masque   => "ca5accc22f9094ba"
-  :midnight => "ca5accc22f9094ba"
+  :midnight => "2074498ed60e2a6e"
 }
 
 // Later lots are planned from the answers so far, so each seed gets a different run of questions.

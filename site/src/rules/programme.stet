@@ -20,8 +20,11 @@ pub fn Programme.styles(self) -> List<Style> {
 
 pub fn Programme.next(self) -> Programme? { Programme.all.get(Int(self) + 1) }
 
-// The number that all of a game's luck is drawn from.
-pub fn Programme.source(self, seed: u32) -> Int { seed }
+// The number that all of a game's luck is drawn from. The midnight sale has the masked ball's
+// book, so it takes numbers that no link's seed reaches.
+pub fn Programme.source(self, seed: u32) -> Int {
+  if self == :midnight { Int(seed) + 0x1_0000_0000 } else { seed }
+}
 
 // Two evenings with one book could deal the same game, so no link to one has the other's luck.
 pub proof fn no_link_deals_another_evening(one: Programme, other: Programme, seed: u32, other_seed: u32) {
