@@ -1,6 +1,8 @@
 // A regular mustn't be able to read a secret from a lot that they've seen before.
+import ./book { Style }
 import ./evening { Evening }
 import ./helpers { habits }
+import ./programme { Programme }
 import ./signals { Habit }
 
 // Letters the gestures in the order in which they first appear.
@@ -21,4 +23,51 @@ test "four armed collectors at the masked ball don't all make one pattern" {
   })
 
   expect patterns.count(it => it == "ABCDBACA") <= 1
+}
+
+// The first two lots with nothing asked, a third after one question each, and a lot of the sale.
+fn play_four_lots(programme: Programme, seed: u32) -> Evening {
+  var evening = Evening(programme, seed)
+  for lot in 1..=2 {
+    while evening.allows(:advance) { evening.play(:advance) }
+    if lot == 2 {
+      for seat in 0..programme.seat_count { evening.play(:address(seat)) }
+    }
+
+    evening.play(:next_lot)
+  }
+
+  evening.play(:open_sale)
+  evening
+}
+
+test "no style has a favorite pattern in any lot, and hardly anyone repeats their first" {
+  set_time_limit(10m)
+  programme = each(Programme.attic, :manor, :museum, :masque, :midnight)
+  var tallies = Map<(Style, Int), Map<Text, Int>>(), repeat_count = 0
+  for seed in 1..=1000 {
+    for bidder in play_four_lots(programme, u32(seed)).bidders {
+      lots = copy bidder.practice_lots + bidder.sale_lots
+      for at, lot in lots {
+        tallies
+          .get_or_insert((bidder.secret.style, at), Map())
+          .get_or_insert(pattern(lot.script), 0) += 1
+      }
+
+      if lots[1].script == lots[0].script { repeat_count += 1 }
+    }
+  }
+
+  var favorites = List<Text>()
+  for (style, at), tally in tallies {
+    total = tally.values().sum()
+    for shape, count in tally {
+      if 10 * count > total {
+        favorites.push("{style.name}, lot {at + 1}: {shape}, {count} of {total}")
+      }
+    }
+  }
+
+  expect tallies.size == 4 * programme.styles().size and favorites == []
+  expect 20 * repeat_count <= 1000 * programme.seat_count
 }
