@@ -11,24 +11,24 @@ test "the room waits for Play, and then moves at the chosen pace until it's paus
   wait(10s)
   expect narration(tab) == "Press Play, and watch them closely."
   tab.click("Play")
-  expect narration(tab) == "Colonel Bagshot: cough."
-  expect tab.count(css(".bagshot.doing-cough")) == 1 and tab.count(css(".rao.doing-nothing")) == 1
-  wait(2300ms)
   expect narration(tab) == "Professor Rao: tie tweak."
-  expect tab.texts(css(".latest")) == ["cough", "tie tweak"]
+  expect tab.count(css(".rao.doing-tie")) == 1 and tab.count(css(".bagshot.doing-nothing")) == 1
+  wait(2300ms)
+  expect narration(tab) == "Colonel Bagshot: ear scratch."
+  expect tab.texts(css(".latest")) == ["ear scratch", "tie tweak"]
   tab.click("Pause")
   wait(10s)
-  expect narration(tab) == "Professor Rao: tie tweak."
+  expect narration(tab) == "Colonel Bagshot: ear scratch."
   tab.click("Pace: Steady")
   tab.click("Play")
   wait(1400ms)
-  expect narration(tab) == "Professor Rao: glasses fold."
+  expect narration(tab) == "Colonel Bagshot: hat tip."
 }
 
 test "a question stops the room, gets a true answer, and costs only that collector" {
   tab = open_attic()
   expect tab.is_disabled(address_button(bagshot))
-  step(tab, 5)
+  step(tab, 4)
   tab.click("Play")
   address(tab, rao)
   wait(10s)
@@ -45,7 +45,7 @@ test "a question stops the room, gets a true answer, and costs only that collect
 
 test "badgering costs double, until patience runs out" {
   tab = open_attic()
-  step(tab, 1)
+  step(tab, 2)
   address(tab, bagshot)
   for _ in 0..3 {
     step(tab, 2)
@@ -66,10 +66,10 @@ test "a lot stops at its end, where its last gesture can still be asked about" {
   expect tab.is_disabled("Next lot")
   tab.click("Play")
   wait(5m)
-  expect narration(tab) == "Professor Rao: nose rub. That ends the lot."
+  expect narration(tab) == "Colonel Bagshot: cough. That ends the lot."
   expect tab.is_disabled("Play") and tab.is_disabled("Step")
   address(tab, bagshot)
-  expect tab.texts(css(".speech")) == ["A bid, by Jove!"]
+  expect tab.texts(css(".speech")) == ["No bid! Piffle!"]
   tab.click("Next lot")
   expect tab.is_visible("Practice lot 2 of 5") and tab.count(css(".speech")) == 0
 }
@@ -80,22 +80,23 @@ test "the room waits while the tab is hidden" {
   tab.hide()
   wait(1m)
   tab.show()
-  expect narration(tab) == "Colonel Bagshot: cough."
-  wait(2300ms)
   expect narration(tab) == "Professor Rao: tie tweak."
+  wait(2300ms)
+  expect narration(tab) == "Colonel Bagshot: ear scratch."
 }
 
 test "the timeline has each collector's own gestures, and only the answers that were asked for" {
   tab = open_attic()
   expect gestures(tab, bagshot).is_empty()
-  step(tab, 6)
+  step(tab, 5)
   address(tab, bagshot)
   address(tab, rao)
-  step(tab, 3)
-  expect gestures(tab, bagshot) == ["cough", "hat tip", "cough", "ear scratch", "watch check"]
-  expect gestures(tab, rao) == ["tie tweak", "glasses fold", "glasses fold", "nose rub"]
-  expect tab.texts(notebook(bagshot, ".beat")) == ["", "", "no", "", ""]
-  expect tab.texts(notebook(rao, ".beat")) == ["", "", "bid", ""]
+  step(tab, 4)
+  expect gestures(tab, bagshot) == ["ear scratch", "hat tip", "ear scratch", "cough"]
+  expect gestures(tab, rao)
+    == ["tie tweak", "glasses fold", "glasses fold", "tie tweak", "nose rub"]
+  expect tab.texts(notebook(bagshot, ".beat")) == ["", "no", "", ""]
+  expect tab.texts(notebook(rao, ".beat")) == ["", "", "bid", "", ""]
 }
 
 test "the clerk's count and the signals that fit follow the answers" {
@@ -104,14 +105,14 @@ test "the clerk's count and the signals that fit follow the answers" {
 
   // After tie, glasses, glasses, a bid could be: any glasses, right after glasses, or two after
   // tie.
-  step(tab, 6)
+  step(tab, 5)
   expect tab.texts(css(".clerk"))[rao] == "Clerk: 3 in 12 that it's a bid"
   expect (tab.attribute(css(".seat:nth-child(2) .scale i"), "style") else "").contains("25%")
   address(tab, rao)
   address(tab, bagshot)
-  expect tab.texts(css(".fitting")) == ["9 signals fit", "3 signals fit"]
+  expect tab.texts(css(".fitting")) == ["10 signals fit", "3 signals fit"]
 
-  // The nose rub that follows is a bid only if it's for being right after glasses.
+  // The tie tweak that follows is a bid only if it's for being right after glasses.
   step(tab, 2)
   expect tab.texts(css(".clerk"))[rao] == "Clerk: 1 in 3 that it's a bid"
   address(tab, rao)

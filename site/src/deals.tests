@@ -76,19 +76,19 @@ fn transcript(programme: Programme, seed: u32, moves: [Move]) -> List<Text> {
 test "a saved evening at the museum comes back as it was played" {
   expect transcript(:museum, 1, moves_for(:museum, 2, 4)) == [
     "bagshot, cancellable acd, patience 10",
-    "practice bcad-cdac+ cdca-dcbc-",
-    "sale ac?ad-ac?dc- ada-bc?ac+c bc-dada-ac?",
+    "practice dacc-adcc- dadc-acbc-",
+    "sale ac?cd-cadd- aac+ac?ca-b ca-dcdd-ac?",
     "rao, covered ac, patience 10",
-    "practice a+bdac-bca da+cac-aba",
-    "sale a?c-dcd-a?ba? dcba?d-ba?a+ da?a+a?bcbc-",
+    "practice c-adcd-aba ab-dab-bca",
+    "sale a+cba?d-ba?c c-aba+ba?bb- a?dd-a?cdc-a",
     "marsh, armed ad, patience 10",
-    "practice db-abcd+ad cb-dbdad+d",
-    "sale ad?c-acd?b-d ab-d?bd-ad?c d-dbad+dcd-",
-    "turns 021012012120102012012102",
-    "turns 102102012102012012120102",
-    "turns 012102021021201021201201",
-    "turns 210201012102102012021201",
-    "turns 021201021201210210102102",
+    "practice ada-abcd+d ccd-dcaa-d",
+    "sale dab-ad?ba-d? d-ad?daa-bd? d-ad?cd-dad+",
+    "turns 210210120201210210210120",
+    "turns 120120210210210210210120",
+    "turns 210201210120102021201021",
+    "turns 102102102012012021201012",
+    "turns 210201021021201201012021",
     "clock portrait globe",
   ]
 }
@@ -96,19 +96,19 @@ test "a saved evening at the museum comes back as it was played" {
 test "a saved evening at the masked ball comes back as it was played" {
   expect transcript(:masque, 1, moves_for(:masque, 2, 4)) == [
     "bagshot, disguised cbd, patience 10",
-    "practice cbda-cdba- cbdc-abcd-",
-    "sale c?aba-cd?ab- c?bd+acbd-d db-d?bac+c?a",
+    "practice dcbc-adab- cdab-adbd-",
+    "sale bbdb-d?d?cd+ bad+cd?bc+b ac+bcd?a-ab",
     "rao, covered dc, patience 10",
-    "practice d+bcdab-ac c-dbda-ddd",
-    "sale c-dbad?d+d?b ad?ccd-d?ba- d?d?c-cdbd+b",
+    "practice d+abdc-acd cd-add+bdd",
+    "sale b-cdd?d+d?bb b-d?d?c-ad?cd- d?aba-d?cd-c",
     "marsh, following a, patience 10",
-    "practice bc-dacb-aa bda-cdba-a",
-    "sale ab?c-aa?c?c-d b-aa?c?d-bdb b-dcdc-aa?b+",
-    "turns 102012102102102102012012",
-    "turns 021021021201201021021210",
-    "turns 102021210210210120201021",
-    "turns 012012120102102102102012",
-    "turns 201201201210210102021210",
+    "practice bca-dba-ac cbd-adac+d",
+    "sale dda-a?c?c-bd da-b?baa+c?a aa?c?bc-bcb-",
+    "turns 210210201021021012012102",
+    "turns 012120210120201021021021",
+    "turns 021012120201021012012021",
+    "turns 120210102012021201012012",
+    "turns 102021210102021201021021",
     "clock portrait globe",
   ]
 }
@@ -117,11 +117,11 @@ test "a saved evening at the masked ball comes back as it was played" {
 const seeds: List<u32> = List.filled_by(38, seed => u32(seed)) + [999_999, 4_294_967_295]
 
 table pinned_digest(programme: Programme) -> Str {
-  :attic    => "ce9b55e6a53e6c43"
-  :manor    => "9cde588d44d2537e"
-  :museum   => "91bdfc2921cf1533"
-  :masque   => "ca5accc22f9094ba"
-  :midnight => "2074498ed60e2a6e"
+  :attic    => "341813953ab0c50e"
+  :manor    => "75ddeff1ca93e11d"
+  :museum   => "b48d1267db464d81"
+  :masque   => "93bb088c5e968034"
+  :midnight => "9264c44f0c2605ef"
 }
 
 // Later lots are planned from the answers so far, so each seed gets a different run of questions.

@@ -2,13 +2,13 @@
 import test_tabs { BrowserTab, css, open_blank_tab }
 
 // Two collectors take turns on this evening, and these are their secrets and first practice lots.
-// - Colonel Bagshot goes first, and bids with the second gesture after an ear scratch:
-//   cough, hat, cough, ear, watch, EAR, cough, HAT.
-// - Professor Rao bids with the gesture right after a glasses fold:
-//   tie, glasses, GLASSES, NOSE, yawn, yawn, yawn, nose.
-// If the sale is opened after that lot, Rao goes first in two lots and Bagshot in the third.
-// - Bagshot bids with gestures 3, 7 and 8, then 4 and 6, and then 3, 5 and 8.
-// - Rao bids with gestures 4 and 5, then 4, 5 and 7, and then 4 and 5.
+// - Professor Rao goes first, and bids with the gesture right after a glasses fold:
+//   tie, glasses, GLASSES, TIE, nose, nose, yawn, tie.
+// - Colonel Bagshot bids with the second gesture after an ear scratch:
+//   ear, hat, EAR, cough, WATCH, watch, ear, cough.
+// If the sale is opened after that lot, Rao goes first in one lot and Bagshot in the next two.
+// - Bagshot bids with gestures 4 and 8, then 3, 5 and 7, and then 3 and 5.
+// - Rao bids with gestures 3, 6 and 7, then 6 and 7, and then 2 and 3.
 pub const attic = "/?evening=attic&seed=1"
 
 pub const bagshot = 0
@@ -72,7 +72,7 @@ pub fn sell_lot(tab: BrowserTab, turns: [Int]) {
 }
 
 // The turns of the attic's three lots at which a bid stands.
-pub const every_bid: List<List<Int>> = [[6, 7, 9, 14, 16], [7, 8, 9, 12, 13], [5, 8, 9, 10, 15]]
+pub const every_bid: List<List<Int>> = [[5, 8, 11, 13, 16], [5, 9, 12, 13, 14], [4, 5, 6, 9]]
 
 pub fn sell_lots(tab: BrowserTab, lots: [List<Int>]) {
   for at, turns in lots {

@@ -28,7 +28,7 @@ test "an evening that was left running stops, and can be resumed or restarted" {
   tab.click("All evenings")
   wait(1m)
   tab.click("Resume The Attic Clearance")
-  expect narration(tab) == "Colonel Bagshot: cough."
+  expect narration(tab) == "Professor Rao: tie tweak."
   tab.click("All evenings")
   tab.click("Restart The Attic Clearance")
   tab.click("Give it up")
@@ -169,7 +169,7 @@ test "a game that's given up in another tab stops, and can still be chosen inste
   wait(1m)
   first.click("Give it up")
   second.click("Resume it")
-  expect second.address() == attic and narration(second) == "Colonel Bagshot: cough."
+  expect second.address() == attic and narration(second) == "Professor Rao: tie tweak."
 }
 
 test "a game can be given up for another when nothing can be saved" {
@@ -212,21 +212,21 @@ test "a save of the masked ball opens with the same gestures, answers and theory
 
   expect tab.is_visible("Practice lot 2 of 5")
   expect patience(tab) == ["Patience 11", "Patience 11", "Patience 11"]
-  expect gestures(tab, 0) == ["watch check", "cough", "hat tip", "watch check"]
-  expect gestures(tab, 1) == ["nose rub", "yawn", "tie tweak", "yawn"]
-  expect gestures(tab, 2) == ["glasses fold", "cough", "nose rub", "hat tip", "cough"]
-  expect tab.texts(notebook(1, ".beat")) == ["bid", "", "", "", "", "no", "", "", "no", "", "", ""]
-  expect tab.texts(notebook(0, ".lot:last-child .beat i")) == ["bid", "mask", "bid", "decoy"]
+  expect gestures(tab, 0) == ["watch check", "hat tip", "ear scratch", "cough"]
+  expect gestures(tab, 1) == ["nose rub", "yawn", "glasses fold", "yawn"]
+  expect gestures(tab, 2) == ["hat tip", "glasses fold", "cough", "nose rub", "cough"]
+  expect tab.texts(notebook(1, ".beat")) == ["bid", "", "", "", "no", "", "", "", "", "no", "", ""]
+  expect tab.texts(notebook(0, ".lot:last-child .beat i")) == ["bid", "", "", "mask"]
   expect tab.count(css(".clash")) == 0
 }
 
 test "saved moves that the rules forbid are passed over" {
   tab = open_tab("/")
-  moves = `["open_sale","advance",{"address":9},{"address":0},{"address":0},"next_lot"]`
+  moves = `["open_sale","advance",{"address":9},{"address":1},{"address":1},"next_lot"]`
   progress = `{"seed":1,"moves":` + moves + digests_field(:attic, moves)
   tab.store(:local, season_key, `{"latest":[["attic",` + progress + "]]}")
   tab.visit(attic)
-  expect tab.is_visible("Practice lot 1 of 5") and patience(tab) == ["Patience 7", "Patience 8"]
+  expect tab.is_visible("Practice lot 1 of 5") and patience(tab) == ["Patience 8", "Patience 7"]
 }
 
 test "the game goes on when its save is damaged, or can't be written" {
@@ -235,7 +235,7 @@ test "the game goes on when its save is damaged, or can't be written" {
   tab.visit(attic)
   tab.set_storage_full(true)
   step(tab, 2)
-  expect narration(tab) == "Professor Rao: tie tweak."
+  expect narration(tab) == "Colonel Bagshot: ear scratch."
 }
 
 test "sound can be turned off, and stays off" {

@@ -72,3 +72,17 @@ test "a theory is free of clashes just when it's still a suspect" (secret: Entry
 
   expect bidder.book.filter(entry => bidder.clash_count(entry.rule()) == 0) == bidder.suspects()
 }
+
+test "a collector still bids in the sale when the search for a script finds no bid" {
+  var rng = random.new(1)
+  var bidder = rehearsing(Entry { style: :cancellable, order: book.usual_order }, 8, edit rng)
+  for _ in 0..8 { bidder.make_gesture() }
+
+  // With this seed, none of the scripts that the search proposes has a bid.
+  rng = random.new(1_195_853)
+  bidder.begin_sale_lot(edit rng)
+  for _ in 0..8 { bidder.make_gesture() }
+  bidder.close_sale_lot()
+  expect bidder.current_beats().any(beat => beat.verdict == :missed)
+  expect bidder.sale_lots[0].script == bidder.practice_lots[0].script
+}

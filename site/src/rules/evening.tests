@@ -85,17 +85,6 @@ test "the first lot is played in full, and shows every signal that each collecto
   }
 }
 
-// With this seed, none of the scripts that the search proposes for the first seat has a bid.
-test "a collector still bids in the sale when the search for a script finds no bid" {
-  var evening = Evening(:museum, 3_155_600)
-  evening.finish_lot()
-  evening.play(:open_sale)
-  evening.finish_lot()
-  bidder = evening.bidders[0]
-  expect bidder.current_beats().any(beat => beat.verdict == :missed)
-  expect bidder.sale_lots[0].script == bidder.practice_lots[0].script
-}
-
 fn Evening.suspect_count(self) -> Int { @bidders.sum(bidder => bidder.suspects().size) }
 
 fn Evening.would_learn_by_asking(self) -> Bool {

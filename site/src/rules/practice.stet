@@ -1,4 +1,4 @@
-// Chooses what a collector does in a practice lot. A random search proposes scripts, and keeps one
+// Chooses what a collector does in a practice lot. Scripts are drawn at random, and one is kept
 // only if it tells the collector's secret from every other rule that's still suspected.
 import random { Rng }
 import ./book { Entry, has_kind }
@@ -7,7 +7,14 @@ import ./signals { Habit, Rule, Signal }
 // How many gestures each collector makes in a lot.
 pub const lot_length = 8
 
-const proposal_count = 400
+// The best of this many scripts is played. A harder search would keep finding the same few, and a
+// regular could read the secret from them. Of the 65,536 scripts, at most 24 have any one pattern,
+// so no pattern is among these more than about 4 times in 100.
+const proposal_count = 100
+
+// If none of those will do, the next that will is played. For some rules that's only 1 script in
+// 350, and even they get this far less than once in a million lots.
+const most_proposals = 5000
 
 // Returns a script that separates the suspects. `shown` has the signals that practice has had.
 pub fn plan(secret: Entry, suspects: [Entry], shown: [Signal], edit rng: Rng) -> List<Habit> {
@@ -25,22 +32,36 @@ pub fn plan(secret: Entry, suspects: [Entry], shown: [Signal], edit rng: Rng) ->
     showcase_separates(secret, suspect)
   }
 
-  var best = showcase(secret)
-  var best_merit = merit(best, secret, suspects, shown)
-  for _ in 0..proposal_count {
-    // However the search goes, the script in hand is always good enough to use.
-    invariant best.size == lot_length and exposes_all(best, secret, suspects)
-    invariant best_merit.0 == new_kind_count(best, secret.rule(), shown)
-    invariant best_merit.0 >= new_kind_count(showcase(secret), secret.rule(), shown)
-
-    script = vary(best, edit rng)
-    if not exposes_all(script, secret, suspects) { continue }
-    script_merit = merit(script, secret, suspects, shown)
-    if script_merit >= best_merit { (best, best_merit) = (script, script_merit) }
+  prove every signal: Signal {
+    if has_kind(secret.style, signal) { shows(showcase(secret), secret.rule(), signal) }
+  } by {
+    showcase_shows_every_kind(secret, signal)
   }
 
-  proof shows_what_showcase_does(best, secret, shown)
+  var best = showcase(secret), best_merit: Merit? = none
+  unshown = secret.rule().signals(best).filter(signal => not shown.has(signal))
+  for drawn in 0..most_proposals {
+    // However the search goes, the script in hand is always good enough to use.
+    invariant best.size == lot_length and exposes_all(best, secret, suspects)
+    invariant shows_all(best, secret.rule(), unshown)
+
+    if drawn >= proposal_count and best_merit is not none { break }
+    script = List.filled_by(lot_length, _ => any_habit(edit rng))
+    if not shows_all(script, secret.rule(), unshown) { continue }
+    if not exposes_all(script, secret, suspects) { continue }
+    script_merit = merit(script, suspects)
+    if best_merit is some(to_beat) and script_merit <= to_beat { continue }
+    (best, best_merit) = (script, script_merit)
+  }
+
   best
+}
+
+fn shows_all(script: [Habit], rule: Rule, signals: [Signal]) -> Bool {
+  claim result == every signal in signals { shows(script, rule, signal) }
+
+  made = rule.signals(script)
+  signals.all(signal => made.has(signal))
 }
 
 // Whether each wrong suspect has a moment in the script at which a question would rule it out.
@@ -67,7 +88,7 @@ fn separates(script: [Habit], one: Rule, other: Rule) -> Bool {
 }
 
 // A script that tells this rule from every other in the book, and shows every signal that it has.
-// These were found by trying all scripts. The search starts here, so it can't come up empty.
+// These were found by trying all scripts. It's played only if the search comes up empty.
 fn showcase(secret: Entry) -> List<Habit> {
   (a, b, c, d) = (secret.order.first, secret.order.second, secret.order.third, secret.order.spare)
   match secret.style {
@@ -107,10 +128,6 @@ pub spec fn shows(script: [Habit], rule: Rule, signal: Signal) -> Bool {
   any made in 1..=script.size { rule.signal(script[..made]) == signal }
 }
 
-spec fn new_kind_count(script: [Habit], rule: Rule, shown: [Signal]) -> Int {
-  Signal.all.count(signal => shows(script, rule, signal) and not shown.has(signal))
-}
-
 proof fn showcase_shows_every_kind(secret: Entry, signal: Signal) {
   require has_kind(secret.style, signal)
   claim shows(showcase(secret), secret.rule(), signal)
@@ -126,34 +143,13 @@ proof fn showcase_shows_every_kind(secret: Entry, signal: Signal) {
     or rule.signal(script[..8]) == signal
 }
 
-// The showcase has every kind, so a script with as many new kinds must have the same ones.
-proof fn shows_what_showcase_does(script: [Habit], secret: Entry, shown: [Signal]) {
-  require new_kind_count(script, secret.rule(), shown)
-    >= new_kind_count(showcase(secret), secret.rule(), shown)
-  claim every signal: Signal {
-    if has_kind(secret.style, signal) { shown.has(signal) or shows(script, secret.rule(), signal) }
-  }
+// A script is better if it confuses fewer suspects, and then if they disagree more often, which
+// makes a single question worth more.
+type Merit = (Int, Int)
 
-  prove every signal: Signal {
-    if has_kind(secret.style, signal) { shows(showcase(secret), secret.rule(), signal) }
-  } by {
-    showcase_shows_every_kind(secret, signal)
-  }
-
-  prove every signal: Signal {
-    if shows(script, secret.rule(), signal) { has_kind(secret.style, signal) }
-  }
-}
-
-// A script is better if it shows more signals that are new, then if it confuses fewer suspects, and
-// then if they disagree more often, which makes a single question worth more.
-fn merit(script: [Habit], secret: Entry, suspects: [Entry], shown: [Signal]) -> (Int, Int, Int) {
-  claim result.0 == new_kind_count(script, secret.rule(), shown)
-
-  signals = secret.rule().signals(script)
-  new_count = Signal.all.count(signal => signals.has(signal) and not shown.has(signal))
+fn merit(script: [Habit], suspects: [Entry]) -> Merit {
   answers = answers_to(script, suspects)
-  (new_count, -confused_pairs(answers), disagreements(answers))
+  (-confused_pairs(answers), disagreements(answers))
 }
 
 // What one suspect would answer at each moment of a script.
@@ -188,24 +184,6 @@ fn disagreements(answers: [Answers]) -> Int {
   }
 
   total
-}
-
-// Changes one gesture, moves one, or starts afresh.
-fn vary(script: [Habit], edit rng: Rng) -> List<Habit> {
-  require script.size == lot_length
-  claim result.size == lot_length
-
-  var varied: List<Habit> = script.list()
-  match rng.below(3) {
-    0 => varied[rng.below(lot_length)] = any_habit(edit rng)
-    1 => {
-      moved = varied.remove(rng.below(lot_length))
-      varied.insert(rng.below(lot_length), moved)
-    }
-    else => varied = List.filled_by(lot_length, _ => any_habit(edit rng))
-  }
-
-  varied
 }
 
 fn any_habit(edit rng: Rng) -> Habit { Habit.all[rng.below(Habit.all.size)] }

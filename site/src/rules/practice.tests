@@ -21,15 +21,34 @@ test "a showcase has a bid, and every signal that its rule can give" (
   expect secret.rule().signals(gestures).all(signal => shown.has(signal))
 }
 
-test "the first lot shows all that the showcase does, and confuses no more suspects" {
+test "the first lot shows all that the showcase does" {
   var rng = random.new(1)
   for style in Style.all {
     secret = Entry { style, order: book.usual_order }
     script = plan(secret, whole_book, [], edit rng)
     shown = secret.rule().signals(script)
     expect secret.rule().signals(showcase(secret)).all(signal => shown.has(signal))
-    expect confused_pairs(answers_to(script, whole_book))
-      <= confused_pairs(answers_to(showcase(secret), whole_book))
+  }
+}
+
+// Thousands of scripts expose these rules, so the search has a choice.
+test "the first lot confuses fewer suspects than most scripts that would do" {
+  secret = Entry {
+    style: each(:following, :delayed, :alternate, :covered),
+    order: book.usual_order,
+  }
+
+  var rng = random.new(1), others = List<Int>()
+  while others.size < 41 {
+    script = List.filled_by(lot_length, _ => any_habit(edit rng))
+    if exposes_all(script, secret, whole_book) {
+      others.push(confused_pairs(answers_to(script, whole_book)))
+    }
+  }
+
+  for _ in 0..5 {
+    script = plan(secret, whole_book, [], edit rng)
+    expect confused_pairs(answers_to(script, whole_book)) < others.sorted()[20]
   }
 }
 

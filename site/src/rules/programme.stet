@@ -27,7 +27,12 @@ pub fn Programme.source(self, seed: u32) -> Int {
 }
 
 // Two evenings with one book could deal the same game, so no link to one has the other's luck.
-pub proof fn no_link_deals_another_evening(one: Programme, other: Programme, seed: u32, other_seed: u32) {
+pub proof fn no_link_deals_another_evening(
+  one: Programme,
+  other: Programme,
+  seed: u32,
+  other_seed: u32,
+) {
   require one != other and one.hardest == other.hardest
   claim one.source(seed) != other.source(other_seed)
 }

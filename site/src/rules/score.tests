@@ -31,15 +31,15 @@ fn is_worth_asking(bidder: Bidder, lot_number: Int) -> Bool {
 
 test "patience is enough for a careful player to pin down nine secrets in ten" {
   set_time_limit(120s)
-  programme = each(Programme.attic, :manor, :museum, :masque)
+  programme = each(Programme.attic, :manor, :museum, :masque, :midnight)
   var solved_count = 0
-  for seed in 0..10 {
+  for seed in 0..100 {
     var evening = Evening(programme, u32(seed))
     play_lots(edit evening, (bidder, lot_number) => is_worth_asking(bidder, lot_number))
     solved_count += evening.bidders.count(bidder => bidder.suspects().size == 1)
   }
 
-  expect solved_count >= 9 * programme.seat_count
+  expect solved_count >= 90 * programme.seat_count
 }
 
 fn at_the_sale(programme: Programme, seed: u32) -> Evening {

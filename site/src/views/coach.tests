@@ -7,20 +7,19 @@ test "the advice follows a new player from the first gesture to the sale" with t
   step(tab, 6)
   expect tab.has_text(css(".coach"), "Click a collector")
   address(tab, rao)
+  address(tab, bagshot)
   expect tab.has_text(css(".coach"), "Keep asking")
   step(tab, 2)
   address(tab, rao)
   expect tab.has_text(css(".coach"), "One signal fits Professor Rao")
   choose_style(tab, rao, 2)
-  for turns in [3, 4] {
-    expect tab.has_text(css(".coach"), "Keep asking")
-    step(tab, turns)
-    address(tab, bagshot)
-  }
+  expect tab.has_text(css(".coach"), "Keep asking")
+  step(tab, 2)
+  address(tab, bagshot)
 
   choose_style(tab, bagshot, 3)
   expect tab.has_text(css(".coach"), "Play out this lot")
-  step(tab, 1)
+  step(tab, 6)
   expect tab.has_text(css(".coach"), "Open the sale when")
 }
 
@@ -28,7 +27,7 @@ test "the advice isn't to give up while the last gesture of all is worth a quest
     with test_tabs {
   tab = open_attic()
   step(tab, 1)
-  address(tab, bagshot)
+  address(tab, rao)
   for _ in 0..4 {
     step(tab, 16)
     tab.click("Next lot")

@@ -1,7 +1,7 @@
 import test_tabs { css, open_tab, wait }
 import ../cast
 import ../playing {
-  address_button, attic, bagshot, narration, notebook, open_attic, open_muted, patience,
+  address_button, attic, bagshot, narration, notebook, open_attic, open_muted, patience, rao,
   skip_to_sale, step,
 }
 
@@ -12,10 +12,10 @@ test "the keys run the room" {
   tab.press("s")
   tab.press("n")
   tab.press("3")
-  tab.press("1")
-  tab.press("1")
-  expect narration(tab) == "Colonel Bagshot: cough."
-    and patience(tab) == ["Patience 7", "Patience 8"]
+  tab.press("2")
+  tab.press("2")
+  expect narration(tab) == "Professor Rao: tie tweak."
+    and patience(tab) == ["Patience 8", "Patience 7"]
   tab.press("p")
   wait(1m)
   tab.press("p")
@@ -28,7 +28,7 @@ test "the keys still work after choosing a pace" {
   tab = open_attic()
   tab.click("Pace: Steady")
   tab.press("s")
-  expect narration(tab) == "Colonel Bagshot: cough." and tab.is_visible("Pace: Brisk")
+  expect narration(tab) == "Professor Rao: tie tweak." and tab.is_visible("Pace: Brisk")
 }
 
 test "a long press on P doesn't rush through a lot of the sale" {
@@ -52,14 +52,14 @@ test "holding a key down does just what pressing it once does" {
     ("enter", "Pace: Steady", false),
     ("enter", "Next lot", true),
     ("enter", notebook(bagshot, ".styles button:first-child"), false),
-    ("1", "Step", false),
-    ("enter", address_button(bagshot), false),
+    ("2", "Step", false),
+    ("enter", address_button(rao), false),
   )
 
   tabs = [open_attic(), open_muted(attic, browser: "another")]
   for tab in tabs {
     // Only the sale runs on after a collector is spoken to.
-    if key == "1" or button == address_button(bagshot) { skip_to_sale(tab) }
+    if key == "2" or button == address_button(rao) { skip_to_sale(tab) }
     if is_lot_over { step(tab, 16) } else { tab.click("Play") }
     tab.focus(button)
   }
@@ -81,11 +81,11 @@ test "help stops the room, and the keys do nothing behind it" {
   tab = open_attic()
   tab.click("Play")
   tab.click("How to play")
-  tab.press("1")
+  tab.press("2")
   wait(1m)
   expect tab.count(css(".examples section")) == 3
   tab.click("Close")
-  expect narration(tab) == "Colonel Bagshot: cough."
+  expect narration(tab) == "Professor Rao: tie tweak."
     and patience(tab) == ["Patience 8", "Patience 8"]
 }
 

@@ -43,7 +43,7 @@ test "once every signal is pinned down, the sale is suggested and opens at once"
   tab = open_attic()
   for turn in 1..=16 {
     step(tab, 1)
-    if turn is 6 | 8 | 11 | 15 { tab.click(css(".moving .address")) }
+    if turn is 5 | 6 | 7 | 10 { tab.click(css(".moving .address")) }
   }
 
   expect tab.texts(css(".fitting")) == ["Just 1 signal fits", "Just 1 signal fits"]
@@ -59,30 +59,32 @@ test "a caught bid raises the price, and a wrong call or a missed bid doesn't" {
   address(tab, bagshot)
   expect tab.texts(css(".speech")) == ["No bid! Piffle!"] and tab.texts(css(".price")) == ["£120"]
 
-  // Bagshot's bid still stands after Rao has moved.
-  step(tab, 5)
-  address(tab, bagshot)
-  expect tab.texts(css(".price")) == ["£150"] and tab.is_disabled(address_button(bagshot))
-
-  step(tab, 1)
+  step(tab, 4)
   expect tab.texts(css(".tally"))[rao] == "0 caught · 0 missed · 0 wrong"
   step(tab, 1)
   expect tab.texts(css(".speech")) == ["You missed my last bid!"]
+
+  // Bagshot's bid still stands after Rao has moved.
+  step(tab, 2)
+  address(tab, bagshot)
+  expect tab.texts(css(".price")) == ["£150"] and tab.is_disabled(address_button(bagshot))
+
+  step(tab, 2)
   address(tab, rao)
   expect tab.texts(css(".price")) == ["£180"]
   expect tab.texts(css(".tally"))
     == ["1 caught · 0 missed · 1 wrong", "1 caught · 1 missed · 0 wrong"]
-  expect tab.texts(notebook(bagshot, ".sale .beat")) == ["wrong", "", "caught", ""]
-  expect tab.texts(notebook(rao, ".sale .beat")) == ["", "", "", "missed", "caught"]
+  expect tab.texts(notebook(bagshot, ".sale .beat")) == ["wrong", "", "", "caught", ""]
+  expect tab.texts(notebook(rao, ".sale .beat")) == ["", "", "missed", "", "", "caught"]
 }
 
 test "the sale runs on after a call, and the last bid can be taken at going twice" {
   tab = open_attic()
   skip_to_sale(tab)
   tab.click("Play")
-  wait(6 * 2200ms + 1s)
+  wait(4 * 2200ms + 1s)
   address(tab, rao)
-  wait(11 * 2200ms)
+  wait(13 * 2200ms)
   expect narration(tab) == "Going twice…"
   address(tab, bagshot)
   wait(1m)
@@ -93,7 +95,7 @@ test "the sale runs on after a call, and the last bid can be taken at going twic
 test "each lot has its own price and buyer, and a wrong call buys nothing" {
   tab = open_attic()
   skip_to_sale(tab)
-  sell_lot(tab, [7, 10])
+  sell_lot(tab, [5, 10])
   expect tab.texts(css(".placard p")) == ["Sold to Professor Rao for £150!"]
   tab.click("Next lot")
   expect tab.texts(css(".desk h2")) == ["Lot 2 of 3 at £200"]
