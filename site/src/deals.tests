@@ -12,6 +12,7 @@ import ./rules/evening { Evening, Move, Scene }
 import ./rules/programme { Programme }
 import ./rules/signals { Rule }
 import ./rules/track { Beat, Verdict }
+import ./season
 import ./sight { Sight }
 import ./wording
 
@@ -134,6 +135,17 @@ test "every evening's saves come back as they were played, however long the prac
   }
 
   expect codec.hex(sha256.sha256(lines.join("\n"))[..8]) == pinned_digest(programme)
+}
+
+// Even renaming a field of Sight would put every save out of date.
+test "a whole evening is saved with the digests that players' browsers have" {
+  var (progress, evening) = season.begin(:masque, 1)
+  for move in moves_for(:masque, 2, 4) {
+    evening.play(move)
+    progress.record(move, evening)
+  }
+
+  expect codec.hex(sha256.sha256(json.encode(progress.digests))[..8]) == "c9fb0475f0f2a822"
 }
 
 test "the pinned seeds deal every style that each evening has" {
