@@ -26,11 +26,15 @@ The proofs are about the game in site/src/rules, for every seed and every run of
 - Only tested: that the page draws those gestures and marks, which rule an entry in the book stands for (`Entry.rule`, which the claims share with the code), and that the sentence for a secret describes that rule. For all eight styles, a test plays a whole evening from the screen alone, and holds each collector to the sentence that's revealed.
 
 **Practice is chosen to separate the rules that still fit your questions.**
-- Proved: for each wrong rule that fits your answers when a practice lot is drawn up, that collector's script has a gesture at which a question would rule it out. The script is played in full unless you open the sale partway. You may not have the patience left to ask.
+- Proved: for each wrong rule that fits your answers when a practice lot is drawn up, that collector's script has a gesture at which a question would rule it out. The script is played in full unless you open the sale partway. You may not have the patience left to ask, and two wrong rules may still answer alike.
 - Proved: each answer is recorded, and rules out just the rules that would have answered otherwise. The rules that still fit are exactly those in the evening's book that agree with all your answers, and the true one is always among them.
 - Proved: the clerk counts just those rules, and a theory has no clashes exactly when it agrees with every answer.
 - Only tested: which rules are in each evening's book, how the secrets are dealt, how many clashes a wrong theory has, and that the search prefers scripts which tell the wrong rules from each other too.
 - Checked at run time: that a collector's secret is in the book, as they're seated.
+
+**Practice varies, so a regular still has to ask.** A lot's pattern is its gestures, lettered in the order in which they first appear, such as ABCDBACA.
+- Only tested: over seeds 1 to 1,000 of each evening, no pattern is the first lot of more than one in ten of any style's collectors. The same goes for the second lot with nothing asked, a third after one question, and the first of the sale. At most one collector in twenty repeats their first lot in the second.
+- The limit: a lot that's chosen to expose a secret will always hint at it. With all 88 signals in play, only 42 of the 2,795 patterns can expose a plain collector, and 93 an armed one. Someone who worked those out could narrow a secret down without asking.
 
 **The sale uses no kind of signal that practice never showed.** A kind of signal is the part that a gesture plays: a bid, an arming, a cancel, a canceled bid, a decoy, a mask going on or off, a disguised bid, a bid that also arms, or a mere fidget.
 - Proved: each gesture in the sale is of a kind that the same collector really made in practice, whether or not you asked about it. Each gesture's kind is the one that a separate, plain definition gives.
@@ -43,13 +47,21 @@ The proofs are about the game in site/src/rules, for every seed and every run of
 - Proved: each gavel takes a third of the bids, after a catch is taken off for each wrong call. You win three exactly when you've called every bid and nothing else.
 - Only tested: the prices and the takings.
 
-**A saved evening, or a link, comes back as the same game.** A save is a seed and a list of moves, which are played again.
-- Only tested: site/src/deals.tests pins the collectors, secrets, scripts, turns and answers of 40 whole games of each evening, which between them have every style. Nothing at run time notices if a seed deals differently, so read the top of that file before you change how lots are planned.
+**A saved game comes back exactly as it was played, or not at all.** A save is a seed and a list of moves, which are played again. It also has a digest of what the player had at the start and after each move: the collectors, secrets, gestures, turn, answers, patience and item for sale. If any digest comes out differently, or it has none, the save is out of date. There's no version number.
+- Checked each time that a save is opened, or arrives from another tab: that its digests match. Each is 32 bits, so a change to a single moment could slip by once in four billion.
+- Only tested: that the digests cover all of those things, that a save which isn't out of date comes back whole, and that nothing of one that is gets shown.
+- An unfinished game that's out of date is kept until you choose "Start it again", or "Start the new game" for another seed. "Not now" goes to the foyer. A finished one is replaced without asking. Best results, settings and other evenings' games stay.
+- site/src/deals.tests pins 40 whole games of each evening, so that you know when an edit will cost players their saves.
+
+**A link deals the same collectors and secrets, and only for its own evening.**
+- Proved: the masked ball and the midnight sale, which have one book, never start their random draws from the same number, whatever their seeds.
+- Only tested: that their games are then unrelated, and that the first four evenings keep the collectors and secrets that their seeds have always had. A link has no digest, so its lots may change from one version to the next.
 
 **An unfinished game isn't lost unless you give it up.**
-- Proved: no save takes back or changes a move that's already saved, or puts another game in the place of an unfinished one. Every other save is accepted, and a best result never gets worse. The proofs stop short of the browser's storage, and don't keep your theories from being replaced.
+- Proved: no save puts another game in the place of an unfinished one. Nor does it take back or change a saved move of the same seed, or its digest, unless that game is both finished and out of date. Every other save is accepted, except over an unfinished game that lacks digests, and a best result never gets worse. The proofs stop short of the browser's storage, and don't keep your theories from being replaced.
 - Proved: giving up a game drops just that one, and is done only after a yes in a dialog. That the dialog asks about that game is only tested.
 - Only tested: that each move is saved, and that tabs with the same game open keep in step. If two tabs save within a few milliseconds, one's save may be missing until its next move.
+- A tab that's still open on a version without digests drops them from every game when it saves, which puts those games out of date.
 - If the browser's storage is full, the page says so and plays on. If another tab saves in the meantime, this one may be unable to save again, even once there's room.
 
 Everything else about the screens, the clock and the keys is only tested, and so is the warning before the sale while a question could still teach you something. Patience doesn't guarantee a solution: a simulated careful player is tested to pin down at least nine secrets in ten. Nobody has listened to the sounds.
@@ -61,15 +73,9 @@ Everything else about the screens, the clock and the keys is only tested, and so
 - For a collector who can cancel, about one search in ten million finds no script with a bid for a lot of the sale. They then repeat their first practice lot.
 - The sale opens once the first practice lot is over. It can be paused and stepped like practice, so it doesn't take quick hands.
 - One game of each evening is kept. If a link, Back or Restart opens another while that one is unfinished, you choose between them. A finished game is replaced without asking.
+- The foyer doesn't play saves again, so it has a Resume button for an unfinished game that's out of date too. Opening it asks the question.
+- An edit that changes only gestures which are still to come leaves a save good.
 - A key that's held down counts once.
-
-## Questions for the owner
-Changing any of the first three would change what seeds deal, and so spoil saved games and old links.
-- **Should the first practice lot vary more?** The search usually settles on the same script for a rule when the book is large. In the last two evenings, an armed collector makes one pattern of gestures about 99 times in 100, and a plain or canceling one over 80. Someone who plays often could learn to read the secret from it without asking.
-- **Is it enough to separate the secret from each wrong rule?** That's what's proved. Two wrong rules may still answer alike all through a lot, as they do in up to one lot in ten when ten rules fit. With all 88 in play, about 200 of the 3,828 pairs do.
-- **Should the masked ball and the midnight sale differ for one seed?** They deal the same game, so editing a link shows the midnight sale with a clerk. The foyer's random seeds meet once in a million.
-- **Should a save notice that its seed now deals differently?** Today only the tests do. A save could hold a digest of its lots, and be refused if they've changed.
-- **Should more than one unfinished game of an evening be kept?** You could then try a friend's link without giving up your own, but the foyer would have to list them.
 
 ## The code
 
@@ -77,7 +83,7 @@ Changing any of the first three would change what seeds deal, and so spoil saved
 |-|-|
 | rules/ | The game, with no vars or views. Start with signals.stet, then practice.stet, bidder.stet and evening.stet |
 | session.stet | The evening being played, and its clock |
-| season.stet, saves.stet | The rules for what's kept, and the browser's storage |
+| season.stet, sight.stet, saves.stet | The rules for what's kept, what a save's digests cover, and the browser's storage |
 | cast.stet, catalog.stet, wording.stet | The collectors, the lots, and how rules are put into words |
 | views/, art/ | The screens, and the SVG drawings |
 

@@ -13,7 +13,7 @@ pub const lot_length = 8
 const proposal_count = 100
 
 // If none of those will do, the next that will is played. For some rules that's only 1 script in
-// 350, and even they get this far less than once in a million lots.
+// 350, and even they get this far in less than one lot in a million.
 const most_proposals = 5000
 
 // Returns a script that separates the suspects. `shown` has the signals that practice has had.
@@ -88,7 +88,7 @@ fn separates(script: [Habit], one: Rule, other: Rule) -> Bool {
 }
 
 // A script that tells this rule from every other in the book, and shows every signal that it has.
-// These were found by trying all scripts. It's played only if the search comes up empty.
+// These were found by trying all scripts, and are played only if the search comes up empty.
 fn showcase(secret: Entry) -> List<Habit> {
   (a, b, c, d) = (secret.order.first, secret.order.second, secret.order.third, secret.order.spare)
   match secret.style {
