@@ -4,7 +4,7 @@ A deduction game in a web page. You're the new auctioneer, and you've lost the b
 
 1. **Watch.** Play or step through up to five practice lots. Click a collector to stop the room and ask whether their last gesture was a bid. That costs 1 patience, or 2 if you asked about the gesture before it too. A clerk tells you how evenly the signals that still fit are split.
 2. **Deduce.** Pick a theory in your notes. It's penciled in under the gesture timeline, and any answer that it clashes with is marked.
-3. **Sell.** Run three real lots, and click each collector while their bid stands. A wrong call cancels out a catch, and a perfect sale wins three gavels.
+3. **Sell.** Run three real lots, and click each collector while their bid stands. A wrong call cancels out a catch, and a perfect sale wins three gavels. Your fee is commission plus tips, and each evening has a best fee to beat.
 
 There are five evenings, which build from 12 possible signals to 88, with gestures that arm, cancel and disguise a bid. The keys are 1 to 3 for the collectors, P to play or pause, S to step, N for the next lot and ? for help. The browser keeps your latest game of each evening and your best result, and a game's address gives a friend the same collectors and secrets.
 
@@ -14,6 +14,13 @@ There are five evenings, which build from 12 possible signals to 88, with gestur
     stet release        # writes the site to site/dist
 
 It's written in Stet and needs Node 22.15 or later to build. Stet's pages are experimental, and this one has been tried only in Chromium.
+
+## The sale
+- **Bids.** A lot has four or five bids with two collectors, and six or seven with three. Everyone bids, and nobody bids twice running, caught or not.
+- **Prices.** The lots open at £100, £200 and £300, and a raise is half of that. Calls count in the order that you make them. The first catch leads at the opening price, and each later one takes the lead and adds a raise, unless that collector already leads. A wrong call takes off a raise, down to the opening price, and the lead stays.
+- **The reserve** is one raise above the opening price with two collectors, and three with three. At the hammer, a lot at or above it goes to the leader, and any other fetches nothing.
+- **Commission** is a tenth of a sold lot's price, or a fifth if it ran nonstop: by Play, at any pace, from its first gesture to the hammer. Step ends that, and so does anything that stops the room partway.
+- **Tips.** Each collector tips £10 for each patience left from practice, unless you miss a bid of theirs or call them wrongly.
 
 ## The rules that it keeps
 The proofs are about the game in site/src/rules, for every seed and every run of moves, and about the saves in site/src/season.stet. They stop at the values that it hands to the page, and they don't rule out a panic.
