@@ -148,6 +148,33 @@ test "a whole evening is saved with the digests that players' browsers have" {
   expect codec.hex(sha256.sha256(json.encode(progress.digests))[..8]) == "c9fb0475f0f2a822"
 }
 
+table practice_digest(programme: Programme) -> Str {
+  :attic    => "a2137a9d2a444c8a"
+  :manor    => "c285c0d7eef9d57d"
+  :museum   => "bc2b4fddc5dde0eb"
+  :masque   => "769e93b581e60d53"
+  :midnight => "e1306ff1484e5171"
+}
+
+// These values have to stay when only the sale changes.
+test "every seed keeps its practice, and the digests that it's saved with" {
+  set_time_limit(120s)
+  programme = each(Programme.attic, :manor, :museum, :masque, :midnight)
+  var digests = List<u32>()
+  for at, seed in seeds {
+    var (progress, evening) = season.begin(programme, seed)
+    for move in moves_for(programme, 1 + at % 5, 2 + at % 7) {
+      if move == :open_sale { break }
+      evening.play(move)
+      progress.record(move, evening)
+    }
+
+    digests.extend(progress.digests)
+  }
+
+  expect codec.hex(sha256.sha256(json.encode(digests))[..8]) == practice_digest(programme)
+}
+
 test "the pinned seeds deal every style that each evening has" {
   programme = each(Programme.attic, :manor, :museum, :masque, :midnight)
   dealt =

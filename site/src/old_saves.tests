@@ -1,7 +1,8 @@
 // What the page does with a save that's out of date.
+import json
 import random { Rng }
 import test_tabs { BrowserTab, css, open_tab, role, wait }
-import ./playing { choose_style, open_muted, patience, season_key, step }
+import ./playing { choose_style, gestures, notebook, open_muted, patience, season_key, step }
 
 with test_tabs
 
@@ -147,6 +148,47 @@ test "an earlier version's game can be started again when nothing can be saved" 
   tab.click("Start it again")
   step(tab, 2)
   expect not is_asking(tab) and tab.count(css(".beat")) == 2
+}
+
+const ball_digests: List<u32> = [
+  2487610913, 2263696417, 333753613, 3473914554, 2908030315, 164482672, 205379559, 112214391,
+  835870414, 1068504804, 1425024031, 2899108024, 2835391999, 1041444746, 3594632629, 3444171736,
+  3448801549, 3815372489, 2164386449, 4263929618, 2765808809, 364935455, 1657664227, 430388853,
+  2598916265, 1523366046, 4216109948, 1914450119, 108543360, 3339020146, 928382959, 116876456,
+  3418826031, 676441671, 1178116991, 4160059257, 3060712724,
+]
+
+// A browser with what the last version before fees really saved. The attic won three gavels, and
+// the ball is ten gestures into its second practice lot, with a question and a theory.
+fn open_browser_without_fees() -> BrowserTab {
+  theory = `{"style":"armed","order":{"first":"a","second":"b","third":"c","spare":"d"}}`
+  masque = `{"seed":5,"moves":[`
+    + turns(24)
+    + `"next_lot",`
+    + turns(10)
+    + `{"address":0}],`
+    + `"theories":[[1,`
+    + theory
+    + `]],"is_over":false,"digests":`
+    + json.encode(ball_digests)
+    + "}"
+  tab = open_muted("/")
+  tab.store(:local, season_key, `{"latest":[["masque",` + masque + `]],"best":[["attic",3]]}`)
+  tab.reload()
+  tab
+}
+
+test "a game in practice from before there were fees is resumed whole" {
+  tab = open_browser_without_fees()
+  expect tab.is_visible(role(:img, "3 of 3 gavels"))
+  tab.click("Resume The Masked Ball")
+  expect not is_asking(tab) and tab.is_visible("Practice lot 2 of 5")
+  expect tab.count(css(".beat")) == 34
+  expect gestures(tab, 0) == ["cough", "watch check", "ear scratch"]
+  expect tab.texts(notebook(0, ".beat b")) == ["bid"]
+  expect patience(tab) == ["Patience 13", "Patience 14", "Patience 14"]
+  expect tab.texts(css(".sentence"))
+    == ["Arms with a glasses fold, then bids with the next tie tweak."]
 }
 
 // A test can't edit the rules, but it has the same effect to edit what they're given.
