@@ -78,18 +78,18 @@ test "a saved evening at the museum comes back as it was played" {
   expect transcript(:museum, 1, moves_for(:museum, 2, 4)) == [
     "bagshot, cancellable acd, patience 10",
     "practice dacc-adcc- dadc-acbc-",
-    "sale ac?cd-cadd- aac+ac?ca-b ca-dcdd-ac?",
+    "sale ac?cd-cadd- ac?c-abc?d-c ca-c?bad-bc",
     "rao, covered ac, patience 10",
     "practice c-adcd-aba ab-dab-bca",
-    "sale a+cba?d-ba?c c-aba+ba?bb- a?dd-a?cdc-a",
+    "sale a+cba?d-ba?c a?ba?b-bcab- da?a+a?cab-c",
     "marsh, armed ad, patience 10",
     "practice ada-abcd+d ccd-dcaa-d",
-    "sale dab-ad?ba-d? d-ad?daa-bd? d-ad?cd-dad+",
+    "sale dab-ad?ba-d? ac-bad?a-d?d d-ad?ab-d?cd-",
     "turns 210210120201210210210120",
     "turns 120120210210210210210120",
-    "turns 210201210120102021201021",
-    "turns 102102102012012021201012",
-    "turns 210201021021201201012021",
+    "turns 120201210201201021021021",
+    "turns 210210120102012021021210",
+    "turns 210120210210210102012012",
     "clock portrait globe",
   ]
 }
@@ -98,18 +98,18 @@ test "a saved evening at the masked ball comes back as it was played" {
   expect transcript(:masque, 1, moves_for(:masque, 2, 4)) == [
     "bagshot, disguised cbd, patience 10",
     "practice dcbc-adab- cdab-adbd-",
-    "sale bbdb-d?d?cd+ bad+cd?bc+b ac+bcd?a-ab",
+    "sale bcd?b-c?bcc- c?bd+acba-d c?d-abd?c-bd",
     "rao, covered dc, patience 10",
     "practice d+abdc-acd cd-add+bdd",
-    "sale b-cdd?d+d?bb b-d?d?c-ad?cd- d?aba-d?cd-c",
+    "sale b-cdd?d+d?bb d+ad?c-daac- cdd+abcb-d?",
     "marsh, following a, patience 10",
     "practice bca-dba-ac cbd-adac+d",
-    "sale dda-a?c?c-bd da-b?baa+c?a aa?c?bc-bcb-",
+    "sale dda-a?c?cb-d c-aa?d?bc-ba b-ad?aa+d?da-",
     "turns 210210201021021012012102",
     "turns 012120210120201021021021",
-    "turns 021012120201021012012021",
-    "turns 120210102012021201012012",
-    "turns 102021210102021201021021",
+    "turns 210210120120102021210210",
+    "turns 102102120201012120102120",
+    "turns 021021210210210102102012",
     "clock portrait globe",
   ]
 }
@@ -118,11 +118,11 @@ test "a saved evening at the masked ball comes back as it was played" {
 const seeds: List<u32> = List.filled_by(38, seed => u32(seed)) + [999_999, 4_294_967_295]
 
 table pinned_digest(programme: Programme) -> Str {
-  :attic    => "341813953ab0c50e"
-  :manor    => "75ddeff1ca93e11d"
-  :museum   => "b48d1267db464d81"
-  :masque   => "93bb088c5e968034"
-  :midnight => "9264c44f0c2605ef"
+  :attic    => "b0de7e79eee7d44c"
+  :manor    => "ec05b0661a551e35"
+  :museum   => "a7f2212b152c6d26"
+  :masque   => "e99621f13dbb18a6"
+  :midnight => "c4c45b771f7a4354"
 }
 
 // Later lots are planned from the answers so far, so each seed gets a different run of questions.
@@ -145,7 +145,7 @@ test "a whole evening is saved with the digests that players' browsers have" {
     progress.record(move, evening)
   }
 
-  expect codec.hex(sha256.sha256(json.encode(progress.digests))[..8]) == "c9fb0475f0f2a822"
+  expect codec.hex(sha256.sha256(json.encode(progress.digests))[..8]) == "f6092ddd40a5596f"
 }
 
 table practice_digest(programme: Programme) -> Str {

@@ -6,9 +6,9 @@ import test_tabs { BrowserTab, css, open_blank_tab }
 //   tie, glasses, GLASSES, TIE, nose, nose, yawn, tie.
 // - Colonel Bagshot bids with the second gesture after an ear scratch:
 //   ear, hat, EAR, cough, WATCH, watch, ear, cough.
-// If the sale is opened after that lot, Rao goes first in one lot and Bagshot in the next two.
-// - Bagshot bids with gestures 4 and 8, then 3, 5 and 7, and then 3 and 5.
-// - Rao bids with gestures 3, 6 and 7, then 6 and 7, and then 2 and 3.
+// If the sale is opened after that lot, Rao goes first in two lots and Bagshot in the last.
+// - Bagshot bids with gestures 4 and 7, then 6 and 8, and then 3 and 6.
+// - Rao bids with gestures 7 and 8, then 6 and 8, and then 2, 5 and 6.
 pub const attic = "/?evening=attic&seed=1"
 
 pub const bagshot = 0
@@ -72,7 +72,7 @@ pub fn sell_lot(tab: BrowserTab, turns: [Int]) {
 }
 
 // The turns of the attic's three lots at which a bid stands.
-pub const every_bid: List<List<Int>> = [[5, 8, 11, 13, 16], [5, 9, 12, 13, 14], [4, 5, 6, 9]]
+pub const every_bid: List<List<Int>> = [[8, 13, 14, 15], [11, 12, 15, 16], [4, 5, 10, 11, 12]]
 
 pub fn sell_lots(tab: BrowserTab, lots: [List<Int>]) {
   for at, turns in lots {

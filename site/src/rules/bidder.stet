@@ -238,28 +238,38 @@ pub spec fn is_worth_selling(lot: Track, rule: Rule) -> Bool {
   lot.script.size == lot_length and sale.has_bid(rule, lot.script)
 }
 
-// All that a new lot of the sale does. After a whole practice lot, it's one that's worth selling.
+// Whether a script uses only kinds of signal that they made in practice.
+pub spec fn suits_sale(script: [Habit], bidder: Bidder) -> Bool {
+  rule = bidder.secret.rule()
+  every made in 1..=script.size {
+    was_shown(rule, bidder.practice_lots, rule.signal(script[..made]))
+  }
+}
+
+// A script that they could play in the next lot of the sale. If it's the last, and they've yet to
+// cancel, veto or disguise a bid in the sale, it's one in which they do.
+pub fn Bidder.propose_sale_script(self, is_last: Bool, edit rng: Rng) -> List<Habit> {
+  claim suits_sale(result, self)
+  claim if is_rehearsed(self) { result.size == lot_length }
+
+  (rule, shown) = (@secret.rule(), @shown())
+  due = shown.filter(signal => {
+    is_last and signal is :canceled_bid | :disguised_bid and not was_shown(rule, @sale_lots, signal)
+  })
+
+  sale.plan(rule, shown, edit rng, due: due)
+}
+
+// All that a new lot of the sale does.
 pub spec fn has_begun_sale_lot(was: Bidder, now: Bidder) -> Bool {
   now.patience == was.patience
     and now.practice_lots == was.practice_lots
     and gained_lot(was.sale_lots, now.sale_lots)
-    and (not is_rehearsed(was)
-      or is_worth_selling(now.sale_lots[was.sale_lots.size], was.secret.rule()))
 }
 
-pub fn Bidder.begin_sale_lot(edit self, edit rng: Rng) {
-  claim has_begun_sale_lot(old self, self)
-
-  var script = sale.plan(@secret.rule(), @shown(), edit rng)
-
-  // For a rule that cancels, the search comes back with no bid about once in ten million lots. The
-  // collector then repeats their first practice lot, which always has one.
-  if not sale.has_bid(@secret.rule(), script)
-      and @practice_lots.first() is some(first)
-      and first.marks.size == lot_length {
-    prove shows(first.script, @secret.rule(), :bid)
-    script = first.script
-  }
+pub fn Bidder.begin_sale_lot(edit self, script: List<Habit>) {
+  proved require suits_sale(script, self)
+  claim has_begun_sale_lot(old self, self) and @sale_lots[@sale_lots.size - 1].script == script
 
   @sale_lots.push(Track(script))
 }

@@ -45,7 +45,7 @@ test "a signal that was planned for practice but never made stays out of the sal
   var bidder = rehearsing(armed, 8, edit rng)
   bidder.make_gesture()
   seen = armed.rule().signal(bidder.practice_lots[0].gestures())
-  bidder.begin_sale_lot(edit rng)
+  bidder.begin_sale_lot(bidder.propose_sale_script(false, edit rng))
   expect armed.rule().signals(bidder.sale_lots[0].script) == List.filled(8, seen)
 }
 
@@ -54,7 +54,7 @@ test "once the sale has begun, a collector can be called but not asked" {
   var bidder = rehearsing(armed, 8, edit rng)
   for _ in 0..8 { bidder.make_gesture() }
   expect bidder.call() is none
-  bidder.begin_sale_lot(edit rng)
+  bidder.begin_sale_lot(bidder.propose_sale_script(false, edit rng))
   bidder.make_gesture()
   expect bidder.ask() is none
   expect bidder.call() == false
@@ -71,18 +71,4 @@ test "a theory is free of clashes just when it's still a suspect" (secret: Entry
   }
 
   expect bidder.book.filter(entry => bidder.clash_count(entry.rule()) == 0) == bidder.suspects()
-}
-
-test "a collector still bids in the sale when the search for a script finds no bid" {
-  var rng = random.new(1)
-  var bidder = rehearsing(Entry { style: :cancellable, order: book.usual_order }, 8, edit rng)
-  for _ in 0..8 { bidder.make_gesture() }
-
-  // With this seed, none of the scripts that the search proposes has a bid.
-  rng = random.new(1_195_853)
-  bidder.begin_sale_lot(edit rng)
-  for _ in 0..8 { bidder.make_gesture() }
-  bidder.close_sale_lot()
-  expect bidder.current_beats().any(beat => beat.verdict == :missed)
-  expect bidder.sale_lots[0].script == bidder.practice_lots[0].script
 }

@@ -5,17 +5,22 @@ import random { Rng }
 import ./bidder {
   Bidder, has_answered, has_been_called, has_begun_practice_lot, has_begun_sale_lot,
   has_heard_hammer, has_moved, is_rehearsed, is_worth_selling, keeps_record, lots_in_play,
-  owes_answer, owes_call, recorded, separates_suspects,
+  owes_answer, owes_call, recorded, separates_suspects, suits_sale,
 }
+import ./bidding { bids_in, is_contest }
 import ./book
 import ./practice { lot_length }
 import ./programme { Programme }
+import ./signals { Habit }
 
 pub const most_practice_lots = 5
 pub const sale_lot_count = 3
 
 // In the sale, "going once", "going twice" and the hammer each take a turn after the last gesture.
 const hammer_turns = 3
+
+// Trying scripts together is far cheaper than finding them, so each new one gets this many tries.
+const tries_per_script = 30
 
 pub type Stage = practice | sale | over
 pub Stage is Json
@@ -67,6 +72,8 @@ pub type Evening {
       is_rehearsed(bidder) and is_worth_selling(lot, bidder.secret.rule())
     }
   }
+  // Each lot of the sale is a real contest, in which nobody bids against themselves.
+  claim @stage == :practice or is_contest(bids_at(@bidders, @turns), @bidders.size)
   claim @buyers.size == (if @stage == :practice { 0 } else { @lot_number })
   // Nobody's rule changes during the evening, and no move rewrites an earlier lot or an answer.
   claim every method {
@@ -81,6 +88,12 @@ spec fn is_fair_order(turns: [Int], seat_count: Int) -> Bool {
   (every turn in turns { 0 <= turn < seat_count })
     and every seat in 0..seat_count { turns.count_of(seat) == lot_length }
     and every at in 1..turns.size { seat_count == 1 or turns[at] != turns[at - 1] }
+}
+
+// Who bids at these turns of the latest lot of the sale.
+spec fn bids_at(bidders: [Bidder], turns: [Int]) -> [Int] {
+  scripts = bidders.map(bidder => bidder.sale_lots[bidder.sale_lots.size - 1].script)
+  bids_in(bidders.map(bidder => bidder.secret.rule()), scripts, turns)
 }
 
 pub fn Evening.new(programme: Programme, seed: u32) -> Evening {
@@ -311,12 +324,14 @@ fn Evening.begin_lot(edit self, stage: Stage, lot_number: Int) {
   (@stage, @lot_number) = (stage, lot_number)
   if stage == :practice {
     begin_practice_lots(edit @bidders, edit @rng)
+    @turns = draw_turns(@bidders.size, edit @rng)
   } else {
-    begin_sale_lots(edit @bidders, edit @rng)
+    (scripts, turns) = draw_contest(@bidders, lot_number == sale_lot_count, edit @rng)
+    begin_sale_lots(edit @bidders, scripts)
+    @turns = turns
     @buyers.push(none)
   }
 
-  @turns = draw_turns(@bidders.size, edit @rng)
   @turns_taken = 0
 }
 
@@ -330,13 +345,46 @@ fn begin_practice_lots(edit bidders: [Bidder], edit rng: Rng) {
   for edit bidder in bidders { bidder.begin_practice_lot(edit rng) }
 }
 
-fn begin_sale_lots(edit bidders: [Bidder], edit rng: Rng) {
+fn begin_sale_lots(edit bidders: [Bidder], scripts: [List<Habit>]) {
+  proved require scripts.size == bidders.size
+  proved require every seat, bidder in bidders { suits_sale(scripts[seat], bidder) }
   claim every seat, bidder in bidders {
     was = (old bidders)[seat]
-    has_begun_sale_lot(was, bidder) and keeps_record(was, bidder)
+    has_begun_sale_lot(was, bidder)
+      and keeps_record(was, bidder)
+      and bidder.sale_lots[was.sale_lots.size].script == scripts[seat]
   }
 
-  for edit bidder in bidders { bidder.begin_sale_lot(edit rng) }
+  for seat, script in scripts { bidders[seat].begin_sale_lot(script) }
+}
+
+// A script for each seat and an order of turns, which together make a contest. Everyone proposes
+// more and more scripts, and they're tried in random combinations until one will do.
+fn draw_contest(bidders: [Bidder], is_last: Bool, edit rng: Rng) -> (List<List<Habit>>, List<Int>) {
+  proved require every bidder in bidders { is_rehearsed(bidder) }
+  claim result.0.size == bidders.size and is_fair_order(result.1, bidders.size)
+  claim every seat, script in result.0 {
+    script.size == lot_length and suits_sale(script, bidders[seat])
+  }
+
+  claim is_contest(
+    bids_in(bidders.map(bidder => bidder.secret.rule()), result.0, result.1),
+    bidders.size,
+  )
+
+  rules = bidders.map(bidder => bidder.secret.rule())
+  var proposals = List.filled(bidders.size, List<List<Habit>>())
+  loop {
+    for seat, bidder in bidders {
+      proposals[seat].push(bidder.propose_sale_script(is_last, edit rng))
+    }
+
+    for _ in 0..tries_per_script {
+      scripts = proposals.map(choices => choices[rng.below(choices.size)])
+      turns = draw_turns(bidders.size, edit rng)
+      if bidding.is_contested(rules, scripts, turns) { return (scripts, turns) }
+    }
+  }
 }
 
 // Everyone moves once in each round. Nobody moves twice running, so a bid stands for two turns at

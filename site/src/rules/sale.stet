@@ -5,6 +5,10 @@ import ./signals { Habit, Rule, Signal }
 
 const proposal_count = 24
 
+// The search goes on for as long as this if it lacks a signal that's due. For a rule that cancels,
+// about 1 script in 25 has both a bid and a canceled one.
+const most_proposals = 500
+
 pub spec fn keeps_to(rule: Rule, script: [Habit], shown: [Signal]) -> Bool {
   every made in 1..=script.size { shown.has(rule.signal(script[..made])) }
 }
@@ -19,16 +23,20 @@ pub fn has_bid(rule: Rule, script: [Habit]) -> Bool {
   rule.signals(script).any(signal => signal.is_bid)
 }
 
-// Looks for a script with a few bids and plenty of variety. Every signal in it is one of `shown`.
-pub fn plan(rule: Rule, shown: [Signal], edit rng: Rng) -> List<Habit> {
+// Looks for a script with a few bids and plenty of variety. Every signal in it is one of `shown`,
+// and it tries hard to have those that are `due`.
+pub fn plan(rule: Rule, shown: [Signal], edit rng: Rng, due: [Signal] = []) -> List<Habit> {
   claim keeps_to(rule, result, shown)
   claim if allows_anything(rule, shown) { result.size == lot_length }
 
   wanted_bids = rng.between(2, 3)
   var best = wander(rule, shown, edit rng)
-  for _ in 0..proposal_count {
+  var best_merit = merit(rule, best, due, wanted_bids)
+  for drawn in 0..most_proposals {
+    if drawn >= proposal_count and (due.is_empty() or best_merit.1) { break }
     script = wander(rule, shown, edit rng)
-    if merit(rule, script, wanted_bids) > merit(rule, best, wanted_bids) { best = script }
+    script_merit = merit(rule, script, due, wanted_bids)
+    if script_merit > best_merit { (best, best_merit) = (script, script_merit) }
   }
 
   best
@@ -49,8 +57,9 @@ fn wander(rule: Rule, shown: [Signal], edit rng: Rng) -> List<Habit> {
   script
 }
 
-fn merit(rule: Rule, script: [Habit], wanted_bids: Int) -> (Bool, Int) {
+fn merit(rule: Rule, script: [Habit], due: [Signal], wanted_bids: Int) -> (Bool, Bool, Int) {
   signals = rule.signals(script)
   bid_count = signals.count(signal => signal.is_bid)
-  (bid_count > 0, Set.of(signals).size - (bid_count - wanted_bids).abs())
+  has_all_due = due.all(signal => signals.has(signal))
+  (bid_count > 0, has_all_due, Set.of(signals).size - (bid_count - wanted_bids).abs())
 }

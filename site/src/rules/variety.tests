@@ -71,3 +71,30 @@ test "no style has a favorite pattern in any lot, and hardly anyone repeats thei
   expect tallies.size == 4 * programme.styles().size and favorites == []
   expect 20 * repeat_count <= 1000 * programme.seat_count
 }
+
+// Before lots were contests, these seeds gave each style from 1,200 to 2,600 patterns by this
+// measure, and its commonest was about 1 lot in 100 at most. There are 2,795 in all.
+test "a style's lots of the sale are as varied as a draw from a thousand patterns" {
+  set_time_limit(10m)
+  programme = each(Programme.attic, :manor, :museum, :masque, :midnight)
+  var tallies = Map<Style, Map<Text, Int>>()
+  for seed in 1..=1000 {
+    var evening = Evening(programme, u32(seed))
+    while evening.allows(:advance) { evening.play(:advance) }
+    evening.play(:open_sale)
+    while evening.stage == :sale {
+      evening.play(if evening.is_lot_over() { :next_lot } else { :advance })
+    }
+
+    for bidder in evening.bidders {
+      edit tally = tallies.get_or_insert(bidder.secret.style, Map())
+      for lot in bidder.sale_lots { tally.get_or_insert(pattern(lot.script), 0) += 1 }
+    }
+  }
+
+  for _, tally in tallies {
+    total = tally.values().sum()
+    expect 1000 * tally.values().sum(count => count * (count - 1)) <= total * (total - 1)
+    expect tally.values().all(count => 50 * count <= total)
+  }
+}

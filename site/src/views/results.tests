@@ -12,8 +12,8 @@ test "a perfect sale wins three gavels, and the takings add up" {
   sell_lots(tab, every_bid)
   expect tab.is_visible(role(:img, "3 of 3 gavels"))
 
-  // That's 120 + 5 × 30, 200 + 5 × 50 and 150 + 4 × 40.
-  expect tab.texts(css("dd")) == ["14 of 14", "0", "£1,030"]
+  // That's 120 + 4 × 30, 200 + 4 × 50 and 150 + 5 × 40.
+  expect tab.texts(css("dd")) == ["13 of 13", "0", "£990"]
   expect tab.texts(css(".guess")) == ["You had no theory.", "You had no theory."]
 
   tab.click("Copy link for a friend")
@@ -28,13 +28,13 @@ test "a patchy sale shows each secret beside the player's theory, and what went 
   choose_style(tab, bagshot, 1)
   choose_style(tab, rao, 2)
   skip_to_sale(tab)
-  sell_lots(tab, [[1, 5, 8, 11, 16], [], [5, 9]])
+  sell_lots(tab, [[1, 8, 13, 14, 15], [], [5, 11]])
   expect tab.is_visible(role(:img, "1 of 3 gavels"))
 
   // The second lot went unsold, so that's 120 + 4 × 30 and 150 + 2 × 40.
-  expect tab.texts(css("dd")) == ["6 of 14", "1", "£470"]
+  expect tab.texts(css("dd")) == ["6 of 13", "1", "£470"]
   expect tab.texts(css(".tally"))
-    == ["4 caught · 3 missed · 0 wrong", "2 caught · 5 missed · 1 wrong"]
+    == ["4 caught · 2 missed · 0 wrong", "2 caught · 5 missed · 1 wrong"]
   expect tab.texts(css(".crib p")) == [
     "Bids with the second gesture after an ear scratch.",
     "Bids with the gesture right after a glasses fold.",
@@ -42,7 +42,7 @@ test "a patchy sale shows each secret beside the player's theory, and what went 
   expect tab.texts(css(".guess"))
     == ["You thought: Bids with every ear scratch.", "Your theory was right."]
   expect tab.texts(css(".secret:first-child .lot:first-child i"))
-    == ["", "arm", "", "bid", "", "arm", "", "bid+arm"]
+    == ["", "arm", "", "bid", "arm", "", "bid+arm", ""]
 
   tab.click("Again, with new secrets")
   expect tab.address().contains("evening=attic") and not tab.address().ends_with("seed=1")
@@ -56,7 +56,7 @@ test "going on to the next evening picks up one that was left partway" {
   tab.visit(attic)
   skip_to_sale(tab)
   sell_lots(tab, [[], [], []])
-  expect tab.texts(css("dd")) == ["0 of 14", "0", "£0"]
+  expect tab.texts(css("dd")) == ["0 of 13", "0", "£0"]
   tab.click("Next evening")
   expect tab.address() == "/?evening=manor&seed=9" and tab.count(css(".beat")) == 1
 }

@@ -59,43 +59,43 @@ test "a caught bid raises the price, and a wrong call or a missed bid doesn't" {
   address(tab, bagshot)
   expect tab.texts(css(".speech")) == ["No bid! Piffle!"] and tab.texts(css(".price")) == ["£120"]
 
-  step(tab, 4)
-  expect tab.texts(css(".tally"))[rao] == "0 caught · 0 missed · 0 wrong"
+  step(tab, 7)
+  expect tab.texts(css(".tally"))[bagshot] == "0 caught · 0 missed · 1 wrong"
   step(tab, 1)
   expect tab.texts(css(".speech")) == ["You missed my last bid!"]
 
-  // Bagshot's bid still stands after Rao has moved.
-  step(tab, 2)
-  address(tab, bagshot)
-  expect tab.texts(css(".price")) == ["£150"] and tab.is_disabled(address_button(bagshot))
-
-  step(tab, 2)
+  // Rao's bid still stands after Bagshot has moved.
+  step(tab, 4)
   address(tab, rao)
+  expect tab.texts(css(".price")) == ["£150"] and tab.is_disabled(address_button(rao))
+
+  address(tab, bagshot)
   expect tab.texts(css(".price")) == ["£180"]
   expect tab.texts(css(".tally"))
-    == ["1 caught · 0 missed · 1 wrong", "1 caught · 1 missed · 0 wrong"]
-  expect tab.texts(notebook(bagshot, ".sale .beat")) == ["wrong", "", "", "caught", ""]
-  expect tab.texts(notebook(rao, ".sale .beat")) == ["", "", "missed", "", "", "caught"]
+    == ["1 caught · 1 missed · 1 wrong", "1 caught · 0 missed · 0 wrong"]
+  expect tab.texts(notebook(bagshot, ".sale .beat"))
+    == ["wrong", "", "", "missed", "", "", "caught"]
+  expect tab.texts(notebook(rao, ".sale .beat")) == ["", "", "", "", "", "", "caught"]
 }
 
 test "the sale runs on after a call, and the last bid can be taken at going twice" {
   tab = open_attic()
   skip_to_sale(tab)
   tab.click("Play")
-  wait(4 * 2200ms + 1s)
-  address(tab, rao)
-  wait(13 * 2200ms)
-  expect narration(tab) == "Going twice…"
+  wait(7 * 2200ms + 1s)
   address(tab, bagshot)
+  wait(10 * 2200ms)
+  expect narration(tab) == "Going twice…"
+  address(tab, rao)
   wait(1m)
-  expect narration(tab) == "Sold to Colonel Bagshot for £180!"
-  expect tab.is_disabled(address_button(rao))
+  expect narration(tab) == "Sold to Professor Rao for £180!"
+  expect tab.is_disabled(address_button(bagshot))
 }
 
 test "each lot has its own price and buyer, and a wrong call buys nothing" {
   tab = open_attic()
   skip_to_sale(tab)
-  sell_lot(tab, [5, 10])
+  sell_lot(tab, [13, 16])
   expect tab.texts(css(".placard p")) == ["Sold to Professor Rao for £150!"]
   tab.click("Next lot")
   expect tab.texts(css(".desk h2")) == ["Lot 2 of 3 at £200"]
