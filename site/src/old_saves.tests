@@ -158,8 +158,16 @@ const ball_digests: List<u32> = [
   3418826031, 676441671, 1178116991, 4160059257, 3060712724,
 ]
 
+const manor_digests: List<u32> = [
+  453956820, 1138395705, 1107834885, 19840011, 3416266962, 217805845, 2401362987, 598239961,
+  1916425873, 2893119516, 2299611006, 2051672588, 1712888327, 2630091527, 2554987581, 3067211743,
+  40135852, 1974010733, 2285902966, 2856769534, 744300294, 3420164391, 4078392606, 1856648297,
+  46573418, 1123031538, 2902419378, 3825733103, 1892131256,
+]
+
 // A browser with what the last version before fees really saved. The attic won three gavels, and
-// the ball is ten gestures into its second practice lot, with a question and a theory.
+// the ball is ten gestures into its second practice lot, with a question and a theory. The manor is
+// ten gestures into its sale, with a call.
 fn open_browser_without_fees() -> BrowserTab {
   theory = `{"style":"armed","order":{"first":"a","second":"b","third":"c","spare":"d"}}`
   masque = `{"seed":5,"moves":[`
@@ -172,8 +180,17 @@ fn open_browser_without_fees() -> BrowserTab {
     + `]],"is_over":false,"digests":`
     + json.encode(ball_digests)
     + "}"
+  manor = `{"seed":1,"moves":[`
+    + turns(16)
+    + `"open_sale",`
+    + turns(10)
+    + `{"address":0}],`
+    + `"theories":[],"is_over":false,"digests":`
+    + json.encode(manor_digests)
+    + "}"
+  latest = `[["masque",` + masque + `],["manor",` + manor + `]]`
   tab = open_muted("/")
-  tab.store(:local, season_key, `{"latest":[["masque",` + masque + `]],"best":[["attic",3]]}`)
+  tab.store(:local, season_key, `{"latest":` + latest + `,"best":[["attic",3]]}`)
   tab.reload()
   tab
 }
@@ -189,6 +206,18 @@ test "a game in practice from before there were fees is resumed whole" {
   expect patience(tab) == ["Patience 13", "Patience 14", "Patience 14"]
   expect tab.texts(css(".sentence"))
     == ["Arms with a glasses fold, then bids with the next tie tweak."]
+
+  tab.click("Open the sale")
+  tab.click("Open it")
+  expect tab.texts(css(".standing li")) == ["Reserve £250 not met", "Nobody leads"]
+  step(tab, 27)
+  expect tab.count(css(".sale .missed")) is 6 | 7
+}
+
+test "a sale from before there were fees is out of date" {
+  tab = open_browser_without_fees()
+  tab.click("Resume The Manor House")
+  expect is_asking(tab) and shows_nothing_played(tab)
 }
 
 // A test can't edit the rules, but it has the same effect to edit what they're given.

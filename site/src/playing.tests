@@ -58,7 +58,7 @@ pub fn choose_role(tab: BrowserTab, seat: Int, label: Str) {
 
 // Sits through one practice lot without a question, and opens the sale.
 pub fn skip_to_sale(tab: BrowserTab) {
-  while not tab.is_disabled("Step") { tab.click("Step") }
+  finish_lot(tab)
   tab.click("Open the sale")
   tab.click("Open it")
 }
@@ -80,3 +80,16 @@ pub fn sell_lots(tab: BrowserTab, lots: [List<Int>]) {
     tab.click(if at == 2 { "See the results" } else { "Next lot" })
   }
 }
+
+// Opens the sale of this game after one practice lot, with nothing asked.
+pub fn open_sale(evening: Str, seed: Int) -> BrowserTab {
+  tab = open_muted("/?evening={evening}&seed={seed}")
+  skip_to_sale(tab)
+  tab
+}
+
+pub fn finish_lot(tab: BrowserTab) {
+  while not tab.is_disabled("Step") { tab.click("Step") }
+}
+
+pub fn price(tab: BrowserTab) -> Text { tab.texts(css(".price")).join("") }

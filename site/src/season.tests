@@ -1,6 +1,7 @@
 import random { Rng }
 import ./cast { Collector, Gesture }
 import ./catalog { Item }
+import ./rules/auction { Auction }
 import ./rules/signals { Habit }
 
 // Makes this many moves at random, or stops at the end. It returns what the player had at each.
@@ -32,9 +33,10 @@ test "a game that's saved at any point is resumed just as it stood" (
   _ = play_at_random(edit progress, edit evening, rng.below(200), edit rng)
   resumed = progress.resume(programme) else panic("out of date")
   expect resumed.bidders == evening.bidders and resumed.scene() == evening.scene()
+  expect resumed.auctions == evening.auctions
 }
 
-type Difference = collector | symbol | secret | gesture | turn | answer | patience | item
+type Difference = collector | symbol | secret | gesture | turn | answer | patience | item | auction
 
 fn other_than<T: Equal + Copy>(choices: [T], value: T) -> T {
   choices.first_where(choice => choice != value) else panic("no other choice")
@@ -44,6 +46,12 @@ fn other_than<T: Equal + Copy>(choices: [T], value: T) -> T {
 fn Sight.alter(edit self, difference: Difference, mover: Int) {
   if difference == :turn { @scene = :gesture((mover + 1) % @seats.size) }
   if difference == :item { @item = other_than(Item.all, @item else :pike) }
+  if difference == :auction {
+    var auction = @auction else Auction(1, 2)
+    auction.hear_call(other_than([0, 1], auction.leader else 0), true)
+    @auction = auction
+  }
+
   edit seat = @seats[mover]
   last = seat.beats.size - 1
   match difference {
@@ -53,7 +61,7 @@ fn Sight.alter(edit self, difference: Difference, mover: Int) {
     :gesture => seat.beats[last].habit = other_than(Habit.all, seat.beats[last].habit)
     :answer => seat.beats[last].verdict = other_than([:bid, :no_bid], seat.beats[last].verdict)
     :patience => seat.patience += 1
-    :turn | :item => {}
+    :turn | :item | :auction => {}
   }
 }
 

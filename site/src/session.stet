@@ -3,6 +3,7 @@ import tab
 import widgets/dialog
 import ./cast
 import ./catalog { pounds }
+import ./rules/auction { Auction }
 import ./rules/book { Entry, Style }
 import ./rules/evening { Evening, Move }
 import ./rules/programme { Programme }
@@ -30,11 +31,13 @@ pub helper session(programme: Programme, seed: u32) {
 
   // These describe the lot that's up, and only mean something during the sale.
   pub live item = @items.get(@evening.lot_number - 1) else @items[0]
-  pub live price = @item.price(score.of_lot(@evening.bidders, @evening.lot_number).caught)
+  pub live auction = @evening.auctions.last() else Auction(1, programme.seat_count)
 
-  pub live outcome: Text = match @evening.buyers.last() {
-    some(some(seat)) => "Sold to {@collectors[seat].title} for {pounds(@price)}!"
-    else => "Unsold. You caught no bids."
+  pub live outcome: Text = match (@auction.buyer(), @auction.leader) {
+    (some(seat), _) => "Sold to {@collectors[seat].title} for {pounds(@auction.price)}!"
+    (none, some(_)) =>
+      "Passed at {pounds(@auction.price)}. The reserve was {pounds(@auction.reserve)}."
+    (none, none) => "Unsold. You caught no bids."
   }
 
   // The room waits while the tab is hidden, so no bid goes by unseen.

@@ -4,6 +4,7 @@ import fnv
 import json { Json }
 import ./cast { Collector, Gesture }
 import ./catalog { Item }
+import ./rules/auction { Auction }
 import ./rules/evening { Evening, Scene, Stage }
 import ./rules/signals { Rule }
 import ./rules/track { Beat }
@@ -14,6 +15,7 @@ pub data Sight is Json {
   lot_number: Int,
   scene: Scene,
   item: Item?,
+  auction: Auction?,
   seats: List<Seat>,
 }
 
@@ -33,6 +35,7 @@ pub fn Sight.new(evening: Evening, seed: u32) -> Sight {
     lot_number: evening.lot_number,
     scene: evening.scene(),
     item: if evening.stage == :sale { items[evening.lot_number - 1] } else { none },
+    auction: evening.auctions.last(),
     seats: List.filled_by(evening.bidders.size, seat => {
       (collector, bidder) = (collectors[seat], evening.bidders[seat])
       Seat {

@@ -2,6 +2,7 @@
 // decide everything that happens.
 import json { Json }
 import random { Rng }
+import ./auction { Auction, has_heard_call, has_terms }
 import ./bidder {
   Bidder, has_answered, has_been_called, has_begun_practice_lot, has_begun_sale_lot,
   has_heard_hammer, has_moved, is_rehearsed, is_worth_selling, keeps_record, lots_in_play,
@@ -39,8 +40,8 @@ pub type Evening {
   pub readonly stage: Stage = :practice,
   // This counts from 1, and starts again with the sale.
   pub readonly lot_number: Int = 1,
-  // For each lot of the sale, the seat whose bid was caught last.
-  pub readonly buyers: List<Int?> = [],
+  // One for each lot of the sale so far.
+  pub readonly auctions: List<Auction> = [],
   // The seats, in the order in which they move during this lot.
   turns: List<Int>,
   turns_taken: Size = 0,
@@ -74,7 +75,8 @@ pub type Evening {
   }
   // Each lot of the sale is a real contest, in which nobody bids against themselves.
   claim @stage == :practice or is_contest(bids_at(@bidders, @turns), @bidders.size)
-  claim @buyers.size == (if @stage == :practice { 0 } else { @lot_number })
+  claim @auctions.size == (if @stage == :practice { 0 } else { @lot_number })
+  claim every at, auction in @auctions { has_terms(auction, at + 1, @bidders.size) }
   // Nobody's rule changes during the evening, and no move rewrites an earlier lot or an answer.
   claim every method {
     @programme == old @programme
@@ -207,7 +209,7 @@ spec fn has_taken_turn(was: Evening, now: Evening) -> Bool {
 
   is_in_order
     and is_same_lot(was, now)
-    and now.buyers == was.buyers
+    and now.auctions == was.auctions
     and every seat, bidder in now.bidders {
       before = was.bidders[seat]
       if now.scene() == :gesture(seat) {
@@ -221,7 +223,7 @@ spec fn has_taken_turn(was: Evening, now: Evening) -> Bool {
     }
 }
 
-// The question or the call is recorded, and no time passes. A bid that's caught takes the lot.
+// The question or the call is recorded, and no time passes. A call moves this lot's price and lead.
 spec fn has_addressed(was: Evening, now: Evening, seat: Int) -> Bool {
   (before, after) = (was.bidders[seat], now.bidders[seat])
   is_caught = before.secret.rule().stands(recorded(before.sale_lots))
@@ -232,8 +234,13 @@ spec fn has_addressed(was: Evening, now: Evening, seat: Int) -> Bool {
     } else {
       has_been_called(before, after)
     })
-    and now.buyers
-      == if is_caught { was.buyers.with_item_at(was.lot_number - 1, seat) } else { was.buyers }
+    and every at, auction in was.auctions {
+      if at == was.lot_number - 1 {
+        has_heard_call(auction, now.auctions[at], seat, is_caught)
+      } else {
+        now.auctions[at] == auction
+      }
+    }
 }
 
 spec fn is_same_lot(was: Evening, now: Evening) -> Bool {
@@ -245,7 +252,8 @@ spec fn has_begun_lot(was: Evening, now: Evening) -> Bool {
     and if now.stage == :practice {
       every seat, bidder in now.bidders { has_begun_practice_lot(was.bidders[seat], bidder) }
     } else {
-      now.buyers == was.buyers + [none]
+      now.auctions[..now.lot_number - 1] == was.auctions
+        and now.auctions[now.lot_number - 1].leader is none
         and every seat, bidder in now.bidders { has_begun_sale_lot(was.bidders[seat], bidder) }
     }
 }
@@ -259,7 +267,7 @@ pub fn Evening.play(edit self, move: Move) {
       :advance => has_taken_turn(old self, self)
       :address(seat) => has_addressed(old self, self, seat)
       :next_lot if old @stage == :sale and old @lot_number == 3 =>
-        @stage == :over and @bidders == old @bidders and @buyers == old @buyers
+        @stage == :over and @bidders == old @bidders and @auctions == old @auctions
       :next_lot => has_begun_lot(old self, self)
         and @stage == old @stage
         and @lot_number == old @lot_number + 1
@@ -273,6 +281,9 @@ pub fn Evening.play(edit self, move: Move) {
       owes_call(bidder) == owes_call((old @bidders)[seat])
     }
   }
+
+  // Time passing tells the player nothing about a price or a lead.
+  claim if move == :advance { @auctions == old @auctions }
 
   // Speaking to one collector does nothing to the others.
   claim every other, bidder in @bidders {
@@ -305,8 +316,8 @@ fn Evening.advance(edit self) {
 fn Evening.address(edit self, seat: Int) {
   if @stage == :practice {
     _ = @bidders[seat].ask()
-  } else if @bidders[seat].call() == true {
-    @buyers[@lot_number - 1] = seat
+  } else if @bidders[seat].call() is some(is_caught) {
+    @auctions[@lot_number - 1].hear_call(seat, is_caught)
   }
 }
 
@@ -329,7 +340,7 @@ fn Evening.begin_lot(edit self, stage: Stage, lot_number: Int) {
     (scripts, turns) = draw_contest(@bidders, lot_number == sale_lot_count, edit @rng)
     begin_sale_lots(edit @bidders, scripts)
     @turns = turns
-    @buyers.push(none)
+    @auctions.push(Auction(lot_number, @bidders.size))
   }
 
   @turns_taken = 0

@@ -103,7 +103,7 @@ test "no run of moves does harm, and playing it again gives the same evening" (
   for burst in bursts {
     for _ in 0..burst.times { evening.play(burst.move) }
     for _ in 0..burst.times { again.play(burst.move) }
-    expect evening.buyers.size == evening.bidders[0].sale_lots.size
+    expect evening.auctions.size == evening.bidders[0].sale_lots.size
   }
 
   expect evening.bidders == again.bidders

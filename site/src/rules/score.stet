@@ -24,11 +24,6 @@ spec fn count_in_sale(bidder: Bidder, verdict: Verdict) -> Int {
   bidder.sale_lots.sum(lot => count_in_lot(lot, bidder.secret.rule(), verdict))
 }
 
-spec fn count_at(bidder: Bidder, lot_number: Int, verdict: Verdict) -> Int {
-  lot = bidder.sale_lots.get(lot_number - 1) else return 0
-  count_in_lot(lot, bidder.secret.rule(), verdict)
-}
-
 pub fn of_beats(beats: [Beat]) -> Score {
   Score {
     caught: beats.count(beat => beat.verdict == :caught),
@@ -45,15 +40,6 @@ pub fn of_sale(bidders: [Bidder]) -> Score {
   of_beats(bidders.flat_map(bidder => sale_beats(bidder)))
 }
 
-// The lot's number counts from 1.
-pub fn of_lot(bidders: [Bidder], lot_number: Int) -> Score {
-  claim result.caught == bidders.sum(bidder => count_at(bidder, lot_number, :caught))
-  claim result.missed == bidders.sum(bidder => count_at(bidder, lot_number, :missed))
-  claim result.wrong_calls == bidders.sum(bidder => count_at(bidder, lot_number, :wrong_call))
-
-  of_beats(bidders.flat_map(bidder => lot_beats(bidder, lot_number)))
-}
-
 fn sale_beats(bidder: Bidder) -> List<Beat> {
   claim every verdict: Verdict {
     result.count(beat => beat.verdict == verdict) == count_in_sale(bidder, verdict)
@@ -65,16 +51,6 @@ fn sale_beats(bidder: Bidder) -> List<Beat> {
   }
 
   timeline.flat_map(lot => copy lot)
-}
-
-fn lot_beats(bidder: Bidder, lot_number: Int) -> List<Beat> {
-  claim every verdict: Verdict {
-    result.count(beat => beat.verdict == verdict) == count_at(bidder, lot_number, verdict)
-  }
-
-  // With `else []` in place of this return, the proof of `of_lot` takes half a minute.
-  beats = bidder.sale_timeline().get(lot_number - 1) else return []
-  beats
 }
 
 spec fn has_true_counts(beats: [Beat], lot: Track, rule: Rule) -> Bool {

@@ -59,7 +59,7 @@ test "knowing the secrets wins three gavels, and sells every lot" (
     (bidder, _) => bidder.secret.rule().stands(bidder.current_lot()?.gestures() else []),
   )
   expect of_sale(evening.bidders).gavels() == 3
-  expect evening.buyers.all(buyer => buyer is not none)
+  expect evening.auctions.all(auction => auction.buyer() is not none)
 }
 
 test "calling every gesture earns nothing" (programme: Programme, seed: u32) {

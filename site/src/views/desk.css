@@ -18,6 +18,10 @@
 h2 { font-size: 1.15rem; line-height: 1.3 }
 .price { display: inline-block; color: var(--brass); animation: raise .5s }
 .lot p { font-size: .88rem; color: var(--faded) }
+.standing { grid-column: 1 / -1; display: flex; flex-wrap: wrap; justify-content: center; gap: 0 2rem; margin: 0; padding: 0 0 .45rem; border-bottom: 1px solid #fff2; list-style: none; color: var(--faded); font-weight: 600 }
+.standing li { margin: 0 }
+.leader { color: var(--cream) }
+.good { color: #8fe0ab }
 .transport, .onward { display: flex; gap: .5rem }
 .onward { justify-content: end }
 #play, #pace { min-width: 6.2rem }
@@ -31,8 +35,9 @@ h2 { font-size: 1.15rem; line-height: 1.3 }
   .lot :global(.antique) { width: 2rem }
   .lot p { position: absolute; width: 1px; height: 1px; overflow: hidden; clip-path: inset(50%) }
   h2 { font-size: 1rem; line-height: 1.1 }
-  .onward { grid-area: 1 / 2; gap: .35rem }
+  .standing { gap: 0 .9rem; padding-bottom: .25rem; font-size: .78rem; line-height: 1.25 }
+  .onward { gap: .35rem }
   .onward :global(svg) { display: none }
-  .transport { grid-column: 1 / -1; gap: .35rem }
+  .transport { order: 1; grid-column: 1 / -1; gap: .35rem }
   .transport > * { flex: 1; min-height: 2.5rem }
 }

@@ -8,13 +8,14 @@ import ../session { session }
 
 pub view Desk(game: session) {
   <section class="desk" aria-label="The auctioneer's desk">
+    if game.is_sale { <Standing game={game}/> }
     <div class="lot">
       if game.is_sale { <Antique item={game.item}/> }
       <div>
         <h2>
           if game.is_sale {
             "Lot {game.evening.lot_number} of {sale_lot_count} at "
-            <span class="price" key={game.price}>{pounds(game.price)}</span>
+            <span class="price" key={game.auction.price}>{pounds(game.auction.price)}</span>
           } else {
             "Practice lot {game.evening.lot_number} of {most_practice_lots}"
           }
@@ -25,6 +26,24 @@ pub view Desk(game: session) {
     <Transport game={game}/>
     <Onward game={game}/>
   </section>
+}
+
+// How the lot would go if the hammer fell now.
+view Standing(game: session) {
+  live is_met = game.auction.meets_reserve()
+
+  <ul class="standing" aria-label="How the lot stands">
+    <li class="reserve" class.good={@is_met}>
+      "Reserve {pounds(game.auction.reserve)} {if @is_met { "met" } else { "not met" }}"
+    </li>
+    <li class="leader">
+      if game.auction.leader is some(seat) {
+        "{game.collectors[seat].title} leads"
+      } else {
+        "Nobody leads"
+      }
+    </li>
+  </ul>
 }
 
 view Transport(game: session) {

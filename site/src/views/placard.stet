@@ -6,7 +6,7 @@ import ../session { session }
 pub view Placard(game: session) {
   match game.evening.scene() {
     :waiting => <Card game={game}>
-      "Opening at {pounds(game.item.opening)}. Press Play, and click a collector whenever they bid."
+      "Opening at {pounds(game.auction.opening)}. Press Play, and click a collector whenever they bid."
     </Card>
     :going_once => <p class="call">"Going once…"</p>
     :going_twice => <p class="call">"Going twice…"</p>

@@ -24,7 +24,8 @@ pub view Results(game: session) {
         <div><dt>"Bids caught"</dt><dd>"{@total.caught} of {@total.bid_count()}"</dd></div>
         <div><dt>"Wrong calls"</dt><dd>{@total.wrong_calls}</dd></div>
         <div>
-          <dt>"Takings"</dt><dd>{pounds(catalog.takings(game.items, game.evening.bidders))}</dd>
+          <dt>"Takings"</dt>
+          <dd>{pounds(game.evening.auctions.sum(auction => auction.proceeds()))}</dd>
         </div>
       </dl>
       <div class="choices">

@@ -12,8 +12,8 @@ test "a perfect sale wins three gavels, and the takings add up" {
   sell_lots(tab, every_bid)
   expect tab.is_visible(role(:img, "3 of 3 gavels"))
 
-  // That's 120 + 4 × 30, 200 + 4 × 50 and 150 + 5 × 40.
-  expect tab.texts(css("dd")) == ["13 of 13", "0", "£990"]
+  // That's 100 + 3 × 50, 200 + 3 × 100 and 300 + 4 × 150.
+  expect tab.texts(css("dd")) == ["13 of 13", "0", "£1,650"]
   expect tab.texts(css(".guess")) == ["You had no theory.", "You had no theory."]
 
   tab.click("Copy link for a friend")
@@ -31,8 +31,8 @@ test "a patchy sale shows each secret beside the player's theory, and what went 
   sell_lots(tab, [[1, 8, 13, 14, 15], [], [5, 11]])
   expect tab.is_visible(role(:img, "1 of 3 gavels"))
 
-  // The second lot went unsold, so that's 120 + 4 × 30 and 150 + 2 × 40.
-  expect tab.texts(css("dd")) == ["6 of 13", "1", "£470"]
+  // The second lot went unsold and the third was passed at £300, so that's 100 + 3 × 50.
+  expect tab.texts(css("dd")) == ["6 of 13", "1", "£250"]
   expect tab.texts(css(".tally"))
     == ["4 caught · 2 missed · 0 wrong", "2 caught · 5 missed · 1 wrong"]
   expect tab.texts(css(".crib p")) == [

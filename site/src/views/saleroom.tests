@@ -22,7 +22,7 @@ test "the sale waits for the first lot, and asks first if there's more to learn"
 
   tab.click("Open the sale")
   tab.click("Open it")
-  expect tab.texts(css(".desk h2")) == ["Lot 1 of 3 at £120"]
+  expect tab.texts(css(".desk h2")) == ["Lot 1 of 3 at £100"]
   expect tab.texts(css(".placard h2")) == ["A clock, right twice daily"]
   expect tab.is_focused("Play")
 }
@@ -49,15 +49,15 @@ test "once every signal is pinned down, the sale is suggested and opens at once"
   expect tab.texts(css(".fitting")) == ["Just 1 signal fits", "Just 1 signal fits"]
   expect tab.texts(css(".onward .primary")) == ["Open the sale"]
   tab.click("Open the sale")
-  expect tab.texts(css(".desk h2")) == ["Lot 1 of 3 at £120"]
+  expect tab.texts(css(".desk h2")) == ["Lot 1 of 3 at £100"]
 }
 
-test "a caught bid raises the price, and a wrong call or a missed bid doesn't" {
+test "a bid that takes the lead raises the price, and a wrong call or a missed bid doesn't" {
   tab = open_attic()
   skip_to_sale(tab)
   step(tab, 2)
   address(tab, bagshot)
-  expect tab.texts(css(".speech")) == ["No bid! Piffle!"] and tab.texts(css(".price")) == ["£120"]
+  expect tab.texts(css(".speech")) == ["No bid! Piffle!"] and tab.texts(css(".price")) == ["£100"]
 
   step(tab, 7)
   expect tab.texts(css(".tally"))[bagshot] == "0 caught · 0 missed · 1 wrong"
@@ -67,10 +67,10 @@ test "a caught bid raises the price, and a wrong call or a missed bid doesn't" {
   // Rao's bid still stands after Bagshot has moved.
   step(tab, 4)
   address(tab, rao)
-  expect tab.texts(css(".price")) == ["£150"] and tab.is_disabled(address_button(rao))
+  expect tab.texts(css(".price")) == ["£100"] and tab.is_disabled(address_button(rao))
 
   address(tab, bagshot)
-  expect tab.texts(css(".price")) == ["£180"]
+  expect tab.texts(css(".price")) == ["£150"]
   expect tab.texts(css(".tally"))
     == ["1 caught · 1 missed · 1 wrong", "1 caught · 0 missed · 0 wrong"]
   expect tab.texts(notebook(bagshot, ".sale .beat"))
@@ -88,15 +88,15 @@ test "the sale runs on after a call, and the last bid can be taken at going twic
   expect narration(tab) == "Going twice…"
   address(tab, rao)
   wait(1m)
-  expect narration(tab) == "Sold to Professor Rao for £180!"
+  expect narration(tab) == "Sold to Professor Rao for £150!"
   expect tab.is_disabled(address_button(bagshot))
 }
 
 test "each lot has its own price and buyer, and a wrong call buys nothing" {
   tab = open_attic()
   skip_to_sale(tab)
-  sell_lot(tab, [13, 16])
-  expect tab.texts(css(".placard p")) == ["Sold to Professor Rao for £150!"]
+  sell_lot(tab, [8, 13, 14, 15, 16])
+  expect tab.texts(css(".placard p")) == ["Sold to Professor Rao for £200!"]
   tab.click("Next lot")
   expect tab.texts(css(".desk h2")) == ["Lot 2 of 3 at £200"]
   expect tab.texts(css(".sale .number")) == ["2", "2"]
