@@ -36,7 +36,7 @@ pub fn address(tab: BrowserTab, seat: Int) { tab.click(address_button(seat)) }
 
 pub fn narration(tab: BrowserTab) -> Text { tab.texts(css(".desk [role=status]")).join("") }
 
-pub fn patience(tab: BrowserTab) -> List<Text> { tab.texts(css(".patience")) }
+pub fn patience(tab: BrowserTab) -> List<Text> { tab.texts(css(".patience .left")) }
 
 pub fn notebook(seat: Int, part: Str) -> Text { css(".notebook:nth-child({seat + 1}) {part}") }
 
@@ -65,7 +65,7 @@ pub fn skip_to_sale(tab: BrowserTab) {
 
 // Steps through a lot of the sale to its hammer, and calls whoever moves at each of these turns.
 pub fn sell_lot(tab: BrowserTab, turns: [Int]) {
-  for turn in 1..=19 {
+  for turn in 1..=8 * tab.count(css(".seat")) + 3 {
     tab.click("Step")
     if turns.has(turn) { tab.click(css(".moving .address")) }
   }

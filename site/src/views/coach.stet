@@ -1,5 +1,6 @@
 // A line of advice that sees a new player through the first evening's practice.
 import icons { Icon }
+import ../rules/fee
 import ../session { session }
 
 pub view Coach(game: session) {
@@ -23,7 +24,7 @@ fn advice(game: session) -> Text {
   }
 
   if evening.has_more_to_learn() {
-    return "Each answer can rule out some signals. Keep asking until just one fits each collector."
+    return "Each answer can rule out some signals. Keep asking until just one fits, but each patience that's left is a £{fee.tip_per_patience} tip."
   }
 
   if evening.allows(:open_sale) {

@@ -20,3 +20,7 @@
   .saleroom { --portrait-height: 10.5rem }
   .notebooks { gap: .4rem; padding-top: .5rem }
 }
+
+@media (max-width: 600px) {
+  .saleroom:has(:global(.standing)) { --portrait-height: 8.5rem }
+}

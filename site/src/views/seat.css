@@ -55,11 +55,14 @@
   gap: .45rem .5rem;
   padding: .55rem 1rem;
 }
-.address, .clerk, .plate:not(:has(.patience)) h2 { justify-self: center; grid-column: 1 / -1 }
+.address, .clerk { justify-self: center; grid-column: 1 / -1 }
 h2 { font-size: 1.15rem; color: var(--cream) }
 
-.patience { display: grid; justify-items: end; gap: 2px; font-size: .75rem; line-height: 1; color: var(--faded) }
-.pips { display: flex; gap: 2px }
+.tip { color: var(--brass); font-weight: 600; white-space: nowrap }
+.tip.lost { color: var(--faded); font-weight: 400 }
+
+.patience { display: grid; justify-items: end; gap: 2px .5rem; font-size: .75rem; line-height: 1; color: var(--faded) }
+.pips { grid-area: 2 / 1 / auto / span 2; display: flex; gap: 2px }
 .pips i { width: 6px; height: 9px; border-radius: 2px; background: var(--brass); transition: background .4s }
 .pips .spent { background: #0007 }
 
@@ -80,7 +83,9 @@ kbd { padding: 0 .35rem; border: 1px solid; border-radius: .25rem; background: n
   .speech { top: auto; bottom: .3rem; left: .3rem; right: .3rem; width: fit-content; max-width: none; margin: auto; padding: .3rem .6rem; border-radius: .7rem; font-size: .8rem; text-align: center }
   .plate { grid-template-columns: 100%; justify-items: center; gap: .3rem; padding: .5rem .25rem }
   h2 { font-size: .88rem; white-space: nowrap }
+  .plate > .tip { font-size: .75rem; line-height: 1 }
   .patience { justify-items: center }
+  .pips { grid-column: 1 }
   .pips i { width: 5px; height: 6px }
   .clerk { flex-direction: column; justify-content: start; gap: .2rem; height: 2.2rem; font-size: .7rem; text-align: center; text-wrap: balance }
   .address { min-height: 2.75rem; padding-inline: .2rem; font-size: .8rem; line-height: 1.1; white-space: normal }

@@ -2,7 +2,9 @@
 import ../art/figure { Figure, Mood }
 import ../art/symbol { Symbol }
 import ../cast { Collector }
+import ../catalog { pounds }
 import ../rules/bidder { Bidder }
+import ../rules/fee
 import ../rules/track { Verdict }
 import ../session { session }
 
@@ -45,8 +47,10 @@ pub view Seat(game: session, seat: Int) {
     </div>
     <div class="plate">
       <h2>{@collector.title}</h2>
-      if not game.is_sale {
-        <Patience left={@bidder.patience} full={game.evening.programme.patience}/>
+      if game.is_sale {
+        <Tip bidder={@bidder}/>
+      } else {
+        <Patience bidder={@bidder} full={game.evening.programme.patience}/>
       }
       <button
         class="address"
@@ -89,13 +93,22 @@ fn practice_prompt(bidder: Bidder, verdict: Verdict) -> Str {
   if bidder.can_be_asked() { "Ask again? Costs 2." } else { "Too soon to ask." }
 }
 
-view Patience(left: Int, full: Int) {
+view Patience(bidder: Bidder, full: Int) {
   <p class="patience">
-    <span>"Patience {left}"</span>
+    <span class="left">"Patience {bidder.patience}"</span>
+    <Tip bidder={bidder}/>
     <span class="pips" aria-hidden="true">
-      for pip in 0..full { <i class.spent={pip >= left}></i> }
+      for pip in 0..full { <i class.spent={pip >= bidder.patience}></i> }
     </span>
   </p>
+}
+
+view Tip(bidder: Bidder) {
+  live amount = fee.tip(bidder)
+
+  <span class="tip" class.lost={@amount == 0}>
+    if @amount == 0 { "No tip" } else { "Tip {pounds(@amount)}" }
+  </span>
 }
 
 // The clerk knows no secrets, and only counts what the signals that still fit would say.
