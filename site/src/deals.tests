@@ -145,7 +145,7 @@ test "a whole evening is saved with the digests that players' browsers have" {
     progress.record(move, evening)
   }
 
-  expect codec.hex(sha256.sha256(json.encode(progress.digests))[..8]) == "a77bb1d39c273aa0"
+  expect codec.hex(sha256.sha256(json.encode(progress.digests))[..8]) == "9b2f0cd228effc4f"
 }
 
 table practice_digest(programme: Programme) -> Str {

@@ -1,7 +1,8 @@
 // Tips, commission and the fee, as the page shows them.
-import test_tabs { BrowserTab, css }
+import test_tabs { BrowserTab, css, open_tab, wait }
 import ./playing {
-  address, bagshot, open_attic, open_sale, rao, sell_lot, skip_to_sale, step, every_bid,
+  address, bagshot, choose_style, narration, notebook, open_attic, open_sale, rao, run_lot,
+  sell_lot, skip_to_sale, step, every_bid,
 }
 
 with test_tabs
@@ -51,4 +52,96 @@ test "a tip shows until the gesture after a missed bid, and never comes back" {
 
   tab.click("Next lot")
   expect tips(tab) == ["Tip £140", "No tip", "Tip £140"]
+}
+
+const on_offer = "A fifth on offer, if nonstop"
+const lost = "Fifth lost: a tenth on offer"
+
+fn commission(tab: BrowserTab) -> Text { tab.texts(css(".commission")).join("") }
+
+test "a lot that runs nonstop pays a fifth, whatever happens before it or after the hammer" {
+  tab = open_sale("attic", 1)
+  tab.click("How to play")
+  tab.click("Close")
+  tab.hide()
+  tab.show()
+  tab.reload()
+  expect commission(tab) == on_offer
+  run_lot(tab, every_bid[0], until: 16)
+
+  // Neither the pace nor the notes stop the room.
+  tab.click("Pace: Steady")
+  tab.click(notebook(rao, "summary"))
+  choose_style(tab, rao, 2)
+  expect commission(tab) == on_offer
+  wait(1m)
+  expect narration(tab) == "Sold to Professor Rao for £250!"
+  expect commission(tab) == "Commission £50, a fifth"
+
+  for key in ["s", "p"] { tab.press(key) }
+  tab.hide()
+  tab.show()
+  expect commission(tab) == "Commission £50, a fifth"
+  tab.reload()
+  expect commission(tab) == "Commission £50, a fifth"
+  expect commission(open_tab(tab.address())) == "Commission £50, a fifth"
+}
+
+test "stepping even the first gesture loses the fifth" {
+  tab = open_sale("attic", 1)
+  step(tab, 1)
+  expect commission(tab) == lost
+  run_lot(tab, every_bid[0].map(turn => turn - 1))
+  expect commission(tab) == "Commission £25, a tenth"
+}
+
+type Stop = pause | step_on | help | hide | reload | leave | play_elsewhere
+
+test "anything that stops the room at going twice loses the fifth, for that lot alone" {
+  set_time_limit(120s)
+  tab = open_sale("attic", 1)
+  run_lot(tab, every_bid[0], until: 18)
+  expect narration(tab) == "Going twice…" and commission(tab) == on_offer
+  match Stop.all[each(0..7)] {
+    :pause => tab.click("Pause")
+    :step_on => step(tab, 1)
+    :help => {
+      tab.click("How to play")
+      tab.click("Close")
+    }
+    :hide => {
+      tab.hide()
+      tab.show()
+    }
+    :reload => tab.reload()
+    :leave => {
+      tab.click("All evenings")
+      tab.click("Resume The Attic Clearance")
+    }
+    :play_elsewhere => open_tab(tab.address()).click("Play")
+  }
+
+  if narration(tab) == "Going twice…" {
+    expect commission(tab) == lost
+    if tab.is_visible("Play") { tab.click("Play") }
+  }
+
+  wait(1m)
+  expect commission(tab) == "Commission £25, a tenth"
+  expect commission(open_tab(tab.address())) == "Commission £25, a tenth"
+  tab.click("Next lot")
+  expect commission(tab) == on_offer
+  run_lot(tab, every_bid[1])
+  expect commission(tab) == "Commission £100, a fifth"
+}
+
+test "a tab that only looks on leaves the fifth alone, and an unsold lot pays nothing" {
+  tab = open_sale("attic", 1)
+  other = open_tab(tab.address())
+  run_lot(tab, every_bid[0])
+  expect commission(tab) == "Commission £50, a fifth" and other.screen() == tab.screen()
+  tab.click("Next lot")
+  run_lot(tab, every_bid[1][..1])
+  expect narration(tab) == "Passed at £200. The reserve was £300."
+  expect commission(tab) == "No commission"
 }

@@ -2,7 +2,10 @@
 import json
 import random { Rng }
 import test_tabs { BrowserTab, css, open_tab, role, wait }
-import ./playing { choose_style, gestures, notebook, open_muted, patience, season_key, step }
+import ./playing {
+  choose_style, every_bid, gestures, notebook, open_muted, open_sale, patience, run_lot, season_key,
+  step,
+}
 
 with test_tabs
 
@@ -209,7 +212,7 @@ test "a game in practice from before there were fees is resumed whole" {
 
   tab.click("Open the sale")
   tab.click("Open it")
-  expect tab.texts(css(".standing li")) == ["Reserve £250 not met", "Nobody leads"]
+  expect tab.texts(css(".reserve, .leader")) == ["Reserve £250 not met", "Nobody leads"]
   step(tab, 27)
   expect tab.count(css(".sale .missed")) is 6 | 7
 }
@@ -217,6 +220,16 @@ test "a game in practice from before there were fees is resumed whole" {
 test "a sale from before there were fees is out of date" {
   tab = open_browser_without_fees()
   tab.click("Resume The Manor House")
+  expect is_asking(tab) and shows_nothing_played(tab)
+}
+
+test "a save that would now pay another commission is out of date" {
+  tab = open_sale("attic", 1)
+  run_lot(tab, every_bid[0])
+  tab.visit("/")
+  season = tab.stored(:local, season_key) else panic("nothing was saved")
+  tab.store(:local, season_key, season.replace(`"nonstop_lots":[1]`, `"nonstop_lots":[]`))
+  tab.click("Resume The Attic Clearance")
   expect is_asking(tab) and shows_nothing_played(tab)
 }
 

@@ -1,5 +1,5 @@
 // What the page tests share.
-import test_tabs { BrowserTab, css, open_blank_tab }
+import test_tabs { BrowserTab, css, open_blank_tab, wait }
 
 // Two collectors take turns on this evening, and these are their secrets and first practice lots.
 // - Professor Rao goes first, and bids with the gesture right after a glasses fold:
@@ -93,3 +93,14 @@ pub fn finish_lot(tab: BrowserTab) {
 }
 
 pub fn price(tab: BrowserTab) -> Text { tab.texts(css(".price")).join("") }
+
+// Presses Play, and calls whoever moves at each of these turns. It returns with the room running,
+// just after the turn `until`, unless the hammer comes first.
+pub fn run_lot(tab: BrowserTab, turns: [Int], until: Int = 27) {
+  tab.click("Play")
+  wait(100ms)
+  for turn in 1..=until {
+    if turn > 1 { wait(2200ms) }
+    if turns.has(turn) { tab.click(css(".moving .address")) }
+  }
+}

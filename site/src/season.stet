@@ -16,6 +16,9 @@ pub data Progress is Json {
   is_over: Bool = false,
   // Of what the player had at the start, and after each move. The earliest saves have none.
   digests: List<u32> = [],
+  // The numbers of the lots that ran nonstop to the hammer. This isn't a kind of move, since a tab
+  // that's still on an earlier version couldn't read one, and would save over the whole season.
+  nonstop_lots: List<Int> = [],
 }
 
 // A game before its first move.
@@ -33,9 +36,14 @@ pub fn open(programme: Programme, seed: u32, saved: Progress?) -> (Progress, Eve
   begin(programme, seed)
 }
 
-pub fn Progress.record(edit self, move: Move, after: Evening) {
+// `is_nonstop` says whether the lot has run nonstop so far, and only matters at the hammer.
+pub fn Progress.record(edit self, move: Move, after: Evening, is_nonstop: Bool = false) {
+  if is_nonstop and move == :advance and after.scene() == :sold {
+    @nonstop_lots.push(after.lot_number)
+  }
+
   @moves.push(move)
-  @digests.push(Sight(after, @seed).digest())
+  @digests.push(Sight(after, @seed, @nonstop_lots).digest())
   @is_over = after.stage == :over
 }
 
@@ -45,7 +53,7 @@ pub fn Progress.resume(self, programme: Programme) -> Evening? {
   var (again, evening) = begin(programme, @seed)
   for move in @moves {
     evening.play(move)
-    again.record(move, evening)
+    again.record(move, evening, @nonstop_lots.has(evening.lot_number))
   }
 
   if again.digests == @digests { evening } else { none }

@@ -24,6 +24,8 @@ pub helper session(programme: Programme, seed: u32) {
   pub var evening = @opened.1
   pub var is_running = false
   pub var is_help_open = false
+  // Whether the latest run of the clock began with the lot, and has been in view ever since.
+  var is_first_run = false
 
   pub live collectors = cast.invite(programme, seed)
   pub live items = catalog.choose(programme, seed)
@@ -32,6 +34,14 @@ pub helper session(programme: Programme, seed: u32) {
   // These describe the lot that's up, and only mean something during the sale.
   pub live item = @items.get(@evening.lot_number - 1) else @items[0]
   pub live auction = @evening.auctions.last() else Auction(1, programme.seat_count)
+
+  // Whether the lot has run nonstop so far. It's saved only at the hammer, so that leaving or
+  // reloading partway ends it with no need to save anything.
+  pub live is_nonstop = match @evening.scene() {
+    :waiting => true
+    :sold => @progress.nonstop_lots.has(@evening.lot_number)
+    else => @is_running and @is_first_run
+  }
 
   pub live outcome: Text = match (@auction.buyer(), @auction.leader) {
     (some(seat), _) => "Sold to {@collectors[seat].title} for {pounds(@auction.price)}!"
@@ -48,6 +58,12 @@ pub helper session(programme: Programme, seed: u32) {
       await sleep(saves.pace.turn)
       play(:advance)
     }
+  }
+
+  task notice_hiding {
+    run while not tab.visible
+
+    @is_first_run = false
   }
 
   // The same game may be open in another tab. If two tabs save at the same instant, an older copy
@@ -81,11 +97,12 @@ pub helper session(programme: Programme, seed: u32) {
 
   fn play(move: Move) {
     if not @evening.allows(move) { return }
+    was_nonstop = @is_nonstop
     @evening.play(move)
     if @evening.is_lot_over() { @is_running = false }
     if effect_of(move, @evening) is some(effect) { sound.play(effect) }
 
-    @progress.record(move, @evening)
+    @progress.record(move, @evening, was_nonstop)
     saves.save(programme, @progress)
     if @progress.is_over {
       saves.award(programme, score.of_sale(@evening.bidders).gavels())
@@ -94,6 +111,7 @@ pub helper session(programme: Programme, seed: u32) {
 
   pub fn toggle() {
     @is_running = not @is_running and @evening.allows(:advance)
+    @is_first_run = @evening.scene() == :waiting
     if @is_running { play(:advance) }
   }
 

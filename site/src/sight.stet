@@ -6,16 +6,19 @@ import ./cast { Collector, Gesture }
 import ./catalog { Item }
 import ./rules/auction { Auction }
 import ./rules/evening { Evening, Scene, Stage }
+import ./rules/fee
 import ./rules/signals { Rule }
 import ./rules/track { Beat }
 
-// Gestures that are still to come are left out, so a change to those alone spoils no save.
+// Gestures that are still to come are left out, so a change to those alone spoils no save. So is
+// a field that's none, which lets the sale gain one without spoiling saves in practice.
 pub data Sight is Json {
   stage: Stage,
   lot_number: Int,
   scene: Scene,
   item: Item?,
   auction: Auction?,
+  commission: Int?,
   seats: List<Seat>,
 }
 
@@ -27,7 +30,8 @@ pub data Seat is Json {
   beats: List<Beat>,
 }
 
-pub fn Sight.new(evening: Evening, seed: u32) -> Sight {
+pub fn Sight.new(evening: Evening, seed: u32, nonstop_lots: [Int] = []) -> Sight {
+  is_nonstop = nonstop_lots.has(evening.lot_number)
   collectors = cast.invite(evening.programme, seed)
   items = catalog.choose(evening.programme, seed)
   Sight {
@@ -36,6 +40,7 @@ pub fn Sight.new(evening: Evening, seed: u32) -> Sight {
     scene: evening.scene(),
     item: if evening.stage == :sale { items[evening.lot_number - 1] } else { none },
     auction: evening.auctions.last(),
+    commission: evening.auctions.last().map(auction => fee.commission(auction, is_nonstop)),
     seats: List.filled_by(evening.bidders.size, seat => {
       (collector, bidder) = (collectors[seat], evening.bidders[seat])
       Seat {

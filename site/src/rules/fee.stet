@@ -1,8 +1,16 @@
 // What the auctioneer earns, in pounds.
+import ./auction { Auction }
 import ./bidder { Bidder }
 import ./track { Track }
 
 pub const tip_per_patience = 10
+
+// A tenth of a sold lot's price, or a fifth if it ran nonstop.
+pub fn commission(auction: Auction, is_nonstop: Bool) -> Int {
+  claim result * (if is_nonstop { 5 } else { 10 }) == if auction.buyer() is none { 0 } else { auction.price }
+
+  auction.proceeds() / if is_nonstop { 5 } else { 10 }
+}
 
 // Whether the player has called them wrongly, or let a bid of theirs lapse.
 spec fn is_slighted(bidder: Bidder) -> Bool {

@@ -3,6 +3,7 @@ import icons { Icon }
 import ../art/antique { Antique }
 import ../catalog { pounds }
 import ../rules/evening { most_practice_lots, sale_lot_count }
+import ../rules/fee
 import ../saves
 import ../session { session }
 
@@ -31,6 +32,7 @@ pub view Desk(game: session) {
 // How the lot would go if the hammer fell now.
 view Standing(game: session) {
   live is_met = game.auction.meets_reserve()
+  live is_unsold = game.evening.scene() == :sold and not @is_met
 
   <ul class="standing" aria-label="How the lot stands">
     <li class="reserve" class.good={@is_met}>
@@ -41,6 +43,16 @@ view Standing(game: session) {
         "{game.collectors[seat].title} leads"
       } else {
         "Nobody leads"
+      }
+    </li>
+    <li class="commission" class.good={game.is_nonstop and not @is_unsold}>
+      if game.evening.scene() != :sold {
+        if game.is_nonstop { "A fifth on offer, if nonstop" } else { "Fifth lost: a tenth on offer" }
+      } else if @is_unsold {
+        "No commission"
+      } else {
+        share = if game.is_nonstop { "a fifth" } else { "a tenth" }
+        "Commission {pounds(fee.commission(game.auction, game.is_nonstop))}, {share}"
       }
     </li>
   </ul>
