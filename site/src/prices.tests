@@ -88,5 +88,5 @@ test "wrong calls take the price down, and a lot that's under its reserve is pas
   finish_lot(tab)
   expect tab.texts(css(".placard p")) == ["Passed at £450. The reserve was £750."]
   tab.click("See the results")
-  expect tab.texts(css("dd")) == ["3 of 18", "3", "£0"]
+  expect tab.texts(css("dd")) == ["3 of 18", "3", "£0", "£0"]
 }

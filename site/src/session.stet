@@ -6,6 +6,7 @@ import ./catalog { pounds }
 import ./rules/auction { Auction }
 import ./rules/book { Entry, Style }
 import ./rules/evening { Evening, Move }
+import ./rules/fee
 import ./rules/programme { Programme }
 import ./rules/score
 import ./saves
@@ -42,6 +43,9 @@ pub helper session(programme: Programme, seed: u32) {
     :sold => @progress.nonstop_lots.has(@evening.lot_number)
     else => @is_running and @is_first_run
   }
+
+  pub live commissions = fee.commissions(@evening.auctions, @progress.nonstop_lots)
+  pub live total_fee = fee.total(@evening, @progress.nonstop_lots)
 
   pub live outcome: Text = match (@auction.buyer(), @auction.leader) {
     (some(seat), _) => "Sold to {@collectors[seat].title} for {pounds(@auction.price)}!"

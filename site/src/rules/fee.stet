@@ -1,6 +1,7 @@
 // What the auctioneer earns, in pounds.
 import ./auction { Auction }
 import ./bidder { Bidder }
+import ./evening { Evening }
 import ./track { Track }
 
 pub const tip_per_patience = 10
@@ -28,6 +29,21 @@ pub fn tip(bidder: Bidder) -> Int {
 
   has_slip = bidder.sale_timeline().any(beats => beats.any(beat => beat.verdict is :missed | :wrong_call))
   if has_slip { 0 } else { tip_per_patience * bidder.patience }
+}
+
+// The commission on each lot. Those that ran nonstop are numbered from 1.
+pub fn commissions(auctions: [Auction], nonstop_lots: [Int]) -> List<Int> {
+  claim result.size == auctions.size
+  claim every at, auction in auctions { result[at] == commission(auction, nonstop_lots.has(at + 1)) }
+
+  List.filled_by(auctions.size, at => commission(auctions[at], nonstop_lots.has(at + 1)))
+}
+
+pub fn total(evening: Evening, nonstop_lots: [Int]) -> Int {
+  // The auctioneer never ends up owing.
+  claim result >= 0
+
+  commissions(evening.auctions, nonstop_lots).sum() + evening.bidders.sum(tip)
 }
 
 // Whether two open lots have gone alike up to their latest gesture, which hasn't been called.

@@ -3,7 +3,7 @@
 header { display: grid; justify-items: center; gap: .7rem; text-align: center }
 header :global(.gavels) { font-size: 1.8rem; animation: award .6s }
 h2 { outline: none; font-size: clamp(1.6rem, 5vw, 2.4rem); line-height: 1.1 }
-dl { display: flex; gap: clamp(1.2rem, 5vw, 3rem); margin: 0 }
+dl { display: flex; flex-wrap: wrap; justify-content: center; gap: .3rem clamp(1.2rem, 5vw, 3rem); margin: 0 }
 dt { color: var(--faded); font-size: .8rem }
 dd { margin: 0; color: var(--brass); font: 700 1.6rem var(--font-heading) }
 .choices { display: flex; flex-wrap: wrap; justify-content: center; gap: .5rem }

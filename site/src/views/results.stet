@@ -10,6 +10,7 @@ import ../tickets
 import ../wording
 import ./crib { Crib }
 import ./gavels { Gavels }
+import ./ledger { Ledger }
 import ./timeline { Timeline }
 
 pub view Results(game: session) {
@@ -27,6 +28,7 @@ pub view Results(game: session) {
           <dt>"Takings"</dt>
           <dd>{pounds(game.evening.auctions.sum(auction => auction.proceeds()))}</dd>
         </div>
+        <div><dt>"Your fee"</dt><dd>{pounds(game.total_fee)}</dd></div>
       </dl>
       <div class="choices">
         if @programme.next() is some(next) {
@@ -42,6 +44,7 @@ pub view Results(game: session) {
         </button>
       </div>
     </header>
+    <Ledger game={game}/>
     <div class="secrets">
       for seat in 0..@programme.seat_count { <Secret game={game} seat={seat}/> }
     </div>

@@ -12,8 +12,9 @@ test "a perfect sale wins three gavels, and the takings add up" {
   sell_lots(tab, every_bid)
   expect tab.is_visible(role(:img, "3 of 3 gavels"))
 
-  // That's 100 + 3 × 50, 200 + 3 × 100 and 300 + 4 × 150.
-  expect tab.texts(css("dd")) == ["13 of 13", "0", "£1,650"]
+  // That's 100 + 3 × 50, 200 + 3 × 100 and 300 + 4 × 150, of which a tenth is paid, with two tips
+  // of £80.
+  expect tab.texts(css("dd")) == ["13 of 13", "0", "£1,650", "£325"]
   expect tab.texts(css(".guess")) == ["You had no theory.", "You had no theory."]
 
   tab.click("Copy link for a friend")
@@ -32,7 +33,12 @@ test "a patchy sale shows each secret beside the player's theory, and what went 
   expect tab.is_visible(role(:img, "1 of 3 gavels"))
 
   // The second lot went unsold and the third was passed at £300, so that's 100 + 3 × 50.
-  expect tab.texts(css("dd")) == ["6 of 13", "1", "£250"]
+  expect tab.texts(css("dd")) == ["6 of 13", "1", "£250", "£25"]
+  expect tab.texts(css(".ledger td")).chunks(4).map(row => row.join(" | ")) == [
+    "A clock, right twice daily | Professor Rao | £250 | £25",
+    "Somebody's great-aunt | Nobody | Unsold | £0",
+    "A globe, largely guesswork | Nobody | Passed at £300 | £0",
+  ]
   expect tab.texts(css(".tally"))
     == ["4 caught · 2 missed · 0 wrong", "2 caught · 5 missed · 1 wrong"]
   expect tab.texts(css(".crib p")) == [
@@ -56,7 +62,7 @@ test "going on to the next evening picks up one that was left partway" {
   tab.visit(attic)
   skip_to_sale(tab)
   sell_lots(tab, [[], [], []])
-  expect tab.texts(css("dd")) == ["0 of 13", "0", "£0"]
+  expect tab.texts(css("dd")) == ["0 of 13", "0", "£0", "£0"]
   tab.click("Next evening")
   expect tab.address() == "/?evening=manor&seed=9" and tab.count(css(".beat")) == 1
 }
