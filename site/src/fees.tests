@@ -1,8 +1,8 @@
 // Tips, commission and the fee, as the page shows them.
-import test_tabs { BrowserTab, css, open_tab, wait }
+import test_tabs { BrowserTab, css, open_tab, role, wait }
 import ./playing {
-  address, bagshot, choose_style, narration, notebook, open_attic, open_sale, rao, run_lot,
-  sell_lot, skip_to_sale, step, every_bid,
+  address, bagshot, choose_style, narration, notebook, open_attic, open_muted, patience, season_key,
+  sell_lots, open_sale, rao, run_lot, sell_lot, skip_to_sale, step, every_bid,
 }
 
 with test_tabs
@@ -144,4 +144,73 @@ test "a tab that only looks on leaves the fifth alone, and an unsold lot pays no
   run_lot(tab, every_bid[1][..1])
   expect narration(tab) == "Passed at £200. The reserve was £300."
   expect commission(tab) == "No commission"
+}
+
+fn open_with_best(evening: Str, seed: Int, best_fee: Int) -> BrowserTab {
+  tab = open_muted("/")
+  (gavels, fee) = ("[[\"{evening}\",3]]", "[[\"{evening}\",{best_fee}]]")
+  tab.store(:local, season_key, `{"best":` + gavels + `,"best_fees":` + fee + "}")
+  tab.visit("/?evening={evening}&seed={seed}")
+  tab
+}
+
+// Steps through a practice lot, and asks every question that leaves this much patience.
+fn ask_down_to(tab: BrowserTab, goals: [Int]) {
+  for _ in 0..24 {
+    step(tab, 1)
+    seat = List.filled_by(3, at => tab.count(css(".seat:nth-child({at + 1}).moving"))).find(1)
+      else panic("nobody moved")
+    left = patience(tab)[seat].replace("Patience ", "").to_int() else panic("no patience")
+    cost = if tab.has_text(css(".moving .address"), "Costs 2") { 2 } else { 1 }
+    if left - cost >= goals[seat] { address(tab, seat) }
+  }
+}
+
+test "the fee is commission plus tips, and can beat the best with fewer gavels" {
+  set_time_limit(3m)
+  tab = open_with_best("museum", 14, 300)
+  ask_down_to(tab, [8, 0, 5])
+  tab.click("Next lot")
+  ask_down_to(tab, [8, 0, 5])
+  tab.click("Open the sale")
+  if tab.is_visible("Open it") { tab.click("Open it") }
+  expect tips(tab) == ["Tip £80", "No tip", "Tip £50"]
+
+  run_lot(tab, [1, 4, 5, 8, 15, 21])
+  tab.click("Next lot")
+  sell_lot(tab, [4, 5, 8, 10, 12, 16, 22])
+  tab.click("Next lot")
+
+  // The last seat bids at turn 23 too.
+  run_lot(tab, [11, 13, 16, 21, 22])
+  tab.click("See the results")
+  for _ in 0..2 {
+    expect tab.texts(css("dd")) == ["18 of 19", "0", "£2,050", "£410"]
+    expect tab.is_visible(role(:img, "2 of 3 gavels"))
+    expect tab.texts(css(".ledger td")).chunks(4).map(row => row.join(" | ")) == [
+      "A clock, right twice daily | Lady Marsh | £350 | £70",
+      "A globe, largely guesswork | Colonel Bagshot | £800 | £80",
+      "A pike with a grudge | Professor Rao | £900 | £180",
+    ]
+    expect tab.texts(css(".ledger li"))
+      == ["Colonel Bagshot: £80 tip", "Professor Rao: no tip", "Lady Marsh: no tip"]
+    expect tab.texts(css(".record")) == ["You've beaten your best fee of £300!"]
+    tab.reload()
+  }
+
+  tab.click("All evenings")
+  expect tab.is_visible(role(:img, "3 of 3 gavels"))
+  expect tab.texts(css(".ticket.museum .best-fee")) == ["Best fee £410"]
+}
+
+test "a fee that only equals the best, or falls short, doesn't beat it" {
+  set_time_limit(120s)
+  best = each(325, 410)
+  tab = open_with_best("attic", 1, best)
+  skip_to_sale(tab)
+  sell_lots(tab, every_bid)
+  expect tab.texts(css("dd")).last() == "£325"
+  expect tab.texts(css(".record")) == ["Your best fee is still £{best}."]
+  tab.click("All evenings")
+  expect tab.texts(css(".best-fee")) == ["Best fee £{best}"]
 }

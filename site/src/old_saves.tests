@@ -200,7 +200,7 @@ fn open_browser_without_fees() -> BrowserTab {
 
 test "a game in practice from before there were fees is resumed whole" {
   tab = open_browser_without_fees()
-  expect tab.is_visible(role(:img, "3 of 3 gavels"))
+  expect tab.is_visible(role(:img, "3 of 3 gavels")) and tab.count(css(".best-fee")) == 0
   tab.click("Resume The Masked Ball")
   expect not is_asking(tab) and tab.is_visible("Practice lot 2 of 5")
   expect tab.count(css(".beat")) == 34

@@ -29,6 +29,8 @@ pub fn cycle_pace() {
 
 pub fn best(programme: Programme) -> Gavels? { @season.value.best.get(programme) }
 
+pub fn best_fee(programme: Programme) -> Int? { @season.value.best_fees.get(programme) }
+
 // The seed of an evening that was left partway.
 pub fn unfinished(programme: Programme) -> u32? {
   progress = try @season.value.latest.get(programme)
@@ -52,6 +54,6 @@ pub fn give_up(programme: Programme, game: Rival) {
   @season.change(it => it.give_up(programme, game))
 }
 
-pub fn award(programme: Programme, gavels: Gavels) {
-  @season.change(it => it.award(programme, gavels))
+pub fn award(programme: Programme, gavels: Gavels, fee: Int) {
+  @season.change(it => it.award(programme, gavels, fee))
 }

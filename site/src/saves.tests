@@ -41,12 +41,14 @@ test "the foyer keeps the best result, and points to the next evening" {
   tab = open_attic()
   skip_to_sale(tab)
   sell_lots(tab, every_bid)
+  expect tab.texts(css(".record")) == ["That's your first fee here, and the one to beat."]
   tab.visit("/?evening=attic&seed=2")
   skip_to_sale(tab)
   sell_lots(tab, [[], [], []])
   expect tab.is_visible(role(:img, "0 of 3 gavels"))
   tab.click("All evenings")
   expect tab.is_visible(role(:img, "3 of 3 gavels")) and tab.count(css(".gavels")) == 1
+  expect tab.texts(css(".best-fee")) == ["Best fee £325"]
   expect tab.attribute(css(".ticket .primary"), "aria-label") == "Begin The Manor House"
 }
 

@@ -19,6 +19,8 @@ pub data Progress is Json {
   // The numbers of the lots that ran nonstop to the hammer. This isn't a kind of move, since a tab
   // that's still on an earlier version couldn't read one, and would save over the whole season.
   nonstop_lots: List<Int> = [],
+  // The evening's best fee as it stood when this game ended, if there was one.
+  fee_to_beat: Int? = none,
 }
 
 // A game before its first move.
@@ -82,6 +84,7 @@ fn Progress.as_rival(self, programme: Programme) -> Rival {
 pub type Season {
   pub readonly latest: Map<Programme, Progress> = Map(),
   pub readonly best: Map<Programme, Gavels> = Map(),
+  pub readonly best_fees: Map<Programme, Int> = Map(),
 }
   // No move that's been saved is taken back or changed, nor what came of it, whichever tab saves
   // next. A game only makes way for another once it's over, or has been given up.
@@ -93,6 +96,9 @@ pub type Season {
   // A best result never gets worse.
   claim every method {
     every programme, was in old @best { @best.get(programme) is some(now) and now >= was }
+  }
+  claim every method {
+    every programme, was in old @best_fees { @best_fees.get(programme) is some(now) and now >= was }
   }
 
 pub Season is Json
@@ -152,6 +158,13 @@ pub fn Season.give_up(edit self, programme: Programme, rival: Rival) {
   if @latest.get(programme)?.as_rival(programme) == rival { _ = @latest.swap_remove(programme) }
 }
 
-pub fn Season.award(edit self, programme: Programme, gavels: Gavels) {
+pub fn Season.award(edit self, programme: Programme, gavels: Gavels, fee: Int) {
+  // The best fee is the higher of the two, whatever the gavels.
+  claim @best_fees.get(programme) == match (old @best_fees).get(programme) {
+    some(was) if was > fee => was
+    else => fee
+  }
+
   @best[programme] = max(gavels, @best.get(programme) else 0)
+  @best_fees[programme] = max(fee, @best_fees.get(programme) else fee)
 }

@@ -130,3 +130,14 @@ test "a finished game that isn't out of date is safe from a tab that's behind" {
   season.keep(:attic, begin(:attic, 1).0)
   expect saved.is_over and season.latest.get(:attic) == saved
 }
+
+test "the best fee and the best gavels are kept apart, and neither falls" {
+  var season = Season()
+  season.award(:museum, 3, 300)
+  for fee in [410, 410, 200] {
+    season.award(:museum, 2, fee)
+    expect season.best.get(:museum) == 3 and season.best_fees.get(:museum) == 410
+  }
+
+  expect season.best_fees.get(:attic) is none
+}

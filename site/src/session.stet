@@ -25,6 +25,7 @@ pub helper session(programme: Programme, seed: u32) {
   pub var evening = @opened.1
   pub var is_running = false
   pub var is_help_open = false
+
   // Whether the latest run of the clock began with the lot, and has been in view ever since.
   var is_first_run = false
 
@@ -46,6 +47,7 @@ pub helper session(programme: Programme, seed: u32) {
 
   pub live commissions = fee.commissions(@evening.auctions, @progress.nonstop_lots)
   pub live total_fee = fee.total(@evening, @progress.nonstop_lots)
+  pub live fee_to_beat = @progress.fee_to_beat
 
   pub live outcome: Text = match (@auction.buyer(), @auction.leader) {
     (some(seat), _) => "Sold to {@collectors[seat].title} for {pounds(@auction.price)}!"
@@ -107,9 +109,10 @@ pub helper session(programme: Programme, seed: u32) {
     if effect_of(move, @evening) is some(effect) { sound.play(effect) }
 
     @progress.record(move, @evening, was_nonstop)
+    if @progress.is_over { @progress.fee_to_beat = saves.best_fee(programme) }
     saves.save(programme, @progress)
     if @progress.is_over {
-      saves.award(programme, score.of_sale(@evening.bidders).gavels())
+      saves.award(programme, score.of_sale(@evening.bidders).gavels(), @total_fee)
     }
   }
 

@@ -47,7 +47,11 @@ view Standing(game: session) {
     </li>
     <li class="commission" class.good={game.is_nonstop and not @is_unsold}>
       if game.evening.scene() != :sold {
-        if game.is_nonstop { "A fifth on offer, if nonstop" } else { "Fifth lost: a tenth on offer" }
+        if game.is_nonstop {
+          "A fifth on offer, if nonstop"
+        } else {
+          "Fifth lost: a tenth on offer"
+        }
       } else if @is_unsold {
         "No commission"
       } else {

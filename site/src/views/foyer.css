@@ -20,6 +20,7 @@ li { margin: 0 }
 small { color: inherit; font-size: .72rem; letter-spacing: .12em; text-transform: uppercase }
 h2 { font-size: 1.2rem; line-height: 1.15 }
 .ticket p { flex: 1; color: var(--pencil); font-size: .88rem; line-height: 1.35 }
+.best-fee { color: var(--yes); font: italic 700 1rem var(--font-heading) }
 footer { display: flex; gap: .4rem; margin-top: .5rem }
 footer > * { flex: 1 }
 

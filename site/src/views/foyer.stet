@@ -2,6 +2,7 @@
 import ../art/figure { Figure }
 import ../art/wall { Wall }
 import ../cast { Collector, Gesture }
+import ../catalog { pounds }
 import ../rules/programme { Programme }
 import ../rules/signals { Habit }
 import ../saves
@@ -66,6 +67,9 @@ view Ticket(programme: Programme) {
     </div>
     <h2>{@name}</h2>
     <p>{wording.evening_blurb(programme)}</p>
+    if saves.best_fee(programme) is some(best) {
+      <strong class="best-fee">"Best fee {pounds(best)}"</strong>
+    }
     <footer>
       if @unfinished is some(seed) {
         <button

@@ -1,6 +1,6 @@
 // How the fee adds up: what each lot fetched and paid, and what each collector tipped.
-import extra/data_table
 import fields
+import extra/data_table
 import ../catalog { pounds }
 import ../rules/fee
 import ../session { session }
@@ -24,7 +24,12 @@ pub view Ledger(game: session) {
     <ul aria-label="Tips">
       for seat, collector in game.collectors key seat {
         tip = fee.tip(game.evening.bidders[seat])
-        <li>"{collector.title}: "<b>if tip == 0 { "no tip" } else { "{pounds(tip)} tip" }</b></li>
+        <li>
+          "{collector.title}: "
+          <b>
+            if tip == 0 { "no tip" } else { "{pounds(tip)} tip" }
+          </b>
+        </li>
       }
     </ul>
   </section>

@@ -6,6 +6,8 @@ h2 { outline: none; font-size: clamp(1.6rem, 5vw, 2.4rem); line-height: 1.1 }
 dl { display: flex; flex-wrap: wrap; justify-content: center; gap: .3rem clamp(1.2rem, 5vw, 3rem); margin: 0 }
 dt { color: var(--faded); font-size: .8rem }
 dd { margin: 0; color: var(--brass); font: 700 1.6rem var(--font-heading) }
+.record { color: var(--faded) }
+.beaten { color: var(--brass); font: italic 700 1.2rem var(--font-heading) }
 .choices { display: flex; flex-wrap: wrap; justify-content: center; gap: .5rem }
 
 .secrets { display: flex; flex-wrap: wrap; justify-content: center; gap: 1rem; margin-top: .8rem }

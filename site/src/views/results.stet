@@ -30,6 +30,13 @@ pub view Results(game: session) {
         </div>
         <div><dt>"Your fee"</dt><dd>{pounds(game.total_fee)}</dd></div>
       </dl>
+      match game.fee_to_beat {
+        none => <p class="record">"That's your first fee here, and the one to beat."</p>
+        some(best) if game.total_fee > best => <p class="record beaten">
+          "You've beaten your best fee of {pounds(best)}!"
+        </p>
+        some(best) => <p class="record">"Your best fee is still {pounds(best)}."</p>
+      }
       <div class="choices">
         if @programme.next() is some(next) {
           <button class="primary" on.click={tickets.begin_or_resume(next)}>
