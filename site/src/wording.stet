@@ -66,18 +66,34 @@ fn one(habit: Habit, collector: Collector) -> Text {
   "{collector.gesture(habit).article} {name(habit, collector)}"
 }
 
-// The note that's penciled under a gesture.
-pub table note(signal: Signal) -> Str {
-  :fidget                => ""
-  :bid or :disguised_bid => "bid"
-  :arm                   => "arm"
-  :bid_and_arm           => "bid+arm"
-  :decoy                 => "decoy"
-  :cancel                => "cancel"
-  :canceled_bid          => "void"
-  :mask                  => "mask"
-  :unmask                => "unmask"
+// The note that's penciled under a gesture that plays this part under this rule.
+pub table note(signal: Signal, rule: Rule) -> Str {
+  :fidget                | _              => ""
+  :bid or :disguised_bid | _              => "bid"
+  :arm                   | _              => "arm"
+  :bid_and_arm           | _              => "bid+arm"
+  :decoy                 | _              => "decoy"
+  :cancel                | :covered(_, _) => "veto"
+  :cancel                | _              => "cancel"
+  :canceled_bid          | _              => "void"
+  :mask                  | _              => "mask"
+  :unmask                | _              => "unmask"
 }
+
+// What each of those notes means, and the two that mark a clash.
+pub const note_key: List<(Text, Text)> = [
+  ("bid", "A bid."),
+  ("arm", "Sets up a later bid."),
+  ("bid+arm", "A bid that also sets up another."),
+  ("decoy", "The sign, at a time when it's no bid."),
+  ("veto", "The very next gesture can't be a bid."),
+  ("cancel", "Calls off a bid that was armed."),
+  ("void", "Would have been a bid, but was vetoed or canceled."),
+  ("mask", "Puts the mask on, so that the stand-in bids."),
+  ("unmask", "Takes the mask off, so that the sign bids again."),
+  ("bid?", "A clash: your theory says bid, but they said no."),
+  ("no?", "A clash: your theory says no, but they said it was a bid."),
+]
 
 pub fn tally(score: Score) -> Text {
   "{score.caught} caught · {score.missed} missed · {score.wrong_calls} wrong"

@@ -15,3 +15,7 @@ test "each style's sentence names the right gesture for each role" {
       "Bids with every ear scratch, or while masked, with every watch check instead. Each cough puts the mask on or takes it off.",
     ]
 }
+
+test "the key has every word that can be penciled" (signal: Signal, rule: Rule) {
+  expect signal == :fidget or note_key.any(entry => entry.0 == note(signal, rule))
+}

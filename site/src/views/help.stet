@@ -37,12 +37,42 @@ pub view Help(game: session) {
         "In the sale, click a collector while their bid stands. A wrong call cancels out a catch, and three gavels take a perfect sale."
       </li>
     </ul>
+    <h3>"The sale and your fee"</h3>
+    <ul class="terms">
+      <li>
+        "Each lot has four or five bids with two collectors, and six or seven with three. Everyone bids, and nobody bids twice running."
+      </li>
+      <li>"The lots open at £100, £200 and £300, and a raise is half the opening price."</li>
+      <li>
+        "Calls count in the order that you make them. Your first catch takes the lead at the opening price. Each later catch takes the lead and adds a raise, unless that collector already leads."
+      </li>
+      <li>
+        "A wrong call takes off a raise, but never goes below the opening price. The lead stays."
+      </li>
+      <li>
+        "The reserve is one raise above the opening price with two collectors, and three with three. At the hammer, a lot that has reached it goes to the leader, and any other fetches nothing."
+      </li>
+      <li>
+        "Your commission is a tenth of a sold lot's price, or a fifth if it ran nonstop: by Play, at any pace, from its first gesture to the hammer. Step ends that for the lot. So does stopping partway, by Pause, opening this help, hiding the tab, leaving or reloading."
+      </li>
+      <li>
+        "Each collector tips £10 for each patience left from practice, unless you miss a bid of theirs or call them wrongly."
+      </li>
+      <li>"Your fee is commission plus tips. The foyer keeps your best for each evening."</li>
+    </ul>
     <h3>"Gestures"</h3>
     <ul class="legend">
       for gesture in Gesture.all {
         <li><Symbol gesture={gesture}/><span aria-hidden="true">{gesture.label}</span></li>
       }
     </ul>
+    <h3>"Penciled words"</h3>
+    <p>"Once you pick a theory, these say what each gesture would mean under it."</p>
+    <dl class="key">
+      for (word, meaning) in wording.note_key key word {
+        <div><dt>{word}</dt><dd>{meaning}</dd></div>
+      }
+    </dl>
     <h3>"Tonight's styles of signal"</h3>
     <p>"These are only examples. Any of a collector's gestures can play any part."</p>
     <div class="examples">

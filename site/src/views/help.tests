@@ -105,3 +105,14 @@ test "the keyboard alone can find the name of every symbol" {
     expect tab.texts(css(".help li:not(.beat):has(.symbol.{gesture.name})")) == [gesture.label]
   }
 }
+
+test "help has the terms of the sale, and a key to the penciled words" {
+  tab = open_attic()
+  tab.press("?")
+  for word in ["twice running", "£300", "reserve", "a fifth", "tips £10", "Your fee"] {
+    expect tab.has_text(css(".terms"), word)
+  }
+
+  expect tab.texts(css(".key dt")).join(" ")
+    == "bid arm bid+arm decoy veto cancel void mask unmask bid? no?"
+}

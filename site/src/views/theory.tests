@@ -58,3 +58,15 @@ test "each role shows its own gesture, in the editor and in the sale" {
   expect tab.texts(css(".crib li:has(.ear)")) == ["Arms"]
   expect tab.texts(css(".crib li:has(.hat)")) == ["Sign"]
 }
+
+// Bagshot's gestures are ear, hat, hat, ear, cough, hat, watch and ear.
+test "a veto is penciled as a veto, and a cancel as a cancel" {
+  tab = open_muted("/?evening=masque&seed=5")
+  step(tab, 24)
+  choose_style(tab, bagshot, 6)
+  expect tab.texts(css(".sentence")) == ["Bids with every ear scratch, except right after a cough."]
+  expect tab.texts(css(".beat i")) == ["bid", "", "", "bid", "veto", "", "", "bid"]
+  choose_style(tab, bagshot, 7)
+  choose_role(tab, bagshot, "Cancels: cough")
+  expect tab.texts(css(".beat i")) == ["arm", "", "", "arm", "cancel", "", "void", "arm"]
+}

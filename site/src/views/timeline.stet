@@ -20,7 +20,7 @@ pub view Timeline(
         <span class="number" aria-hidden="true">{first_number + at}</span>
         <ol aria-label="Lot {first_number + at}">
           for place, beat in beats key place {
-            <Cell collector={collector} beat={beat} signal={meanings.get(place)}/>
+            <Cell collector={collector} beat={beat} signal={meanings.get(place)} reading={reading}/>
           }
           for _ in beats.size..lot_length { <li class="to-come" aria-hidden="true"></li> }
         </ol>
@@ -29,18 +29,18 @@ pub view Timeline(
   </div>
 }
 
-view Cell(collector: Collector, beat: Beat, signal: Signal?) {
+view Cell(collector: Collector, beat: Beat, signal: Signal?, reading: Rule?) {
   live gesture = collector.gesture(beat.habit)
 
   <li class="beat {beat.verdict.name}" data-tip={@gesture.label}>
     <Symbol gesture={@gesture}/>
     if beat.verdict != :unmarked { <b>{tag(beat.verdict)}</b> }
-    if signal is some(meaning) {
+    if signal is some(meaning) and reading is some(rule) {
       <i class.for-bid={meaning.is_bid} class.clash={beat.clashes_with(meaning)}>
         if beat.clashes_with(meaning) {
           if meaning.is_bid { "bid?" } else { "no?" }
         } else {
-          {wording.note(meaning)}
+          {wording.note(meaning, rule)}
         }
       </i>
     }
