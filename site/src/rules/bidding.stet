@@ -6,7 +6,24 @@ import ./signals { Habit, Rule }
 pub spec fn bids_in(rules: [Rule], scripts: [List<Habit>], turns: [Int]) -> [Int] {
   seat = turns.last() else return []
   earlier = bids_in(rules, scripts, turns[..turns.size - 1])
-  if rules[seat].stands(scripts[seat][..turns.count_of(seat)]) { earlier + [seat] } else { earlier }
+  if bids_with(rules, scripts, seat, turns.count_of(seat)) { earlier + [seat] } else { earlier }
+}
+
+// Whether a bid stands once a seat has made this many gestures.
+pub spec fn bids_with(rules: [Rule], scripts: [List<Habit>], seat: Int, made: Int) -> Bool {
+  rules.get(seat) is some(rule)
+    and scripts.get(seat) is some(script)
+    and 0 < made <= script.size
+    and rule.stands(script[..made])
+}
+
+// A seat is among the bids only if its script has one.
+pub proof fn bids_are_scripted(rules: [Rule], scripts: [List<Habit>], turns: [Int], seat: Int) {
+  require bids_in(rules, scripts, turns).has(seat)
+  claim any made in 1..=turns.size { bids_with(rules, scripts, seat, made) }
+
+  earlier = turns[..turns.size - 1]
+  if bids_in(rules, scripts, earlier).has(seat) { bids_are_scripted(rules, scripts, earlier, seat) }
 }
 
 // There are four or five bids between two collectors, and six or seven among three. Everyone bids,
@@ -29,10 +46,14 @@ pub fn is_contested(rules: [Rule], scripts: [List<Habit>], turns: [Int]) -> Bool
   }
 
   for at in 1..bids.size {
+    invariant every earlier in 1..at { bids[earlier] != bids[earlier - 1] }
+
     if bids[at] == bids[at - 1] { return false }
   }
 
   for seat in 0..rules.size {
+    invariant every earlier in 0..seat { bids.has(earlier) }
+
     if not bids.has(seat) { return false }
   }
 

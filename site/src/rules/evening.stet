@@ -12,6 +12,7 @@ import ./bidding { bids_in, is_contest }
 import ./book
 import ./practice { lot_length }
 import ./programme { Programme }
+import ./sale
 import ./signals { Habit }
 
 pub const most_practice_lots = 5
@@ -375,7 +376,7 @@ fn draw_contest(bidders: [Bidder], is_last: Bool, edit rng: Rng) -> (List<List<H
   proved require every bidder in bidders { is_rehearsed(bidder) }
   claim result.0.size == bidders.size and is_fair_order(result.1, bidders.size)
   claim every seat, script in result.0 {
-    script.size == lot_length and suits_sale(script, bidders[seat])
+    is_playable(script, bidders[seat]) and sale.has_bid(bidders[seat].secret.rule(), script)
   }
 
   claim is_contest(
@@ -386,16 +387,44 @@ fn draw_contest(bidders: [Bidder], is_last: Bool, edit rng: Rng) -> (List<List<H
   rules = bidders.map(bidder => bidder.secret.rule())
   var proposals = List.filled(bidders.size, List<List<Habit>>())
   loop {
+    invariant are_playable(proposals, bidders)
+
     for seat, bidder in bidders {
+      invariant are_playable(proposals, bidders)
+
       proposals[seat].push(bidder.propose_sale_script(is_last, edit rng))
     }
 
     for _ in 0..tries_per_script {
-      scripts = proposals.map(choices => choices[rng.below(choices.size)])
+      scripts = one_of_each(proposals, edit rng)
       turns = draw_turns(bidders.size, edit rng)
-      if bidding.is_contested(rules, scripts, turns) { return (scripts, turns) }
+      if not bidding.is_contested(rules, scripts, turns) { continue }
+      prove every seat, script in scripts { sale.has_bid(rules[seat], script) } by {
+        bidding.bids_are_scripted(rules, scripts, turns, seat)
+      }
+
+      return (scripts, turns)
     }
   }
+}
+
+spec fn is_playable(script: [Habit], bidder: Bidder) -> Bool {
+  script.size == lot_length and suits_sale(script, bidder)
+}
+
+spec fn are_playable(proposals: [List<List<Habit>>], bidders: [Bidder]) -> Bool {
+  proposals.size == bidders.size and every seat, scripts in proposals {
+    every script in scripts { is_playable(script, bidders[seat]) }
+  }
+}
+
+fn one_of_each(proposals: [List<List<Habit>>], edit rng: Rng) -> List<List<Habit>> {
+  claim result.size == proposals.size
+  claim every seat, script in result { proposals[seat].has(script) }
+
+  var picked = List<List<Habit>>()
+  for scripts in proposals { picked.push(scripts[rng.below(scripts.size)]) }
+  picked
 }
 
 // Everyone moves once in each round. Nobody moves twice running, so a bid stands for two turns at

@@ -1,5 +1,4 @@
 import ./book { Entry, Style }
-import ./sale
 
 fn Evening.finish_lot(edit self) {
   while not @is_lot_over() { @play(:advance) }
