@@ -26,6 +26,21 @@ pub proof fn bids_are_scripted(rules: [Rule], scripts: [List<Habit>], turns: [In
   if bids_in(rules, scripts, earlier).has(seat) { bids_are_scripted(rules, scripts, earlier, seat) }
 }
 
+// Later turns only add to the bids.
+pub proof fn bids_accumulate(rules: [Rule], scripts: [List<Habit>], turns: [Int], taken: Int) {
+  require 0 <= taken <= turns.size
+
+  (early, all) = (bids_in(rules, scripts, turns[..taken]), bids_in(rules, scripts, turns))
+  claim early.size <= all.size and all[..early.size] == early
+
+  if taken < turns.size {
+    bids_accumulate(rules, scripts, turns[..turns.size - 1], taken)
+    prove turns[..turns.size - 1][..taken] == turns[..taken]
+  } else {
+    prove turns[..taken] == turns
+  }
+}
+
 // There are four or five bids between two collectors, and six or seven among three. Everyone bids,
 // and nobody twice running.
 pub spec fn is_contest(bids: [Int], seat_count: Int) -> Bool {

@@ -13,7 +13,7 @@ import ./book
 import ./practice { lot_length }
 import ./programme { Programme }
 import ./sale
-import ./signals { Habit }
+import ./signals { Habit, Rule }
 
 pub const most_practice_lots = 5
 pub const sale_lot_count = 3
@@ -75,9 +75,11 @@ pub type Evening {
     }
   }
   // Each lot of the sale is a real contest, in which nobody bids against themselves.
-  claim @stage == :practice or is_contest(bids_at(@bidders, @turns), @bidders.size)
+  claim @stage == :practice
+    or is_contest(bids_in(rules_of(@bidders), scripts_of(@bidders), @turns), @bidders.size)
   claim @auctions.size == (if @stage == :practice { 0 } else { @lot_number })
   claim every at, auction in @auctions { has_terms(auction, at + 1, @bidders.size) }
+  claim if @turns_taken == 0 { @auctions.last()?.leader is none }
   // Nobody's rule changes during the evening, and no move rewrites an earlier lot or an answer.
   claim every method {
     @programme == old @programme
@@ -93,10 +95,11 @@ spec fn is_fair_order(turns: [Int], seat_count: Int) -> Bool {
     and every at in 1..turns.size { seat_count == 1 or turns[at] != turns[at - 1] }
 }
 
-// Who bids at these turns of the latest lot of the sale.
-spec fn bids_at(bidders: [Bidder], turns: [Int]) -> [Int] {
-  scripts = bidders.map(bidder => bidder.sale_lots[bidder.sale_lots.size - 1].script)
-  bids_in(bidders.map(bidder => bidder.secret.rule()), scripts, turns)
+spec fn rules_of(bidders: [Bidder]) -> [Rule] { bidders.map(bidder => bidder.secret.rule()) }
+
+// Each seat's script for the latest lot of the sale.
+spec fn scripts_of(bidders: [Bidder]) -> [List<Habit>] {
+  bidders.map(bidder => bidder.sale_lots[bidder.sale_lots.size - 1].script)
 }
 
 pub fn Evening.new(programme: Programme, seed: u32) -> Evening {
@@ -210,6 +213,7 @@ spec fn has_taken_turn(was: Evening, now: Evening) -> Bool {
 
   is_in_order
     and is_same_lot(was, now)
+    and now.turns_taken == was.turns_taken + 1
     and now.auctions == was.auctions
     and every seat, bidder in now.bidders {
       before = was.bidders[seat]
@@ -230,6 +234,7 @@ spec fn has_addressed(was: Evening, now: Evening, seat: Int) -> Bool {
   is_caught = before.secret.rule().stands(recorded(before.sale_lots))
   is_same_lot(was, now)
     and now.scene() == was.scene()
+    and now.turns_taken == was.turns_taken
     and (if was.stage == :practice {
       has_answered(before, after)
     } else {
@@ -245,7 +250,7 @@ spec fn has_addressed(was: Evening, now: Evening, seat: Int) -> Bool {
 }
 
 spec fn is_same_lot(was: Evening, now: Evening) -> Bool {
-  now.stage == was.stage and now.lot_number == was.lot_number
+  now.stage == was.stage and now.lot_number == was.lot_number and now.turns == was.turns
 }
 
 spec fn has_begun_lot(was: Evening, now: Evening) -> Bool {
@@ -283,6 +288,11 @@ pub fn Evening.play(edit self, move: Move) {
     }
   }
 
+  // Nobody bids against themselves, whatever the player has called.
+  claim if move == :advance and old @stage == :sale and not (old self).is_lot_over() {
+    has_fair_bid(old self, self)
+  }
+
   // Time passing tells the player nothing about a price or a lead.
   claim if move == :advance { @auctions == old @auctions }
 
@@ -293,7 +303,11 @@ pub fn Evening.play(edit self, move: Move) {
 
   if not @allows(move) { return }
   match move {
-    :advance => @advance()
+    :advance => {
+      spec was = self
+      @advance()
+      proof if @stage == :sale { turns_have_fair_bids(was, self) }
+    }
     :address(seat) => @address(seat)
     :next_lot if @stage == :sale and @lot_number == sale_lot_count => @stage = :over
     :next_lot => @begin_lot(@stage, @lot_number + 1)
@@ -379,10 +393,7 @@ fn draw_contest(bidders: [Bidder], is_last: Bool, edit rng: Rng) -> (List<List<H
     is_playable(script, bidders[seat]) and sale.has_bid(bidders[seat].secret.rule(), script)
   }
 
-  claim is_contest(
-    bids_in(bidders.map(bidder => bidder.secret.rule()), result.0, result.1),
-    bidders.size,
-  )
+  claim is_contest(bids_in(rules_of(bidders), result.0, result.1), bidders.size)
 
   rules = bidders.map(bidder => bidder.secret.rule())
   var proposals = List.filled(bidders.size, List<List<Habit>>())
@@ -454,4 +465,85 @@ fn draw_round(seat_count: Size, edit rng: Rng) -> List<Int> {
   var round = List.filled_by(seat_count, seat => Int(seat))
   rng.shuffle(edit round)
   round
+}
+
+// The seats that have bid so far in this lot of the sale, in order.
+spec fn bids_made(evening: Evening) -> [Int] {
+  taken = evening.turns[..min(evening.turns_taken, evening.turns.size)]
+  bids_in(rules_of(evening.bidders), scripts_of(evening.bidders), taken)
+}
+
+// The seat whose gesture at this turn of the sale is a bid, if any.
+spec fn bidding_now(evening: Evening) -> Int? {
+  :gesture(seat) = evening.scene() else return none
+  bidder = evening.bidders[seat]
+  if bidder.secret.rule().stands(recorded(bidder.sale_lots)) { seat } else { none }
+}
+
+// If the turn that was just taken is a bid, it's not from whoever made the last.
+spec fn has_fair_bid(was: Evening, now: Evening) -> Bool {
+  match bidding_now(now) {
+    some(seat) => bids_made(now) == bids_made(was) + [seat] and bids_made(was).last() != seat
+    none => bids_made(now) == bids_made(was)
+  }
+}
+
+proof fn turns_have_fair_bids(was: Evening, now: Evening) {
+  require was.stage == :sale and now.bidders.size == was.bidders.size and has_taken_turn(was, now)
+  require every seat, bidder in now.bidders { keeps_record(was.bidders[seat], bidder) }
+  claim has_fair_bid(was, now)
+
+  (rules, scripts) = (rules_of(was.bidders), scripts_of(was.bidders))
+  prove rules_of(now.bidders) == rules and scripts_of(now.bidders) == scripts
+  if now.scene() is :gesture(seat) {
+    taken = now.turns[..now.turns_taken]
+    bidding.bids_accumulate(rules, scripts, now.turns, now.turns_taken)
+    prove taken[..taken.size - 1] == was.turns[..was.turns_taken]
+    prove (bidding_now(now) == seat)
+      == bidding.bids_with(rules, scripts, seat, taken.count_of(seat))
+    prove bids_made(now)
+      == if bidding_now(now) == seat { bids_made(was) + [seat] } else { bids_made(was) }
+  }
+}
+
+// Whether the latest bid has the lead, and each one after the first has added a raise.
+spec fn has_every_raise(evening: Evening) -> Bool {
+  (auction, bids) = (evening.auctions[evening.lot_number - 1], bids_made(evening))
+  auction.leader == bids.last()
+    and auction.price == auction.opening + max(bids.size - 1, 0) * auction.raise
+}
+
+// Plays a lot of the sale, calling every bid as it's made and nothing else. The page never does
+// this, and it's here for its claim that the lot is then sold.
+pub fn Evening.sell_flawlessly(edit self) {
+  require @stage == :sale and @scene() == :waiting
+  claim is_same_lot(old self, self) and @scene() == :sold
+  claim @auctions[@lot_number - 1].buyer() is not none
+
+  while not @is_lot_over() {
+    invariant is_same_lot(old self, self) and has_every_raise(self)
+
+    @take_turn_flawlessly()
+  }
+
+  prove @turns[..@turns.size] == @turns
+}
+
+fn Evening.take_turn_flawlessly(edit self) {
+  proved require @stage == :sale and not @is_lot_over() and has_every_raise(self)
+  claim is_same_lot(old self, self) and has_every_raise(self)
+
+  @play(:advance)
+  :gesture(seat) = @scene() else return
+  if not @bidders[seat].secret.rule().stands(@bidders[seat].sale_lots[@lot_number - 1].gestures()) {
+    return
+  }
+
+  spec moved = self
+  prove bidding_now(self) == seat and @allows(:address(seat))
+  @play(:address(seat))
+  prove rules_of(@bidders) == rules_of(moved.bidders)
+    and scripts_of(@bidders) == scripts_of(moved.bidders)
+  prove bids_made(self) == bids_made(moved)
+  prove has_heard_call(moved.auctions[@lot_number - 1], @auctions[@lot_number - 1], seat, true)
 }

@@ -92,6 +92,19 @@ test "a collector still bids in the sale when the search for a script finds no b
   expect sale.has_bid(rule, draw_contest(company, false, edit rng).0[0])
 }
 
+test "a flawless lot fetches a raise for every bid but the first" (
+  programme: Programme,
+  seed: u32,
+) {
+  var evening = Evening(programme, seed)
+  evening.finish_lot()
+  evening.play(:open_sale)
+  evening.sell_flawlessly()
+  beats = evening.bidders.flat_map(bidder => bidder.current_beats())
+  expect beats.all(beat => beat.verdict is :caught | :unmarked)
+  expect evening.auctions[0].proceeds() == 50 + 50 * beats.count(beat => beat.verdict == :caught)
+}
+
 type Burst { move: Move, times: Int where 1 <= it <= 30 }
 
 test "no run of moves does harm, and playing it again gives the same evening" (

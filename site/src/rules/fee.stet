@@ -44,6 +44,11 @@ pub fn commissions(auctions: [Auction], nonstop_lots: [Int]) -> List<Int> {
 }
 
 pub fn total(evening: Evening, nonstop_lots: [Int]) -> Int {
+  claim result
+    == range_list(0, evening.auctions.size)
+        .sum(at => commission(evening.auctions[at], nonstop_lots.has(at + 1)))
+      + evening.bidders.sum(tip)
+
   // The auctioneer never ends up owing.
   claim result >= 0
 
