@@ -32,8 +32,9 @@
 .masque { --wall: #412a55 }
 .midnight { --wall: #171d33 }
 
-/* Whatever has the focus is scrolled clear of the desk. */
-html { scroll-padding-bottom: 6.5rem }
+/* Whatever has the focus is scrolled clear of the desk, and of the name at the top of a notebook. */
+html { scroll-padding-block: 2.2rem 6.5rem }
+html:has(.standing) { scroll-padding-bottom: 9rem }
 body { background: var(--floor); color: var(--cream) }
 
 :where(:is(h1, h2, h3, p):not(dialog *)) { margin: 0 }

@@ -1,9 +1,13 @@
 .notebook { display: grid; grid-template-columns: 100%; align-content: start; padding: .6rem .8rem .8rem }
 
-header { display: flex; justify-content: space-between; align-items: baseline; padding-bottom: .25rem; border-bottom: 3px double var(--ruling) }
+/* The name stays in view while the theory below it is edited. */
+header { position: sticky; z-index: 1; top: 0; background: var(--paper); display: flex; justify-content: space-between; align-items: baseline; padding-bottom: .25rem; border-bottom: 3px double var(--ruling) }
 h3 { font-size: 1rem; font-style: italic }
 .fitting, .tally { color: var(--pencil); font-size: .85rem; font-weight: 600 }
 .solved { color: var(--yes) }
+
+/* If there isn't room for every row, this scrolls, and starts from the last. */
+.rows { display: flex; flex-direction: column-reverse; max-height: var(--room-for-rows, none); overflow: hidden auto; scrollbar-width: thin; scrollbar-color: var(--pencil) transparent }
 
 .no-theory { padding: .6rem 0; color: var(--pencil); font: italic 1rem var(--font-heading); text-align: center }
 details { margin: 0; padding: 0; border: 0 }
@@ -12,7 +16,7 @@ summary { padding: .2rem 0; color: var(--pencil); font-size: .85rem }
 /* On a phone, all three collectors' notes have to fit under the room during the sale. */
 @media (max-width: 600px) {
   .notebook:has(.sale) { position: relative; padding: .25rem .6rem; --row-height: 3rem }
-  .notebook:has(.sale) header { padding: 0; border: 0 }
+  .notebook:has(.sale) header { position: static; padding: 0; border: 0 }
   .tally, .sale :global(.crib ul), .no-theory { display: none }
   .sale :global(.lot) { border: 0 }
   .sale :global(.crib) { padding: 0 }

@@ -32,11 +32,14 @@ pub view Notebook(game: session, seat: Int) {
 }
 
 view PracticeNotes(game: session, seat: Int) {
-  <Timeline
-    collector={game.collectors[seat]}
-    lots={game.evening.bidders[seat].practice_timeline()}
-    reading={game.theory(seat)?.rule()}
-  />
+  // Each lot starts this afresh, which scrolls it to the current row.
+  <div class="rows" key={game.evening.lot_number}>
+    <Timeline
+      collector={game.collectors[seat]}
+      lots={game.evening.bidders[seat].practice_timeline()}
+      reading={game.theory(seat)?.rule()}
+    />
+  </div>
   <TheoryEditor game={game} seat={seat}/>
 }
 

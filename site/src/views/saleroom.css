@@ -12,6 +12,21 @@
 .notebooks { display: flex; flex-wrap: wrap; justify-content: center; gap: 1rem; padding: .9rem .5rem 1.2rem }
 .notebooks > :global(*) { flex: 1 1 18rem; max-width: 23.75rem; min-width: 0 }
 
+/*
+ * With the notebooks side by side, the portraits shrink to leave room for each new row and for the
+ * styles of theory under them. --frame is all else that takes height.
+ */
+@media (min-width: 960px) {
+  .saleroom {
+    --row-height: 3.8rem;
+    --frame: 16.6rem;
+    --spare: 100dvh - var(--frame) - var(--row-count) * (var(--row-height) + 1px) - 4.9rem;
+    --portrait-height: clamp(9rem, var(--spare), clamp(11rem, 30vh, 17rem));
+    --room-for-rows: max(4rem, 100dvh - var(--frame) - var(--portrait-height));
+  }
+  .saleroom:has(:global(.coach)) { --frame: 18.6rem }
+}
+
 @media (max-width: 1200px) {
   .lamps { display: none }
 }

@@ -1,0 +1,55 @@
+// What can be seen at once, in windows of several sizes.
+import test_tabs { BrowserTab, css, wait }
+import ./playing { choose_style, notebook, open_muted }
+
+with test_tabs
+
+// Whether all of it is in the window, and above the desk.
+fn is_in_view(tab: BrowserTab, target: Str) -> Bool {
+  box = tab.bounding_box(target)
+  box.height > 0.0 and box.y >= 0.0 and box.y + box.height <= tab.bounding_box(css(".desk")).y
+}
+
+// Plays to the end of the fifth practice lot, with the largest kind of theory for everyone.
+fn open_fifth_lot(evening: Str, width: Int, height: Int) -> BrowserTab {
+  tab = open_muted("/?evening={evening}&seed=1")
+  tab.resize(width, height)
+  seat_count = tab.count(css(".seat"))
+  for seat in 0..seat_count {
+    choose_style(tab, seat, min(tab.count(notebook(seat, ".styles button")), 7))
+  }
+
+  for lot in 1..=5 {
+    for _ in 0..8 * seat_count { tab.press("s") }
+    if lot < 5 { tab.press("n") }
+  }
+
+  wait(1s)
+  tab
+}
+
+test "on a laptop, all five practice lots and the styles of theory show without scrolling" {
+  set_time_limit(3m)
+  tab = open_fifth_lot(each("museum", "attic"), 1280, 800)
+  expect is_in_view(tab, css(".room"))
+  for seat in 0..tab.count(css(".seat")) {
+    expect is_in_view(tab, notebook(seat, ".lot:last-child"))
+      and is_in_view(tab, notebook(seat, ".styles"))
+    expect tab.bounding_box(notebook(seat, ".lot:first-child")).y
+      >= tab.bounding_box(notebook(seat, ".timeline")).y
+  }
+
+  // In a shorter window, it's the earlier rows that give way.
+  tab.resize(1280, 600)
+  expect is_in_view(tab, css(".room")) and is_in_view(tab, notebook(0, ".lot:last-child"))
+}
+
+test "a collector's name stays in view while their theory is edited" {
+  set_time_limit(3m)
+  tab = open_fifth_lot("museum", 1280, 800)
+  for (width, height) in [(1280, 800), (1280, 600), (844, 390), (320, 640)] {
+    tab.resize(width, height)
+    tab.click(notebook(1, ".role:last-child button:last-child"))
+    expect is_in_view(tab, notebook(1, ".role:last-child")) and is_in_view(tab, notebook(1, "h3"))
+  }
+}
