@@ -54,8 +54,8 @@ test "a tip shows until the gesture after a missed bid, and never comes back" {
   expect tips(tab) == ["Tip £140", "No tip", "Tip £140"]
 }
 
-const on_offer = "A fifth on offer, if nonstop"
-const lost = "Fifth lost: a tenth on offer"
+const on_offer = "Commission: a fifth, if nonstop"
+const lost = "Commission: a tenth, fifth lost"
 
 fn commission(tab: BrowserTab) -> Text { tab.texts(css(".commission")).join("") }
 

@@ -1,6 +1,6 @@
 // What can be seen at once, in windows of several sizes.
 import test_tabs { BrowserTab, css, wait }
-import ./playing { choose_style, notebook, open_muted }
+import ./playing { choose_style, address_button, notebook, open_muted, skip_to_sale }
 
 with test_tabs
 
@@ -51,5 +51,31 @@ test "a collector's name stays in view while their theory is edited" {
     tab.resize(width, height)
     tab.click(notebook(1, ".role:last-child button:last-child"))
     expect is_in_view(tab, notebook(1, ".role:last-child")) and is_in_view(tab, notebook(1, "h3"))
+  }
+}
+
+test "on a phone that's on its side, the whole sale can be followed without scrolling" {
+  set_time_limit(3m)
+  tab = open_muted("/?evening={each("attic", "masque")}&seed=5")
+  tab.resize(844, 390)
+  seat_count = tab.count(css(".seat"))
+  for seat in 0..seat_count {
+    choose_style(tab, seat, tab.count(notebook(seat, ".styles button")))
+  }
+
+  skip_to_sale(tab)
+  for turns in [0, 10, 17] {
+    for _ in 0..turns { tab.press("s") }
+    wait(1s)
+    for seat in 0..seat_count {
+      for part in [address_button(seat), notebook(seat, ".sale")] { expect is_in_view(tab, part) }
+    }
+
+    for part in [".price", "#play", ".standing"] {
+      box = tab.bounding_box(css(part))
+      expect box.height > 0.0 and box.y + box.height <= 390.0
+    }
+
+    expect not tab.overflows_horizontally(css("html"))
   }
 }

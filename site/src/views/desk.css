@@ -41,3 +41,15 @@ h2 { font-size: 1.15rem; line-height: 1.3 }
   .transport { order: 1; grid-column: 1 / -1; gap: .35rem }
   .transport > * { flex: 1; min-height: 2.5rem }
 }
+
+@media (max-width: 600px) {
+  .commission { width: 100%; text-align: center }
+}
+
+@media (orientation: landscape) and (max-height: 500px) {
+  .desk { grid-template-columns: 1fr auto 1fr; gap: .2rem .5rem; padding: .2rem .6rem .3rem }
+  .standing { padding-bottom: .15rem; font-size: .8rem }
+  .lot :global(.antique) { width: 2rem }
+  .transport { order: 0; grid-column: auto }
+  .transport > * { min-height: 2.25rem }
+}

@@ -48,9 +48,9 @@ view Standing(game: session) {
     <li class="commission" class.good={game.is_nonstop and not @is_unsold}>
       if game.evening.scene() != :sold {
         if game.is_nonstop {
-          "A fifth on offer, if nonstop"
+          "Commission: a fifth, if nonstop"
         } else {
-          "Fifth lost: a tenth on offer"
+          "Commission: a tenth, fifth lost"
         }
       } else if @is_unsold {
         "No commission"

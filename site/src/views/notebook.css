@@ -14,13 +14,19 @@ details { margin: 0; padding: 0; border: 0 }
 summary { padding: .2rem 0; color: var(--pencil); font-size: .85rem }
 
 /* On a phone, all three collectors' notes have to fit under the room during the sale. */
-@media (max-width: 600px) {
+@media (max-width: 600px), (orientation: landscape) and (max-height: 500px) {
   .notebook:has(.sale) { position: relative; padding: .25rem .6rem; --row-height: 3rem }
-  .notebook:has(.sale) header { position: static; padding: 0; border: 0 }
+  .notebook:has(.sale) header { padding: 0; border: 0 }
   .tally, .sale :global(.crib ul), .no-theory { display: none }
   .sale :global(.lot) { border: 0 }
   .sale :global(.crib) { padding: 0 }
   .sale :global(.crib p) { font-size: .9rem; line-height: 1.1 }
   details { --row-height: 3.9rem }
-  summary { position: absolute; top: .1rem; right: .6rem; font-size: .75rem }
+  summary { position: absolute; z-index: 1; top: .1rem; right: .6rem; font-size: .75rem }
+}
+
+@media (orientation: landscape) and (max-height: 500px) {
+  .notebook { padding-top: .2rem }
+  h3 { font-size: .9rem }
+  .sale :global(.crib p) { font-size: .8rem }
 }

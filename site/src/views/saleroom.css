@@ -1,6 +1,6 @@
 .saleroom { display: flex; flex-direction: column; min-height: 100dvh; --portrait-height: clamp(11rem, 30vh, 17rem) }
 
-.room { position: relative; background: var(--wood); box-shadow: 0 6px 18px #0008 }
+.room { position: relative; z-index: 2; background: var(--wood); box-shadow: 0 6px 18px #0008 }
 .room :global(.wall) { position: absolute; width: 100%; height: calc(var(--portrait-height) + 3px); border-bottom: 3px solid var(--old-brass) }
 
 /* There's a lamp on each side of every seat. */
@@ -38,4 +38,11 @@
 
 @media (max-width: 600px) {
   .saleroom:has(:global(.standing)) { --portrait-height: 8.5rem }
+}
+
+/* A phone that's on its side has each collector's notes right under their seat. */
+@media (orientation: landscape) and (max-height: 500px) {
+  .saleroom, .saleroom:has(:global(.standing, .coach)) { --portrait-height: 6rem; --row-height: 3.8rem; --room-for-rows: max(4rem, 100dvh - 21rem) }
+  .lamps { display: none }
+  .notebooks { flex-wrap: nowrap; gap: .4rem; padding: .3rem .3rem .5rem }
 }

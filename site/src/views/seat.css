@@ -90,3 +90,15 @@ kbd { padding: 0 .35rem; border: 1px solid; border-radius: .25rem; background: n
   .clerk { flex-direction: column; justify-content: start; gap: .2rem; height: 2.2rem; font-size: .7rem; text-align: center; text-wrap: balance }
   .address { min-height: 2.75rem; padding-inline: .2rem; font-size: .8rem; line-height: 1.1; white-space: normal }
 }
+
+@media (orientation: landscape) and (max-height: 500px) {
+  .portrait :global(.figure) { height: 100% }
+  .latest { --symbol-size: 2rem; top: .6rem; right: calc(50% + 2.3rem); left: auto; display: grid; gap: .15rem; width: 4.5rem; font-size: .7rem }
+  .speech { top: .5rem; right: auto; bottom: auto; left: calc(50% + 2.2rem); max-width: calc(50% - 2.3rem); padding: .25rem .4rem; font-size: .75rem }
+  .plate { grid-template-columns: 1fr auto; justify-items: start; gap: .2rem .4rem; padding: .35rem .5rem .3rem }
+  h2 { font-size: .88rem; line-height: 1.1 }
+  .patience { display: flex; gap: .4rem; font-size: .7rem }
+  .pips, .scale { display: none }
+  .address { min-height: 2.25rem }
+  .clerk { flex-direction: row; height: .8rem }
+}

@@ -1,4 +1,4 @@
-.theory { display: grid; gap: .55rem; padding-top: .6rem }
+.theory { container-type: inline-size; display: grid; grid-template-columns: 100%; gap: .55rem; padding-top: .6rem }
 
 .styles { display: flex; flex-wrap: wrap; gap: .25rem }
 .styles button {
@@ -20,8 +20,8 @@
 .styles [aria-pressed="true"], .styles [aria-pressed="true"]:hover { border-color: var(--ink); background: var(--ink); color: var(--paper) }
 
 .roles { display: grid; justify-content: center; gap: .2rem }
-.role { display: flex; align-items: center; gap: .45rem }
-.role > span { width: 4rem; color: var(--pencil); font-size: .8rem; text-align: right }
+.role { --symbol-size: min(2rem, 11.5cqi); display: flex; align-items: center; gap: min(.45rem, 2cqi) }
+.role > span { width: min(4rem, 25cqi); white-space: nowrap; color: var(--pencil); font-size: .8rem; text-align: right }
 .role button { height: auto; min-height: 0; padding: 2px; border: 2px solid transparent; border-radius: 50%; background: none; box-shadow: none; opacity: .55 }
 .role button:hover { opacity: 1 }
 .role [aria-pressed="true"] { border-color: var(--ink); opacity: 1 }

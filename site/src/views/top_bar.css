@@ -8,3 +8,7 @@ small { margin-left: .3rem; color: var(--faded); font: .7rem var(--font-sans); l
 @media (max-width: 480px) {
   small { display: none }
 }
+
+@media (orientation: landscape) and (max-height: 500px) {
+  .top-bar { min-height: 0 }
+}
