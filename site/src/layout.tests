@@ -79,3 +79,71 @@ test "on a phone that's on its side, the whole sale can be followed without scro
     expect not tab.overflows_horizontally(css("html"))
   }
 }
+
+fn expect_no_sideways_scroll(tab: BrowserTab) {
+  wait(1s)
+  expect not tab.overflows_horizontally(css("html"))
+}
+
+// The attic has the longest name, and this museum has the longest collector's in the last seat. A
+// scroll bar leaves 305 of the 320.
+test "on the narrowest phone, no screen scrolls sideways" {
+  set_time_limit(4m)
+  (game, width) = each(("attic&seed=1", 320), ("museum&seed=36", 320), ("museum&seed=36", 305))
+  tab = open_muted("/")
+  tab.resize(width, 640)
+  expect_no_sideways_scroll(tab)
+  tab.visit("/?evening={game}")
+  for seat in 0..tab.count(css(".seat")) {
+    choose_style(tab, seat, tab.count(notebook(seat, ".styles button")))
+  }
+
+  expect not tab.overflows_horizontally(css(".seats"))
+  tab.press("?")
+  expect not tab.overflows_horizontally(css(".help"))
+  tab.click("Close")
+
+  for lot in 0..=3 {
+    for turn in 1..=27 {
+      tab.press("s")
+      if lot < 2 and turn % 3 == 0 {
+        tab.press("{turn / 3 % 3 + 1}")
+        expect_no_sideways_scroll(tab)
+      }
+    }
+
+    if lot == 0 {
+      tab.click("Open the sale")
+      expect_no_sideways_scroll(tab)
+      if tab.is_visible("Open it") { tab.click("Open it") }
+    } else {
+      tab.press("n")
+    }
+
+    expect_no_sideways_scroll(tab)
+  }
+
+  expect tab.count(css(".ledger td")) == 12
+  for part in [".ledger table", ".secret:first-child"] {
+    box = tab.bounding_box(css(part))
+    expect box.x >= 0.0 and box.x + box.width <= F64(width)
+  }
+
+  tab.click("All evenings")
+  expect_no_sideways_scroll(tab)
+}
+
+test "a long penciled word leaves its symbol the size of the others" {
+  tab = open_muted("/?evening=museum&seed=1")
+  tab.resize(320, 640)
+  choose_style(tab, 0, 7)
+  for _ in 0..24 { tab.press("s") }
+  wait(1s)
+  expect tab.texts(notebook(0, ".beat i")).has("cancel")
+  boxes =
+    List.filled_by(8, at => tab.bounding_box(notebook(0, ".beat:nth-child({at + 1}) .symbol")))
+  for at in 1..8 {
+    expect (boxes[at].width - boxes[0].width).abs() < 0.1
+    expect boxes[at].x >= boxes[at - 1].x + boxes[at - 1].width
+  }
+}

@@ -1,4 +1,5 @@
-.results { flex: 1; padding: 1.2rem .5rem 2rem; background: radial-gradient(70rem 34rem at top, var(--wall), transparent) }
+/* The gavels start out wider than a small phone. */
+.results { flex: 1; overflow-x: clip; padding: 1.2rem .5rem 2rem; background: radial-gradient(70rem 34rem at top, var(--wall), transparent) }
 
 header { display: grid; justify-items: center; gap: .7rem; text-align: center }
 header :global(.gavels) { font-size: 1.8rem; animation: award .6s }

@@ -1,6 +1,6 @@
 .saleroom { display: flex; flex-direction: column; min-height: 100dvh; --portrait-height: clamp(11rem, 30vh, 17rem) }
 
-.room { position: relative; z-index: 2; background: var(--wood); box-shadow: 0 6px 18px #0008 }
+.room { position: relative; z-index: 2; overflow-x: clip; background: var(--wood); box-shadow: 0 6px 18px #0008 }
 .room :global(.wall) { position: absolute; width: 100%; height: calc(var(--portrait-height) + 3px); border-bottom: 3px solid var(--old-brass) }
 
 /* There's a lamp on each side of every seat. */

@@ -1,4 +1,4 @@
-.seat { position: relative; display: grid; grid-template-rows: var(--portrait-height) 1fr; min-width: 0 }
+.seat { position: relative; display: grid; grid-template: var(--portrait-height) 1fr / 100%; min-width: 0 }
 
 .portrait { position: relative; display: flex; align-items: end; justify-content: center; user-select: none }
 .portrait:has(+ .plate .address:not([aria-disabled="true"])) { cursor: pointer }
@@ -82,7 +82,7 @@ kbd { padding: 0 .35rem; border: 1px solid; border-radius: .25rem; background: n
   .latest { --symbol-size: 2rem; top: .4rem; right: 0; left: 0; width: auto; display: flex; justify-content: center; align-items: center; gap: .3rem; font-size: .72rem }
   .speech { top: auto; bottom: .3rem; left: .3rem; right: .3rem; width: fit-content; max-width: none; margin: auto; padding: .3rem .6rem; border-radius: .7rem; font-size: .8rem; text-align: center }
   .plate { grid-template-columns: 100%; justify-items: center; gap: .3rem; padding: .5rem .25rem }
-  h2 { font-size: .88rem; white-space: nowrap }
+  h2 { font-size: min(.88rem, 4.1vw); white-space: nowrap }
   .plate > .tip { font-size: .75rem; line-height: 1 }
   .patience { justify-items: center }
   .pips { grid-column: 1 }
