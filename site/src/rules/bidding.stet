@@ -35,9 +35,6 @@ pub proof fn bids_accumulate(rules: [Rule], scripts: [List<Habit>], turns: [Int]
 
   if taken < turns.size {
     bids_accumulate(rules, scripts, turns[..turns.size - 1], taken)
-    prove turns[..turns.size - 1][..taken] == turns[..taken]
-  } else {
-    prove turns[..taken] == turns
   }
 }
 

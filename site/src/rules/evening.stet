@@ -401,8 +401,6 @@ fn draw_contest(bidders: [Bidder], is_last: Bool, edit rng: Rng) -> (List<List<H
     invariant are_playable(proposals, bidders)
 
     for seat, bidder in bidders {
-      invariant are_playable(proposals, bidders)
-
       proposals[seat].push(bidder.propose_sale_script(is_last, edit rng))
     }
 
@@ -501,8 +499,6 @@ proof fn turns_have_fair_bids(was: Evening, now: Evening) {
     prove taken[..taken.size - 1] == was.turns[..was.turns_taken]
     prove (bidding_now(now) == seat)
       == bidding.bids_with(rules, scripts, seat, taken.count_of(seat))
-    prove bids_made(now)
-      == if bidding_now(now) == seat { bids_made(was) + [seat] } else { bids_made(was) }
   }
 }
 
@@ -525,8 +521,6 @@ pub fn Evening.sell_flawlessly(edit self) {
 
     @take_turn_flawlessly()
   }
-
-  prove @turns[..@turns.size] == @turns
 }
 
 fn Evening.take_turn_flawlessly(edit self) {
