@@ -6,7 +6,7 @@ A deduction game in a web page. You're the new auctioneer, and you've lost the b
 2. **Deduce.** Pick a theory in your notes. It's penciled in under the gesture timeline, and any answer that it clashes with is marked.
 3. **Sell.** Run three real lots, and click each collector while their bid stands. A wrong call cancels out a catch, and a perfect sale wins three gavels. Your fee is commission plus tips, and each evening has a best fee to beat.
 
-There are five evenings, which build from 12 possible signals to 88, with gestures that arm, cancel and disguise a bid. The keys are 1 to 3 for the collectors, P to play or pause, S to step, N for the next lot and ? for help. The browser keeps your latest game of each evening and your best result, and a game's address gives a friend the same collectors and secrets.
+There are five evenings, which build from 12 possible signals to 88, with gestures that arm, cancel and disguise a bid. The keys are 1 to 3 for the collectors, P to play or pause, S to step, N for the next lot and ? for help. The browser keeps your latest game of each evening, your best gavels and your best fee, and a game's address gives a friend the same collectors and secrets.
 
     stet run --watch    # serves it at http://127.0.0.1:8080
     stet test           # runs the tests, a few of which need Chromium
@@ -41,34 +41,44 @@ The proofs are about the game in site/src/rules, for every seed and every run of
 
 **Practice varies, so a regular still has to ask.** A lot's pattern is its gestures, lettered in the order in which they first appear, such as ABCDBACA.
 - Only tested: over seeds 1 to 1,000 of each evening, no pattern is the first lot of more than one in ten of any style's collectors. The same goes for the second lot with nothing asked, a third after one question, and the first of the sale. At most one collector in twenty repeats their first lot in the second.
+- Only tested: each style's lots of the sale are at least as varied as an even draw from 1,000 patterns. They measure 1,100 to 2,400, and were 1,200 to 2,600 before bids had to alternate.
 - The limit: a lot that's chosen to expose a secret will always hint at it. With all 88 signals in play, only 42 of the 2,795 patterns can expose a plain collector, and 93 an armed one. Someone who worked those out could narrow a secret down without asking.
 
 **The sale uses no kind of signal that practice never showed.** A kind of signal is the part that a gesture plays: a bid, an arming, a cancel, a canceled bid, a decoy, a mask going on or off, a disguised bid, a bid that also arms, or a mere fidget.
 - Proved: each gesture in the sale is of a kind that the same collector really made in practice, whether or not you asked about it. Each gesture's kind is the one that a separate, plain definition gives.
 - Proved: the first practice lot shows every kind that a collector's rule can give, and the sale can't open until it's been played in full.
-- Proved: each lot of the sale is played in full, and has a bid from everyone.
+
+**Nobody bids against themselves, and a flawless lot is sold.**
+- Proved: each lot of the sale is played in full, and has four or five bids with two collectors and otherwise six or seven. Everyone bids, and whatever you call, no bid is from whoever made the last one in that lot. That's checked on every lot, since lots are drawn until one passes. That the search ends is only tested, for every two or three styles.
+- Proved: calling every bid of a lot as it's made, and nothing else, leaves it with a buyer at the hammer.
+- Only tested, over seeds 1 to 1,000 of each evening: gestures and turns are the same whether you call everything or nothing, and everyone who can cancel, veto or disguise a bid does so in their sale.
+
+**Prices and the fee are as "The sale" says, and give no bid away.**
+- Proved: each lot has its opening price, raise and reserve, and each call moves that lot's price and lead as described. A price never goes below the opening, and rises only when a catch takes the lead from someone else. The buyer is the leader, exactly when the reserve is met.
+- Proved: no turn changes a price or a lead. A tip is the same whichever gesture the collector has just made, until it's called or no longer stands.
+- Proved: each tip, each commission given whether its lot ran nonstop, and that the fee is their sum and never negative.
+- Only tested: which lots ran nonstop, the takings, when the results say that you've beaten your best, and that the page shows these figures.
 
 **Questions cost patience, and the score is fair.**
 - Proved: in practice, a question about a collector's latest gesture is answered if you haven't yet asked it and they have the patience. It costs 1, or 2 if you asked about their gesture before it in that lot. A refused question costs nothing, and patience never goes below zero or comes back.
-- Proved: a gesture is caught exactly when you called it and it was a bid, and is a wrong call when you called it and it wasn't. A bid that you didn't call is missed once it no longer stands, and no sooner. The scores of each lot and of the sale count just those marks, and a lot goes to whoever's bid was caught last.
+- Proved: a gesture is caught exactly when you called it and it was a bid, and is a wrong call when you called it and it wasn't. A bid that you didn't call is missed once it no longer stands, and no sooner. The score of the sale counts just those marks.
 - Proved: each gavel takes a third of the bids, after a catch is taken off for each wrong call. You win three exactly when you've called every bid and nothing else.
-- Only tested: the prices and the takings.
 
-**A saved game comes back exactly as it was played, or not at all.** A save is a seed and a list of moves, which are played again. It also has a digest of what the player had at the start and after each move: the collectors, secrets, gestures, turn, answers, patience and item for sale. If any digest comes out differently, or it has none, the save is out of date. There's no version number.
+**A saved game comes back exactly as it was played, or not at all.** A save is a seed, a list of moves, which are played again, and the lots that ran nonstop. It also has a digest of what the player had at the start and after each move: the collectors, secrets, gestures, turn, answers, patience, item for sale, price, lead and commission. If any digest comes out differently, or it has none, the save is out of date. There's no version number.
 - Checked each time that a save is opened, or arrives from another tab: that its digests match. Each is 32 bits, so a change to a single moment could slip by once in four billion.
 - Only tested: that the digests cover all of those things, that a save which isn't out of date comes back whole, and that nothing of one that is gets shown.
 - An unfinished game that's out of date is kept until you choose "Start it again", or "Start the new game" for another seed. "Not now" goes to the foyer. A finished one is replaced without asking. Best results, settings and other evenings' games stay.
-- site/src/deals.tests pins 40 whole games of each evening, so that you know when an edit will cost players their saves.
+- site/src/deals.tests pins 40 whole games of each evening, so that you know when an edit will cost players their saves. Their practice is pinned apart from their sales. Saves from before there were fees still resume if they're in practice, and are out of date if they reached the sale.
 
 **A link deals the same collectors and secrets, and only for its own evening.**
 - Proved: the masked ball and the midnight sale, which have one book, never start their random draws from the same number, whatever their seeds.
 - Only tested: that their games are then unrelated, and that the first four evenings keep the collectors and secrets that their seeds have always had. A link has no digest, so its lots may change from one version to the next.
 
 **An unfinished game isn't lost unless you give it up.**
-- Proved: no save puts another game in the place of an unfinished one. Nor does it take back or change a saved move of the same seed, or its digest, unless that game is both finished and out of date. Every other save is accepted, except over an unfinished game that lacks digests, and a best result never gets worse. The proofs stop short of the browser's storage, and don't keep your theories from being replaced.
+- Proved: no save puts another game in the place of an unfinished one. Nor does it take back or change a saved move of the same seed, or its digest, unless that game is both finished and out of date. Every other save is accepted, except over an unfinished game that lacks digests, and neither the best gavels nor the best fee ever falls. The proofs stop short of the browser's storage, and don't keep your theories from being replaced.
 - Proved: giving up a game drops just that one, and is done only after a yes in a dialog. That the dialog asks about that game is only tested.
 - Only tested: that each move is saved, and that tabs with the same game open keep in step. If two tabs save within a few milliseconds, one's save may be missing until its next move.
-- A tab that's still open on a version without digests drops them from every game when it saves, which puts those games out of date.
+- A tab that's still open on a version without digests drops them from every game when it saves, which puts those games out of date. One on the version before fees drops the best fees in the same way, and puts out of date any game that has earned a fifth.
 - If the browser's storage is full, the page says so and plays on. If another tab saves in the meantime, this one may be unable to save again, even once there's room.
 
 Everything else about the screens, the clock and the keys is only tested, and so is the warning before the sale while a question could still teach you something. Patience doesn't guarantee a solution: a simulated careful player is tested to pin down at least nine secrets in ten. Nobody has listened to the sounds.
@@ -77,21 +87,25 @@ Everything else about the screens, the clock and the keys is only tested, and so
 - Every lot starts afresh, so nothing stays armed or masked from the one before.
 - A bid stands until that collector's next gesture, or the hammer. A canceling gesture stops a bid that's on its way, and never takes back one that stood.
 - You can ask only about a collector's latest gesture.
-- For a collector who can cancel, about one search in ten million finds no script with a bid for a lot of the sale. They then repeat their first practice lot.
-- The sale opens once the first practice lot is over. It can be paused and stepped like practice, so it doesn't take quick hands.
+- "Nobody bids twice running" is within a lot. Whoever bid last in one may bid first in the next.
+- A collector who hasn't canceled, vetoed or disguised a bid in the first two lots of the sale, and can, does so in the third.
+- The sale opens once the first practice lot is over. It can be paused and stepped like practice, so it doesn't take quick hands, though that costs the fifth.
+- Only the tab that started a lot can run it nonstop. A second tab that looks on says that the fifth is lost until the hammer, when it shows what was earned. Playing on or editing a theory there stops the first.
+- A fee is recorded with the gavels, when you go to the results. An evening's first fee beats nothing, and nor does a tie.
 - One game of each evening is kept. If a link, Back or Restart opens another while that one is unfinished, you choose between them. A finished game is replaced without asking.
 - The foyer doesn't play saves again, so it has a Resume button for an unfinished game that's out of date too. Opening it asks the question.
 - An edit that changes only gestures which are still to come leaves a save good.
 - A key that's held down counts once.
+- On a laptop, the portraits shrink as practice goes on, so that every row and the styles of theory stay in view. The rest of the editor may take a scroll, with the collector's name held above it. In a shorter window the earlier rows scroll away.
 
 ## The code
 
 | In site/src | What it has |
 |-|-|
-| rules/ | The game, with no vars or views. Start with signals.stet, then practice.stet, bidder.stet and evening.stet |
+| rules/ | The game, with no vars or views. Start with signals.stet, then practice.stet, bidder.stet and evening.stet. The sale's rules are in bidding.stet, auction.stet and fee.stet |
 | session.stet | The evening being played, and its clock |
 | season.stet, sight.stet, saves.stet | The rules for what's kept, what a save's digests cover, and the browser's storage |
 | cast.stet, catalog.stet, wording.stet | The collectors, the lots, and how rules are put into words |
 | views/, art/ | The screens, and the SVG drawings |
 
-It uses Stet's look, icons, dialog, shortcuts, toasts and tooltips. It leaves extra/data_table, since a timeline is a strip of symbols with no columns to sort or filter, and widgets/tabs, since the sale needs every collector's notes in view at once.
+It uses Stet's look, icons, dialog, shortcuts, toasts and tooltips, and extra/data_table for the lots in the results. It leaves that for the timelines, which are strips of symbols with no columns to sort or filter, and leaves widgets/tabs, since the sale needs every collector's notes in view at once.
