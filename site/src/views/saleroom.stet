@@ -32,7 +32,11 @@ pub view Saleroom(programme: Programme, seed: u32) {
   }
 
   <title>"{wording.evening_name(programme)} · Was That a Bid"</title>
-  <main class="saleroom {programme.name}" style.--row-count={if @game.is_sale { 1 } else { @game.evening.lot_number }} on.keydown={press(event)}>
+  <main
+    class="saleroom {programme.name}"
+    style.--row-count={if @game.is_sale { 1 } else { @game.evening.lot_number }}
+    on.keydown={press(event)}
+  >
     <TopBar game={@game}/>
     if @game.evening.stage == :over {
       <Results game={@game}/>

@@ -106,7 +106,11 @@ view Patience(bidder: Bidder, full: Int) {
 view Tip(bidder: Bidder) {
   live amount = fee.tip(bidder)
 
-  <span class="tip" class.lost={@amount == 0} data-tip="£{fee.tip_per_patience} for each patience left, unless you miss their bid or call them wrongly">
+  <span
+    class="tip"
+    class.lost={@amount == 0}
+    data-tip="£{fee.tip_per_patience} for each patience left, unless you miss their bid or call them wrongly"
+  >
     if @amount == 0 { "No tip" } else { "Tip {pounds(@amount)}" }
   </span>
 }
