@@ -5,3 +5,7 @@
 @media (max-width: 900px) {
   .coach { min-height: 4.1rem; font-size: .92rem }
 }
+
+@media (orientation: landscape) and (max-height: 500px) {
+  .coach { min-height: 0; padding-top: .3rem; font-size: .85rem }
+}
