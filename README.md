@@ -15,6 +15,14 @@ There are five evenings, which build from 12 possible signals to 88, with gestur
 
 It's written in Stet and needs Node 22.15 or later to build. Stet's pages are experimental, and this one has been tried only in Chromium.
 
+## Excusing a collector
+- In practice, each seat has an "Excuse" button. It's free, stops the room and can't be undone. It asks first if more than one signal fits them and they have patience left.
+- **Nobody can be excused until they've made their eight gestures of the first lot.** That lot is where they show every kind of signal that they have, and the sale uses no kind that practice never showed. Until then the button is dimmed, and says why.
+- An excused collector makes no more gestures in practice, can't be asked, and gains no more rows. You can still edit their theory.
+- Their turns take no time. The others keep their gestures and order, even if somebody then moves twice running, and a lot ends once each of them has made eight.
+- With everyone excused, there's no next lot, and the sale can be opened. The advice and the warning before the sale don't count on anyone who's excused.
+- Everyone is back for the sale, and tips for the patience that they left with.
+
 ## The sale
 - **Bids.** A lot has four or five bids with two collectors, and six or seven with three. Everyone bids, and nobody bids twice running, caught or not.
 - **Prices.** The lots open at £100, £200 and £300, and a raise is half of that. Calls count in the order that you make them. The first catch leads at the opening price, and each later one takes the lead and adds a raise, unless that collector already leads. A wrong call takes off a raise, down to the opening price, and the lead stays.
