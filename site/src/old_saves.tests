@@ -223,6 +223,90 @@ test "a sale from before there were fees is out of date" {
   expect is_asking(tab) and shows_nothing_played(tab)
 }
 
+const finished_attic_digests: List<u32> = [
+  1491080264, 1915882217, 1264021825, 4161913953, 3408965354, 4294321184, 506114702, 2718360499,
+  691219088, 1539003828, 3298572526, 826679898, 4285346220, 2682041307, 2268668695, 2188491152,
+  1772922217, 2009688259, 3341622674, 3780257725, 1809201634, 3393621276, 611471887, 2576532563,
+  593826114, 74661963, 2360528875, 3222676274, 700308536, 3743285742, 4087768993, 3406038225,
+  3995836622, 674866996, 3702484156, 740108569, 3590589409, 1117885222, 3095823605, 1281719078,
+  2021684801, 3996357744, 1037002879, 1064545384, 2414844358, 157191225, 632257810, 226539362,
+  2652074395, 64607669, 3705674335, 875013075, 962262842, 747012737, 2096372061, 2819067023,
+  2022051437, 2493101473, 2727054143, 3036080783, 3846594437, 3476967413, 629237508, 1499174001,
+  2558956980, 1778438496, 391523045, 3912633065, 4170075048, 3375336757, 4114191094, 498864908,
+  3793929071, 2104580756, 3132706696, 3105198640, 3417370051, 674848709, 1351711119, 4274123233,
+  18889855, 1688776310, 1242325656, 2716243048, 1153021737, 2884314987, 3130480851, 198831705,
+  388969920, 3794905541, 2677668604,
+]
+
+const manor_auction_digests: List<u32> = [
+  453956820, 1138395705, 1107834885, 19840011, 3416266962, 217805845, 2401362987, 598239961,
+  1916425873, 2893119516, 2299611006, 2051672588, 1712888327, 2630091527, 2554987581, 3067211743,
+  40135852, 241815331, 3509225240, 240187441, 916286658, 3588146872, 3473946269, 185900154,
+  1046692018, 2962372605, 118611262, 1388133256, 4029747699,
+]
+
+fn saved_game(seed: Int, moves: Str, digests: [u32], other_fields: Str) -> Text {
+  `{"seed":` + "{seed},\"moves\":[{moves}],\"digests\":{json.encode(digests)},{other_fields}" + "}"
+}
+
+// A browser with what the last version before excuses really saved. The attic won three gavels and
+// £350, with its first lot nonstop. The ball and the manor were played as they were before fees.
+fn open_browser_without_excuses() -> BrowserTab {
+  var moves = turns(16) + `"open_sale"`
+  for bids in every_bid {
+    var seat = if bids == every_bid[0] { 0 } else { 1 }
+    for turn in 1..=19 {
+      moves.add(`,"advance"`)
+      if not bids.has(turn) { continue }
+      moves.add(`,{"address":` + "{seat}" + "}")
+      seat = 1 - seat
+    }
+
+    moves.add(`,"next_lot"`)
+  }
+
+  theory = `{"style":"armed","order":{"first":"a","second":"b","third":"c","spare":"d"}}`
+  last_moves = turns(10) + `{"address":0}`
+  attic = saved_game(1, moves, finished_attic_digests, `"is_over":true,"nonstop_lots":[1]`)
+  masque = saved_game(
+    5,
+    turns(24) + `"next_lot",` + last_moves,
+    ball_digests,
+    "\"theories\":[[1,{theory}]]",
+  )
+  manor =
+    saved_game(1, turns(16) + `"open_sale",` + last_moves, manor_auction_digests, `"is_over":false`)
+  latest = `[["attic",` + attic + `],["masque",` + masque + `],["manor",` + manor + `]]`
+  tab = open_muted("/")
+  tab.store(
+    :local,
+    season_key,
+    `{"latest":` + latest + `,"best":[["attic",3]],"best_fees":[["attic",350]]}`,
+  )
+  tab.reload()
+  tab
+}
+
+test "games from before there were excuses come back whole, with the best results" {
+  tab = open_browser_without_excuses()
+  tab.visit("/?evening=attic&seed=1")
+  expect tab.count(role(:dialog)) == 0
+  expect tab.texts(css(".results dd")) == ["13 of 13", "0", "£1,650", "£350"]
+
+  tab.visit("/?evening=manor&seed=1")
+  expect tab.count(role(:dialog)) == 0 and tab.texts(css(".desk h2")) == ["Lot 1 of 3 at £100"]
+  expect tab.texts(notebook(0, ".sale .beat")) == ["", "", "", "missed", "wrong"]
+
+  tab.visit(ball)
+  expect tab.count(role(:dialog)) == 0 and tab.is_visible("Practice lot 2 of 5")
+  expect tab.count(css(".beat")) == 34 and tab.count(css(".sentence")) == 1
+  expect patience(tab) == ["Patience 13", "Patience 14", "Patience 14"]
+
+  tab.click("All evenings")
+  expect tab.is_visible(role(:img, "3 of 3 gavels"))
+  expect tab.texts(css(".best-fee")) == ["Best fee £350"]
+}
+
 test "a save that would now pay another commission is out of date" {
   tab = open_sale("attic", 1)
   run_lot(tab, every_bid[0])
