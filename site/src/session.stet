@@ -216,6 +216,6 @@ fn effect_of(move: Move, after: Evening) -> Effect? {
       beat = try after.bidders[seat].current_beats().last()
       if beat.verdict is :bid | :caught { :yes } else { :no }
     }
-    :next_lot | :open_sale => none
+    :excuse(_) | :next_lot | :open_sale => none
   }
 }

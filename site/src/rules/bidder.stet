@@ -15,6 +15,8 @@ pub type Bidder {
   pub readonly patience: Int,
   pub readonly practice_lots: List<Track> = [],
   pub readonly sale_lots: List<Track> = [],
+  // From the rest of practice. This stays true once they're back for the sale.
+  pub readonly is_excused: Bool = false,
 }
   claim @book.has(@secret)
   // Nobody is asked more than they'll put up with.
@@ -33,10 +35,13 @@ pub type Bidder {
       shows(first.script, @secret.rule(), signal)
     }
   }
+  // Nobody leaves before they've shown them all.
+  claim if @is_excused { @practice_lots.first()?.marks.size == lot_length }
   claim every method { keeps_record(old self, self) }
 
 // The rule and the book never change, nothing that's recorded is rewritten, and patience never
-// comes back. Once the sale has begun, practice is left just as it ended.
+// comes back. Once the sale has begun, practice is left just as it ended. So it is once they're
+// excused, which can't be undone, and they keep the patience that they left with.
 pub spec fn keeps_record(was: Bidder, now: Bidder) -> Bool {
   now.secret == was.secret
     and now.book == was.book
@@ -44,6 +49,9 @@ pub spec fn keeps_record(was: Bidder, now: Bidder) -> Bool {
     and keeps_lots(was.practice_lots, now.practice_lots)
     and keeps_lots(was.sale_lots, now.sale_lots)
     and (was.sale_lots.is_empty() or now.practice_lots == was.practice_lots)
+    and if was.is_excused {
+      now.is_excused and now.practice_lots == was.practice_lots and now.patience == was.patience
+    }
 }
 
 // Only the last lot can change, and only by carrying on.
@@ -75,9 +83,11 @@ spec fn gained_mark(was: [Track], now: [Track]) -> Bool {
     and is_marked_from(was[last], now[last])
 }
 
-// A question is owed an answer if it's practice, the gesture is a new one, and it can be paid for.
+// A question is owed an answer if it's practice, they haven't been excused, the gesture is a new
+// one, and it can be paid for.
 pub spec fn owes_answer(bidder: Bidder) -> Bool {
   bidder.sale_lots.is_empty()
+    and not bidder.is_excused
     and has_open_gesture(bidder.practice_lots)
     and bidder.patience >= fair_cost(bidder.practice_lots)
 }
@@ -87,6 +97,7 @@ pub spec fn has_answered(was: Bidder, now: Bidder) -> Bool {
   now.patience == was.patience - fair_cost(was.practice_lots)
     and gained_mark(was.practice_lots, now.practice_lots)
     and now.sale_lots == was.sale_lots
+    and now.is_excused == was.is_excused
 }
 
 // A call has to be taken once for each gesture of the sale, up to the next one or the hammer.
@@ -94,7 +105,7 @@ pub spec fn owes_call(bidder: Bidder) -> Bool { has_open_gesture(bidder.sale_lot
 
 // All that a call does: it's recorded, and costs nothing.
 pub spec fn has_been_called(was: Bidder, now: Bidder) -> Bool {
-  now.patience == was.patience and gained_mark(was.sale_lots, now.sale_lots)
+  now.patience == was.patience and now.is_excused == was.is_excused and gained_mark(was.sale_lots, now.sale_lots)
 }
 
 // A gesture that was only planned hasn't been shown.
@@ -115,7 +126,7 @@ pub spec fn recorded(lots: [Track]) -> [Habit] {
 pub fn Bidder.new(secret: Entry, take book: List<Entry>, patience: Size) -> Bidder {
   require book.has(secret)
   claim result.secret == secret and result.book == old book and result.patience == patience
-  claim result.practice_lots.is_empty() and result.sale_lots.is_empty()
+  claim result.practice_lots.is_empty() and result.sale_lots.is_empty() and not result.is_excused
 
   Bidder { secret, book, patience }
 }
@@ -214,7 +225,9 @@ pub spec fn separates_suspects(script: [Habit], bidder: Bidder) -> Bool {
 
 // All that a new practice lot does.
 pub spec fn has_begun_practice_lot(was: Bidder, now: Bidder) -> Bool {
+  if was.is_excused { return now == was }
   now.patience == was.patience
+    and not now.is_excused
     and now.sale_lots.is_empty()
     and gained_lot(was.practice_lots, now.practice_lots)
     and separates_suspects(now.practice_lots[was.practice_lots.size].script, was)
@@ -224,13 +237,39 @@ pub fn Bidder.begin_practice_lot(edit self, edit rng: Rng) {
   require @sale_lots.is_empty()
   claim has_begun_practice_lot(old self, self)
 
+  // A script is drawn even if they're excused, so that everyone else's luck stays the same.
   script = practice.plan(@secret, @suspects(), @shown(), edit rng)
-  @practice_lots.push(Track(script))
+  if not @is_excused { @practice_lots.push(Track(script)) }
 }
 
 // Whether their first practice lot has been played in full.
 pub spec fn is_rehearsed(bidder: Bidder) -> Bool {
   bidder.practice_lots.first() is some(first) and first.marks.size == lot_length
+}
+
+// Whether they've been excused, and aren't yet back for the sale.
+pub fn Bidder.is_away(self) -> Bool { @is_excused and @sale_lots.is_empty() }
+
+// Their first lot is where they show all their signals, and the sale may use any of those.
+pub fn Bidder.can_be_excused(self) -> Bool {
+  claim result == (@sale_lots.is_empty() and not @is_excused and is_rehearsed(self))
+
+  @sale_lots.is_empty() and not @is_excused and @practice_lots.first()?.marks.size == lot_length
+}
+
+pub fn Bidder.excuse(edit self) {
+  proved require @can_be_excused()
+  claim has_been_excused(old self, self)
+
+  @is_excused = true
+}
+
+// All that an excuse does: it's recorded, and costs nothing.
+pub spec fn has_been_excused(was: Bidder, now: Bidder) -> Bool {
+  now.is_excused
+    and now.patience == was.patience
+    and now.practice_lots == was.practice_lots
+    and now.sale_lots == was.sale_lots
 }
 
 // Whether a lot has a whole script, with a bid to catch.
@@ -263,6 +302,7 @@ pub fn Bidder.propose_sale_script(self, is_last: Bool, edit rng: Rng) -> List<Ha
 // All that a new lot of the sale does.
 pub spec fn has_begun_sale_lot(was: Bidder, now: Bidder) -> Bool {
   now.patience == was.patience
+    and now.is_excused == was.is_excused
     and now.practice_lots == was.practice_lots
     and gained_lot(was.sale_lots, now.sale_lots)
 }
@@ -287,6 +327,7 @@ pub spec fn lots_in_play(bidder: Bidder) -> [Track] {
 pub spec fn has_moved(was: Bidder, now: Bidder) -> Bool {
   (before, after) = (lots_in_play(was), lots_in_play(now))
   now.patience == was.patience
+    and now.is_excused == was.is_excused
     and now.practice_lots.size == was.practice_lots.size
     and now.sale_lots.size == was.sale_lots.size
     and if before.last() is some(lot) {
@@ -297,6 +338,7 @@ pub spec fn has_moved(was: Bidder, now: Bidder) -> Bool {
 }
 
 pub fn Bidder.make_gesture(edit self) {
+  proved require not @is_away()
   claim has_moved(old self, self)
 
   if not @sale_lots.is_empty() {
@@ -310,6 +352,7 @@ pub fn Bidder.make_gesture(edit self) {
 pub spec fn has_heard_hammer(was: Bidder, now: Bidder) -> Bool {
   last = was.sale_lots.size - 1
   now.patience == was.patience
+    and now.is_excused == was.is_excused
     and last >= 0
     and now.sale_lots.size == was.sale_lots.size
     and now.sale_lots[last].marks == was.sale_lots[last].marks
@@ -334,7 +377,7 @@ pub fn Bidder.can_be_asked(self) -> Bool {
   claim result == owes_answer(self)
 
   lot = @practice_lots.last() else return false
-  @sale_lots.is_empty() and lot.can_mark() and @patience >= @question_cost()
+  @sale_lots.is_empty() and not @is_excused and lot.can_mark() and @patience >= @question_cost()
 }
 
 // Asks whether a bid stands. The answer is none if they can't be asked now.

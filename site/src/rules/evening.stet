@@ -4,9 +4,9 @@ import json { Json }
 import random { Rng }
 import ./auction { Auction, has_heard_call, has_terms }
 import ./bidder {
-  Bidder, has_answered, has_been_called, has_begun_practice_lot, has_begun_sale_lot,
-  has_heard_hammer, has_moved, is_rehearsed, is_worth_selling, keeps_record, lots_in_play,
-  owes_answer, owes_call, recorded, separates_suspects, suits_sale,
+  Bidder, has_answered, has_been_called, has_been_excused, has_begun_practice_lot,
+  has_begun_sale_lot, has_heard_hammer, has_moved, is_rehearsed, is_worth_selling, keeps_record,
+  lots_in_play, owes_answer, owes_call, recorded, separates_suspects, suits_sale,
 }
 import ./bidding { bids_in, is_contest }
 import ./book
@@ -28,7 +28,7 @@ pub type Stage = practice | sale | over
 pub Stage is Json
 
 // To address a seat is to ask a question in practice, and to take a bid in the sale.
-pub type Move = advance | address(seat: Int) | next_lot | open_sale
+pub type Move = advance | address(seat: Int) | excuse(seat: Int) | next_lot | open_sale
 pub Move is Json
 
 // Where the current lot has got to.
@@ -43,30 +43,40 @@ pub type Evening {
   pub readonly lot_number: Int = 1,
   // One for each lot of the sale so far.
   pub readonly auctions: List<Auction> = [],
-  // The seats, in the order in which they move during this lot.
+  // The seats, in the order in which they move during this lot. Whoever is away has no more turns.
   turns: List<Int>,
   turns_taken: Size = 0,
   rng: Rng,
 }
   claim 1 <= @lot_number <= (if @stage == :practice { most_practice_lots } else { sale_lot_count })
-  claim is_fair_order(@turns, @bidders.size)
+  claim every turn in @turns { 0 <= turn < @bidders.size }
+  claim is_fair_order(@turns, @bidders.size) or any bidder in @bidders { bidder.is_away() }
+  // Whoever is away has no turn to come, and everyone else has one for each gesture in a script.
+  claim every seat, bidder in @bidders {
+    if bidder.is_away() {
+      not @turns[min(@turns_taken, @turns.size)..].has(seat)
+    } else {
+      @turns.count_of(seat) == lot_length
+    }
+  }
   claim @turns_taken <= @turns.size + (if @stage == :practice { 0 } else { hammer_turns })
   claim if @stage == :over {
     @lot_number == sale_lot_count and @turns_taken == @turns.size + hammer_turns
   }
-  // Everyone is on the same lot, and has made a gesture for each of their turns in it. It's closed
-  // by the hammer, and no sooner. The lots before it were played in full, and closed if in the
-  // sale.
+  claim every bidder in @bidders { bidder.sale_lots.is_empty() == (@stage == :practice) }
+  // Everyone who isn't away is on the same lot, and has made a gesture for each of their turns in
+  // it. It's closed by the hammer, and no sooner. The lots before it were played in full, and
+  // closed if in the sale.
   claim every seat, bidder in @bidders {
     lots = lots_in_play(bidder)
-    bidder.sale_lots.is_empty() == (@stage == :practice)
-      and lots.size == @lot_number
-      and lots[@lot_number - 1].marks.size
-        == @turns[..min(@turns_taken, @turns.size)].count_of(seat)
-      and lots[@lot_number - 1].is_closed == (@turns_taken == @turns.size + hammer_turns)
-      and every at in 0..@lot_number - 1 {
-        lots[at].marks.size == lot_length and lots[at].is_closed == (@stage != :practice)
-      }
+    bidder.is_away()
+      or (lots.size == @lot_number
+        and lots[@lot_number - 1].marks.size
+          == @turns[..min(@turns_taken, @turns.size)].count_of(seat)
+        and lots[@lot_number - 1].is_closed == (@turns_taken == @turns.size + hammer_turns)
+        and every at in 0..@lot_number - 1 {
+          lots[at].marks.size == lot_length and lots[at].is_closed == (@stage != :practice)
+        })
   }
   // The sale comes after a whole practice lot, and each of its lots has a bid from everyone.
   claim every bidder in @bidders {
@@ -108,6 +118,7 @@ pub fn Evening.new(programme: Programme, seed: u32) -> Evening {
   claim every bidder in result.bidders {
     bidder.book == book.entries(programme.styles())
       and bidder.patience == programme.patience
+      and not bidder.is_excused
       and separates_suspects(bidder.practice_lots[0].script, bidder)
   }
 
@@ -132,9 +143,11 @@ fn scene_after(turns_taken: Size, turns: [Int]) -> Scene {
   }
 }
 
-// Whether everyone has made all their gestures in this lot.
+// Whether everyone who isn't away has made all their gestures in this lot.
 spec fn have_all_moved(bidders: [Bidder]) -> Bool {
-  every bidder in bidders { recorded(lots_in_play(bidder)).size == lot_length }
+  every bidder in bidders {
+    bidder.is_away() or recorded(lots_in_play(bidder)).size == lot_length
+  }
 }
 
 proof fn all_have_moved_when_turns_end(evening: Evening) {
@@ -153,6 +166,12 @@ pub fn Evening.is_lot_over(self) -> Bool {
 
   proof all_have_moved_when_turns_end(self)
   @turns_taken >= @turns.size + (if @stage == :practice { 0 } else { hammer_turns })
+}
+
+pub fn Evening.is_room_empty(self) -> Bool {
+  claim result == every bidder in @bidders { @stage == :practice and bidder.is_excused }
+
+  @bidders.all(bidder => bidder.is_away())
 }
 
 // Whether a question could narrow down anybody's suspects, now or later in practice. It goes only
@@ -176,10 +195,23 @@ pub fn Evening.allows(self, move: Move) -> Bool {
     result == (@bidders.get(seat) is some(bidder) and (owes_answer(bidder) or owes_call(bidder)))
   }
 
+  // Anyone can be excused from practice, solved or not, once they've played their first lot.
+  claim if move is :excuse(seat) {
+    result
+      == (@stage == :practice
+        and @bidders.get(seat) is some(bidder)
+        and not bidder.is_excused
+        and is_rehearsed(bidder))
+  }
+
   // No lot of the sale is cut short, and the evening can always go on until it's over.
   claim if move == :next_lot {
-    result == (@is_lot_over() and (@stage == :sale or (@stage == :practice and @lot_number < 5)))
+    has_more_practice = @stage == :practice and @lot_number < 5 and not @is_room_empty()
+    result == (@is_lot_over() and (@stage == :sale or has_more_practice))
   }
+
+  // Excusing everyone never leaves the player stuck.
+  claim if @stage == :practice and @is_room_empty() { result == (move == :open_sale) }
 
   claim if move == :open_sale {
     result == (@stage == :practice and every bidder in @bidders { is_rehearsed(bidder) })
@@ -191,8 +223,9 @@ pub fn Evening.allows(self, move: Move) -> Bool {
       bidder = @bidders.get(seat) else return false
       bidder.can_be_asked() or bidder.can_be_called()
     }
+    :excuse(seat) => @bidders.get(seat) is some(bidder) and bidder.can_be_excused()
     :next_lot => @is_lot_over() and match @stage {
-      :practice => @lot_number < most_practice_lots
+      :practice => @lot_number < most_practice_lots and not @is_room_empty()
       :sale => true
       :over => false
     }
@@ -249,6 +282,17 @@ spec fn has_addressed(was: Evening, now: Evening, seat: Int) -> Bool {
     }
 }
 
+// No time passes, and that collector's turns to come are dropped. The others' keep their order.
+spec fn has_excused(was: Evening, now: Evening, seat: Int) -> Bool {
+  taken = was.turns_taken
+  has_been_excused(was.bidders[seat], now.bidders[seat])
+    and now.stage == was.stage
+    and now.lot_number == was.lot_number
+    and now.scene() == was.scene()
+    and now.turns_taken == taken
+    and now.turns == was.turns[..taken] + was.turns[taken..].filter(turn => turn != seat)
+}
+
 spec fn is_same_lot(was: Evening, now: Evening) -> Bool {
   now.stage == was.stage and now.lot_number == was.lot_number and now.turns == was.turns
 }
@@ -272,6 +316,7 @@ pub fn Evening.play(edit self, move: Move) {
     match move {
       :advance => has_taken_turn(old self, self)
       :address(seat) => has_addressed(old self, self, seat)
+      :excuse(seat) => has_excused(old self, self, seat)
       :next_lot if old @stage == :sale and old @lot_number == 3 =>
         @stage == :over and @bidders == old @bidders and @auctions == old @auctions
       :next_lot => has_begun_lot(old self, self)
@@ -296,9 +341,11 @@ pub fn Evening.play(edit self, move: Move) {
   // Time passing tells the player nothing about a price or a lead.
   claim if move == :advance { @auctions == old @auctions }
 
-  // Speaking to one collector does nothing to the others.
+  // Speaking to one collector, or excusing them, does nothing to the others.
   claim every other, bidder in @bidders {
-    if move is :address(seat) and seat != other { identical(bidder, (old @bidders)[other]) }
+    if move is :address(seat) | :excuse(seat) and seat != other {
+      identical(bidder, (old @bidders)[other])
+    }
   }
 
   if not @allows(move) { return }
@@ -309,6 +356,7 @@ pub fn Evening.play(edit self, move: Move) {
       proof if @stage == :sale { turns_have_fair_bids(was, self) }
     }
     :address(seat) => @address(seat)
+    :excuse(seat) => @excuse(seat)
     :next_lot if @stage == :sale and @lot_number == sale_lot_count => @stage = :over
     :next_lot => @begin_lot(@stage, @lot_number + 1)
     :open_sale => @begin_lot(:sale, 1)
@@ -336,6 +384,14 @@ fn Evening.address(edit self, seat: Int) {
   }
 }
 
+fn Evening.excuse(edit self, seat: Int) {
+  proved require @allows(:excuse(seat))
+  claim has_excused(old self, self, seat)
+
+  @bidders[seat].excuse()
+  @turns = @turns[..@turns_taken] + @turns[@turns_taken..].filter(turn => turn != seat)
+}
+
 fn Evening.begin_lot(edit self, stage: Stage, lot_number: Int) {
   proved require if stage == @stage {
     @allows(:next_lot)
@@ -350,7 +406,7 @@ fn Evening.begin_lot(edit self, stage: Stage, lot_number: Int) {
   (@stage, @lot_number) = (stage, lot_number)
   if stage == :practice {
     begin_practice_lots(edit @bidders, edit @rng)
-    @turns = draw_turns(@bidders.size, edit @rng)
+    @turns = draw_turns(@bidders.size, edit @rng).filter(seat => not @bidders[seat].is_excused)
   } else {
     (scripts, turns) = draw_contest(@bidders, lot_number == sale_lot_count, edit @rng)
     begin_sale_lots(edit @bidders, scripts)

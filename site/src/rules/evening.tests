@@ -173,3 +173,76 @@ test "once there's said to be nothing more to learn, no question would teach any
 
   expect evening.has_more_to_learn() == evening.would_learn_by_asking()
 }
+
+test "nobody is excused before their eighth gesture of the first lot, twice, or in the sale" {
+  var evening = Evening(:museum, 9)
+  loop {
+    for seat, bidder in evening.bidders {
+      expect evening.allows(:excuse(seat)) == (bidder.current_beats().size == 8)
+    }
+
+    if evening.is_lot_over() { break }
+    evening.play(:advance)
+  }
+
+  evening.play(:excuse(0))
+  expect [-1, 0, 1, 3].map(seat => evening.allows(:excuse(seat))) == [false, false, true, false]
+  evening.play(:open_sale)
+  expect not evening.allows(:excuse(1))
+}
+
+test "with everyone excused, even in the first lot, all that's left is to open the sale" {
+  var evening = Evening(:museum, 9)
+  while not evening.is_room_empty() {
+    evening.play(:advance)
+    for seat in 0..3 { evening.play(:excuse(seat)) }
+  }
+
+  expect evening.is_lot_over() and not evening.allows(:next_lot) and not evening.allows(:address(0))
+  evening.play(:open_sale)
+  evening.sell_flawlessly()
+  expect evening.bidders.map(bidder => bidder.current_beats().size) == [8, 8, 8]
+}
+
+// The model is a game in which nobody leaves, and the player just ignores whoever would have.
+test "excusing a collector is the same as looking away from them, in every lot and in the sale" (
+  programme: Programme,
+  seed: u32,
+) {
+  var evening = Evening(programme, seed), model = Evening(programme, seed), rng = random.new(seed)
+  var left_with = Map<Int, Bidder>()
+  while model.stage != :over {
+    (seat, is_practice) = (rng.below(programme.seat_count), model.stage == :practice)
+    is_ignored = is_practice and left_with.has(seat)
+    if rng.below(25) == 0 {
+      evening.play(:excuse(seat))
+      if is_practice and not is_ignored and model.bidders[seat].practice_lots[0].marks.size == 8 {
+        left_with[seat] = model.bidders[seat]
+      }
+    } else if rng.below(6) == 0 {
+      evening.play(:address(seat))
+      if not is_ignored { model.play(:address(seat)) }
+    } else if not model.is_lot_over() {
+      model.play(:advance)
+      if not (is_practice and model.scene() is :gesture(mover) and left_with.has(mover)) {
+        evening.play(:advance)
+        expect evening.scene() == model.scene()
+      }
+    } else {
+      expect evening.is_lot_over()
+      is_last = is_practice and (model.lot_number == 5 or left_with.size == programme.seat_count)
+      expect evening.allows(:next_lot) == not is_last
+      evening.play(if is_last { :open_sale } else { :next_lot })
+      model.play(if is_last { :open_sale } else { :next_lot })
+    }
+
+    for at, bidder in evening.bidders {
+      expected = left_with.get(at) else model.bidders[at]
+      expect bidder.is_excused == left_with.has(at) and bidder.patience == expected.patience
+      expect bidder.practice_lots == expected.practice_lots
+      expect bidder.sale_lots == model.bidders[at].sale_lots
+    }
+  }
+
+  expect evening.stage == :over and evening.auctions == model.auctions
+}
