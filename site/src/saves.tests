@@ -4,7 +4,7 @@ import ./playing {
   address, attic, choose_style, every_bid, gestures, narration, notebook, open_attic, open_muted,
   patience, rao, season_key, sell_lots, skip_to_sale, step,
 }
-import ./rules/evening { Move }
+import ./season { SavedMove }
 
 with test_tabs
 
@@ -187,9 +187,9 @@ test "a game can be given up for another when nothing can be saved" {
 // The field that ends a save of these moves with seed 1.
 fn digests_field(programme: Programme, moves: Str) -> Text {
   var (progress, evening) = season.begin(programme, 1)
-  for move in json.decode<List<Move>>(moves) {
-    evening.play(move)
-    progress.record(move, evening)
+  for saved in json.decode<List<SavedMove>>(moves) {
+    evening.play(saved.move())
+    progress.record(saved.move(), evening)
   }
 
   `,"digests":` + json.encode(progress.digests) + "}"

@@ -7,11 +7,42 @@ import ./rules/programme { Programme }
 import ./rules/score { Gavels }
 import ./sight { Sight }
 
+// A tab that's still on an earlier version would drop a new field as it saved, and would save over
+// the whole season if it met a new kind of move. So this has only the kinds that it knows, and an
+// excuse is written as an address to a seat below zero: -1 for the first, and so on.
+pub type SavedMove = advance | address(seat: Int) | next_lot | open_sale
+pub SavedMove is Json
+
+fn SavedMove.new(move: Move) -> SavedMove {
+  match move {
+    :advance => :advance
+    :address(seat) => :address(seat)
+    :excuse(seat) => :address(-1 - seat)
+    :next_lot => :next_lot
+    :open_sale => :open_sale
+  }
+}
+
+pub fn SavedMove.move(self) -> Move {
+  match self {
+    :advance => :advance
+    :address(seat) => if seat < 0 { :excuse(-1 - seat) } else { :address(seat) }
+    :next_lot => :next_lot
+    :open_sale => :open_sale
+  }
+}
+
+// No move that can be made is read back as another, so an excuse never turns into a question.
+pub proof fn moves_read_back(evening: Evening, move: Move) {
+  require evening.allows(move)
+  claim SavedMove(move).move() == move
+}
+
 // An evening is kept as its moves and played again, so no saved text can put it in a state that the
 // rules wouldn't reach.
 pub data Progress is Json {
   seed: u32,
-  moves: List<Move> = [],
+  moves: List<SavedMove> = [],
   theories: Map<Int, Entry> = Map(),
   is_over: Bool = false,
   // Of what the player had at the start, and after each move. The earliest saves have none.
@@ -44,7 +75,7 @@ pub fn Progress.record(edit self, move: Move, after: Evening, is_nonstop: Bool =
     @nonstop_lots.push(after.lot_number)
   }
 
-  @moves.push(move)
+  @moves.push(SavedMove(move))
   @digests.push(Sight(after, @seed, @nonstop_lots).digest())
   @is_over = after.stage == :over
 }
@@ -53,7 +84,8 @@ pub fn Progress.record(edit self, move: Move, after: Evening, is_nonstop: Bool =
 // gives the player something other than they had.
 pub fn Progress.resume(self, programme: Programme) -> Evening? {
   var (again, evening) = begin(programme, @seed)
-  for move in @moves {
+  for saved in @moves {
+    move = saved.move()
     evening.play(move)
     again.record(move, evening, @nonstop_lots.has(evening.lot_number))
   }

@@ -14,7 +14,12 @@ fn play_at_random(
   var sights: List<Sight> = [Sight(evening, progress.seed)]
   while sights.size <= count and not progress.is_over {
     choices = [Move.advance, :advance, :address(rng.below(3)), :next_lot, :open_sale]
-    move = choices[rng.below(choices.size)]
+    move = if rng.below(40) == 0 {
+      Move.excuse(rng.below(3))
+    } else {
+      choices[rng.below(choices.size)]
+    }
+
     if not evening.allows(move) { continue }
     evening.play(move)
     progress.record(move, evening)
@@ -36,7 +41,17 @@ test "a game that's saved at any point is resumed just as it stood" (
   expect resumed.auctions == evening.auctions
 }
 
-type Difference = collector | symbol | secret | gesture | turn | answer | patience | item | auction
+type Difference =
+  | collector
+  | symbol
+  | secret
+  | gesture
+  | turn
+  | answer
+  | patience
+  | excuse
+  | item
+  | auction
 
 fn other_than<T: Equal + Copy>(choices: [T], value: T) -> T {
   choices.first_where(choice => choice != value) else panic("no other choice")
@@ -61,6 +76,7 @@ fn Sight.alter(edit self, difference: Difference, mover: Int) {
     :gesture => seat.beats[last].habit = other_than(Habit.all, seat.beats[last].habit)
     :answer => seat.beats[last].verdict = other_than([:bid, :no_bid], seat.beats[last].verdict)
     :patience => seat.patience += 1
+    :excuse => seat.is_excused = if seat.is_excused is none { true } else { none }
     :turn | :item | :auction => {}
   }
 }
@@ -94,6 +110,26 @@ test "a sight has the collectors, secrets, gestures, turn and answers of its mom
   expect sight.seats[1].secret == :armed(:d, :c)
   expect sight.seats.map(seat => seat.patience) == [13, 14, 14]
   expect sight.seats.map(seat => seat.beats) == evening.bidders.map(it => it.current_beats())
+}
+
+// These are the moves of the versions before excuses.
+type EarlierMove = advance | address(seat: Int) | next_lot | open_sale
+EarlierMove is Json
+
+test "an earlier version can keep a game with an excuse, and can't mistake it for one without" {
+  var (progress, evening) = begin(:attic, 1)
+  for move in List.filled(16, Move.advance) + [Move.excuse(0)] {
+    evening.play(move)
+    progress.record(move, evening)
+  }
+
+  kept = json.encode(json.decode<List<EarlierMove>>(json.encode(progress.moves)))
+  expect kept.ends_with(`"advance",{"address":-1}]`)
+  progress.moves = json.decode<List<SavedMove>>(kept)
+  expect progress.resume(:attic)?.bidders == evening.bidders
+
+  // It passes over that move, and so expects the digest to stay as it was.
+  expect progress.digests[17] != progress.digests[16]
 }
 
 // An edit may show only late in a game, so a fresh one can look just like the start of its save.

@@ -28,6 +28,8 @@ pub data Seat is Json {
   secret: Rule,
   patience: Int,
   beats: List<Beat>,
+  // This is never false, which would spoil the saves from before anyone could be excused.
+  is_excused: Bool?,
 }
 
 pub fn Sight.new(evening: Evening, seed: u32, nonstop_lots: [Int] = []) -> Sight {
@@ -49,6 +51,7 @@ pub fn Sight.new(evening: Evening, seed: u32, nonstop_lots: [Int] = []) -> Sight
         secret: bidder.secret.rule(),
         patience: bidder.patience,
         beats: bidder.current_beats(),
+        is_excused: if bidder.is_excused { true } else { none },
       }
     }),
   }

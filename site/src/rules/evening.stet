@@ -29,7 +29,6 @@ pub Stage is Json
 
 // To address a seat is to ask a question in practice, and to take a bid in the sale.
 pub type Move = advance | address(seat: Int) | excuse(seat: Int) | next_lot | open_sale
-pub Move is Json
 
 // Where the current lot has got to.
 pub type Scene = waiting | gesture(seat: Int) | going_once | going_twice | sold
