@@ -3,8 +3,8 @@ import json
 import random { Rng }
 import test_tabs { BrowserTab, css, open_tab, role, wait }
 import ./playing {
-  choose_style, every_bid, gestures, notebook, open_muted, open_sale, patience, run_lot, season_key,
-  step,
+  choose_style, every_bid, excuse, gestures, notebook, open_muted, open_sale, patience, run_lot,
+  season_key, step,
 }
 
 with test_tabs
@@ -301,6 +301,9 @@ test "games from before there were excuses come back whole, with the best result
   expect tab.count(role(:dialog)) == 0 and tab.is_visible("Practice lot 2 of 5")
   expect tab.count(css(".beat")) == 34 and tab.count(css(".sentence")) == 1
   expect patience(tab) == ["Patience 13", "Patience 14", "Patience 14"]
+  excuse(tab, 0)
+  tab.reload()
+  expect tab.texts(css(".away h2")) == ["Colonel Bagshot"] and tab.count(css(".beat")) == 34
 
   tab.click("All evenings")
   expect tab.is_visible(role(:img, "3 of 3 gavels"))

@@ -34,6 +34,22 @@ pub fn address_button(seat: Int) -> Text { css(".seat:nth-child({seat + 1}) .add
 
 pub fn address(tab: BrowserTab, seat: Int) { tab.click(address_button(seat)) }
 
+pub fn excuse_button(seat: Int) -> Text { css(".seat:nth-child({seat + 1}) .excuse") }
+
+// Excuses a collector who's unsolved and has patience left, so that the page asks first.
+pub fn excuse(tab: BrowserTab, seat: Int) {
+  tab.click(excuse_button(seat))
+  tab.click(css("dialog button", text: "Excuse"))
+}
+
+// Opens this game at the start of its second practice lot, with nothing asked.
+pub fn open_second_lot(evening: Str, seed: Int) -> BrowserTab {
+  tab = open_muted("/?evening={evening}&seed={seed}")
+  finish_lot(tab)
+  tab.click("Next lot")
+  tab
+}
+
 pub fn narration(tab: BrowserTab) -> Text { tab.texts(css(".desk [role=status]")).join("") }
 
 pub fn patience(tab: BrowserTab) -> List<Text> { tab.texts(css(".patience .left")) }
@@ -41,9 +57,10 @@ pub fn patience(tab: BrowserTab) -> List<Text> { tab.texts(css(".patience .left"
 pub fn notebook(seat: Int, part: Str) -> Text { css(".notebook:nth-child({seat + 1}) {part}") }
 
 // The gestures in a collector's timeline, read from their symbols.
-pub fn gestures(tab: BrowserTab, seat: Int) -> List<Text> {
-  List.filled_by(tab.count(notebook(seat, ".lot:last-child .beat")), at => {
-    tab.attribute(notebook(seat, ".lot:last-child .beat:nth-child({at + 1}) .symbol"), "aria-label")
+pub fn gestures(tab: BrowserTab, seat: Int, within: Str = "") -> List<Text> {
+  beat = "{within} .lot:last-child .beat"
+  List.filled_by(tab.count(notebook(seat, beat)), at => {
+    tab.attribute(notebook(seat, "{beat}:nth-child({at + 1}) .symbol"), "aria-label")
       else panic("no label")
   })
 }

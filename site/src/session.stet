@@ -1,6 +1,7 @@
 // The state of the evening that's being played, and the clock that moves it along.
 import tab
 import widgets/dialog
+import widgets/toasts
 import ./cast
 import ./catalog { pounds }
 import ./rules/auction { Auction }
@@ -131,6 +132,35 @@ pub helper session(programme: Programme, seed: u32) {
   pub fn address(seat: Int) {
     if not @is_sale { @is_running = false }
     play(:address(seat))
+  }
+
+  pub action excuse(seat: Int) {
+    skip if running
+
+    @is_running = false
+    (bidder, title) = (@evening.bidders[seat], @collectors[seat].title)
+    if not @evening.allows(:excuse(seat)) {
+      if not bidder.is_excused {
+        toasts.show("{title} has to finish the first lot, so that you see every kind of signal.")
+      }
+
+      return
+    }
+
+    suspect_count = bidder.suspects().size
+    if suspect_count > 1 and bidder.patience > 0 {
+      if not await dialog.confirm(
+        "Excuse {title}?",
+        detail: "{suspect_count} signals still fit, and you won't be able to ask them again. They'll be back for the sale.",
+        accept: "Excuse",
+        decline: "Keep them",
+        is_destructive: true,
+      ) {
+        return
+      }
+    }
+
+    play(:excuse(seat))
   }
 
   pub fn next_lot() {

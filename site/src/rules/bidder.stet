@@ -105,7 +105,9 @@ pub spec fn owes_call(bidder: Bidder) -> Bool { has_open_gesture(bidder.sale_lot
 
 // All that a call does: it's recorded, and costs nothing.
 pub spec fn has_been_called(was: Bidder, now: Bidder) -> Bool {
-  now.patience == was.patience and now.is_excused == was.is_excused and gained_mark(was.sale_lots, now.sale_lots)
+  now.patience == was.patience
+    and now.is_excused == was.is_excused
+    and gained_mark(was.sale_lots, now.sale_lots)
 }
 
 // A gesture that was only planned hasn't been shown.

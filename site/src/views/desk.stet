@@ -122,6 +122,7 @@ view Onward(game: session) {
 }
 
 fn narration(game: session) -> Text {
+  if game.evening.is_room_empty() { return "Everyone is excused. That ends the lot." }
   match game.evening.scene() {
     :waiting => "Press Play, and watch them closely."
     :going_once => "Going once…"

@@ -55,7 +55,6 @@ pub view Results(game: session) {
     <div class="secrets">
       for seat in 0..@programme.seat_count { <Secret game={game} seat={seat}/> }
     </div>
-    <toasts.ToastList/>
   </section>
 }
 

@@ -1,6 +1,7 @@
 // The screen for one evening.
 import widgets/dialog
 import widgets/shortcuts
+import widgets/toasts
 import widgets/tooltips
 import ../art/wall { Sconce, Wall }
 import ../commands
@@ -50,6 +51,7 @@ pub view Saleroom(programme: Programme, seed: u32) {
     }
     if @game.is_help_open { <Help game={@game}/> }
     <dialog.ConfirmDialog/>
+    <toasts.ToastList class="notices"/>
     <tooltips.Tooltips/>
   </main>
 }

@@ -5,6 +5,11 @@
 .portrait :global(.figure) { position: relative; height: 96%; max-width: 100%; transition: filter .3s }
 .waiting :global(.figure) { filter: brightness(.84) }
 
+/* Whoever is excused fades from their chair, and leaves a card on it. */
+.away :global(.figure) { filter: grayscale(.6) brightness(.8) }
+.away :global(.figure .body) { opacity: .16 }
+.sign { position: absolute; inset: auto 0 12%; width: fit-content; margin: auto; padding: .25rem .7rem; font: italic 700 1rem/1.15 var(--font-heading); rotate: -4deg; animation: pop .25s }
+
 /* A spotlight picks out whoever has just moved. */
 .portrait::before {
   content: "";
@@ -55,7 +60,7 @@
   gap: .45rem .5rem;
   padding: .55rem 1rem;
 }
-.address, .clerk { justify-self: center; grid-column: 1 / -1 }
+.buttons, .clerk { justify-self: center; grid-column: 1 / -1 }
 h2 { font-size: 1.15rem; color: var(--cream) }
 
 .tip { color: var(--brass); font-weight: 600; white-space: nowrap }
@@ -66,7 +71,9 @@ h2 { font-size: 1.15rem; color: var(--cream) }
 .pips i { width: 6px; height: 9px; border-radius: 2px; background: var(--brass); transition: background .4s }
 .pips .spent { background: #0007 }
 
-.address { width: 100%; font-weight: 600 }
+.buttons { display: flex; gap: .4rem; width: 100% }
+.address { flex: 1; min-width: 0; font-weight: 600 }
+.excuse { padding-inline: .6rem; font-size: .8rem }
 .moving .address:not([aria-disabled="true"]) { background: var(--brass); color: var(--ink) }
 kbd { padding: 0 .35rem; border: 1px solid; border-radius: .25rem; background: none; box-shadow: none; color: inherit; font-size: .7rem; opacity: .6 }
 
@@ -89,6 +96,11 @@ kbd { padding: 0 .35rem; border: 1px solid; border-radius: .25rem; background: n
   .pips i { width: 5px; height: 6px }
   .clerk { flex-direction: column; justify-content: start; gap: .2rem; height: 2.2rem; font-size: .7rem; text-align: center; text-wrap: balance }
   .address { min-height: 2.75rem; padding-inline: .2rem; font-size: .8rem; line-height: 1.1; white-space: normal }
+}
+
+@media (max-width: 600px) and (orientation: portrait) {
+  .buttons { flex-direction: column }
+  .excuse { min-height: 2rem }
 }
 
 @media (orientation: landscape) and (max-height: 500px) {

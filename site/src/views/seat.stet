@@ -1,21 +1,22 @@
-// One collector in the room, with what they last did and said, and the button that addresses them.
+// One collector in the room, with what they last did and said, and the buttons that address and
+// excuse them.
 import ../art/figure { Figure, Mood }
 import ../art/symbol { Symbol }
 import ../cast { Collector }
 import ../catalog { pounds }
 import ../rules/bidder { Bidder }
 import ../rules/fee
-import ../rules/track { Verdict }
+import ../rules/track { Beat, Verdict }
 import ../session { session }
 
 pub view Seat(game: session, seat: Int) {
   live collector = game.collectors[seat]
   live bidder = game.evening.bidders[seat]
-  live beats = @bidder.current_beats()
+  live beats: List<Beat> = if @bidder.is_away() { [] } else { @bidder.current_beats() }
   live latest = @beats.last()
   live gesture = @latest.map(beat => @collector.gesture(beat.habit))
   live verdict = @latest?.verdict else :unmarked
-  live is_moving = game.evening.scene() == :gesture(seat)
+  live is_moving = game.evening.scene() == :gesture(seat) and not @bidder.is_away()
 
   // A missed bid comes to light as the collector makes their next gesture.
   live has_just_missed = @is_moving and @beats.get(@beats.size - 2)?.verdict == :missed
@@ -24,6 +25,7 @@ pub view Seat(game: session, seat: Int) {
 
   <div
     class="seat"
+    class.away={@bidder.is_away()}
     class.moving={@is_moving}
     class.waiting={not @is_moving and game.evening.scene() is :gesture(_)}
   >
@@ -40,6 +42,7 @@ pub view Seat(game: session, seat: Int) {
         </p>
       }
       <div role="status">
+        if @bidder.is_away() { <p class="paper sign">"Excused"</p> }
         if mood(@reaction) != :calm {
           <p class="speech {mood(@reaction).name}">{speech(@collector, @reaction)}</p>
         }
@@ -52,14 +55,26 @@ pub view Seat(game: session, seat: Int) {
       } else {
         <Patience bidder={@bidder} full={game.evening.programme.patience}/>
       }
-      <button
-        class="address"
-        aria-label="{@label} {@collector.title}"
-        aria-disabled={not game.evening.allows(:address(seat))}
-        on.click={game.address(seat)}
-      >
-        {@label}<kbd class="wide-only">{seat + 1}</kbd>
-      </button>
+      <div class="buttons">
+        <button
+          class="address"
+          aria-label="{@label} {@collector.title}"
+          aria-disabled={not game.evening.allows(:address(seat))}
+          on.click={game.address(seat)}
+        >
+          {@label}<kbd class="wide-only">{seat + 1}</kbd>
+        </button>
+        if not game.is_sale {
+          <button
+            class="excuse"
+            aria-label="Excuse {@collector.title}"
+            aria-disabled={not game.evening.allows(:excuse(seat))}
+            on.click={game.excuse(seat)}
+          >
+            "Excuse"
+          </button>
+        }
+      </div>
       if game.evening.programme.has_clerk and not game.is_sale { <Clerk bidder={@bidder}/> }
     </div>
   </div>
@@ -86,6 +101,7 @@ table sale_prompt(verdict: Verdict) -> Str {
 }
 
 fn practice_prompt(bidder: Bidder, verdict: Verdict) -> Str {
+  if bidder.is_excused { return "Back for the sale." }
   if verdict == :bid { return "That was a bid." }
   if verdict == :no_bid { return "That was no bid." }
   if bidder.patience == 0 { return "Out of patience." }
