@@ -154,7 +154,6 @@ test "with everyone excused practice is over, and everyone is back for the sale"
   expect tab.is_visible("Practice lot 3 of 5") and gestures(tab, pym).size == 3
   expect tab.texts(css(".fitting"))[pym] == "12 signals fit"
   tab.click("Open the sale")
-  tab.click("Open it")
   expect tab.count(css(".excuse, .away, .sign")) == 0
   expect tab.texts(css(".tip")) == ["Tip £40", "Tip £80"]
 

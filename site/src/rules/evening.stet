@@ -176,7 +176,15 @@ pub fn Evening.is_room_empty(self) -> Bool {
 // Whether a question could narrow down anybody's suspects, now or later in practice. It goes only
 // by what the player has seen, so it gives away nothing about the gestures to come.
 pub fn Evening.has_more_to_learn(self) -> Bool {
+  // It never counts on a question to someone who's excused.
+  claim if result {
+    any bidder in @bidders {
+      not bidder.is_excused and bidder.patience > 0 and bidder.suspects().size > 1
+    }
+  }
+
   @stage == :practice and @bidders.any(bidder => {
+    if bidder.is_excused { return false }
     (for_bid, against) = bidder.split()
     if @lot_number == most_practice_lots and bidder.current_beats().size == lot_length {
       bidder.can_be_asked() and for_bid > 0 and against > 0

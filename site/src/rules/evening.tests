@@ -150,9 +150,11 @@ fn Evening.would_learn_by_asking(self) -> Bool {
 type TurnCount = Int where 1 <= it <= 40
 
 // Whoever has just moved is asked at every so many turns, so patience may run out early or last.
+// Each seat may be excused at some turn.
 test "once there's said to be nothing more to learn, no question would teach anything" (
   seed: u32,
   turns_between: TurnCount,
+  excused_at: [u8?; 2],
 ) {
   var evening = Evening(:attic, seed), turn = 0, was_told_so = false
   while evening.allows(:advance) or evening.allows(:next_lot) {
@@ -162,11 +164,17 @@ test "once there's said to be nothing more to learn, no question would teach any
       evening.play(:address(seat))
     }
 
+    for seat, at in excused_at {
+      if at is some(due) and turn >= due { evening.play(:excuse(seat)) }
+    }
+
     was_told_so = was_told_so or not evening.has_more_to_learn()
     expect not (was_told_so and evening.would_learn_by_asking())
 
-    // Nor is the player held back once each collector is pinned down or out of patience.
-    if evening.bidders.all(bidder => bidder.patience == 0 or bidder.suspects().size == 1) {
+    // Nor is the player held back once each collector is pinned down, out of patience or excused.
+    if evening.bidders.all(
+      bidder => bidder.is_excused or bidder.patience == 0 or bidder.suspects().size == 1
+    ) {
       expect not evening.has_more_to_learn()
     }
   }

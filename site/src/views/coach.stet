@@ -9,7 +9,8 @@ pub view Coach(game: session) {
 
 fn advice(game: session) -> Text {
   evening = game.evening
-  if evening.bidders.all(bidder => bidder.patience == evening.programme.patience) {
+  has_asked = evening.bidders.any(bidder => bidder.patience < evening.programme.patience)
+  if not has_asked and not evening.is_room_empty() {
     if evening.scene() == :waiting {
       return "Each collector has one secret signal. Press Play, or Step for one gesture at a time."
     }

@@ -1,5 +1,5 @@
 import test_tabs { css }
-import ../playing { address, bagshot, choose_style, open_attic, rao, step }
+import ../playing { address, bagshot, choose_style, excuse, open_attic, open_second_lot, rao, step }
 
 test "the advice follows a new player from the first gesture to the sale" with test_tabs {
   tab = open_attic()
@@ -39,4 +39,30 @@ test "the advice isn't to give up while the last gesture of all is worth a quest
   address(tab, bagshot)
   address(tab, rao)
   expect not tab.has_text(css(".coach"), "Keep asking")
+}
+
+test "the advice isn't to play or ask once everyone is excused" with test_tabs {
+  tab = open_second_lot("attic", 1)
+  step(tab, each(0, 3))
+  excuse(tab, bagshot)
+  expect not tab.has_text(css(".coach"), "That's all")
+  excuse(tab, rao)
+  expect tab.texts(css(".coach")) == ["That's all you can learn. Open the sale when you're ready."]
+  expect tab.texts(css(".onward .primary")) == ["Open the sale"]
+}
+
+test "the advice and the warning don't count on the one unsolved collector once they're excused"
+    with test_tabs {
+  tab = open_attic()
+  for turn in 1..=16 {
+    step(tab, 1)
+    if turn is 5 | 7 { address(tab, rao) }
+  }
+
+  choose_style(tab, rao, 2)
+  expect tab.has_text(css(".coach"), "Keep asking")
+  excuse(tab, bagshot)
+  expect tab.has_text(css(".coach"), "Open the sale when")
+  tab.click("Open the sale")
+  expect tab.texts(css(".desk h2")) == ["Lot 1 of 3 at £100"]
 }

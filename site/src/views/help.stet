@@ -34,6 +34,9 @@ pub view Help(game: session) {
         </li>
       }
       <li>
+        "Excuse sends a collector away for the rest of practice, once they've finished the first lot. It's free, and can't be undone. Their turns take no time and they can't be asked, but you can still edit their theory. Everyone is back for the sale."
+      </li>
+      <li>
         "In the sale, click a collector while their bid stands. A wrong call cancels out a catch, and three gavels take a perfect sale."
       </li>
     </ul>

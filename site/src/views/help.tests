@@ -116,3 +116,11 @@ test "help has the terms of the sale, and a key to the penciled words" {
   expect tab.texts(css(".key dt")).join(" ")
     == "bid arm bid+arm decoy veto cancel void mask unmask bid? no?"
 }
+
+test "help explains the Excuse button" {
+  tab = open_attic()
+  tab.press("?")
+  for words in ["Excuse sends", "finished the first lot", "can't be undone", "back for the sale"] {
+    expect tab.has_text(css(".help"), words)
+  }
+}
