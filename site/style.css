@@ -37,6 +37,9 @@ html { scroll-padding-block: 2.2rem 6.5rem }
 html:has(.standing) { scroll-padding-bottom: 9rem }
 body { background: var(--floor); color: var(--cream) }
 
+/* A notice mustn't cover Play or Step. */
+html:has(.desk) .toasts { --toasts-inset: auto 1rem 6.5rem auto }
+
 :where(:is(h1, h2, h3, p):not(dialog *)) { margin: 0 }
 h1, h2, h3 { font-family: var(--font-heading); letter-spacing: 0 }
 

@@ -193,7 +193,7 @@ test "nobody is excused partway through their first lot, and the page says why" 
   step(tab, 14)
   expect tab.is_disabled("Excuse Professor Rao")
   tab.click("Excuse Professor Rao")
-  expect tab.has_text(css(".notices"), "Professor Rao has to finish the first lot")
+  expect tab.has_text(css(".toasts"), "Professor Rao has to finish the first lot")
   expect excused(tab) == [] and tab.count(css("dialog")) == 0
   step(tab, 1)
   expect tab.is_disabled("Excuse Colonel Bagshot")

@@ -1,6 +1,6 @@
 // What can be seen at once, in windows of several sizes.
 import test_tabs { BrowserTab, css, wait }
-import ./playing { choose_style, address_button, notebook, open_muted, skip_to_sale }
+import ./playing { choose_style, address_button, excuse_button, notebook, open_muted, skip_to_sale }
 
 with test_tabs
 
@@ -146,4 +146,44 @@ test "a long penciled word leaves its symbol the size of the others" {
     expect (boxes[at].width - boxes[0].width).abs() < 0.1
     expect boxes[at].x >= boxes[at - 1].x + boxes[at - 1].width
   }
+}
+
+test "every seat's latest gesture and its name show whole, clear of what anyone says" {
+  set_time_limit(2m)
+  tab = open_muted("/?evening=museum&seed=9")
+  for _ in 0..3 { tab.press("s") }
+  for key in ["1", "2", "3"] { tab.press(key) }
+  for (width, height) in [
+    (910, 700), (901, 700), (1000, 700), (1280, 800), (568, 320), (320, 640),
+  ] {
+    tab.resize(width, height)
+    wait(1s)
+    (parts, speeches) = (tab.bounding_boxes(css(".latest > *")), tab.bounding_boxes(css(".speech")))
+    expect parts.size == 6 and speeches.size == 3
+    for part in parts {
+      expect part.x >= 0.0 and part.x + part.width <= F64(width)
+      expect not speeches.any(speech => speech.overlaps(part))
+    }
+  }
+}
+
+test "on the narrowest phone, each Excuse button can be pressed, and nothing scrolls sideways" {
+  set_time_limit(2m)
+  tab = open_muted("/?evening=museum&seed=36")
+  tab.resize(320, 640)
+  tab.click(excuse_button(0))
+  wait(1s)
+  expect is_in_view(tab, css(".toasts"))
+  for _ in 0..24 { tab.press("s") }
+  for seat in 0..3 {
+    box = tab.bounding_box(excuse_button(seat))
+    expect is_in_view(tab, excuse_button(seat)) and box.height >= 32.0
+    expect box.x >= 0.0 and box.x + box.width <= 320.0
+    tab.click(excuse_button(seat))
+    expect_no_sideways_scroll(tab)
+    tab.click("Excuse")
+    expect_no_sideways_scroll(tab)
+  }
+
+  expect tab.count(css(".sign")) == 3
 }

@@ -9,9 +9,6 @@
 
 .seats { display: grid; grid-auto-flow: column; grid-auto-columns: minmax(0, 24.75rem); justify-content: center }
 
-/* A notice mustn't cover Play or Step. */
-.saleroom:has(:global(.desk)) :global(.notices) { bottom: 6.5rem }
-
 .notebooks { display: flex; flex-wrap: wrap; justify-content: center; gap: 1rem; padding: .9rem .5rem 1.2rem }
 .notebooks > :global(*) { flex: 1 1 18rem; max-width: 23.75rem; min-width: 0 }
 

@@ -51,7 +51,7 @@ pub view Saleroom(programme: Programme, seed: u32) {
     }
     if @game.is_help_open { <Help game={@game}/> }
     <dialog.ConfirmDialog/>
-    <toasts.ToastList class="notices"/>
+    <toasts.ToastList/>
     <tooltips.Tooltips/>
   </main>
 }

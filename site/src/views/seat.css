@@ -21,11 +21,12 @@
 }
 .moving .portrait::before { opacity: 1 }
 
+/* In a narrow seat, this and the speech move in toward the collector, and never leave the seat. */
 .latest {
   --symbol-size: 2.9rem;
   position: absolute;
   top: 1.1rem;
-  right: calc(50% + 5.2rem);
+  right: min(50% + 5.2rem, 100% - 6rem);
   display: grid;
   justify-items: center;
   gap: .15rem;
@@ -40,7 +41,7 @@
   position: absolute;
   z-index: 1;
   top: .8rem;
-  left: calc(50% + 3.9rem);
+  left: min(50% + 3.9rem, 100% - 6.4rem);
   max-width: 7.6rem;
   padding: .45rem .7rem;
   border-radius: 1rem 1rem 1rem .15rem;
@@ -105,7 +106,7 @@ kbd { padding: 0 .35rem; border: 1px solid; border-radius: .25rem; background: n
 
 @media (orientation: landscape) and (max-height: 500px) {
   .portrait :global(.figure) { height: 100% }
-  .latest { --symbol-size: 2rem; top: .6rem; right: calc(50% + 2.3rem); left: auto; display: grid; gap: .15rem; width: 4.5rem; font-size: .7rem }
+  .latest { --symbol-size: 2rem; top: .6rem; right: min(50% + 2.3rem, 100% - 4.5rem); left: auto; display: grid; gap: .15rem; width: 4.5rem; font-size: .7rem }
   .speech { top: .5rem; right: auto; bottom: auto; left: calc(50% + 2.2rem); max-width: calc(50% - 2.3rem); padding: .25rem .4rem; font-size: .75rem }
   .plate { grid-template-columns: 1fr auto; justify-items: start; gap: .2rem .4rem; padding: .35rem .5rem .3rem }
   h2 { font-size: .88rem; line-height: 1.1 }
