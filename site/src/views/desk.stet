@@ -8,6 +8,8 @@ import ../saves
 import ../session { session }
 
 pub view Desk(game: session) {
+  live gesture_count = game.evening.bidders.sum(bidder => bidder.current_beats().size)
+
   <section class="desk" aria-label="The auctioneer's desk">
     if game.is_sale { <Standing game={game}/> }
     <div class="lot">
@@ -21,7 +23,8 @@ pub view Desk(game: session) {
             "Practice lot {game.evening.lot_number} of {most_practice_lots}"
           }
         </h2>
-        <p role="status">{narration(game)}</p>
+        // The key has a screen reader say it again when somebody makes one gesture twice running.
+        <p role="status"><span key={@gesture_count}>{narration(game)}</span></p>
       </div>
     </div>
     <Transport game={game}/>

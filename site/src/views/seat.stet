@@ -37,7 +37,8 @@ pub view Seat(game: session, seat: Int) {
         mood={mood(@reaction)}
       />
       if @gesture is some(gesture) {
-        <p class="latest">
+        // The key makes it pop again when they move twice running.
+        <p class="latest" key={@beats.size}>
           <Symbol gesture={gesture}/><span aria-hidden="true">{gesture.label}</span>
         </p>
       }
