@@ -2,7 +2,7 @@
 
 A deduction game in a web page. You're the new auctioneer, and you've lost the book of private bidding signals. The collectors rub noses, fold glasses and cough, and each has a secret rule, such as "bids with the second gesture after a nose rub".
 
-1. **Watch.** Play or step through up to five practice lots. Click a collector to stop the room and ask whether their last gesture was a bid. That costs 1 patience, or 2 if you asked about the gesture before it too. A clerk tells you how evenly the signals that still fit are split.
+1. **Watch.** Play or step through up to five practice lots. Click a collector to stop the room and ask whether their last gesture was a bid. That costs 1 patience, or 2 if you asked about the gesture before it too. A clerk tells you how evenly the signals that still fit are split. Excuse anyone that you're done with, and their turns are skipped.
 2. **Deduce.** Pick a theory in your notes. It's penciled in under the gesture timeline, and any answer that it clashes with is marked.
 3. **Sell.** Run three real lots, and click each collector while their bid stands. A wrong call cancels out a catch, and a perfect sale wins three gavels. Your fee is commission plus tips, and each evening has a best fee to beat.
 
@@ -17,7 +17,7 @@ It's written in Stet and needs Node 22.15 or later to build. Stet's pages are ex
 
 ## Excusing a collector
 - In practice, each seat has an "Excuse" button. It's free, stops the room and can't be undone. It asks first if more than one signal fits them and they have patience left.
-- **Nobody can be excused until they've made their eight gestures of the first lot.** That lot is where they show every kind of signal that they have, and the sale uses no kind that practice never showed. Until then the button is dimmed, and says why.
+- **Nobody can be excused until they've made their eight gestures of the first lot.** That lot is where they show every kind of signal that they have, and the sale uses no kind that practice never showed. Until then the button is dimmed, and pressing it says why.
 - An excused collector makes no more gestures in practice, can't be asked, and gains no more rows. You can still edit their theory.
 - Their turns take no time. The others keep their gestures and order, even if somebody then moves twice running, and a lot ends once each of them has made eight.
 - With everyone excused, there's no next lot, and the sale can be opened. The advice and the warning before the sale don't count on anyone who's excused.
@@ -37,11 +37,11 @@ The proofs are about the game in site/src/rules, for every seed and every run of
 - Proved: the timelines, from which the page takes every answer and mark, have just the gestures that were made, in the script's order. Each answer in practice and each mark in the sale is decided by that collector's secret and their gestures so far in that lot. A gesture in practice has no mark unless you asked about it.
 - Proved: each style of rule bids exactly where a separate, plain definition says. A collector who hasn't moved hasn't bid, and the gesture after a cancel or a veto is never a bid.
 - Proved: no move changes a rule, an earlier lot, a gesture that was made or an answer that was given. A turn moves only the collector whose turn it is, and speaking to one does nothing to another.
-- Proved: each gesture of the sale can be called once, up to that collector's next gesture or the hammer. Nobody moves twice running, and the hammer comes only after everyone's last gesture, "going once" and "going twice".
+- Proved: each gesture of the sale can be called once, up to that collector's next gesture or the hammer. Nobody moves twice running there, and the hammer comes only after everyone's last gesture, "going once" and "going twice".
 - Only tested: that the page draws those gestures and marks, which rule an entry in the book stands for (`Entry.rule`, which the claims share with the code), and that the sentence for a secret describes that rule. For all eight styles, a test plays a whole evening from the screen alone, and holds each collector to the sentence that's revealed.
 
 **Practice is chosen to separate the rules that still fit your questions.**
-- Proved: for each wrong rule that fits your answers when a practice lot is drawn up, that collector's script has a gesture at which a question would rule it out. The script is played in full unless you open the sale partway. You may not have the patience left to ask, and two wrong rules may still answer alike.
+- Proved: for each wrong rule that fits your answers when a practice lot is drawn up, that collector's script has a gesture at which a question would rule it out. The script is played in full unless you open the sale or excuse them partway. Nobody who's excused gets another. You may not have the patience left to ask, and two wrong rules may still answer alike.
 - Proved: each answer is recorded, and rules out just the rules that would have answered otherwise. The rules that still fit are exactly those in the evening's book that agree with all your answers, and the true one is always among them.
 - Proved: the clerk counts just those rules, and a theory has no clashes exactly when it agrees with every answer.
 - Only tested: which rules are in each evening's book, how the secrets are dealt, how many clashes a wrong theory has, and that the search prefers scripts which tell the wrong rules from each other too.
@@ -54,7 +54,14 @@ The proofs are about the game in site/src/rules, for every seed and every run of
 
 **The sale uses no kind of signal that practice never showed.** A kind of signal is the part that a gesture plays: a bid, an arming, a cancel, a canceled bid, a decoy, a mask going on or off, a disguised bid, a bid that also arms, or a mere fidget.
 - Proved: each gesture in the sale is of a kind that the same collector really made in practice, whether or not you asked about it. Each gesture's kind is the one that a separate, plain definition gives.
-- Proved: the first practice lot shows every kind that a collector's rule can give, and the sale can't open until it's been played in full.
+- Proved: the first practice lot shows every kind that a collector's rule can give, and the sale can't open until it's been played in full. Nor can a collector be excused until they've played their part of it.
+
+**Excusing one collector never changes another's patience, recorded gestures or answers.**
+- Proved: an excuse leaves every other collector just as they were, takes no turn, and drops only that collector's turns to come. The others' keep their order, and a practice lot is over exactly when those who remain have each made eight gestures.
+- Proved: anyone who has played their first lot can be excused in practice, once. From then on, no move changes their patience or their practice notes, or undoes the excuse. With everyone excused, the one move left is to open the sale, where everyone makes eight gestures in each lot.
+- Proved: there's never said to be more to learn unless somebody who isn't excused is unsolved and has patience. That it's said whenever there is more is only tested, as is the advice.
+- Proved: each move that can be made, an excuse included, is turned into a saved move that stands for it and no other.
+- Only tested: that later lots and the sale are just what they'd have been if you had ignored that collector instead, that a game with no excuses is as it always was, and when the page asks first.
 
 **Nobody bids against themselves, and a flawless lot is sold.**
 - Proved: each lot of the sale is played in full, and has four or five bids with two collectors and otherwise six or seven. Everyone bids, and whatever you call, no bid is from whoever made the last one in that lot. That's checked on every lot, since lots are drawn until one passes. That the search ends is only tested, for every two or three styles.
@@ -68,11 +75,11 @@ The proofs are about the game in site/src/rules, for every seed and every run of
 - Only tested: which lots ran nonstop, the takings, when the results say that you've beaten your best, and that the page shows these figures.
 
 **Questions cost patience, and the score is fair.**
-- Proved: in practice, a question about a collector's latest gesture is answered if you haven't yet asked it and they have the patience. It costs 1, or 2 if you asked about their gesture before it in that lot. A refused question costs nothing, and patience never goes below zero or comes back.
+- Proved: in practice, a question about a collector's latest gesture is answered if you haven't yet asked it, they have the patience and they aren't excused. It costs 1, or 2 if you asked about their gesture before it in that lot. A refused question costs nothing, and patience never goes below zero or comes back.
 - Proved: a gesture is caught exactly when you called it and it was a bid, and is a wrong call when you called it and it wasn't. A bid that you didn't call is missed once it no longer stands, and no sooner. The score of the sale counts just those marks.
 - Proved: each gavel takes a third of the bids, after a catch is taken off for each wrong call. You win three exactly when you've called every bid and nothing else.
 
-**A saved game comes back exactly as it was played, or not at all.** A save is a seed, a list of moves, which are played again, and the lots that ran nonstop. It also has a digest of what the player had at the start and after each move: the collectors, secrets, gestures, turn, answers, patience, item for sale, price, lead and commission. If any digest comes out differently, or it has none, the save is out of date. There's no version number.
+**A saved game comes back exactly as it was played, or not at all.** A save is a seed, a list of moves, which are played again, and the lots that ran nonstop. It also has a digest of what the player had at the start and after each move: the collectors, secrets, gestures, turn, answers, patience, excuses, item for sale, price, lead and commission. If any digest comes out differently, or it has none, the save is out of date. There's no version number.
 - Checked each time that a save is opened, or arrives from another tab: that its digests match. Each is 32 bits, so a change to a single moment could slip by once in four billion.
 - Only tested: that the digests cover all of those things, that a save which isn't out of date comes back whole, and that nothing of one that is gets shown.
 - An unfinished game that's out of date is kept until you choose "Start it again", or "Start the new game" for another seed. "Not now" goes to the foyer. A finished one is replaced without asking. Best results, settings and other evenings' games stay.
@@ -87,6 +94,7 @@ The proofs are about the game in site/src/rules, for every seed and every run of
 - Proved: giving up a game drops just that one, and is done only after a yes in a dialog. That the dialog asks about that game is only tested.
 - Only tested: that each move is saved, and that tabs with the same game open keep in step. If two tabs save within a few milliseconds, one's save may be missing until its next move.
 - A tab that's still open on a version without digests drops them from every game when it saves, which puts those games out of date. One on the version before fees drops the best fees in the same way, and puts out of date any game that has earned a fifth.
+- A tab that's still on the version before excuses keeps them when it saves, since they're written as a kind of move that it knows. If that tab opens such a game, it calls it out of date, and reloading the tab mends that.
 - If the browser's storage is full, the page says so and plays on. If another tab saves in the meantime, this one may be unable to save again, even once there's room.
 
 Everything else about the screens, the clock and the keys is only tested, and so is the warning before the sale while a question could still teach you something. Patience doesn't guarantee a solution: a simulated careful player is tested to pin down at least nine secrets in ten. Nobody has listened to the sounds.
@@ -95,6 +103,7 @@ Everything else about the screens, the clock and the keys is only tested, and so
 - Every lot starts afresh, so nothing stays armed or masked from the one before.
 - A bid stands until that collector's next gesture, or the hammer. A canceling gesture stops a bid that's on its way, and never takes back one that stood.
 - You can ask only about a collector's latest gesture.
+- An excused collector keeps the row of the lot that they left, even if it's empty. "Keep them", or an excuse that's refused, leaves the room stopped.
 - "Nobody bids twice running" is within a lot. Whoever bid last in one may bid first in the next.
 - A collector who hasn't canceled, vetoed or disguised a bid in the first two lots of the sale, and can, does so in the third.
 - The sale opens once the first practice lot is over. It can be paused and stepped like practice, so it doesn't take quick hands, though that costs the fifth.
