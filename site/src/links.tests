@@ -1,6 +1,11 @@
 // What a link opens.
-import test_tabs { BrowserTab, css, role, wait }
+import json
+import random { Rng }
+import test_tabs { BrowserTab, css, wait }
 import ./playing { open_muted, season_key, step }
+import ./rules/programme { Programme }
+import ./season { Season }
+import ./cast
 
 with test_tabs
 
@@ -29,4 +34,47 @@ test "a damaged seed opens the foyer, says so, and leaves the game that's under 
 test "a seed may have zeros in front, and a link with none deals seed 1" {
   expect seated(open_muted("/?evening=attic&seed=012")) == ["Lady Marsh", "Mr. Pym"]
   expect seated(open_muted("/?evening=attic")) == ["Colonel Bagshot", "Professor Rao"]
+}
+
+// What a link may pick up as it's passed on, as it's written in an address.
+const strays: List<Text> = [".", ",", ")", "'", "!", "x", "e", "_", "/", "%20", "%0A", "%E2%80%A6"]
+
+fn with_stray(text: Str, edit rng: Rng) -> Text {
+  at = if rng.below(2) == 0 { text.size } else { rng.below(text.size) }
+  "{text[..at]}{strays[rng.below(strays.size)]}{text[at..]}"
+}
+
+// Opens the link in a browser with no saves, and gives the game that a step then saves.
+fn dealt(tab: BrowserTab, evening: Str, seed: Str) -> (Programme, u32)? {
+  tab.store(:local, season_key, none)
+  tab.visit("/?seed={seed}&evening={evening}")
+  if is_refused(tab) {
+    expect tab.stored(:local, season_key) is none
+    return none
+  }
+
+  tab.press("s")
+  saved = json.decode<Season>(tab.stored(:local, season_key) else panic("nothing was saved"))
+  programme = saved.latest.keys()[0]
+  progress = saved.latest[programme]
+  expect seated(tab) == cast.invite(programme, progress.seed).map(it => Text(it.title))
+  (programme, progress.seed)
+}
+
+test "a link deals the game of its own evening and seed, or says that it can't" {
+  set_time_limit(2m)
+  programme = each(Programme.all)
+  var rng = random.new(Int(programme))
+  tab = open_muted("/")
+  for seed in [0, rng.below(1_000_000), rng.below(1 << 32), (1 << 32) - 1] {
+    expect dealt(tab, programme.name, "0".repeat(rng.below(25)) + "{seed}")
+      == (programme, u32(seed))
+    expect dealt(tab, programme.name, with_stray("{seed}", edit rng)) is none
+    expect dealt(tab, with_stray(programme.name, edit rng), "{seed}") is none
+
+    // Each of these would wrap round to the seed.
+    for other in [i128(seed) - (1 << 32), i128(seed) + (1 << 32), i128(seed) + (1 << 64)] {
+      expect dealt(tab, programme.name, "{other}") is none
+    }
+  }
 }
