@@ -92,6 +92,7 @@ What's proved here holds for every seed and every run of moves. The proofs cover
 **A link deals the same collectors and secrets, and only for its own evening.**
 - Proved: the masked ball and the midnight sale, which have the same book, are never given the same number to deal from, whatever their seeds.
 - Only tested: that they do deal from it and get unrelated games, and that the first four evenings keep the collectors and secrets that their seeds have always had. A link's lots may change from one version to the next.
+- Only tested: that a link deals its own seed or says that it can't. If its seed isn't a whole number from 0 to 4294967295, or its evening isn't one of the five, it opens the foyer, says that it's damaged and touches no save. A link with no seed at all deals seed 1.
 
 **An unfinished game isn't lost unless you give it up.**
 - Proved: saving never replaces a game that's marked unfinished with another, or takes back or changes any of its moves. A finished game makes way only for another seed, unless it's out of date.

@@ -1,17 +1,17 @@
 import widgets/dialog
-import ./rules/programme { Programme }
 import ./season { Season }
+import ./tickets
 import ./views/foyer { Foyer }
 import ./views/saleroom { Saleroom }
 
 // An unfinished game is only thrown away after the player has said yes.
 claim before Season.give_up(_, _, _) { dialog.confirm returned true }
 
-view Page(evening: Programme? = none, seed: u32 = 1) at "/" {
-  if evening is some(programme) {
+view Page() at "/" {
+  if tickets.link is :game(programme, seed) {
     <Saleroom programme={programme} seed={seed} key="{programme.name} {seed}"/>
   } else {
-    <Foyer/>
+    <Foyer is_link_damaged={tickets.link == :damaged}/>
   }
 }
 

@@ -7,6 +7,18 @@ const seed_count = 1_000_000
 
 fn address(programme: Programme, seed: u32) -> Href { "/?evening={programme.name}&seed={seed}" }
 
+pub type Link = foyer | game(programme: Programme, seed: u32) | damaged
+
+// The address is read here, since a screen's parameter that can't be parsed is taken to be missing.
+pub live link = read(router.query("evening"), router.query("seed"))
+
+fn read(evening: Str?, seed: Str?) -> Link {
+  name = evening else return :foyer
+  programme = Programme.from_name(name) else return :damaged
+  number = (seed else "1").to_int() else return :damaged
+  :game(programme, u32.of(number) else return :damaged)
+}
+
 pub fn open(programme: Programme, seed: u32) { router.push(address(programme, seed)) }
 
 // The game that was turned down leaves the history, so that Back doesn't offer it again.

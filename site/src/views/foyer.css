@@ -1,5 +1,7 @@
 .foyer { min-height: 100dvh; padding-bottom: 2rem }
 
+.damaged { padding: .6rem 1rem; background: var(--paper); color: var(--no); font: italic 700 1.1rem/1.25 var(--font-heading); text-align: center; text-wrap: balance }
+
 header { position: relative; isolation: isolate; padding-top: clamp(1.2rem, 5vh, 3rem); border-bottom: 3px solid var(--old-brass); text-align: center }
 header :global(.wall) { position: absolute; z-index: -1; inset: 0; width: 100%; height: 100% }
 h1 { color: var(--brass); font-size: clamp(2.5rem, 8vw, 4.6rem); font-style: italic; line-height: 1.05; text-shadow: 0 3px 0 #0006 }

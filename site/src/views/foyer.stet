@@ -10,9 +10,12 @@ import ../tickets
 import ../wording
 import ./gavels { Gavels }
 
-pub view Foyer() {
+pub view Foyer(is_link_damaged: Bool = false) {
   <title>"Was That a Bid"</title>
   <main class="foyer">
+    if is_link_damaged {
+      <p class="damaged" role="alert">"That link is damaged, so it can't deal the same game."</p>
+    }
     <header>
       <Wall/>
       <h1>"Was That a Bid?"</h1>
