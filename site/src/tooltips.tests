@@ -1,0 +1,59 @@
+// A tooltip can be read, and never gets in the way of a button.
+import test_tabs { BoundingBox, BrowserTab, css, role, wait }
+import ./playing { address_button, choose_style, notebook, open_muted, open_sale, price, step }
+
+with test_tabs
+
+// Rests the pointer on the target, and gives the box of the tooltip that shows.
+fn read_tooltip(tab: BrowserTab, target: Str, words: Str) -> BoundingBox {
+  tab.hover(target)
+  wait(1s)
+  expect tab.texts(role(:tooltip)) == [words]
+  tab.bounding_box(role(:tooltip))
+}
+
+// Moves the pointer to the middle of the part of the button that the tooltip lies on. The step
+// fails if a press there would land on anything else.
+fn point_under(tab: BrowserTab, tooltip: BoundingBox, button: Str) {
+  box = tab.bounding_box(button)
+  expect tooltip.overlaps(box)
+  x = (max(box.x, tooltip.x) + min(box.x + box.width, tooltip.x + tooltip.width)) / 2.0
+  y = (max(box.y, tooltip.y) + min(box.y + box.height, tooltip.y + tooltip.height)) / 2.0
+  tab.point_at(button, x - box.x, y - box.y)
+
+  // A scroll would have hidden the tooltip.
+  expect tab.bounding_box(button) == box
+}
+
+fn click_once(tab: BrowserTab) {
+  tab.pointer_down()
+  tab.pointer_up()
+}
+
+test "a click under a tip's tooltip takes the bid" {
+  set_time_limit(2m)
+  tab = open_sale("museum", 9)
+  tab.click("Play")
+  tip = css(".seat:first-child .tip")
+  terms = "£10 for each patience left, unless you miss their bid or call them wrongly"
+  point_under(tab, read_tooltip(tab, tip, terms), address_button(0))
+  wait(6 * 2200ms)
+  expect tab.count(css(".sale .beat")) == 7 and tab.texts(css(".moving .latest")) == ["nose rub"]
+  click_once(tab)
+  expect tab.texts(css(".leader, .commission"))
+    == ["Lady Marsh leads", "Commission: a fifth, if nonstop"]
+  expect price(tab) == "£100" and tab.texts(tip) == ["Tip £140"]
+}
+
+test "a click under a gesture's tooltip changes the theory" {
+  set_time_limit(2m)
+  tab = open_muted("/?evening=museum&seed=9")
+  step(tab, 24)
+  choose_style(tab, 0, 7)
+  tab.hover(css(".judgment"))
+  tooltip = read_tooltip(tab, notebook(0, "[aria-label='Arms: cough']"), "cough")
+  point_under(tab, tooltip, notebook(0, "[aria-label='Sign: cough']"))
+  click_once(tab)
+  expect tab.texts(css(".sentence"))
+    == ["Arms with a nose rub, then bids with the next cough, unless a hat tip cancels it first."]
+}
