@@ -57,3 +57,51 @@ test "a click under a gesture's tooltip changes the theory" {
   expect tab.texts(css(".sentence"))
     == ["Arms with a nose rub, then bids with the next cough, unless a hat tip cancels it first."]
 }
+
+// A target for each match of the selector that's on the page, in the page's order.
+fn targets(tab: BrowserTab, selector: Str) -> List<Text> {
+  var found = List<Text>(), paths: List<Text> = ["main"]
+  while paths.pop() is some(path) {
+    if tab.count(css("{path}:is({selector})")) == 1 {
+      found.push(css(path))
+    } else if tab.count(css("{path} :is({selector})")) > 0 {
+      for at in reverse 0..tab.count(css("{path} > *")) {
+        paths.push("{path} > :nth-child({at + 1})")
+      }
+    }
+  }
+
+  found
+}
+
+test "every tooltip can be read, and each button that it lies on can still be pressed" {
+  set_time_limit(4m)
+  (width, height) = each((1280, 1200), (390, 1800))
+  tab = open_muted("/?evening=manor&seed=1")
+  tab.resize(width, height)
+  for _ in 0..16 { tab.press("s") }
+  choose_style(tab, 0, 5)
+  if each(false, true) {
+    tab.click("Open the sale")
+    tab.click("Open it")
+    for _ in 0..16 { tab.press("s") }
+  }
+
+  wait(1s)
+  buttons = targets(tab, "button, summary, a").map(it => (copy it, tab.bounding_box(it)))
+  var covered_count = 0
+  for owner in targets(tab, "[data-tip]") {
+    words = tab.attribute(owner, "data-tip") else panic("it has a tooltip")
+    tooltip = read_tooltip(tab, owner, words)
+    for (button, box) in buttons {
+      if not tooltip.overlaps(box) { continue }
+      point_under(tab, read_tooltip(tab, owner, words), button)
+      covered_count += 1
+    }
+
+    tab.hover(css("h1"))
+    wait(1s)
+  }
+
+  expect covered_count > 0
+}
