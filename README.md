@@ -120,6 +120,7 @@ Nobody has listened to the sounds.
 - The foyer doesn't play saves again, so it has a Resume button for an unfinished game that's out of date too. Opening it asks the question.
 - An edit that changes only gestures which are still to come leaves a save good.
 - A key that's held down counts once.
+- A tooltip shows while the pointer rests on what it's about. It never takes a click, which goes to whatever is under it.
 - On a laptop, the portraits shrink as practice goes on, so that every row and the styles of theory stay in view. The rest of the editor may take a scroll, with the collector's name held above it. In a shorter window the earlier rows scroll away.
 
 ## The code

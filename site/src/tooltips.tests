@@ -58,12 +58,12 @@ test "a click under a gesture's tooltip changes the theory" {
     == ["Arms with a nose rub, then bids with the next cough, unless a hat tip cancels it first."]
 }
 
-// A target for each match of the selector that's on the page, in the page's order.
+// A target for each match of the selector that shows, in the page's order.
 fn targets(tab: BrowserTab, selector: Str) -> List<Text> {
   var found = List<Text>(), paths: List<Text> = ["main"]
   while paths.pop() is some(path) {
     if tab.count(css("{path}:is({selector})")) == 1 {
-      found.push(css(path))
+      if tab.is_visible(css(path)) { found.push(css(path)) }
     } else if tab.count(css("{path} :is({selector})")) > 0 {
       for at in reverse 0..tab.count(css("{path} > *")) {
         paths.push("{path} > :nth-child({at + 1})")

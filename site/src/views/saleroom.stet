@@ -52,7 +52,7 @@ pub view Saleroom(programme: Programme, seed: u32) {
     if @game.is_help_open { <Help game={@game}/> }
     <dialog.ConfirmDialog/>
     <toasts.ToastList/>
-    <tooltips.Tooltips/>
+    <tooltips.Tooltips popup_class="tooltip"/>
   </main>
 }
 
