@@ -1,7 +1,7 @@
 // What the page does with a save that's out of date.
 import json
 import random { Rng }
-import test_tabs { BrowserTab, css, open_tab, role, wait }
+import test_tabs { BrowserTab, css, open_blank_tab, open_tab, role, wait }
 import ./playing {
   choose_style, every_bid, excuse, gestures, notebook, open_muted, open_sale, patience, run_lot,
   season_key, step,
@@ -308,6 +308,93 @@ test "games from before there were excuses come back whole, with the best result
   tab.click("All evenings")
   expect tab.is_visible(role(:img, "3 of 3 gavels"))
   expect tab.texts(css(".best-fee")) == ["Best fee £350"]
+}
+
+const flawless_attic_digests: List<u32> = [
+  2563632414, 83813045, 626481302, 1570421428, 320856746, 591898278, 3015473490, 2385401283,
+  572957757, 27154249, 2032248193, 2892586755, 3070395340, 4011191671, 3158331350, 692347058,
+  3197426181, 3921632963, 1493588052, 4160389683, 4257781921, 2773115555, 2000348786, 3819384845,
+  2623377070, 2279262158, 2504112053, 2738490796, 1603463076, 2772075757, 409560869, 1167361040,
+  3138397192, 2735072907, 2910469136, 662185148, 1508797547, 2260490837, 1332517558, 1121370709,
+  3555945282, 2854296470, 2076608003, 1087159945, 2624352977, 2603815040, 1813990133, 3556573785,
+  748030913, 1504995583, 427454740, 1199393868, 3687005446, 1871715855, 1184672588, 643920145,
+  2893591741, 3239724248, 3951605792, 2365363728, 1091523422, 4276216195, 2287947560, 1235867103,
+  1347713336, 1996308966, 2056416826, 1910912531, 1430228342, 2029515773, 608043792, 3418950608,
+  3669744893, 353289914, 2949215135, 865530220, 1166736952, 1489209213, 2974490105, 3691942779,
+  1205746004, 3930364919, 3597724630, 1397864172, 3390666429, 1369052061, 4195068714, 307907189,
+  2377520038, 3617829745,
+]
+
+const museum_excuse_digests: List<u32> = [
+  2047468259, 4267111128, 3769242942, 4046268876, 949390896, 1929255676, 1331708264, 657349348,
+  1433077182, 2411778559, 2798974734, 3622796542, 603170267, 3421900542, 2130401188, 3218044124,
+  3604245894, 1050907425, 114936670, 4179720561, 528489600, 1162951270, 3484737551, 512229999,
+  700158022, 3291657940, 960590774, 42850118, 3967347213, 4153147122, 1104614888, 4225321477,
+  2682075170, 1315738150, 3531473572, 1906637432, 4006144896, 1692580845, 2594287929, 2598523017,
+]
+
+// A browser with what the last version before backups really saved. The attic won three gavels and
+// £310, and the ball was played as it was before fees. The museum is twelve gestures into its sale,
+// with a call, after Colonel Bagshot was excused.
+fn open_browser_without_backup() -> BrowserTab {
+  var moves = turns(16) + `"open_sale"`
+  for (bids, first_seat) in [([9, 14, 15, 16], 1), ([10, 13, 14, 15], 0), ([9, 10, 11, 14], 1)] {
+    for turn in 1..=19 {
+      moves.add(`,"advance"`)
+      if bids.find(turn) is some(at) { moves.add(`,{"address":` + "{(first_seat + at) % 2}" + "}") }
+    }
+
+    moves.add(`,"next_lot"`)
+  }
+
+  theory = `{"style":"armed","order":{"first":"a","second":"b","third":"c","spare":"d"}}`
+  ball_moves = turns(24) + `"next_lot",` + turns(10) + `{"address":0}`
+  sale = turns(7) + `{"address":0},` + turns(4) + `"advance"`
+  museum_moves = turns(24) + `{"address":-2},"open_sale",` + sale
+  attic = saved_game(4, moves, flawless_attic_digests, `"is_over":true`)
+  masque = saved_game(5, ball_moves, ball_digests, "\"theories\":[[1,{theory}]]")
+  museum = saved_game(9, museum_moves, museum_excuse_digests, `"is_over":false`)
+  latest = `[["attic",` + attic + `],["masque",` + masque + `],["museum",` + museum + `]]`
+  tab = open_blank_tab()
+  tab.store(:local, "was-that-a-bid.settings", `{"pace":"brisk","is_muted":true}`)
+  tab.store(
+    :local,
+    season_key,
+    `{"latest":` + latest + `,"best":[["attic",3]],"best_fees":[["attic",310]]}`,
+  )
+  tab
+}
+
+test "games from before there were backups come back whole, with the best results and settings" {
+  tab = open_browser_without_backup()
+  for _ in 0..2 {
+    tab.visit("/?evening=attic&seed=4")
+    wait(1s)
+    expect tab.count(role(:dialog)) == 0
+    expect tab.texts(css(".results dd")) == ["12 of 12", "0", "£1,500", "£310"]
+
+    tab.click("All evenings")
+    expect tab.is_visible(role(:img, "3 of 3 gavels"))
+    expect tab.texts(css(".best-fee")) == ["Best fee £310"]
+
+    tab.click("Resume The Masked Ball")
+    expect tab.count(role(:dialog)) == 0 and tab.is_visible("Practice lot 2 of 5")
+    expect tab.count(css(".beat")) == 34 and tab.count(css(".sentence")) == 1
+    expect patience(tab) == ["Patience 13", "Patience 14", "Patience 14"]
+    expect tab.is_visible("Pace: Brisk") and tab.attribute("Sound", "aria-pressed") == "false"
+
+    // This saves, so the second time round comes after a save by this version.
+    choose_style(tab, 0, 1)
+    choose_style(tab, 0, 1)
+
+    tab.visit("/?evening=museum&seed=9")
+    expect tab.count(role(:dialog)) == 0 and tab.count(css(".sale .beat")) == 12
+    expect tab.texts(css(".sale .beat b")) == ["caught", "missed", "missed"]
+  }
+
+  second = open_tab(tab.address())
+  step(tab, 2)
+  expect second.count(css(".sale .beat")) == 14 and second.screen() == tab.screen()
 }
 
 test "a save that would now pay another commission is out of date" {
