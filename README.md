@@ -10,6 +10,7 @@ There are five evenings, which build from 12 possible signals to 88, with gestur
 
     stet run --watch    # serves it at http://127.0.0.1:8080
     stet test           # runs the tests, a few of which need Chromium
+    stet test --scripts # also runs test/, which kills a real Chromium
     stet prove          # proves the claims
     stet release        # writes the site to site/dist
 
@@ -99,6 +100,9 @@ What's proved here holds for every seed and every run of moves. The proofs cover
 - Proved: a save that carries on from the one that's kept is accepted, unless that one is unfinished and has no digests. Neither the best gavels nor the best fee ever falls.
 - Proved: giving up a game drops just that one, and is done only after a yes in a dialog.
 - Only tested: that a game is marked finished only at its results, that each move, theory and result is saved, that the dialog asks about the game that's dropped, and that tabs with the same game open keep in step.
+- Only tested: that moves, theories, best results and settings which are five seconds old come back after the browser is killed, as they do after a quit. Each save is copied to a backup on disk, which is put back a moment after the page next opens, if the browser has lost anything. Putting it back is outside the proofs above.
+- A kill can still lose the last five seconds of play. It can lose a minute or so if the browser's storage is full or it refuses the page IndexedDB, where the backup is, or if the play was in a tab on an earlier version. After a kill, the backup also replaces anything that's played before it has been put back, in that first moment or on an earlier version.
+- Clearing the site's data loses everything, and so does closing a private window.
 - If two tabs save within a few milliseconds, one's save may be missing until its next move.
 - If the browser's storage is full, the page says so and plays on. If another tab saves in the meantime, this one may be unable to save again, even once there's room.
 - A tab that's still on the version before excuses keeps them when it saves, but calls a game that has one out of date. Reload that tab, since "Start it again" would erase the game.
@@ -129,8 +133,8 @@ Nobody has listened to the sounds.
 |-|-|
 | rules/ | The game, with no vars or views. Start with signals.stet, then practice.stet, bidder.stet and evening.stet. The sale's rules are in bidding.stet, auction.stet and fee.stet |
 | session.stet | The evening being played, and its clock |
-| season.stet, sight.stet, saves.stet | The rules for what's kept, what a save's digests cover, and the browser's storage |
+| season.stet, sight.stet, saves.stet, backup.stet | The rules for what's kept, what a save's digests cover, the browser's storage, and the copy that outlasts a kill |
 | cast.stet, catalog.stet, wording.stet | The collectors, the lots, and how rules are put into words |
 | views/, art/ | The screens, and the SVG drawings |
 
-It uses Stet's look, icons, dialog, shortcuts, toasts and tooltips, and extra/data_table for the lots in the results. It leaves that for the timelines, which are strips of symbols with no columns to sort or filter, and leaves widgets/tabs, since the sale needs every collector's notes in view at once.
+It uses Stet's look, icons, dialog, shortcuts, toasts and tooltips, and extra/data_table for the lots in the results. It leaves that for the timelines, which are strips of symbols with no columns to sort or filter, and leaves widgets/tabs, since the sale needs every collector's notes in view at once. It leaves storage's `:unsent` area for a backup of its own, since that would move the saves to where an earlier version can't share them.

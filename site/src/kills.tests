@@ -1,7 +1,7 @@
 // What comes back after the browser is killed. test/killed_browser.mjs kills a real one.
 import random { Rng }
-import test_tabs { BrowserTab, css, open_blank_tab, wait }
-import ./playing { attic, choose_style, open_attic, season_key }
+import test_tabs { BrowserTab, css, open_blank_tab, open_tab, wait }
+import ./playing { attic, choose_style, open_attic, open_muted, season_key, step }
 
 with test_tabs
 
@@ -75,4 +75,62 @@ test "whatever was played five seconds before a kill comes back as it would afte
     quit.close()
     tab.visit(game)
   }
+}
+
+test "after a kill, a game that was given up doesn't come back, and isn't asked about" {
+  var tab = open_attic()
+  step(tab, 9)
+  on_disk = local_storage(tab)
+
+  // It's given up for another seed, and perhaps that one for a fresh game of the first.
+  for seed in [2, 1][..each(1, 2)] {
+    tab.visit("/?evening=attic&seed={seed}")
+    tab.click("Give it up")
+  }
+
+  step(tab, 2)
+  wait(5s)
+  (link, played) = (tab.address(), tab.screen())
+
+  // The second kill comes before what was put back has reached the disk.
+  for _ in 0..2 {
+    tab = kill(tab, on_disk)
+    expect look_at(tab, link) == played
+  }
+}
+
+test "two tabs that open after a kill both have the game, and keep in step" {
+  killed = open_attic()
+  on_disk = local_storage(killed)
+  step(killed, 5)
+  wait(5s)
+  first = kill(killed, on_disk)
+  first.visit(attic)
+  second = open_tab(attic)
+  step(second, 1)
+  step(first, 1)
+  expect first.count(css(".beat")) == 7 and second.screen() == first.screen()
+}
+
+const backup_key = "was-that-a-bid.backup"
+
+test "a backup that's behind, damaged or missing takes nothing back" {
+  tab = open_attic()
+  step(tab, 2)
+  wait(5s)
+  older = tab.stored_file(backup_key)?.body else panic("there's no backup")
+  step(tab, 3)
+  wait(5s)
+  tab.store_file(backup_key, each(some(older[..]), some(older[1..]), none))
+  _ = look_at(tab, attic)
+  expect tab.count(css(".beat")) == 5
+}
+
+test "what an earlier version saves, with no backup, isn't taken back" {
+  (tab, earlier) = (open_attic(), open_muted(attic, browser: "earlier"))
+  step(tab, 2)
+  step(earlier, 5)
+  wait(5s)
+  tab.store(:local, season_key, earlier.stored(:local, season_key))
+  expect look_at(tab, attic) == look_at(earlier, attic) and tab.count(css(".beat")) == 5
 }

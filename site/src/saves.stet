@@ -1,6 +1,7 @@
 // What the browser keeps between visits.
 import json { Json }
 import storage
+import ./backup
 import ./rules/programme { Programme }
 import ./rules/score { Gavels }
 import ./season { Progress, Rival, Season }
@@ -15,16 +16,39 @@ pub Pace is Json
 
 data Settings is Json { pace: Pace = :steady, is_muted: Bool = false }
 
-live season = storage.slot("was-that-a-bid.season", Season())
-live settings = storage.slot("was-that-a-bid.settings", Settings {})
+const season_name = "was-that-a-bid.season"
+const settings_name = "was-that-a-bid.settings"
+
+live season = storage.slot(season_name, Season())
+live settings = storage.slot(settings_name, Settings {})
+live spare = backup.of([season_name, settings_name], on.restore: take_restored())
+
+// Whether what a killed browser had lost has been put back, a moment after the page opened.
+pub var is_restored = false
+
+fn take_restored() {
+  @season.read_again()
+  @settings.read_again()
+  @is_restored = true
+}
+
+fn change_season(make_change: pure fn(edit Season)) {
+  @season.change(make_change)
+  @spare.update()
+}
+
+fn change_settings(make_change: pure fn(edit Settings)) {
+  @settings.change(make_change)
+  @spare.update()
+}
 
 pub live pace = @settings.value.pace
 pub live is_muted = @settings.value.is_muted
 
-pub fn toggle_sound() { @settings.change(it => it.is_muted = not it.is_muted) }
+pub fn toggle_sound() { change_settings(it => it.is_muted = not it.is_muted) }
 
 pub fn cycle_pace() {
-  @settings.change(it => it.pace = Pace.all[(Int(it.pace) + 1) % Pace.all.size])
+  change_settings(it => it.pace = Pace.all[(Int(it.pace) + 1) % Pace.all.size])
 }
 
 pub fn best(programme: Programme) -> Gavels? { @season.value.best.get(programme) }
@@ -43,7 +67,7 @@ pub fn load(programme: Programme, seed: u32) -> Progress? {
 }
 
 pub fn save(programme: Programme, progress: Progress) {
-  @season.change(it => it.keep(programme, progress))
+  change_season(it => it.keep(programme, progress))
 }
 
 pub fn rival(programme: Programme, playing: Progress) -> Rival? {
@@ -51,9 +75,9 @@ pub fn rival(programme: Programme, playing: Progress) -> Rival? {
 }
 
 pub fn give_up(programme: Programme, game: Rival) {
-  @season.change(it => it.give_up(programme, game))
+  change_season(it => it.give_up(programme, game))
 }
 
 pub fn award(programme: Programme, gavels: Gavels, fee: Int) {
-  @season.change(it => it.award(programme, gavels, fee))
+  change_season(it => it.award(programme, gavels, fee))
 }
