@@ -1,0 +1,70 @@
+// What has to hold in a window of any size.
+import test_tabs { BoundingBox, BrowserTab, css, open_blank_tab, role, wait }
+import ./playing { excuse_button, notebook, patience }
+
+with test_tabs
+
+// Opens this game at the end of its first practice lot.
+fn open_game(game: Str, has_touch_screen: Bool) -> BrowserTab {
+  tab = open_blank_tab()
+  if has_touch_screen { tab.add_touch_screen() }
+  tab.set_reduced_motion(true)
+  tab.visit("/?evening={game}")
+  tab.click("Sound")
+  press_step(tab, 8 * tab.count(css(".seat")))
+  tab
+}
+
+fn press_step(tab: BrowserTab, times: Int) {
+  for _ in 0..times { tab.press("s") }
+}
+
+fn open_the_sale(tab: BrowserTab) {
+  tab.click("Open the sale")
+  tab.click("Open it")
+}
+
+// Half a pixel is allowed for rounding.
+fn is_inside(part: BoundingBox, whole: BoundingBox) -> Bool {
+  part.x >= whole.x - 0.5
+    and part.y >= whole.y - 0.5
+    and part.x + part.width <= whole.x + whole.width + 0.5
+    and part.y + part.height <= whole.y + whole.height + 0.5
+}
+
+// Each of these parts is inside the whole, has room for its words, and is clear of the others.
+fn expect_laid_out(tab: BrowserTab, whole: Str, parts: Str) {
+  target = css("{whole} :is({parts})")
+  (frame, boxes) = (tab.bounding_box(css(whole)), tab.bounding_boxes(target))
+  expect not tab.overflows_horizontally(target)
+  for at, box in boxes {
+    expect is_inside(box, frame)
+    for other in boxes[..at] { expect not box.overlaps(other) }
+  }
+}
+
+test "on a small phone that's on its side, the end of Excuse is Excuse, and the names are clear" {
+  set_time_limit(2m)
+  tab = open_game("museum&seed=9", has_touch_screen: true)
+  (width, height) = each((568, 320), (427, 267))
+  tab.resize(width, height)
+  button = tab.bounding_box(excuse_button(1))
+  tab.finger_down(excuse_button(1), button.width - 4.0, button.height / 2.0)
+  tab.finger_up()
+  expect tab.is_visible(role(:heading, "Excuse Colonel Bagshot?"))
+  tab.click("Keep them")
+  expect patience(tab) == ["Patience 14", "Patience 14", "Patience 14"]
+  for seat in 1..=3 {
+    expect_laid_out(tab, ".seat:nth-child({seat})", "h2, .left, .tip, button")
+  }
+
+  opener = tab.bounding_box("Open the sale")
+  expect opener.x + opener.width <= F64(width) and not tab.overflows_horizontally(css("html"))
+
+  open_the_sale(tab)
+  for seat in 1..=3 {
+    expect_laid_out(tab, ".notebook:nth-child({seat})", "h3, summary")
+  }
+
+  expect not tab.overflows_horizontally(css("html"))
+}
