@@ -1,6 +1,7 @@
 // What has to hold in a window of any size.
+import random { Rng }
 import test_tabs { BoundingBox, BrowserTab, css, open_blank_tab, role, wait }
-import ./playing { excuse_button, notebook, patience }
+import ./playing { excuse, excuse_button, notebook, patience }
 
 with test_tabs
 
@@ -67,4 +68,56 @@ test "on a small phone that's on its side, the end of Excuse is Excuse, and the 
   }
 
   expect not tab.overflows_horizontally(css("html"))
+}
+
+// Short windows are as likely as tall ones, and narrow ones as wide.
+fn draw_size(least_width: Int, least_height: Int, edit rng: Rng) -> (Int, Int) {
+  (
+    least_width + rng.below([120, 400, 900][rng.below(3)]),
+    least_height + rng.below([120, 300, 700][rng.below(3)]),
+  )
+}
+
+fn expect_nothing_crowded(tab: BrowserTab) {
+  expect not tab.overflows_horizontally(css("html"))
+  for seat in 1..=tab.count(css(".seat")) {
+    words = "h2, .left, .tip, .pips, button, .clerk, .latest > *, .speech, .sign"
+    expect_laid_out(tab, ".seat:nth-child({seat})", words)
+    expect_laid_out(tab, ".notebook:nth-child({seat})", "header > *, summary, .beat b")
+  }
+
+  expect_laid_out(tab, ".desk", "h2, li, button")
+  expect_laid_out(tab, ".top-bar", "a, h1, button")
+  expect_laid_out(tab, ".room", "h2, .placard small, .placard p, .tip, button")
+}
+
+type Scene = practice | excused | waiting | selling | going_once | sold
+
+test "in any window at least 320 wide, no words or buttons are cut off or run together" {
+  set_time_limit(4m)
+  game = each("museum&seed=9", "attic&seed=1")
+  has_touch_screen = each(true, false)
+  var rng = random.new(game.size + Int(has_touch_screen))
+  tab = open_game(game, has_touch_screen)
+  turn_count = 8 * tab.count(css(".seat"))
+  for scene in Scene.all {
+    tab.resize(1280, 800)
+    match scene {
+      :practice => tab.press("1")
+      :excused => {
+        excuse(tab, 0)
+        tab.press("2")
+      }
+      :waiting => open_the_sale(tab)
+      :selling => press_step(tab, turn_count / 2)
+      :going_once => press_step(tab, turn_count / 2 + 1)
+      :sold => press_step(tab, 2)
+    }
+
+    drawn = List.filled_by(6, _ => draw_size(320, 200, edit rng))
+    for (width, height) in drawn + [(320, 200), (320, 640), (568, 320), (640, 360)] {
+      tab.resize(width, height)
+      expect_nothing_crowded(tab)
+    }
+  }
 }
