@@ -125,6 +125,7 @@ Nobody has listened to the sounds.
 - An edit that changes only gestures which are still to come leaves a save good.
 - A key that's held down counts once.
 - A tooltip shows while the pointer rests on what it's about. It never takes a click, which goes to whatever is under it.
+- In any window at least 320 wide, each seat's words and buttons are whole and inside that seat, no name is overprinted, and nothing scrolls sideways. In one that's 300 high or less, the desk scrolls with the page.
 - On a laptop, the portraits shrink as practice goes on, so that every row and the styles of theory stay in view. The rest of the editor may take a scroll, with the collector's name held above it. In a shorter window the earlier rows scroll away.
 
 ## The code

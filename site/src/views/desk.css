@@ -42,14 +42,24 @@ h2 { font-size: 1.15rem; line-height: 1.3 }
   .transport > * { flex: 1; min-height: 2.5rem }
 }
 
-@media (max-width: 600px) {
+@media (max-width: 540px) {
   .commission { width: 100%; text-align: center }
 }
 
-@media (orientation: landscape) and (max-height: 500px) {
+@media (orientation: landscape) and (max-height: 500px) and (min-width: 541px) {
   .desk { grid-template-columns: 1fr auto 1fr; gap: .2rem .5rem; padding: .2rem .6rem .3rem }
   .standing { padding-bottom: .15rem; font-size: .8rem }
   .lot :global(.antique) { width: 2rem }
   .transport { order: 0; grid-column: auto }
   .transport > * { min-height: 2.25rem }
+}
+
+@media (orientation: landscape) and (max-height: 500px) and (max-width: 700px) {
+  button { gap: .25rem; padding-inline: .45rem; font-size: .85rem }
+  #play, #pace { min-width: 5.2rem }
+}
+
+/* Here the desk would leave too little of the window, so it scrolls with the rest. */
+@media (max-height: 300px) {
+  .desk { position: static }
 }

@@ -39,7 +39,12 @@ strong { color: var(--no); font: italic 700 1.15rem/1.2 var(--font-heading) }
 @keyframes rise { from { opacity: 0; scale: .85 } }
 @keyframes fall { from { height: 0 } }
 
-@media (max-width: 600px), (orientation: landscape) and (max-height: 500px) {
+/* The call keeps below what the collectors say. */
+@media (max-width: 900px), (max-height: 500px) {
+  .call { top: calc(var(--portrait-height) - .8rem); padding-block: 0; font-size: 1.1rem; line-height: 1.35rem }
+}
+
+@media (max-width: 600px), (max-height: 560px) {
   .placard { gap: .7rem; padding: .6rem .9rem; font-size: .9rem; line-height: 1.2 }
   .placard :global(.antique) { width: 4rem }
   h2 { margin-bottom: .1rem; font-size: 1.1rem }
@@ -49,5 +54,4 @@ strong { color: var(--no); font: italic 700 1.15rem/1.2 var(--font-heading) }
 @media (orientation: landscape) and (max-height: 500px) {
   .placard { width: min(38rem, 94%) }
   small { display: none }
-  .call { font-size: 1.1rem }
 }

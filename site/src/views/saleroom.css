@@ -41,7 +41,7 @@
 }
 
 /* A phone that's on its side has each collector's notes right under their seat. */
-@media (orientation: landscape) and (max-height: 500px) {
+@media (orientation: landscape) and (max-height: 500px) and (min-width: 541px) {
   .saleroom, .saleroom:has(:global(.standing, .coach)) { --portrait-height: 6rem; --row-height: 3.8rem; --room-for-rows: max(4rem, 100dvh - 21rem) }
   .lamps { display: none }
   .notebooks { flex-wrap: nowrap; gap: .4rem; padding: .3rem .3rem .5rem }

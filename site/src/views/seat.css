@@ -1,4 +1,4 @@
-.seat { position: relative; display: grid; grid-template: var(--portrait-height) 1fr / 100%; min-width: 0 }
+.seat { container-type: inline-size; position: relative; display: grid; grid-template: var(--portrait-height) 1fr / 100%; min-width: 0 }
 
 .portrait { position: relative; display: flex; align-items: end; justify-content: center; user-select: none }
 .portrait:has(+ .plate .address:not([aria-disabled="true"])) { cursor: pointer }
@@ -55,7 +55,7 @@
 
 .plate {
   display: grid;
-  grid-template-columns: 1fr auto;
+  grid-template-columns: minmax(0, 1fr) auto;
   align-content: start;
   align-items: center;
   gap: .45rem .5rem;
@@ -72,8 +72,9 @@ h2 { font-size: 1.15rem; color: var(--cream) }
 .pips i { width: 6px; height: 9px; border-radius: 2px; background: var(--brass); transition: background .4s }
 .pips .spent { background: #0007 }
 
-.buttons { display: flex; gap: .4rem; width: 100% }
-.address { flex: 1; min-width: 0; font-weight: 600 }
+/* Excuse goes on a row of its own if the seat is too narrow for both. */
+.buttons { display: flex; flex-wrap: wrap; justify-content: center; gap: .4rem; width: 100% }
+.address { flex: 1 1 4rem; min-width: 0; font-weight: 600 }
 .excuse { padding-inline: .6rem; font-size: .8rem }
 .moving .address:not([aria-disabled="true"]) { background: var(--brass); color: var(--ink) }
 kbd { padding: 0 .35rem; border: 1px solid; border-radius: .25rem; background: none; box-shadow: none; color: inherit; font-size: .7rem; opacity: .6 }
@@ -89,8 +90,9 @@ kbd { padding: 0 .35rem; border: 1px solid; border-radius: .25rem; background: n
   .portrait :global(.figure) { height: 74% }
   .latest { --symbol-size: 2rem; top: .4rem; right: 0; left: 0; width: auto; display: flex; justify-content: center; align-items: center; gap: .3rem; font-size: .72rem }
   .speech { top: auto; bottom: .3rem; left: .3rem; right: .3rem; width: fit-content; max-width: none; margin: auto; padding: .3rem .6rem; border-radius: .7rem; font-size: .8rem; text-align: center }
+  :global(.room:has(.call)) .speech { margin-bottom: 1.4rem }
   .plate { grid-template-columns: 100%; justify-items: center; gap: .3rem; padding: .5rem .25rem }
-  h2 { font-size: min(.88rem, 4.1vw); white-space: nowrap }
+  h2 { font-size: min(.88rem, 4.1vw); text-align: center }
   .plate > .tip { font-size: .75rem; line-height: 1 }
   .patience { justify-items: center }
   .pips { grid-column: 1 }
@@ -100,18 +102,27 @@ kbd { padding: 0 .35rem; border: 1px solid; border-radius: .25rem; background: n
 }
 
 @media (max-width: 600px) and (orientation: portrait) {
-  .buttons { flex-direction: column }
+  .buttons { display: grid; grid-template-columns: 100% }
   .excuse { min-height: 2rem }
 }
 
+/* A short window puts things side by side, but only where the seats are wide enough for them. */
 @media (orientation: landscape) and (max-height: 500px) {
-  .portrait :global(.figure) { height: 100% }
-  .latest { --symbol-size: 2rem; top: .6rem; right: min(50% + 2.3rem, 100% - 4.5rem); left: auto; display: grid; gap: .15rem; width: 4.5rem; font-size: .7rem }
-  .speech { top: .5rem; right: auto; bottom: auto; left: calc(50% + 2.2rem); max-width: calc(50% - 2.3rem); padding: .25rem .4rem; font-size: .75rem }
-  .plate { grid-template-columns: 1fr auto; justify-items: start; gap: .2rem .4rem; padding: .35rem .5rem .3rem }
-  h2 { font-size: .88rem; line-height: 1.1 }
-  .patience { display: flex; gap: .4rem; font-size: .7rem }
+  .plate { gap: .2rem .4rem; padding-block: .35rem .3rem }
+  h2 { font-size: min(.88rem, 4.1vw); line-height: 1.1 }
+  .patience { display: flex; flex-wrap: wrap; justify-content: center; gap: .1rem .4rem; font-size: .7rem }
   .pips, .scale { display: none }
-  .address { min-height: 2.25rem }
-  .clerk { flex-direction: row; height: .8rem }
+
+  @media (min-width: 541px) {
+    .portrait :global(.figure) { height: 100% }
+    .latest { --symbol-size: 2rem; top: .6rem; right: min(50% + 2.3rem, 100% - 4.5rem); left: auto; display: grid; gap: .15rem; width: 4.5rem; font-size: .7rem }
+    .speech { inset: .5rem .1rem auto min(50% + 2.2rem, 100% - 4.7rem); width: fit-content; max-width: none; margin: 0; padding: .25rem .4rem; font-size: .75rem }
+    .plate { grid-template-columns: minmax(0, 1fr) auto; justify-items: start; padding-inline: .5rem }
+    .address { min-height: 2.25rem }
+    .clerk { flex-direction: row; height: .8rem }
+  }
+
+  @container (max-width: 16rem) {
+    .plate:has(.patience) { grid-template-columns: 100%; justify-items: center }
+  }
 }

@@ -21,7 +21,7 @@
 
 .roles { display: grid; justify-content: center; gap: .2rem }
 .role { --symbol-size: min(2rem, 11.5cqi); display: flex; align-items: center; gap: min(.45rem, 2cqi) }
-.role > span { width: min(4rem, 25cqi); white-space: nowrap; color: var(--pencil); font-size: .8rem; text-align: right }
+.role > span { width: min(4rem, 25cqi); white-space: nowrap; color: var(--pencil); font-size: min(.8rem, 6.4cqi); text-align: right }
 .role button { height: auto; min-height: 0; padding: 2px; border: 2px solid transparent; border-radius: 50%; background: none; box-shadow: none; opacity: .55 }
 .role button:hover { opacity: 1 }
 .role [aria-pressed="true"] { border-color: var(--ink); opacity: 1 }
