@@ -121,3 +121,64 @@ test "in any window at least 320 wide, no words or buttons are cut off or run to
     }
   }
 }
+
+// Opens the sale of this game with the longest kind of theory for everyone.
+fn open_sale_with_theories(game: Str, has_touch_screen: Bool) -> BrowserTab {
+  tab = open_game(game, has_touch_screen)
+  for seat in 0..tab.count(css(".seat")) { tab.click(notebook(seat, ".styles button:last-child")) }
+  open_the_sale(tab)
+  tab
+}
+
+// All that it takes to call the bids is in the window, and nothing lies over it.
+fn expect_sale_in_view(tab: BrowserTab, width: Int, height: Int) {
+  (room, desk) = (tab.bounding_box(css(".room")), tab.bounding_box(css(".desk")))
+  expect is_inside(room, BoundingBox { x: 0, y: 0, width: F64(width), height: desk.y })
+  expect is_inside(desk, BoundingBox { x: 0, y: 0, width: F64(width), height: F64(height) })
+  expect_laid_out(tab, ".room", ".latest > *, .address, .speech, .call")
+  expect_laid_out(tab, ".desk", ".price, #play")
+
+  notes = tab.bounding_box(css(".notebooks"))
+  top = room.y + room.height
+  between = BoundingBox { x: 0, y: top, width: F64(width), height: desk.y - top }
+  for seat in 0..tab.count(css(".seat")) {
+    page = tab.bounding_box(css(".notebook:nth-child({seat + 1})"))
+    for part in tab.bounding_boxes(notebook(seat, ":is(h3, .sale .timeline, .sale .beat > *)")) {
+      expect is_inside(part, page) and is_inside(part, notes) and is_inside(part, between)
+    }
+  }
+}
+
+// How many theories show. None may show only in part, since its last words can change its meaning.
+fn count_theories(tab: BrowserTab) -> Int {
+  desk = tab.bounding_box(css(".desk"))
+  var count = 0
+  for at, frame in tab.bounding_boxes(css(".sale .crib")) {
+    sentence = tab.bounding_box(notebook(at, ".sale .crib p"))
+    if sentence.x >= frame.x + frame.width { continue }
+    expect is_inside(sentence, frame) and sentence.y + sentence.height <= desk.y
+    count += 1
+  }
+
+  count
+}
+
+test "the sale shows all three timelines at once, and the theories too where they fit" {
+  set_time_limit(2m)
+  tab = open_sale_with_theories("{each("museum", "masque")}&seed=9", has_touch_screen: false)
+  press_step(tab, 12)
+  expect tab.count(css(".sale .beat")) == 12 and tab.count(css(".latest")) == 3
+  expect tab.count(css(".address", showing: "Take the bid!")) == 3 and tab.count(css(".sale b")) > 0
+  for (width, height) in [(390, 664), (360, 640), (700, 700), (800, 600), (910, 700), (640, 360)] {
+    tab.resize(width, height)
+    expect_sale_in_view(tab, width, height)
+  }
+
+  for (width, height) in [
+    (1280, 800), (390, 844), (844, 390), (800, 600), (910, 700), (1366, 650),
+  ] {
+    tab.resize(width, height)
+    expect_sale_in_view(tab, width, height)
+    expect count_theories(tab) == 3
+  }
+}
