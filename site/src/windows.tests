@@ -182,3 +182,31 @@ test "the sale shows all three timelines at once, and the theories too where the
     expect count_theories(tab) == 3
   }
 }
+
+test "in any window of 360 by 640 or 640 by 360, the sale can be followed without scrolling" {
+  set_time_limit(4m)
+  game = each("masque&seed=5", "attic&seed=1")
+  has_touch_screen = each(true, false)
+  var rng = random.new(game.size + Int(has_touch_screen))
+  tab = open_sale_with_theories(game, has_touch_screen)
+  seat_count = tab.count(css(".seat"))
+
+  // Each lot is looked at later than the last, up to "going once", with calls along the way.
+  for turn_count in [seat_count, 5 * seat_count, 8 * seat_count + 1] {
+    for turn in 0..turn_count {
+      tab.press("s")
+      tab.press("{turn % seat_count + 1}")
+    }
+
+    upright = List.filled_by(6, _ => draw_size(360, 640, edit rng))
+    sideways = List.filled_by(6, _ => draw_size(640, 360, edit rng))
+    for (width, height) in upright + sideways + [(360, 640), (640, 360), (640, 501), (721, 501)] {
+      tab.resize(width, height)
+      expect_sale_in_view(tab, width, height)
+      expect count_theories(tab) == seat_count or height < 780
+    }
+
+    press_step(tab, 8 * seat_count + 3 - turn_count)
+    tab.press("n")
+  }
+}
