@@ -31,6 +31,12 @@ It's written in Stet and needs Node 22.15 or later to build. Stet's pages are ex
 - **Commission** is a tenth of a sold lot's price, or a fifth if it ran nonstop: by Play, at any pace, from its first gesture to the hammer. Step ends that, and so does anything that stops the room partway.
 - **Tips.** Each collector tips £10 for each patience left from practice, unless you miss a bid of theirs or call them wrongly.
 
+## Window sizes
+None of this is proved. It's tested in Chromium at sizes that are drawn at random, with and without a touch screen, and with the browser's usual size of text.
+- **In a window that's at least 360 by 640, or at least 640 by 360, the sale needs no scrolling.** Every collector's timeline, latest gesture and "Take the bid!" show at once, with the price and Pause. A smaller window may scroll up and down. So may any window while "Practice notes" are open.
+- Timelines come first. In such a window a theory shows whole if there's room under its timeline, and otherwise not at all, though it's still in "Practice notes". All of them show at 390 by 844 and at 1280 by 800.
+- In any window at least 320 wide, each seat's words and buttons are whole and inside that seat, no name is overprinted, and nothing scrolls sideways. In one that's 300 high or less, the desk scrolls with the page.
+
 ## The rules that it keeps
 What's proved here holds for every seed and every run of moves. The proofs cover the game in site/src/rules and the saves in site/src/season.stet, and they all have these limits:
 - The page is only tested: what it draws and says, the clock, the keys, and its use of the browser's storage.
@@ -125,7 +131,6 @@ Nobody has listened to the sounds.
 - An edit that changes only gestures which are still to come leaves a save good.
 - A key that's held down counts once.
 - A tooltip shows while the pointer rests on what it's about. It never takes a click, which goes to whatever is under it.
-- In any window at least 320 wide, each seat's words and buttons are whole and inside that seat, no name is overprinted, and nothing scrolls sideways. In one that's 300 high or less, the desk scrolls with the page.
 - On a laptop, the portraits shrink as practice goes on, so that every row and the styles of theory stay in view. The rest of the editor may take a scroll, with the collector's name held above it. In a shorter window the earlier rows scroll away.
 
 ## The code

@@ -1,7 +1,7 @@
 import test_tabs { css, open_tab, wait }
 import ./playing {
-  address, address_button, bagshot, choose_style, gestures, narration, notebook, open_attic,
-  patience, rao, skip_to_sale, step,
+  address, address_button, bagshot, choose_style, count_theories, gestures, narration, notebook,
+  open_attic, patience, rao, skip_to_sale, step,
 }
 
 with test_tabs
@@ -144,6 +144,7 @@ test "on a phone, the whole sale can be followed without scrolling" {
   notes = tab.bounding_box(css(".notebook:last-child"))
   expect tab.bounding_box(css(".room")).y >= 0.0
   expect notes.y + notes.height <= tab.bounding_box(css(".desk")).y
+  expect count_theories(tab) == 3
 }
 
 test "clicking about at random never breaks the page" {

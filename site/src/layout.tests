@@ -1,6 +1,8 @@
 // What can be seen at once, in windows of several sizes.
 import test_tabs { BrowserTab, css, wait }
-import ./playing { choose_style, address_button, excuse_button, notebook, open_muted, skip_to_sale }
+import ./playing {
+  choose_style, address_button, count_theories, excuse_button, notebook, open_muted, skip_to_sale,
+}
 
 with test_tabs
 
@@ -71,6 +73,7 @@ test "on a phone that's on its side, the whole sale can be followed without scro
       for part in [address_button(seat), notebook(seat, ".sale")] { expect is_in_view(tab, part) }
     }
 
+    expect count_theories(tab) == seat_count
     for part in [".price", "#play", ".standing"] {
       box = tab.bounding_box(css(part))
       expect box.height > 0.0 and box.y + box.height <= 390.0

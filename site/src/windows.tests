@@ -1,7 +1,7 @@
 // What has to hold in a window of any size.
 import random { Rng }
 import test_tabs { BoundingBox, BrowserTab, css, open_blank_tab, role, wait }
-import ./playing { excuse, excuse_button, notebook, patience }
+import ./playing { count_theories, excuse, excuse_button, is_inside, notebook, patience }
 
 with test_tabs
 
@@ -23,14 +23,6 @@ fn press_step(tab: BrowserTab, times: Int) {
 fn open_the_sale(tab: BrowserTab) {
   tab.click("Open the sale")
   tab.click("Open it")
-}
-
-// Half a pixel is allowed for rounding.
-fn is_inside(part: BoundingBox, whole: BoundingBox) -> Bool {
-  part.x >= whole.x - 0.5
-    and part.y >= whole.y - 0.5
-    and part.x + part.width <= whole.x + whole.width + 0.5
-    and part.y + part.height <= whole.y + whole.height + 0.5
 }
 
 // Each of these parts is inside the whole, has room for its words, and is clear of the others.
@@ -149,20 +141,6 @@ fn expect_sale_in_view(tab: BrowserTab, width: Int, height: Int) {
   }
 }
 
-// How many theories show. None may show only in part, since its last words can change its meaning.
-fn count_theories(tab: BrowserTab) -> Int {
-  desk = tab.bounding_box(css(".desk"))
-  var count = 0
-  for at, frame in tab.bounding_boxes(css(".sale .crib")) {
-    sentence = tab.bounding_box(notebook(at, ".sale .crib p"))
-    if sentence.x >= frame.x + frame.width { continue }
-    expect is_inside(sentence, frame) and sentence.y + sentence.height <= desk.y
-    count += 1
-  }
-
-  count
-}
-
 test "the sale shows all three timelines at once, and the theories too where they fit" {
   set_time_limit(2m)
   tab = open_sale_with_theories("{each("museum", "masque")}&seed=9", has_touch_screen: false)
@@ -203,7 +181,7 @@ test "in any window of 360 by 640 or 640 by 360, the sale can be followed withou
     for (width, height) in upright + sideways + [(360, 640), (640, 360), (640, 501), (721, 501)] {
       tab.resize(width, height)
       expect_sale_in_view(tab, width, height)
-      expect count_theories(tab) == seat_count or height < 780
+      expect count_theories(tab) == seat_count or height < 844
     }
 
     press_step(tab, 8 * seat_count + 3 - turn_count)

@@ -48,8 +48,10 @@ h2 { font-size: 1.15rem; line-height: 1.3 }
 
 @media (orientation: landscape) and (max-height: 500px) and (min-width: 541px) {
   .desk { grid-template-columns: 1fr auto 1fr; gap: .2rem .5rem; padding: .2rem .6rem .3rem }
-  .standing { padding-bottom: .15rem; font-size: .8rem }
+  .standing { padding-bottom: .15rem; font-size: .8rem; line-height: 1.25 }
   .lot :global(.antique) { width: 2rem }
+  h2 { font-size: 1rem; line-height: 1.1 }
+  .lot p { font-size: .8rem; line-height: 1.1 }
   .transport { order: 0; grid-column: auto }
   .transport > * { min-height: 2.25rem }
 }

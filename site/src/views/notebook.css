@@ -13,17 +13,35 @@ h3 { font-size: 1rem; font-style: italic }
 details { margin: 0; padding: 0; border: 0 }
 summary { padding: .2rem 0; color: var(--pencil); font-size: .85rem }
 
-/* On a phone, all three collectors' notes have to fit under the room during the sale. */
-@media (max-width: 600px), (orientation: landscape) and (max-height: 500px) {
-  .notebook:has(.sale) { position: relative; padding: .25rem .4rem; --row-height: 3rem; --summary-width: 5.3rem }
+/* If the sale's notes are short of height, it's the theory that gives way, and never the timeline. */
+.notebook:has(.sale) { grid-template-rows: max-content minmax(0, max-content) max-content }
+.sale { display: grid; grid-template: max-content minmax(0, max-content) / 100% }
+
+/*
+ * Half a sentence would mislead, so a part that doesn't fit wraps into the next column, out of sight.
+ * The symbols go first. The empty item is there because a column's first never wraps.
+ */
+.sale :global(.crib) { display: flex; flex-flow: column-reverse wrap; justify-content: start; gap: 0; overflow: clip; padding: 0 }
+.sale :global(.crib)::before { content: ""; order: -2; width: 100% }
+.sale :global(.crib p) { order: -1; width: 100%; padding-block: .35rem }
+.sale :global(.crib ul) { width: 100%; padding-top: .6rem }
+
+/* The tally is under every name if it might not fit beside one, so that the timelines line up. */
+@media (max-width: 1100px) {
+  .tally { width: 100% }
+}
+
+/* In a small window, all three collectors' notes have to fit under the room during the sale. */
+@media (max-width: 720px), (max-height: 640px), (max-width: 1100px) and (max-height: 690px), (max-width: 900px) and (max-height: 760px) {
+  .notebook:has(.sale) { position: relative; padding: .2rem .4rem 0; --summary-width: 5.3rem }
   .notebook:has(.sale) header { margin-right: var(--summary-width); padding: 0; border: 0 }
+  .notebook:has(.sale) h3 { line-height: 1.15rem }
   .tally, .sale :global(:is(.number, .crib ul)), .no-theory { display: none }
   .sale :global(.lot) { grid-template-columns: 100%; border: 0 }
-  .sale :global(.crib) { padding: 0 }
-  .sale :global(.crib p) { font-size: .9rem; line-height: 1.1 }
-  .notebook:has(.sale) h3 { line-height: 1.15rem }
-  details { --row-height: 3.9rem }
-  summary { position: absolute; z-index: 1; top: 0; right: .4rem; gap: .2rem; width: var(--summary-width); min-height: 0; padding: .25rem 0 0; font-size: .7rem; line-height: 1.15rem }
+  .sale :global(.lot li) { height: auto; padding-bottom: .2rem }
+  .sale :global(.crib p) { padding-block: 0 .15rem; font-size: .9rem; line-height: 1.1 }
+  details[open] { padding-bottom: .25rem }
+  summary { position: absolute; z-index: 1; top: 0; right: .4rem; gap: .2rem; width: var(--summary-width); min-height: 0; padding: .2rem 0 0; font-size: .7rem; line-height: 1.15rem }
 }
 
 @media (orientation: landscape) and (max-height: 500px) {

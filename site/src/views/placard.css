@@ -44,14 +44,15 @@ strong { color: var(--no); font: italic 700 1.15rem/1.2 var(--font-heading) }
   .call { top: calc(var(--portrait-height) - .8rem); padding-block: 0; font-size: 1.1rem; line-height: 1.35rem }
 }
 
-@media (max-width: 600px), (max-height: 560px) {
+@media (max-width: 600px), (max-height: 500px), (max-width: 900px) and (max-height: 720px) {
   .placard { gap: .7rem; padding: .6rem .9rem; font-size: .9rem; line-height: 1.2 }
   .placard :global(.antique) { width: 4rem }
+  small { display: none }
   h2 { margin-bottom: .1rem; font-size: 1.1rem }
   strong { font-size: 1rem }
 }
 
 @media (orientation: landscape) and (max-height: 500px) {
   .placard { width: min(38rem, 94%) }
-  small { display: none }
+  .placard :global(.antique) { width: 3.4rem }
 }

@@ -40,9 +40,40 @@
   .saleroom { --portrait-height: 8.5rem }
 }
 
+/* In the sale the portraits make room for the notes, which are side by side or in one column. */
+.selling { --portrait-height: clamp(9.5rem, 100dvh - 35rem, clamp(11rem, 30vh, 17rem)) }
+.selling .notebooks { flex-wrap: nowrap; padding-bottom: .25rem }
+
+@media (max-width: 900px), (max-height: 720px) {
+  .selling .notebooks { padding-top: .25rem }
+}
+
+@media (max-width: 900px) {
+  .selling { --portrait-height: clamp(8rem, 100dvh - 35rem, 10.5rem) }
+}
+
+@media (max-width: 600px) {
+  .selling { --portrait-height: clamp(7.5rem, 100dvh - 39rem, 8.5rem) }
+}
+
+@media (max-width: 540px), (max-width: 600px) and (orientation: portrait) {
+  .selling .notebooks { display: grid; grid-template-columns: 100%; grid-auto-rows: minmax(4.35rem, max-content); gap: .25rem }
+  .selling .notebooks > :global(*) { max-width: none }
+}
+
+/*
+ * The sale can't be paused to scroll, so it's just the height of the window, and each notebook leaves
+ * out what it has no room for. Practice notes that are open need more than that.
+ */
+@media (min-width: 22.5em) and (min-height: 40em), (min-width: 40em) and (min-height: 22.5em) {
+  .selling:not(:has(:global(details[open]))) { height: 100dvh }
+  .selling:not(:has(:global(details[open]))) .notebooks { overflow: hidden auto }
+}
+
 /* A phone that's on its side has each collector's notes right under their seat. */
 @media (orientation: landscape) and (max-height: 500px) and (min-width: 541px) {
-  .saleroom, .saleroom:has(:global(.standing, .coach)) { --portrait-height: 6rem; --row-height: 3.8rem; --room-for-rows: max(4rem, 100dvh - 21rem) }
+  .saleroom, .saleroom:has(:global(.coach)) { --portrait-height: 6rem; --row-height: 3.8rem; --room-for-rows: max(4rem, 100dvh - 21rem) }
+  .selling { --portrait-height: clamp(5rem, 100dvh - 19.5rem, 6rem) }
   .lamps { display: none }
   .notebooks { flex-wrap: nowrap; gap: .4rem; padding: .3rem .3rem .5rem }
 }

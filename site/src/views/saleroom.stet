@@ -35,6 +35,7 @@ pub view Saleroom(programme: Programme, seed: u32) {
   <title>"{wording.evening_name(programme)} · Was That a Bid"</title>
   <main
     class="saleroom {programme.name}"
+    class.selling={@game.is_sale}
     style.--row-count={if @game.is_sale { 1 } else { @game.evening.lot_number }}
     on.keydown={press(event)}
   >

@@ -115,8 +115,8 @@ kbd { padding: 0 .35rem; border: 1px solid; border-radius: .25rem; background: n
 
   @media (min-width: 541px) {
     .portrait :global(.figure) { height: 100% }
-    .latest { --symbol-size: 2rem; top: .6rem; right: min(50% + 2.3rem, 100% - 4.5rem); left: auto; display: grid; gap: .15rem; width: 4.5rem; font-size: .7rem }
-    .speech { inset: .5rem .1rem auto min(50% + 2.2rem, 100% - 4.7rem); width: fit-content; max-width: none; margin: 0; padding: .25rem .4rem; font-size: .75rem }
+    .latest { --symbol-size: 2rem; top: .3rem; right: min(50% + 2.3rem, 100% - 4.5rem); left: auto; display: grid; gap: .15rem; width: 4.5rem; font-size: .7rem }
+    .speech { inset: .3rem .1rem auto min(50% + 2.2rem, 100% - 4.7rem); width: fit-content; max-width: none; margin: 0; padding: .25rem .4rem; font-size: .75rem }
     .plate { grid-template-columns: minmax(0, 1fr) auto; justify-items: start; padding-inline: .5rem }
     .address { min-height: 2.25rem }
     .clerk { flex-direction: row; height: .8rem }
