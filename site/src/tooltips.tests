@@ -1,6 +1,8 @@
-// A tooltip can be read, and never gets in the way of a button.
+// A tooltip can be read, and neither it nor a notice takes a press that is meant for a button.
 import test_tabs { BoundingBox, BrowserTab, css, role, wait }
-import ./playing { address_button, choose_style, notebook, open_muted, open_sale, price, step }
+import ./playing {
+  address_button, choose_style, excuse_button, notebook, open_muted, open_sale, price, step,
+}
 
 with test_tabs
 
@@ -104,4 +106,32 @@ test "every tooltip can be read, and each button that it lies on can still be pr
   }
 
   expect covered_count > 0
+}
+
+test "a button that shows beside a notice can be pressed" {
+  set_time_limit(2m)
+  tab = open_muted("/?evening=masque&seed=9")
+  tab.resize(1280, 1000)
+  choose_style(tab, 2, 8)
+  for seat in 0..3 { tab.click(excuse_button(seat)) }
+  wait(1s)
+  (list, notices) = (tab.bounding_box(css(".toasts")), tab.bounding_boxes(css(".toast")))
+  var tried_count = 0
+  for button in targets(tab, "button:not(.toast *)") {
+    box = tab.bounding_box(button)
+    for y in 4..(box.height.to_int() else 0) - 4 by 3 {
+      spot = BoundingBox {
+        x: box.x + box.width / 2.0 - 1.0,
+        y: box.y + F64(y) - 1.0,
+        width: 2,
+        height: 2,
+      }
+
+      if not spot.overlaps(list) or notices.any(notice => notice.overlaps(spot)) { continue }
+      tab.point_at(button, box.width / 2.0, F64(y))
+      tried_count += 1
+    }
+  }
+
+  expect tried_count > 0
 }
