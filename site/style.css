@@ -41,8 +41,9 @@ body { background: var(--floor); color: var(--cream) }
 /* A notice mustn't cover Play or Step. */
 html:has(.desk) .toasts { --toasts-inset: auto 1rem 6.5rem auto }
 
-/* A tooltip may lie on a button, so the pointer goes through it. */
-.tooltip { pointer-events: none }
+/* A tooltip may lie on a button, and so may the space around a notice. The pointer goes through both. */
+.tooltip, .toasts { pointer-events: none }
+.toast { pointer-events: auto }
 
 :where(:is(h1, h2, h3, p):not(dialog *)) { margin: 0 }
 h1, h2, h3 { font-family: var(--font-heading); letter-spacing: 0 }

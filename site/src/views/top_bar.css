@@ -3,7 +3,7 @@
 a { display: flex; align-items: center; justify-self: start; gap: .2rem; min-width: 2.2rem; min-height: 2.2rem; color: var(--brass); font: italic 700 1.1rem var(--font-heading); text-decoration: none }
 h1 { font-size: 1.1rem; white-space: nowrap }
 small { margin-left: .3rem; color: var(--faded); font: .7rem var(--font-sans); letter-spacing: .12em; text-transform: uppercase }
-.tools { display: flex; justify-content: end }
+.tools { display: flex; justify-content: end; gap: 2px }
 
 @media (max-width: 480px) {
   small { display: none }
