@@ -10,7 +10,7 @@ import os from "node:os"
 import path from "node:path"
 import { setTimeout as sleep } from "node:timers/promises"
 
-const { SITE, PORT, SKIP_FILE, CHROME, CHROME_PATH, PATH } = process.env
+const { SITE, SKIP_FILE, CHROME, CHROME_PATH, PATH } = process.env
 const names = ["chromium", "chromium-browser", "google-chrome", "chrome-headless-shell"]
 const on_path = PATH.split(path.delimiter).flatMap(folder => names.map(name => path.join(folder, name)))
 const chromium = CHROME ?? CHROME_PATH ?? on_path.find(file => fs.existsSync(file))
@@ -27,7 +27,7 @@ const server = http.createServer((request, response) => {
   response.writeHead(200, { "content-type": types[path.extname(file)] ?? "text/plain" })
   response.end(fs.readFileSync(file))
 })
-await once(server.listen(PORT, "127.0.0.1"), "listening")
+await once(server.listen(0, "127.0.0.1"), "listening")
 
 const profile = fs.mkdtempSync(path.join(os.tmpdir(), "killed-browser-"))
 let browser, send
@@ -60,7 +60,7 @@ async function kill() {
   browser = undefined
 }
 
-const visit = link => send("Page.navigate", { url: `http://127.0.0.1:${PORT}${link}` })
+const visit = link => send("Page.navigate", { url: `http://127.0.0.1:${server.address().port}${link}` })
 const run = async expression => (await send("Runtime.evaluate", { expression, returnByValue: true }))?.result.value
 const all = selector => `[...document.querySelectorAll(${JSON.stringify(selector)})]`
 const texts = selector => run(`${all(selector)}.map(it => it.getAttribute("aria-label") ?? it.textContent)`)

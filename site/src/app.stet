@@ -1,9 +1,9 @@
 import widgets/dialog
+import ./saves
 import ./season { Season }
 import ./tickets
 import ./views/foyer { Foyer }
 import ./views/saleroom { Saleroom }
-import ./saves
 
 // An unfinished game is only thrown away after the player has said yes.
 claim before Season.give_up(_, _, _) { dialog.confirm returned true }
