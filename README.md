@@ -117,6 +117,10 @@ What's proved here holds for every seed and every run of moves. The proofs cover
 Nobody has listened to the sounds.
 
 ## Choices where the brief was silent
+- Somebody always has the evening's hardest style, and no two collectors share one. The page doesn't say so, and the clerk doesn't count on it.
+- Three gavels can come with a passed lot, if bids are caught in time but out of order.
+- A finished game can be played again with its secrets known, so a best fee needn't be honest.
+- A damaged save hides every game and best result, without a word.
 - Every lot starts afresh, so nothing stays armed or masked from the one before.
 - A bid stands until that collector's next gesture, or the hammer. A canceling gesture stops a bid that's on its way, and never takes back one that stood.
 - You can ask only about a collector's latest gesture.
