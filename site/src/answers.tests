@@ -2,7 +2,7 @@
 // screen, and hold each collector to the sentence that the results give for them. They use nothing
 // from rules/.
 import test_tabs { BrowserTab, css }
-import ./playing { address, gestures, narration, notebook, open_muted }
+import ./playing { address, gestures, narration, notebook, open_muted, open_sale, step }
 
 with test_tabs
 
@@ -108,9 +108,7 @@ test "every answer, mark and tally on the screen agrees with the secret that's r
     is_sale = lot >= 2
     row = if is_sale { ".sale" } else { ".lot:last-child" }
     var seen = watch_lot(tab, row, lot % 3)
-    if is_sale {
-      for _ in 0..3 { tab.click("Step") }
-    }
+    if is_sale { step(tab, 3) }
 
     expect_reload_changes_nothing(tab)
     for seat in 0..seen.size {
@@ -119,8 +117,11 @@ test "every answer, mark and tally on the screen agrees with the secret that's r
     }
 
     lots.push(seen)
-    tab.click(["Next lot", "Open the sale", "Next lot", "Next lot", "See the results"][lot])
-    if lot == 1 and tab.is_visible("Open it") { tab.click("Open it") }
+    match lot {
+      1 => open_sale(tab)
+      4 => tab.click("See the results")
+      else => tab.click("Next lot")
+    }
   }
 
   expect_reload_changes_nothing(tab)

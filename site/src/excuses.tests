@@ -3,7 +3,7 @@ import test_tabs { BrowserTab, css, open_tab, role, wait }
 import ./cast
 import ./playing {
   address, address_button, choose_style, excuse, excuse_button, finish_lot, gestures, narration,
-  notebook, open_attic, open_muted, open_second_lot, patience, season_key, step,
+  notebook, open_attic, open_muted, open_sale, open_second_lot, patience, season_key, step,
 }
 import ./rules/evening { Evening }
 import ./rules/signals { Habit }
@@ -24,7 +24,7 @@ fn row_count(tab: BrowserTab, seat: Int) -> Int { tab.count(notebook(seat, ".lot
 fn rest_of_lot(tab: BrowserTab) -> List<Text> {
   var lines = List<Text>()
   while not tab.is_disabled("Step") {
-    tab.click("Step")
+    step(tab)
     lines.push(narration(tab))
   }
 
@@ -104,7 +104,7 @@ test "by Play, the others' gestures come one to a beat" {
 fn open_after_asking_okoye(asked: [Int]) -> BrowserTab {
   tab = open_muted("/?evening=attic&seed=4")
   for _ in 0..16 {
-    step(tab, 1)
+    step(tab)
     if asked.has(gestures(tab, okoye).size) { address(tab, okoye) }
   }
 
@@ -160,7 +160,7 @@ test "with everyone excused practice is over, and everyone is back for the sale"
   secrets = Evening(:attic, 4).bidders.map(bidder => bidder.secret.rule())
   for lot in 1..=3 {
     for _ in 0..19 {
-      step(tab, 1)
+      step(tab)
       for seat, collector in cast.invite(:attic, 4) {
         names = sale_gestures(tab, seat)
         habits =
@@ -195,7 +195,7 @@ test "nobody is excused partway through their first lot, and the page says why" 
   tab.click("Excuse Professor Rao")
   expect tab.has_text(css(".toasts"), "Professor Rao has to finish the first lot")
   expect excused(tab) == [] and tab.count(css("dialog")) == 0
-  step(tab, 1)
+  step(tab)
   expect tab.is_disabled("Excuse Colonel Bagshot")
   excuse(tab, 1)
   expect tab.is_disabled("Open the sale")
@@ -206,12 +206,7 @@ test "a yes does nothing if another tab has excused them, or opened the sale, in
   first = open_second_lot("attic", 4)
   second = open_tab(first.address())
   first.click("Excuse Mr. Pym")
-  if each(true, false) {
-    excuse(second, pym)
-  } else {
-    second.click("Open the sale")
-    second.click("Open it")
-  }
+  if each(true, false) { excuse(second, pym) } else { open_sale(second) }
 
   saved = first.stored(:local, season_key)
   first.click("Excuse")

@@ -1,8 +1,9 @@
 // Tips, commission and the fee, as the page shows them.
 import test_tabs { BrowserTab, css, open_tab, role, wait }
 import ./playing {
-  address, bagshot, choose_style, narration, notebook, open_attic, open_muted, patience, season_key,
-  sell_lots, open_sale, rao, run_lot, sell_lot, skip_to_sale, step, every_bid,
+  address, bagshot, choose_style, every_bid, narration, notebook, open_at_sale, open_attic,
+  open_muted, open_sale, patience, rao, run_lot, season_key, sell_lot, sell_lots, skip_to_sale,
+  step,
 }
 
 with test_tabs
@@ -24,26 +25,26 @@ test "practice shows what each question costs in tips, and the sale starts with 
 }
 
 test "a wrong call loses that collector's tip at once, and so does a bid left at the hammer" {
-  tab = open_sale("attic", 1)
+  tab = open_at_sale("attic", 1)
   for turn in 1..=18 {
-    step(tab, 1)
+    step(tab)
     if turn is 8 | 14 | 16 { address(tab, bagshot) }
     if turn == 13 { address(tab, rao) }
     expect tips(tab) == [if turn < 16 { "Tip £80" } else { "No tip" }, "Tip £80"]
   }
 
-  step(tab, 1)
+  step(tab)
   expect tips(tab) == ["No tip", "No tip"]
 }
 
 // In the second lot, the middle seat bids at turn 8 and next moves at turn 12.
 test "a tip shows until the gesture after a missed bid, and never comes back" {
   set_time_limit(120s)
-  tab = open_sale("museum", 36)
+  tab = open_at_sale("museum", 36)
   sell_lot(tab, [14, 17, 18, 19, 22, 23])
   tab.click("Next lot")
   for turn in 1..=27 {
-    step(tab, 1)
+    step(tab)
     if turn is 5 | 13 | 14 | 15 | 19 { tab.click(css(".moving .address")) }
     has_moved_on = tab.count(css(".notebook:nth-child(2) .sale .beat")) > 3
     expect has_moved_on == (turn >= 12)
@@ -60,7 +61,7 @@ const lost = "Commission: a tenth, fifth lost"
 fn commission(tab: BrowserTab) -> Text { tab.texts(css(".commission")).join("") }
 
 test "a lot that runs nonstop pays a fifth, whatever happens before it or after the hammer" {
-  tab = open_sale("attic", 1)
+  tab = open_at_sale("attic", 1)
   tab.click("How to play")
   tab.click("Close")
   tab.hide()
@@ -88,8 +89,8 @@ test "a lot that runs nonstop pays a fifth, whatever happens before it or after 
 }
 
 test "stepping even the first gesture loses the fifth" {
-  tab = open_sale("attic", 1)
-  step(tab, 1)
+  tab = open_at_sale("attic", 1)
+  step(tab)
   expect commission(tab) == lost
   run_lot(tab, every_bid[0].map(turn => turn - 1))
   expect commission(tab) == "Commission £25, a tenth"
@@ -99,12 +100,12 @@ type Stop = pause | step_on | help | hide | reload | leave | play_elsewhere
 
 test "anything that stops the room at going twice loses the fifth, for that lot alone" {
   set_time_limit(120s)
-  tab = open_sale("attic", 1)
+  tab = open_at_sale("attic", 1)
   run_lot(tab, every_bid[0], until: 18)
   expect narration(tab) == "Going twice…" and commission(tab) == on_offer
   match Stop.all[each(0..7)] {
     :pause => tab.click("Pause")
-    :step_on => step(tab, 1)
+    :step_on => tab.click("Step")
     :help => {
       tab.click("How to play")
       tab.click("Close")
@@ -136,7 +137,7 @@ test "anything that stops the room at going twice loses the fifth, for that lot 
 }
 
 test "a tab that only looks on leaves the fifth alone, and an unsold lot pays nothing" {
-  tab = open_sale("attic", 1)
+  tab = open_at_sale("attic", 1)
   other = open_tab(tab.address())
   run_lot(tab, every_bid[0])
   expect commission(tab) == "Commission £50, a fifth" and other.screen() == tab.screen()
@@ -157,7 +158,7 @@ fn open_with_best(evening: Str, seed: Int, best_fee: Int) -> BrowserTab {
 // Steps through a practice lot, and asks every question that leaves this much patience.
 fn ask_down_to(tab: BrowserTab, goals: [Int]) {
   for _ in 0..24 {
-    step(tab, 1)
+    step(tab)
     seat = List.filled_by(3, at => tab.count(css(".seat:nth-child({at + 1}).moving"))).find(1)
       else panic("nobody moved")
     left = patience(tab)[seat].replace("Patience ", "").to_int() else panic("no patience")
@@ -172,8 +173,7 @@ test "the fee is commission plus tips, and can beat the best with fewer gavels" 
   ask_down_to(tab, [8, 0, 5])
   tab.click("Next lot")
   ask_down_to(tab, [8, 0, 5])
-  tab.click("Open the sale")
-  if tab.is_visible("Open it") { tab.click("Open it") }
+  open_sale(tab)
   expect tips(tab) == ["Tip £80", "No tip", "Tip £50"]
 
   run_lot(tab, [1, 4, 5, 8, 15, 21])

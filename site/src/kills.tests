@@ -1,7 +1,7 @@
 // What comes back after the browser is killed. test/killed_browser.mjs kills a real one.
 import random { Rng }
 import test_tabs { BrowserTab, css, open_blank_tab, open_tab, wait }
-import ./playing { attic, choose_style, open_attic, open_muted, season_key, step }
+import ./playing { attic, choose_style, open_attic, open_muted, open_sale, season_key, step }
 
 with test_tabs
 
@@ -36,7 +36,7 @@ fn perform(tab: BrowserTab, act: Act, edit rng: Rng) {
   }
 
   match act {
-    :step_on => for _ in 0..rng.between(1, 9) { tab.press("s") }
+    :step_on => step(tab, rng.between(1, 9))
     :call => tab.press("{rng.between(1, 2)}")
     :pencil_in => choose_style(tab, rng.below(2), rng.between(1, 3))
     :change_pace => tab.click(css("#pace"))
@@ -46,9 +46,8 @@ fn perform(tab: BrowserTab, act: Act, edit rng: Rng) {
 
 fn finish_evening(tab: BrowserTab) {
   while tab.count(css(".results")) == 0 {
-    for _ in 0..19 { tab.press("s") }
-    if tab.is_visible("Open the sale") { tab.click("Open the sale") } else { tab.press("n") }
-    if tab.is_visible("Open it") { tab.click("Open it") }
+    step(tab, 19)
+    if tab.is_visible("Open the sale") { open_sale(tab) } else { tab.press("n") }
   }
 }
 
@@ -107,8 +106,8 @@ test "two tabs that open after a kill both have the game, and keep in step" {
   first = kill(killed, on_disk)
   first.visit(attic)
   second = open_tab(attic)
-  step(second, 1)
-  step(first, 1)
+  step(second)
+  step(first)
   expect first.count(css(".beat")) == 7 and second.screen() == first.screen()
 }
 

@@ -1,7 +1,8 @@
 // What can be seen at once, in windows of several sizes.
 import test_tabs { BrowserTab, css, wait }
 import ./playing {
-  choose_style, address_button, count_theories, excuse_button, notebook, open_muted, skip_to_sale,
+  address_button, choose_style, count_theories, excuse_button, notebook, open_muted, skip_to_sale,
+  step,
 }
 
 with test_tabs
@@ -22,7 +23,7 @@ fn open_fifth_lot(evening: Str, width: Int, height: Int) -> BrowserTab {
   }
 
   for lot in 1..=5 {
-    for _ in 0..8 * seat_count { tab.press("s") }
+    step(tab, 8 * seat_count)
     if lot < 5 { tab.press("n") }
   }
 
@@ -67,7 +68,7 @@ test "on a phone that's on its side, the whole sale can be followed without scro
 
   skip_to_sale(tab)
   for turns in [0, 10, 17] {
-    for _ in 0..turns { tab.press("s") }
+    step(tab, turns)
     wait(1s)
     for seat in 0..seat_count {
       for part in [address_button(seat), notebook(seat, ".sale")] { expect is_in_view(tab, part) }
@@ -108,7 +109,7 @@ test "on the narrowest phone, no screen scrolls sideways" {
 
   for lot in 0..=3 {
     for turn in 1..=27 {
-      tab.press("s")
+      step(tab)
       if lot < 2 and turn % 3 == 0 {
         tab.press("{turn / 3 % 3 + 1}")
         expect_no_sideways_scroll(tab)
@@ -140,7 +141,7 @@ test "a long penciled word leaves its symbol the size of the others" {
   tab = open_muted("/?evening=museum&seed=1")
   tab.resize(320, 640)
   choose_style(tab, 0, 7)
-  for _ in 0..24 { tab.press("s") }
+  step(tab, 24)
   wait(1s)
   expect tab.texts(notebook(0, ".beat i")).has("cancel")
   boxes =
@@ -154,7 +155,7 @@ test "a long penciled word leaves its symbol the size of the others" {
 test "every seat's latest gesture and its name show whole, clear of what anyone says" {
   set_time_limit(2m)
   tab = open_muted("/?evening=museum&seed=9")
-  for _ in 0..3 { tab.press("s") }
+  step(tab, 3)
   for key in ["1", "2", "3"] { tab.press(key) }
   for (width, height) in [
     (910, 700), (901, 700), (1000, 700), (1280, 800), (568, 320), (320, 640),
@@ -177,7 +178,7 @@ test "on the narrowest phone, each Excuse button can be pressed, and nothing scr
   tab.click(excuse_button(0))
   wait(1s)
   expect is_in_view(tab, css(".toasts"))
-  for _ in 0..24 { tab.press("s") }
+  step(tab, 24)
   for seat in 0..3 {
     box = tab.bounding_box(excuse_button(seat))
     expect is_in_view(tab, excuse_button(seat)) and box.height >= 32.0

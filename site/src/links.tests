@@ -53,7 +53,7 @@ fn dealt(tab: BrowserTab, evening: Str, seed: Str) -> (Programme, u32)? {
     return none
   }
 
-  tab.press("s")
+  step(tab)
   saved = json.decode<Season>(tab.stored(:local, season_key) else panic("nothing was saved"))
   programme = saved.latest.keys()[0]
   progress = saved.latest[programme]

@@ -3,8 +3,8 @@ import json
 import random { Rng }
 import test_tabs { BrowserTab, css, open_blank_tab, open_tab, role, wait }
 import ./playing {
-  choose_style, every_bid, excuse, gestures, notebook, open_muted, open_sale, patience, run_lot,
-  season_key, step,
+  choose_style, every_bid, excuse, gestures, notebook, open_at_sale, open_muted, open_sale,
+  patience, run_lot, season_key, step,
 }
 
 with test_tabs
@@ -45,7 +45,7 @@ test "an unfinished game from an earlier version isn't shown, and is kept until 
   expect tab.is_visible(role(:img, "1 of 3 gavels"))
   tab.click("Resume The Masked Ball")
   expect is_asking(tab) and shows_nothing_played(tab)
-  tab.press("s")
+  step(tab)
   if each(true, false) { tab.click("Not now") } else { tab.press("escape") }
   expect tab.address() == "/" and tab.stored(:local, season_key) == saved
 
@@ -210,8 +210,7 @@ test "a game in practice from before there were fees is resumed whole" {
   expect tab.texts(css(".sentence"))
     == ["Arms with a glasses fold, then bids with the next tie tweak."]
 
-  tab.click("Open the sale")
-  tab.click("Open it")
+  open_sale(tab)
   expect tab.texts(css(".reserve, .leader")) == ["Reserve £250 not met", "Nobody leads"]
   step(tab, 27)
   expect tab.count(css(".sale .missed")) is 6 | 7
@@ -398,7 +397,7 @@ test "games from before there were backups come back whole, with the best result
 }
 
 test "a save that would now pay another commission is out of date" {
-  tab = open_sale("attic", 1)
+  tab = open_at_sale("attic", 1)
   run_lot(tab, every_bid[0])
   tab.visit("/")
   season = tab.stored(:local, season_key) else panic("nothing was saved")
@@ -426,17 +425,12 @@ fn play_partway(tab: BrowserTab, practice_lot_count: Int, is_in_sale: Bool, edit
   for lot in 1..=practice_lot_count + 1 {
     is_last = lot > practice_lot_count
     for turn in 1..=(if is_last { rng.between(3, 23) } else { 24 }) {
-      tab.press("s")
+      step(tab)
       if turn % 9 == 3 { tab.press("1") }
     }
 
     if is_last { return }
-    if lot == practice_lot_count and is_in_sale {
-      tab.click("Open the sale")
-      tab.click("Open it")
-    } else {
-      tab.click("Next lot")
-    }
+    if lot == practice_lot_count and is_in_sale { open_sale(tab) } else { tab.click("Next lot") }
   }
 }
 

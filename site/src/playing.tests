@@ -26,8 +26,14 @@ pub fn open_muted(link: Str, browser: Str = "tab") -> BrowserTab {
 
 pub fn open_attic() -> BrowserTab { open_muted(attic) }
 
-pub fn step(tab: BrowserTab, times: Int) {
-  for _ in 0..times { tab.click("Step") }
+// This goes by the key, which leaves the pointer, the focus and the scroll as they were. The Step
+// button plays whole evenings in answers.tests.
+pub fn step(tab: BrowserTab, times: Int = 1) {
+  for _ in 0..times { tab.press("s") }
+}
+
+pub fn finish_lot(tab: BrowserTab) {
+  while not tab.is_disabled("Step") { step(tab) }
 }
 
 pub fn address_button(seat: Int) -> Text { css(".seat:nth-child({seat + 1}) .address") }
@@ -73,17 +79,28 @@ pub fn choose_role(tab: BrowserTab, seat: Int, label: Str) {
   tab.click(notebook(seat, "[aria-label='{label}']"))
 }
 
-// Sits through one practice lot without a question, and opens the sale.
-pub fn skip_to_sale(tab: BrowserTab) {
-  finish_lot(tab)
+// Opens the sale while there's more to learn, so that the page asks first.
+pub fn open_sale(tab: BrowserTab) {
   tab.click("Open the sale")
   tab.click("Open it")
+}
+
+pub fn skip_to_sale(tab: BrowserTab) {
+  finish_lot(tab)
+  open_sale(tab)
+}
+
+// Opens this game at the start of its sale, after one practice lot with nothing asked.
+pub fn open_at_sale(evening: Str, seed: Int) -> BrowserTab {
+  tab = open_muted("/?evening={evening}&seed={seed}")
+  skip_to_sale(tab)
+  tab
 }
 
 // Steps through a lot of the sale to its hammer, and calls whoever moves at each of these turns.
 pub fn sell_lot(tab: BrowserTab, turns: [Int]) {
   for turn in 1..=8 * tab.count(css(".seat")) + 3 {
-    tab.click("Step")
+    step(tab)
     if turns.has(turn) { tab.click(css(".moving .address")) }
   }
 }
@@ -96,17 +113,6 @@ pub fn sell_lots(tab: BrowserTab, lots: [List<Int>]) {
     sell_lot(tab, turns)
     tab.click(if at == 2 { "See the results" } else { "Next lot" })
   }
-}
-
-// Opens the sale of this game after one practice lot, with nothing asked.
-pub fn open_sale(evening: Str, seed: Int) -> BrowserTab {
-  tab = open_muted("/?evening={evening}&seed={seed}")
-  skip_to_sale(tab)
-  tab
-}
-
-pub fn finish_lot(tab: BrowserTab) {
-  while not tab.is_disabled("Step") { tab.click("Step") }
 }
 
 pub fn price(tab: BrowserTab) -> Text { tab.texts(css(".price")).join("") }

@@ -1,6 +1,6 @@
 // The price, the lead and the reserve, as the page shows them.
 import test_tabs { BrowserTab, css }
-import ./playing { address, finish_lot, narration, open_sale, price, step }
+import ./playing { address, finish_lot, narration, open_at_sale, price, step }
 
 with test_tabs
 
@@ -24,7 +24,7 @@ fn standing(tab: BrowserTab) -> Text {
 
 // The seats of this lot's bids are 0, 1, 0 and 1, at turns 7, 8, 11 and 16.
 test "bids that are caught as they're made each add a raise" {
-  tab = open_sale("attic", 14)
+  tab = open_at_sale("attic", 14)
   expect standing(tab) == "£100, Reserve £150 not met, Nobody leads"
   expect make_calls(tab, [(7, 0), (8, 1), (11, 0), (16, 1)]) == [
     "£100, Reserve £150 not met, Colonel Bagshot leads",
@@ -37,7 +37,7 @@ test "bids that are caught as they're made each add a raise" {
 }
 
 test "calls count in the order that they're made" {
-  tab = open_sale("attic", 14)
+  tab = open_at_sale("attic", 14)
   expect make_calls(tab, [(8, 1), (8, 0), (11, 0), (16, 1)]) == [
     "£100, Reserve £150 not met, Professor Rao leads",
     "£150, Reserve £150 met, Colonel Bagshot leads",
@@ -54,7 +54,7 @@ test "calls count in the order that they're made" {
 // The seats of the second lot's bids are 2, 1, 2, 0, 1 and 0, at turns 5, 8, 13, 14, 15 and 19.
 test "a missed bid costs two raises, and a lot that just meets its reserve is sold" {
   set_time_limit(120s)
-  tab = open_sale("museum", 36)
+  tab = open_at_sale("museum", 36)
   finish_lot(tab)
   tab.click("Next lot")
   expect make_calls(tab, [(5, 2), (13, 2), (14, 0), (15, 1), (19, 0)]) == [
@@ -71,7 +71,7 @@ test "a missed bid costs two raises, and a lot that just meets its reserve is so
 // The third lot has bids from seat 1 at turn 5, seat 2 at turn 8 and seat 0 at turn 18.
 test "wrong calls take the price down, and a lot that's under its reserve is passed" {
   set_time_limit(120s)
-  tab = open_sale("museum", 1)
+  tab = open_at_sale("museum", 1)
   for _ in 0..2 {
     finish_lot(tab)
     tab.click("Next lot")

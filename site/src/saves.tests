@@ -92,7 +92,7 @@ test "a tab keeps its moves when another writes back an older save" {
   step(tab, 2)
   tab.store(:local, season_key, older)
   expect tab.count(css(".beat")) == 4
-  step(tab, 1)
+  step(tab)
   tab.reload()
   expect tab.count(css(".beat")) == 5
 }
@@ -101,7 +101,7 @@ type Act = step_on | ask_bagshot | ask_rao | go_on | pencil_in | reload
 
 fn perform(tab: BrowserTab, act: Act) {
   match act {
-    :step_on => for _ in 0..4 { tab.press("s") }
+    :step_on => step(tab, 4)
     :ask_bagshot => tab.press("1")
     :ask_rao => tab.press("2")
     :go_on => tab.press("n")
@@ -132,7 +132,7 @@ test "trying a friend's link doesn't lose the game that was left partway" {
   step(tab, 6)
   address(tab, rao)
   tab.visit("/?evening=attic&seed=2")
-  tab.press("s")
+  step(tab)
   tab.visit(attic)
   expect tab.count(css(".beat")) == 6 and patience(tab) == ["Patience 8", "Patience 7"]
 }
@@ -144,7 +144,7 @@ test "a player who won't give up their game is taken back to it" {
   tab.click("Restart The Attic Clearance")
   expect tab.is_focused("Resume it")
   if each(true, false) { tab.click("Resume it") } else { tab.press("escape") }
-  tab.press("s")
+  step(tab)
   expect tab.address() == attic and tab.count(css(".beat")) == 4
   tab.back()
   expect tab.is_visible("Resume The Attic Clearance")
@@ -166,7 +166,7 @@ test "a game that's given up in another tab stops, and can still be chosen inste
   first.click("Play")
   second = open_tab("/?evening=attic&seed=2")
   second.click("Give it up")
-  second.press("s")
+  step(second)
   expect second.count(css(".beat")) == 1
   wait(1m)
   first.click("Give it up")
@@ -243,7 +243,7 @@ test "the game goes on when its save is damaged, or can't be written" {
 test "sound can be turned off, and stays off" {
   tab = open_tab(attic)
   expect tab.attribute("Sound", "aria-pressed") == "true"
-  step(tab, 1)
+  step(tab)
   tab.click("Sound")
   tab.reload()
   expect tab.attribute("Sound", "aria-pressed") == "false"

@@ -1,7 +1,8 @@
 // A tooltip can be read, and neither it nor a notice takes a press that is meant for a button.
 import test_tabs { BoundingBox, BrowserTab, css, role, wait }
 import ./playing {
-  address_button, choose_style, excuse_button, notebook, open_muted, open_sale, price, step,
+  address_button, choose_style, excuse_button, notebook, open_at_sale, open_muted, open_sale, price,
+  step,
 }
 
 with test_tabs
@@ -34,7 +35,7 @@ fn click_once(tab: BrowserTab) {
 
 test "a click under a tip's tooltip takes the bid" {
   set_time_limit(2m)
-  tab = open_sale("museum", 9)
+  tab = open_at_sale("museum", 9)
   tab.click("Play")
   tip = css(".seat:first-child .tip")
   terms = "£10 for each patience left, unless you miss their bid or call them wrongly"
@@ -81,12 +82,11 @@ test "every tooltip can be read, and each button that it lies on can still be pr
   (width, height) = each((1280, 1200), (390, 1800))
   tab = open_muted("/?evening=manor&seed=1")
   tab.resize(width, height)
-  for _ in 0..16 { tab.press("s") }
+  step(tab, 16)
   choose_style(tab, 0, 5)
   if each(false, true) {
-    tab.click("Open the sale")
-    tab.click("Open it")
-    for _ in 0..16 { tab.press("s") }
+    open_sale(tab)
+    step(tab, 16)
   }
 
   wait(1s)

@@ -1,7 +1,9 @@
 // What has to hold in a window of any size.
 import random { Rng }
 import test_tabs { BoundingBox, BrowserTab, css, open_blank_tab, role, wait }
-import ./playing { count_theories, excuse, excuse_button, is_inside, notebook, patience }
+import ./playing {
+  count_theories, excuse, excuse_button, is_inside, notebook, open_sale, patience, step,
+}
 
 with test_tabs
 
@@ -12,17 +14,8 @@ fn open_game(game: Str, has_touch_screen: Bool) -> BrowserTab {
   tab.set_reduced_motion(true)
   tab.visit("/?evening={game}")
   tab.click("Sound")
-  press_step(tab, 8 * tab.count(css(".seat")))
+  step(tab, 8 * tab.count(css(".seat")))
   tab
-}
-
-fn press_step(tab: BrowserTab, times: Int) {
-  for _ in 0..times { tab.press("s") }
-}
-
-fn open_the_sale(tab: BrowserTab) {
-  tab.click("Open the sale")
-  tab.click("Open it")
 }
 
 // Each of these parts is inside the whole, has room for its words, and is clear of the others.
@@ -54,7 +47,7 @@ test "on a small phone that's on its side, the end of Excuse is Excuse, and the 
   opener = tab.bounding_box("Open the sale")
   expect opener.x + opener.width <= F64(width) and not tab.overflows_horizontally(css("html"))
 
-  open_the_sale(tab)
+  open_sale(tab)
   for seat in 1..=3 {
     expect_laid_out(tab, ".notebook:nth-child({seat})", "h3, summary")
   }
@@ -100,10 +93,10 @@ test "in any window at least 320 wide, no words or buttons are cut off or run to
         excuse(tab, 0)
         tab.press("2")
       }
-      :waiting => open_the_sale(tab)
-      :selling => press_step(tab, turn_count / 2)
-      :going_once => press_step(tab, turn_count / 2 + 1)
-      :sold => press_step(tab, 2)
+      :waiting => open_sale(tab)
+      :selling => step(tab, turn_count / 2)
+      :going_once => step(tab, turn_count / 2 + 1)
+      :sold => step(tab, 2)
     }
 
     drawn = List.filled_by(6, _ => draw_size(320, 200, edit rng))
@@ -118,7 +111,7 @@ test "in any window at least 320 wide, no words or buttons are cut off or run to
 fn open_sale_with_theories(game: Str, has_touch_screen: Bool) -> BrowserTab {
   tab = open_game(game, has_touch_screen)
   for seat in 0..tab.count(css(".seat")) { tab.click(notebook(seat, ".styles button:last-child")) }
-  open_the_sale(tab)
+  open_sale(tab)
   tab
 }
 
@@ -144,7 +137,7 @@ fn expect_sale_in_view(tab: BrowserTab, width: Int, height: Int) {
 test "the sale shows all three timelines at once, and the theories too where they fit" {
   set_time_limit(2m)
   tab = open_sale_with_theories("{each("museum", "masque")}&seed=9", has_touch_screen: false)
-  press_step(tab, 12)
+  step(tab, 12)
   expect tab.count(css(".sale .beat")) == 12 and tab.count(css(".latest")) == 3
   expect tab.count(css(".address", showing: "Take the bid!")) == 3 and tab.count(css(".sale b")) > 0
   for (width, height) in [(390, 664), (360, 640), (700, 700), (800, 600), (910, 700), (640, 360)] {
@@ -172,7 +165,7 @@ test "in any window of 360 by 640 or 640 by 360, the sale can be followed withou
   // Each lot is looked at later than the last, up to "going once", with calls along the way.
   for turn_count in [seat_count, 5 * seat_count, 8 * seat_count + 1] {
     for turn in 0..turn_count {
-      tab.press("s")
+      step(tab)
       tab.press("{turn % seat_count + 1}")
     }
 
@@ -184,7 +177,7 @@ test "in any window of 360 by 640 or 640 by 360, the sale can be followed withou
       expect count_theories(tab) == seat_count or height < 844
     }
 
-    press_step(tab, 8 * seat_count + 3 - turn_count)
+    step(tab, 8 * seat_count + 3 - turn_count)
     tab.press("n")
   }
 }

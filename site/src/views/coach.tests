@@ -26,7 +26,7 @@ test "the advice follows a new player from the first gesture to the sale" with t
 test "the advice isn't to give up while the last gesture of all is worth a question"
     with test_tabs {
   tab = open_attic()
-  step(tab, 1)
+  step(tab)
   address(tab, rao)
   for _ in 0..4 {
     step(tab, 16)
@@ -55,7 +55,7 @@ test "the advice and the warning don't count on the one unsolved collector once 
     with test_tabs {
   tab = open_attic()
   for turn in 1..=16 {
-    step(tab, 1)
+    step(tab)
     if turn is 5 | 7 { address(tab, rao) }
   }
 

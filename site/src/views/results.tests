@@ -1,6 +1,7 @@
 import test_tabs { css, role }
 import ../playing {
   attic, bagshot, choose_style, every_bid, open_attic, open_muted, rao, sell_lots, skip_to_sale,
+  step,
 }
 
 with test_tabs
@@ -58,7 +59,7 @@ test "a patchy sale shows each secret beside the player's theory, and what went 
 test "going on to the next evening picks up one that was left partway" {
   set_time_limit(120s)
   tab = open_muted("/?evening=manor&seed=9")
-  tab.click("Step")
+  step(tab)
   tab.visit(attic)
   skip_to_sale(tab)
   sell_lots(tab, [[], [], []])

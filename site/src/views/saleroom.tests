@@ -1,7 +1,7 @@
 import test_tabs { css, wait }
 import ../playing {
-  address, address_button, bagshot, choose_style, narration, notebook, open_attic, rao, sell_lot,
-  skip_to_sale, step,
+  address, address_button, bagshot, choose_style, narration, notebook, open_attic, open_sale, rao,
+  sell_lot, skip_to_sale, step,
 }
 
 with test_tabs
@@ -10,7 +10,7 @@ test "the sale waits for the first lot, and asks first if there's more to learn"
   tab = open_attic()
   step(tab, 15)
   expect tab.is_disabled("Open the sale")
-  step(tab, 1)
+  step(tab)
   expect tab.texts(css(".onward .primary")) == ["Next lot"]
   tab.click("Next lot")
   tab.click("Play")
@@ -20,8 +20,7 @@ test "the sale waits for the first lot, and asks first if there's more to learn"
   tab.click("Keep practicing")
   expect tab.is_visible("Practice lot 2 of 5") and narration(tab) == before
 
-  tab.click("Open the sale")
-  tab.click("Open it")
+  open_sale(tab)
   expect tab.texts(css(".desk h2")) == ["Lot 1 of 3 at £100"]
   expect tab.texts(css(".placard h2")) == ["A clock, right twice daily"]
   expect tab.is_focused("Play")
@@ -42,7 +41,7 @@ test "the sale asks first in the last practice lot too" {
 test "once every signal is pinned down, the sale is suggested and opens at once" {
   tab = open_attic()
   for turn in 1..=16 {
-    step(tab, 1)
+    step(tab)
     if turn is 5 | 6 | 7 | 10 { tab.click(css(".moving .address")) }
   }
 
@@ -61,7 +60,7 @@ test "a bid that takes the lead raises the price, and a wrong call or a missed b
 
   step(tab, 7)
   expect tab.texts(css(".tally"))[bagshot] == "0 caught · 0 missed · 1 wrong"
-  step(tab, 1)
+  step(tab)
   expect tab.texts(css(".speech")) == ["You missed my last bid!"]
 
   // Rao's bid still stands after Bagshot has moved.
