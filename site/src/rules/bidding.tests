@@ -1,5 +1,5 @@
 import ./evening { Evening }
-import ./helpers { habits }
+import ./helpers { at_the_sale, habits, move_on }
 import ./programme { Programme }
 
 // Whether it's a contest when everyone bids with an "a", and they move in strict rotation.
@@ -20,14 +20,11 @@ test "a contest has enough bids, one from everyone, and none against oneself" {
 // One turn of the sale, as someone who knew the secrets would see it.
 data Turn { lot_number: Int, seat: Int, habit: Habit, is_bid: Bool }
 
-// Opens the sale after one practice lot, and calls either every gesture or none.
+// Plays the whole sale, and calls either every gesture or none.
 fn watch_sale(edit evening: Evening, calls_everything: Bool) -> List<Turn> {
-  while evening.allows(:advance) { evening.play(:advance) }
-  evening.play(:open_sale)
-
   var turns = List<Turn>()
   while evening.stage == :sale {
-    evening.play(if evening.is_lot_over() { :next_lot } else { :advance })
+    move_on(edit evening)
     :gesture(seat) = evening.scene() else continue
     made = evening.bidders[seat].current_beats().map(beat => beat.habit)
     is_bid = evening.bidders[seat].secret.rule().stands(made)
@@ -43,7 +40,7 @@ test "every lot is a contest whatever is called, and nobody keeps their trick up
   programme = each(Programme.attic, :manor, :museum, :masque, :midnight)
   var bid_counts = Set<Int>()
   for seed in 1..=1000 {
-    var evening = Evening(programme, u32(seed))
+    var evening = at_the_sale(programme, u32(seed))
     var called = copy evening
     turns = watch_sale(edit evening, false)
     expect watch_sale(edit called, true) == turns

@@ -1,8 +1,5 @@
 import ./book { Entry, Style }
-
-fn Evening.finish_lot(edit self) {
-  while not @is_lot_over() { @play(:advance) }
-}
+import ./helpers { at_the_sale, finish_lot, move_on }
 
 test "the sale opens only once the first practice lot is over" {
   var evening = Evening(:attic, 1)
@@ -19,7 +16,7 @@ test "the sale opens only once the first practice lot is over" {
 test "there are five practice lots at most, and three in the sale" {
   var evening = Evening(:manor, 2)
   for _ in 0..6 {
-    evening.finish_lot()
+    finish_lot(edit evening)
     evening.play(:next_lot)
   }
 
@@ -27,7 +24,7 @@ test "there are five practice lots at most, and three in the sale" {
   evening.play(:open_sale)
   for _ in 0..3 {
     expect evening.stage == :sale
-    evening.finish_lot()
+    finish_lot(edit evening)
     evening.play(:next_lot)
   }
 
@@ -36,9 +33,7 @@ test "there are five practice lots at most, and three in the sale" {
 }
 
 test "the last gestures of a lot can be called until the hammer falls" {
-  var evening = Evening(:attic, 3)
-  evening.finish_lot()
-  evening.play(:open_sale)
+  var evening = at_the_sale(:attic, 3)
   for _ in 0..17 { evening.play(:advance) }
   expect evening.scene() == :going_once
   evening.play(:advance)
@@ -96,9 +91,7 @@ test "a flawless lot fetches a raise for every bid but the first" (
   programme: Programme,
   seed: u32,
 ) {
-  var evening = Evening(programme, seed)
-  evening.finish_lot()
-  evening.play(:open_sale)
+  var evening = at_the_sale(programme, seed)
   evening.sell_flawlessly()
   beats = evening.bidders.flat_map(bidder => bidder.current_beats())
   expect beats.all(beat => beat.verdict is :caught | :unmarked)
@@ -127,7 +120,7 @@ test "the first lot is played in full, and shows every signal that each collecto
   gestures: List<Habit>,
 ) {
   var evening = Evening(programme, seed)
-  evening.finish_lot()
+  finish_lot(edit evening)
   for bidder in evening.bidders {
     shown = bidder.secret.rule().signals(bidder.practice_lots[0].gestures())
     expect shown.size == 8
@@ -158,7 +151,7 @@ test "once there's said to be nothing more to learn, no question would teach any
 ) {
   var evening = Evening(:attic, seed), turn = 0, was_told_so = false
   while evening.allows(:advance) or evening.allows(:next_lot) {
-    evening.play(if evening.is_lot_over() { :next_lot } else { :advance })
+    move_on(edit evening)
     turn += 1
     if turn % turns_between == 0 and evening.scene() is :gesture(seat) {
       evening.play(:address(seat))

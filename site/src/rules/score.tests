@@ -1,4 +1,5 @@
 import ./evening { Evening }
+import ./helpers { at_the_sale, move_on }
 import ./programme { Programme }
 
 test "gavels go by the share of bids caught, less the wrong calls" {
@@ -14,7 +15,7 @@ test "gavels go by the share of bids caught, less the wrong calls" {
 // Plays out the stage's lots, and addresses whoever has just moved if `wants_to` says so.
 fn play_lots(edit evening: Evening, wants_to: fn(Bidder, Int) -> Bool) {
   while evening.allows(:advance) or evening.allows(:next_lot) {
-    evening.play(if evening.is_lot_over() { :next_lot } else { :advance })
+    move_on(edit evening)
     if evening.scene() is :gesture(seat) and wants_to(evening.bidders[seat], evening.lot_number) {
       evening.play(:address(seat))
     }
@@ -40,13 +41,6 @@ test "patience is enough for a careful player to pin down nine secrets in ten" {
   }
 
   expect solved_count >= 90 * programme.seat_count
-}
-
-fn at_the_sale(programme: Programme, seed: u32) -> Evening {
-  var evening = Evening(programme, seed)
-  while evening.allows(:advance) { evening.play(:advance) }
-  evening.play(:open_sale)
-  evening
 }
 
 test "knowing the secrets wins three gavels, and sells every lot" (

@@ -1,7 +1,7 @@
 // A regular mustn't be able to read a secret from a lot that they've seen before.
 import ./book { Style }
 import ./evening { Evening }
-import ./helpers { habits }
+import ./helpers { at_the_sale, finish_lot, habits, move_on }
 import ./programme { Programme }
 import ./signals { Habit }
 
@@ -29,7 +29,7 @@ test "four armed collectors at the masked ball don't all make one pattern" {
 fn play_four_lots(programme: Programme, seed: u32) -> Evening {
   var evening = Evening(programme, seed)
   for lot in 1..=2 {
-    while evening.allows(:advance) { evening.play(:advance) }
+    finish_lot(edit evening)
     if lot == 2 {
       for seat in 0..programme.seat_count { evening.play(:address(seat)) }
     }
@@ -79,12 +79,8 @@ test "a style's lots of the sale are as varied as a draw from a thousand pattern
   programme = each(Programme.attic, :manor, :museum, :masque, :midnight)
   var tallies = Map<Style, Map<Text, Int>>()
   for seed in 1..=1000 {
-    var evening = Evening(programme, u32(seed))
-    while evening.allows(:advance) { evening.play(:advance) }
-    evening.play(:open_sale)
-    while evening.stage == :sale {
-      evening.play(if evening.is_lot_over() { :next_lot } else { :advance })
-    }
+    var evening = at_the_sale(programme, u32(seed))
+    while evening.stage == :sale { move_on(edit evening) }
 
     for bidder in evening.bidders {
       edit tally = tallies.get_or_insert(bidder.secret.style, Map())
