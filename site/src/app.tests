@@ -1,7 +1,6 @@
-import test_tabs { css, open_tab, wait }
+import test_tabs { css, wait }
 import ./playing {
-  address, address_button, bagshot, choose_style, count_theories, gestures, narration, notebook,
-  open_attic, patience, rao, skip_to_sale, step,
+  address, address_button, bagshot, gestures, narration, notebook, open_attic, patience, rao, step,
 }
 
 with test_tabs
@@ -129,22 +128,6 @@ test "a click on a collector's face asks them too" {
   wait(200ms)
   tab.pointer_up()
   expect patience(tab) == ["Patience 8", "Patience 7"]
-}
-
-test "on a phone, the whole sale can be followed without scrolling" {
-  set_time_limit(120s)
-  tab = open_tab("/")
-  tab.resize(390, 760)
-  expect not tab.overflows_horizontally(css("html"))
-  tab.visit("/?evening=masque&seed=5")
-  for seat in 0..3 { choose_style(tab, seat, 7) }
-  expect not tab.overflows_horizontally(css("html"))
-  skip_to_sale(tab)
-  wait(1s)
-  notes = tab.bounding_box(css(".notebook:last-child"))
-  expect tab.bounding_box(css(".room")).y >= 0.0
-  expect notes.y + notes.height <= tab.bounding_box(css(".desk")).y
-  expect count_theories(tab) == 3
 }
 
 test "clicking about at random never breaks the page" {

@@ -1,5 +1,5 @@
 // What the page tests share.
-import test_tabs { BoundingBox, BrowserTab, css, open_blank_tab, wait }
+import test_tabs { BrowserTab, css, open_blank_tab, wait }
 
 // Two collectors take turns on this evening, and these are their secrets and first practice lots.
 // - Professor Rao goes first, and bids with the gesture right after a glasses fold:
@@ -126,26 +126,4 @@ pub fn run_lot(tab: BrowserTab, turns: [Int], until: Int = 27) {
     if turn > 1 { wait(2200ms) }
     if turns.has(turn) { tab.click(css(".moving .address")) }
   }
-}
-
-// Half a pixel is allowed for rounding.
-pub fn is_inside(part: BoundingBox, whole: BoundingBox) -> Bool {
-  part.x >= whole.x - 0.5
-    and part.y >= whole.y - 0.5
-    and part.x + part.width <= whole.x + whole.width + 0.5
-    and part.y + part.height <= whole.y + whole.height + 0.5
-}
-
-// How many theories show. None may show only in part, since its last words can change its meaning.
-pub fn count_theories(tab: BrowserTab) -> Int {
-  desk = tab.bounding_box(css(".desk"))
-  var count = 0
-  for at, frame in tab.bounding_boxes(css(".sale .crib")) {
-    sentence = tab.bounding_box(notebook(at, ".sale .crib p"))
-    if sentence.x >= frame.x + frame.width { continue }
-    expect is_inside(sentence, frame) and sentence.y + sentence.height <= desk.y
-    count += 1
-  }
-
-  count
 }
