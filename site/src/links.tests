@@ -22,12 +22,19 @@ test "a damaged seed opens the foyer, says so, and leaves the game that's under 
   expect seated(tab) == ["Lady Marsh", "Mr. Pym"]
   step(tab, 5)
   (played, saved) = (tab.screen(), tab.stored(:local, season_key))
-  tab.visit("/?evening=attic&seed={each("12.", "12)", "-3", "4294967296", "")}")
+  tab.visit("/?evening=attic&seed={each("12.", "12)", "-3", "-4", "4294967296", "")}")
   wait(10s)
   expect is_refused(tab) and tab.stored(:local, season_key) == saved
   tab.click("Resume The Attic Clearance")
   expect tab.screen() == played and tab.count(css(".beat")) == 5
   tab.click("All evenings")
+  expect tab.count(css(".ticket")) == 5 and not tab.is_visible(message)
+}
+
+test "an unknown evening is a damaged link, and an unknown path only opens the foyer" {
+  tab = open_muted("/?evening=lunch&seed=2")
+  expect is_refused(tab) and tab.count(css(".ticket")) == 5
+  tab.visit("/nowhere")
   expect tab.count(css(".ticket")) == 5 and not tab.is_visible(message)
 }
 

@@ -15,9 +15,3 @@ test "the last evening has no clerk" {
   tab = open_tab("/?evening=midnight&seed=7")
   expect tab.count(css(".seat")) == 3 and tab.count(css(".clerk")) == 0
 }
-
-test "a mangled link leads to something playable" {
-  expect open_tab("/?evening=lunch&seed=2").count(css(".ticket")) == 5
-  expect open_tab("/nowhere").count(css(".ticket")) == 5
-  expect open_tab("/?evening=attic&seed=-4").count(css(".ticket, .seat")) > 0
-}
