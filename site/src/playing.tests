@@ -15,11 +15,13 @@ pub const bagshot = 0
 pub const rao = 1
 
 pub const season_key = "was-that-a-bid.season"
+pub const settings_key = "was-that-a-bid.settings"
+pub const muted = `{"is_muted":true}`
 
 // The simulated browser can't make sounds, and the real one is far slower, so most tests are muted.
 pub fn open_muted(link: Str, browser: Str = "tab") -> BrowserTab {
   tab = open_blank_tab(browser: browser)
-  tab.store(:local, "was-that-a-bid.settings", `{"is_muted":true}`)
+  tab.store(:local, settings_key, muted)
   tab.visit(link)
   tab
 }
