@@ -147,6 +147,18 @@ test "a tab that only looks on leaves the fifth alone, and an unsold lot pays no
   expect commission(tab) == "No commission"
 }
 
+test "a second tab says that the fifth is lost, and a theory that's picked there does lose it" {
+  first = open_at_sale("attic", 4)
+  second = open_tab(first.address())
+  run_lot(first, [], until: 2)
+  expect commission(first) == on_offer and commission(second) == lost
+  second.click(notebook(0, "summary"))
+  choose_style(second, 0, 1)
+  wait(1m)
+  expect first.count(css(".sale .beat")) == 2 and first.is_visible("Play")
+  expect commission(first) == lost
+}
+
 fn open_with_best(evening: Str, seed: Int, best_fee: Int) -> BrowserTab {
   tab = open_muted("/")
   (gavels, fee) = ("[[\"{evening}\",3]]", "[[\"{evening}\",{best_fee}]]")

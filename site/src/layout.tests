@@ -79,6 +79,43 @@ fn choose_longest_theories(tab: BrowserTab) {
   for seat in 0..tab.count(css(".seat")) { tab.click(notebook(seat, ".styles button:last-child")) }
 }
 
+// In each of the four layouts.
+
+// A laptop, a tablet, a phone, and a phone on its side.
+const one_of_each_layout: List<(Int, Int)> = [(1280, 800), (800, 600), (360, 640), (640, 360)]
+
+fn portrait_height(tab: BrowserTab, size: (Int, Int)) -> F64 {
+  tab.resize(size.0, size.1)
+  tab.bounding_box(css(".seat:first-child .portrait")).height.round()
+}
+
+test "each layout has its own height of portrait, in practice and in the sale" {
+  set_time_limit(3m)
+  tab = open_game("museum&seed=9", has_touch_screen: false)
+  expect one_of_each_layout.map(size => portrait_height(tab, size)) == [240.0, 168.0, 136.0, 96.0]
+  for lot in 2..=5 {
+    tab.press("n")
+    if lot < 5 { step(tab, 24) }
+  }
+
+  expect portrait_height(tab, (1280, 800)) == 147.0
+  open_sale(tab)
+  expect one_of_each_layout.map(size => portrait_height(tab, size)) == [240.0, 128.0, 120.0, 80.0]
+}
+
+test "in each layout, a notice shows whole above the desk, even while a dialog is open" {
+  set_time_limit(2m)
+  (width, height) = each(one_of_each_layout)
+  tab = open_muted("/?evening=museum&seed=9")
+  window = resize(tab, width, height)
+  tab.click("Excuse Lady Marsh")
+  wait(1s)
+  expect is_in_view(tab, window, css(".toasts, .toast")) and tab.count(css(".toast")) == 1
+  tab.press("?")
+  wait(1s)
+  expect is_in_view(tab, window, css(".toasts, .toast")) and tab.is_visible(css(".help"))
+}
+
 // In practice.
 
 // Plays to the end of the fifth practice lot, with the largest kind of theory for everyone.
@@ -245,6 +282,18 @@ test "in any window of 360 by 640 or 640 by 360, the sale can be followed withou
     step(tab, 8 * seat_count + 3 - turn_count)
     tab.press("n")
   }
+}
+
+test "the page can scroll in the sale only while practice notes are open" {
+  set_time_limit(2m)
+  tab = open_game("museum&seed=9", has_touch_screen: false)
+  open_sale(tab)
+  window = resize(tab, 360, 640)
+  tab.click(notebook(0, "summary"))
+  expect tab.bounding_box(css("html")).height > window.height
+  tab.click(notebook(0, "summary"))
+  expect tab.bounding_box(css("html")).height == window.height
+  expect_sale_in_view(tab, window)
 }
 
 // Where there's little room.

@@ -31,11 +31,21 @@ test "a damaged seed opens the foyer, says so, and leaves the game that's under 
   expect tab.count(css(".ticket")) == 5 and not tab.is_visible(message)
 }
 
-test "an unknown evening is a damaged link, and an unknown path only opens the foyer" {
-  tab = open_muted("/?evening=lunch&seed=2")
+test "a link to an unknown evening is damaged" {
+  tab = open_muted(each("/?evening=lunch&seed=2", "/?evening=&seed=5", "/?evening=Attic&seed=5"))
   expect is_refused(tab) and tab.count(css(".ticket")) == 5
-  tab.visit("/nowhere")
+}
+
+test "a link that names no evening opens the foyer, with no message" {
+  tab = open_muted(each("/nowhere", "/?seed=5"))
   expect tab.count(css(".ticket")) == 5 and not tab.is_visible(message)
+  expect tab.title() == "Was That a Bid"
+}
+
+test "a link still deals its game with something else added to it" {
+  tab = open_muted("/?evening=attic&seed=12&from=chat")
+  expect seated(tab) == ["Lady Marsh", "Mr. Pym"]
+  expect tab.title() == "The Attic Clearance · Was That a Bid"
 }
 
 test "a seed may have zeros in front, and a link with none deals seed 1" {

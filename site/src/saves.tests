@@ -1,8 +1,8 @@
 import random
 import test_tabs { BrowserTab, css, open_tab, role, wait }
 import ./playing {
-  address, attic, choose_style, every_bid, gestures, narration, notebook, open_attic, open_muted,
-  patience, rao, season_key, sell_lots, skip_to_sale, step,
+  address, attic, choose_style, every_bid, gestures, narration, notebook, open_at_sale, open_attic,
+  open_muted, patience, rao, season_key, sell_lots, skip_to_sale, step,
 }
 import ./season { SavedMove }
 
@@ -238,6 +238,42 @@ test "the game goes on when its save is damaged, or can't be written" {
   tab.set_storage_full(true)
   step(tab, 2)
   expect narration(tab) == "Colonel Bagshot: ear scratch."
+}
+
+// Finishes the attic with seed 4 for £310, and gives up a new game to get back to that one.
+fn open_finished_game_again() -> BrowserTab {
+  tab = open_at_sale("attic", 4)
+
+  // This moves the test to Chromium. The simulated browser takes Back as a no to the very question
+  // that it brings up.
+  tab.set_reduced_motion(true)
+  sell_lots(tab, [[9, 14, 15, 16], [10, 13, 14, 15], [9, 10, 11, 14]])
+  tab.click("Again, with new secrets")
+  step(tab)
+  tab.back()
+  tab.click("Give it up")
+  tab
+}
+
+test "a finished game can be played again from its start, and its best fee stays" {
+  set_time_limit(120s)
+  tab = open_finished_game_again()
+  expect tab.address() == "/?evening=attic&seed=4" and tab.count(css(".beat")) == 0
+  expect tab.texts(css(".seat h2")) == ["Dr. Okoye", "Mr. Pym"]
+  expect patience(tab) == ["Patience 8", "Patience 8"]
+  tab.click("All evenings")
+  expect tab.texts(css(".best-fee")) == ["Best fee £310"]
+}
+
+test "a damaged save hides every game and best result, without a word" {
+  set_time_limit(120s)
+  tab = open_finished_game_again()
+  tab.visit("/")
+  saved = tab.stored(:local, season_key) else panic("nothing was saved")
+  tab.store(:local, season_key, saved[..saved.size - 5])
+  tab.reload()
+  expect tab.texts(css(".ticket button")) == ["Begin"; 5]
+  expect tab.screen() == open_muted("/", browser: "new").screen()
 }
 
 test "sound can be turned off, and stays off" {

@@ -1,7 +1,7 @@
 import test_tabs { css, role }
 import ../playing {
-  attic, bagshot, choose_style, every_bid, open_attic, open_muted, rao, sell_lots, skip_to_sale,
-  step,
+  attic, bagshot, choose_style, every_bid, narration, open_at_sale, open_attic, open_muted, rao,
+  sell_lot, sell_lots, skip_to_sale, step,
 }
 
 with test_tabs
@@ -66,4 +66,38 @@ test "going on to the next evening picks up one that was left partway" {
   expect tab.texts(css("dd")) == ["0 of 13", "0", "£0", "£0"]
   tab.click("Next evening")
   expect tab.address() == "/?evening=manor&seed=9" and tab.count(css(".beat")) == 1
+}
+
+test "three gavels can come with a passed lot, if its bids are caught out of order" {
+  set_time_limit(120s)
+  tab = open_at_sale("museum", 3)
+  calls = [(10, "3"), (17, "3"), (17, "1"), (20, "1"), (23, "1"), (23, "2")]
+  for turn in 1..=27 {
+    step(tab)
+    for (due, key) in calls {
+      if due == turn { tab.press(key) }
+    }
+  }
+
+  expect tab.texts(css(".sale .beat b")) == ["caught"; 6]
+  expect narration(tab) == "Passed at £200. The reserve was £250."
+  expect tab.texts(css(".leader, .commission")) == ["Madame Zhou leads", "No commission"]
+  tab.click("Next lot")
+  sell_lot(tab, [5, 6, 8, 9, 22, 23])
+  tab.click("Next lot")
+  sell_lot(tab, [7, 11, 12, 14, 15, 22])
+  tab.click("See the results")
+  expect tab.texts(css(".ledger td:nth-child(3)")) == ["Passed at £200", "£700", "£1,050"]
+  expect tab.is_visible(role(:img, "3 of 3 gavels"))
+  expect tab.texts(css("dd")) == ["18 of 18", "0", "£1,750", "£595"]
+}
+
+test "a sale with no calls sells nothing, and the last evening has none after it" {
+  set_time_limit(120s)
+  tab = open_at_sale("midnight", 7)
+  sell_lots(tab, [[], [], []])
+  expect tab.is_visible(role(:heading, "The collectors are writing letters"))
+  expect tab.texts(css("dd"))[0] == "0 of 20"
+  expect tab.texts(css(".ledger td:nth-child(3)")) == ["Unsold", "Unsold", "Unsold"]
+  expect tab.texts(css(".choices button")) == ["Again, with new secrets", "Copy link for a friend"]
 }
