@@ -34,12 +34,9 @@
 
 /* Whatever has the focus is scrolled clear of the desk, and of the name at the top of a notebook. */
 html { scroll-padding-block: 2.2rem 6.5rem }
-html:has(.standing) { scroll-padding-bottom: 9rem }
-@media (max-height: 300px) { html, html:has(.standing) { scroll-padding-bottom: 0 } }
+html:has(.selling) { scroll-padding-bottom: 9rem }
+@media (max-height: 300px) { html, html:has(.selling) { scroll-padding-bottom: 0 } }
 body { background: var(--floor); color: var(--cream) }
-
-/* A notice mustn't cover Play or Step. */
-html:has(.desk) .toasts { --toasts-inset: auto 1rem 6.5rem auto }
 
 /* A tooltip may lie on a button, and so may the space around a notice. The pointer goes through both. */
 .tooltip, .toasts { pointer-events: none }

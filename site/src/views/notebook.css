@@ -14,7 +14,7 @@ details { margin: 0; padding: 0; border: 0 }
 summary { padding: .2rem 0; color: var(--pencil); font-size: .85rem }
 
 /* If the sale's notes are short of height, it's the theory that gives way, and never the timeline. */
-.notebook:has(.sale) { grid-template-rows: max-content minmax(0, max-content) max-content }
+:global(.selling) .notebook { grid-template-rows: max-content minmax(0, max-content) max-content }
 .sale { display: grid; grid-template: max-content minmax(0, max-content) / 100% }
 
 /*
@@ -33,9 +33,9 @@ summary { padding: .2rem 0; color: var(--pencil); font-size: .85rem }
 
 /* In a small window, all three collectors' notes have to fit under the room during the sale. */
 @media (max-width: 720px), (max-height: 640px), (max-width: 1100px) and (max-height: 690px), (max-width: 900px) and (max-height: 760px) {
-  .notebook:has(.sale) { position: relative; padding: .2rem .4rem 0; --summary-width: 5.3rem }
-  .notebook:has(.sale) header { margin-right: var(--summary-width); padding: 0; border: 0 }
-  .notebook:has(.sale) h3 { line-height: 1.15rem }
+  :global(.selling) .notebook { position: relative; padding: .2rem .4rem 0; --summary-width: 5.3rem }
+  :global(.selling) .notebook header { margin-right: var(--summary-width); padding: 0; border: 0 }
+  :global(.selling) .notebook h3 { line-height: 1.15rem }
   .tally, .sale :global(:is(.number, .crib ul)), .no-theory { display: none }
   .sale :global(.lot) { grid-template-columns: 100%; border: 0 }
   .sale :global(.lot li) { height: auto; padding-bottom: .2rem }

@@ -12,6 +12,9 @@
 .notebooks { display: flex; flex-wrap: wrap; justify-content: center; gap: 1rem; padding: .9rem .5rem 1.2rem }
 .notebooks > :global(*) { flex: 1 1 18rem; max-width: 23.75rem; min-width: 0 }
 
+/* A notice mustn't cover Play or Step. */
+.above-desk { --toasts-inset: auto 1rem 6.5rem auto }
+
 /*
  * With the notebooks side by side, the portraits shrink to leave room for each new row and for the
  * styles of theory under them. --frame is all else that takes height.

@@ -52,7 +52,7 @@ pub view Saleroom(programme: Programme, seed: u32) {
     }
     if @game.is_help_open { <Help game={@game}/> }
     <dialog.ConfirmDialog/>
-    <toasts.ToastList/>
+    <toasts.ToastList class.above-desk={@game.evening.stage != :over}/>
     <tooltips.Tooltips popup_class="tooltip"/>
   </main>
 }
