@@ -1,5 +1,9 @@
 @import "stet/look";
 
+/* This turns on the build's `@custom-variant`, which names the layouts. It adds no styles. */
+@import "tailwindcss/utilities" source(none);
+@import "./layouts.css";
+
 @palette { color: #d9a441; gray: warm }
 
 /* The saleroom is lamplit whatever the device prefers. */
@@ -35,7 +39,7 @@
 /* Whatever has the focus is scrolled clear of the desk, and of the name at the top of a notebook. */
 html { scroll-padding-block: 2.2rem 6.5rem }
 html:has(.selling) { scroll-padding-bottom: 9rem }
-@media (max-height: 300px) { html, html:has(.selling) { scroll-padding-bottom: 0 } }
+@variant scrolling-desk { html, html:has(.selling) { scroll-padding-bottom: 0 } }
 body { background: var(--floor); color: var(--cream) }
 
 /* A tooltip may lie on a button, and so may the space around a notice. The pointer goes through both. */

@@ -2,10 +2,10 @@
 .coach :global(svg) { flex: none }
 
 /* The notes below shouldn't jump when the advice changes. */
-@media (max-width: 900px) {
+@variant narrow {
   .coach { min-height: 4.1rem; font-size: .92rem }
 }
 
-@media (orientation: landscape) and (max-height: 500px) {
+@variant short {
   .coach { min-height: 0; padding-top: .3rem; font-size: .85rem }
 }

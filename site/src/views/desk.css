@@ -29,7 +29,7 @@ h2 { font-size: 1.15rem; line-height: 1.3 }
 @keyframes raise { 30% { scale: 1.4 } }
 
 /* The ways onward share the top row, well away from a thumb that's tapping Step. */
-@media (max-width: 900px) {
+@variant narrow {
   .desk { grid-template-columns: 1fr auto; gap: .35rem; padding: .4rem .6rem }
   .lot { gap: .4rem }
   .lot :global(.antique) { width: 2rem }
@@ -42,11 +42,11 @@ h2 { font-size: 1.15rem; line-height: 1.3 }
   .transport > * { flex: 1; min-height: 2.5rem }
 }
 
-@media (max-width: 540px) {
+@variant commission-below {
   .commission { width: 100%; text-align: center }
 }
 
-@media (orientation: landscape) and (max-height: 500px) and (min-width: 541px) {
+@variant sideways {
   .desk { grid-template-columns: 1fr auto 1fr; gap: .2rem .5rem; padding: .2rem .6rem .3rem }
   .standing { padding-bottom: .15rem; font-size: .8rem; line-height: 1.25 }
   .lot :global(.antique) { width: 2rem }
@@ -56,12 +56,11 @@ h2 { font-size: 1.15rem; line-height: 1.3 }
   .transport > * { min-height: 2.25rem }
 }
 
-@media (orientation: landscape) and (max-height: 500px) and (max-width: 700px) {
+@variant small-desk-buttons {
   button { gap: .25rem; padding-inline: .45rem; font-size: .85rem }
   #play, #pace { min-width: 5.2rem }
 }
 
-/* Here the desk would leave too little of the window, so it scrolls with the rest. */
-@media (max-height: 300px) {
+@variant scrolling-desk {
   .desk { position: static }
 }

@@ -26,7 +26,7 @@ h2 { font-size: 1.2rem; line-height: 1.15 }
 footer { display: flex; gap: .4rem; margin-top: .5rem }
 footer > * { flex: 1 }
 
-@media (max-width: 700px) {
+@variant small-crowd {
   .crowd :global(.figure:is(:first-child, :nth-child(n + 5))) { display: none }
   .crowd :global(.figure) { width: 39vw; margin-inline: -3.5% }
 }

@@ -5,6 +5,6 @@ b { color: var(--brass) }
 .ledger :global(:is(th, td)) { padding-inline: .8rem; border-color: var(--old-brass); background: var(--wood); white-space: normal }
 .ledger :global(th) { color: var(--faded) }
 
-@media (max-width: 480px) {
+@variant small-phone {
   .ledger :global(:is(th, td)) { padding-inline: .3rem; font-size: .78rem }
 }

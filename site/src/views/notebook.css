@@ -26,13 +26,11 @@ summary { padding: .2rem 0; color: var(--pencil); font-size: .85rem }
 .sale :global(.crib p) { order: -1; width: 100%; padding-block: .35rem }
 .sale :global(.crib ul) { width: 100%; padding-top: .6rem }
 
-/* The tally is under every name if it might not fit beside one, so that the timelines line up. */
-@media (max-width: 1100px) {
+@variant tally-below {
   .tally { width: 100% }
 }
 
-/* In a small window, all three collectors' notes have to fit under the room during the sale. */
-@media (max-width: 720px), (max-height: 640px), (max-width: 1100px) and (max-height: 690px), (max-width: 900px) and (max-height: 760px) {
+@variant compact-notes {
   :global(.selling) .notebook { position: relative; padding: .2rem .4rem 0; --summary-width: 5.3rem }
   :global(.selling) .notebook header { margin-right: var(--summary-width); padding: 0; border: 0 }
   :global(.selling) .notebook h3 { line-height: 1.15rem }
@@ -44,7 +42,7 @@ summary { padding: .2rem 0; color: var(--pencil); font-size: .85rem }
   summary { position: absolute; z-index: 1; top: 0; right: .4rem; gap: .2rem; width: var(--summary-width); min-height: 0; padding: .2rem 0 0; font-size: .7rem; line-height: 1.15rem }
 }
 
-@media (orientation: landscape) and (max-height: 500px) {
+@variant short {
   .notebook { padding-top: .2rem }
   h3 { font-size: .9rem }
   .sale :global(.crib p) { font-size: .8rem }

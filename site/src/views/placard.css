@@ -40,11 +40,11 @@ strong { color: var(--no); font: italic 700 1.15rem/1.2 var(--font-heading) }
 @keyframes fall { from { height: 0 } }
 
 /* The call keeps below what the collectors say. */
-@media (max-width: 900px), (max-height: 500px) {
+@variant narrow, short {
   .call { top: calc(var(--portrait-height) - .8rem); padding-block: 0; font-size: 1.1rem; line-height: 1.35rem }
 }
 
-@media (max-width: 600px), (max-height: 500px), (max-width: 900px) and (max-height: 720px) {
+@variant small-placard {
   .placard { gap: .7rem; padding: .6rem .9rem; font-size: .9rem; line-height: 1.2 }
   .placard :global(.antique) { width: 4rem }
   small { display: none }
@@ -52,7 +52,7 @@ strong { color: var(--no); font: italic 700 1.15rem/1.2 var(--font-heading) }
   strong { font-size: 1rem }
 }
 
-@media (orientation: landscape) and (max-height: 500px) {
+@variant short {
   .placard { width: min(38rem, 94%) }
   .placard :global(.antique) { width: 3.4rem }
 }

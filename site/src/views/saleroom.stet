@@ -36,7 +36,7 @@ pub view Saleroom(programme: Programme, seed: u32) {
   <main
     class="saleroom {programme.name}"
     class.selling={@game.is_sale}
-    style.--row-count={if @game.is_sale { 1 } else { @game.evening.lot_number }}
+    style.--row-count={@game.evening.lot_number}
     on.keydown={press(event)}
   >
     <TopBar game={@game}/>

@@ -86,7 +86,7 @@ kbd { padding: 0 .35rem; border: 1px solid; border-radius: .25rem; background: n
 
 @keyframes pop { from { scale: .6 } 70% { scale: 1.08 } }
 
-@media (max-width: 900px) {
+@variant narrow {
   .portrait :global(.figure) { height: 74% }
   .latest { --symbol-size: 2rem; top: .4rem; right: 0; left: 0; width: auto; display: flex; justify-content: center; align-items: center; gap: .3rem; font-size: .72rem }
   .speech { top: auto; bottom: .3rem; left: .3rem; right: .3rem; width: fit-content; max-width: none; margin: auto; padding: .3rem .6rem; border-radius: .7rem; font-size: .8rem; text-align: center }
@@ -101,27 +101,29 @@ kbd { padding: 0 .35rem; border: 1px solid; border-radius: .25rem; background: n
   .address { min-height: 2.75rem; padding-inline: .2rem; font-size: .8rem; line-height: 1.1; white-space: normal }
 }
 
-@media (max-width: 600px) and (orientation: portrait) {
+@variant upright-phone {
   .buttons { display: grid; grid-template-columns: 100% }
   .excuse { min-height: 2rem }
 }
 
-/* A short window puts things side by side, but only where the seats are wide enough for them. */
-@media (orientation: landscape) and (max-height: 500px) {
+@variant short {
   .plate { gap: .2rem .4rem; padding-block: .35rem .3rem }
   h2 { font-size: min(.88rem, 4.1vw); line-height: 1.1 }
   .patience { display: flex; flex-wrap: wrap; justify-content: center; gap: .1rem .4rem; font-size: .7rem }
   .pips, .scale { display: none }
+}
 
-  @media (min-width: 541px) {
-    .portrait :global(.figure) { height: 100% }
-    .latest { --symbol-size: 2rem; top: .3rem; right: min(50% + 2.3rem, 100% - 4.5rem); left: auto; display: grid; gap: .15rem; width: 4.5rem; font-size: .7rem }
-    .speech { inset: .3rem .1rem auto min(50% + 2.2rem, 100% - 4.7rem); width: fit-content; max-width: none; margin: 0; padding: .25rem .4rem; font-size: .75rem }
-    .plate { grid-template-columns: minmax(0, 1fr) auto; justify-items: start; padding-inline: .5rem }
-    .address { min-height: 2.25rem }
-    .clerk { flex-direction: row; height: .8rem }
-  }
+@variant sideways {
+  .portrait :global(.figure) { height: 100% }
+  .latest { --symbol-size: 2rem; top: .3rem; right: min(50% + 2.3rem, 100% - 4.5rem); left: auto; display: grid; gap: .15rem; width: 4.5rem; font-size: .7rem }
+  .speech { inset: .3rem .1rem auto min(50% + 2.2rem, 100% - 4.7rem); width: fit-content; max-width: none; margin: 0; padding: .25rem .4rem; font-size: .75rem }
+  .plate { grid-template-columns: minmax(0, 1fr) auto; justify-items: start; padding-inline: .5rem }
+  .address { min-height: 2.25rem }
+  .clerk { flex-direction: row; height: .8rem }
+}
 
+/* A seat that's this narrow has no room for patience beside the name, even in a sideways window. */
+@variant short {
   @container (max-width: 16rem) {
     .plate:has(.patience) { grid-template-columns: 100%; justify-items: center }
   }

@@ -5,10 +5,10 @@ h1 { font-size: 1.1rem; white-space: nowrap }
 small { margin-left: .3rem; color: var(--faded); font: .7rem var(--font-sans); letter-spacing: .12em; text-transform: uppercase }
 .tools { display: flex; justify-content: end; gap: 2px }
 
-@media (max-width: 480px) {
+@variant small-phone {
   small { display: none }
 }
 
-@media (orientation: landscape) and (max-height: 500px) {
+@variant short {
   .top-bar { min-height: 0 }
 }
