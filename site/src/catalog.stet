@@ -1,6 +1,7 @@
 // What's for sale. Prices are in pounds.
 import json { Json }
 import random
+import ./rules/auction { Auction }
 import ./rules/evening { sale_lot_count }
 import ./rules/programme { Programme }
 
@@ -14,6 +15,9 @@ pub table Item | title: Str {
 }
 
 pub Item is Json
+
+// A lot of the sale that has come up. Its number counts from 1.
+pub data Lot { number: Int, item: Item, auction: Auction }
 
 pub fn choose(programme: Programme, seed: u32) -> List<Item> {
   var rng = random.stream(programme.source(seed), 2)

@@ -3,8 +3,7 @@ import tab
 import widgets/dialog
 import widgets/toasts
 import ./cast
-import ./catalog { pounds }
-import ./rules/auction { Auction }
+import ./catalog { Lot }
 import ./rules/book { Entry, Style }
 import ./rules/evening { Evening, Move }
 import ./rules/fee
@@ -31,12 +30,15 @@ pub helper session(programme: Programme, seed: u32) {
   var is_first_run = false
 
   pub live collectors = cast.invite(programme, seed)
-  pub live items = catalog.choose(programme, seed)
+  live items = catalog.choose(programme, seed)
   pub live is_sale = @evening.stage == :sale
 
-  // These describe the lot that's up, and only mean something during the sale.
-  pub live item = @items.get(@evening.lot_number - 1) else @items[0]
-  pub live auction = @evening.auctions.last() else Auction(1, programme.seat_count)
+  // The lots of the sale so far, and the one that's up. There are none in practice.
+  pub live sale_lots = List.filled_by(@evening.auctions.size, at => {
+    Lot { number: at + 1, item: @items[at], auction: @evening.auctions[at] }
+  })
+
+  pub live lot_on_sale: Lot? = if @is_sale { @sale_lots.last() } else { none }
 
   // Whether the lot has run nonstop so far. It's saved only at the hammer, so that leaving or
   // reloading partway ends it with no need to save anything.
@@ -49,13 +51,6 @@ pub helper session(programme: Programme, seed: u32) {
   pub live commissions = fee.commissions(@evening.auctions, @progress.nonstop_lots)
   pub live total_fee = fee.total(@evening, @progress.nonstop_lots)
   pub live fee_to_beat = @progress.fee_to_beat
-
-  pub live outcome: Text = match (@auction.buyer(), @auction.leader) {
-    (some(seat), _) => "Sold to {@collectors[seat].title} for {pounds(@auction.price)}!"
-    (none, some(_)) =>
-      "Passed at {pounds(@auction.price)}. The reserve was {pounds(@auction.reserve)}."
-    (none, none) => "Unsold. You caught no bids."
-  }
 
   // The room waits while the tab is hidden, so no bid goes by unseen.
   task keep_time {

@@ -1,5 +1,7 @@
-// How rules and signals are put to the player.
+// How rules, signals and results are put to the player.
 import ./cast { Collector }
+import ./catalog { pounds }
+import ./rules/auction { Auction }
 import ./rules/book { Style }
 import ./rules/programme { Programme }
 import ./rules/score { Score }
@@ -97,4 +99,13 @@ pub const note_key: List<(Text, Text)> = [
 
 pub fn tally(score: Score) -> Text {
   "{score.caught} caught · {score.missed} missed · {score.wrong_calls} wrong"
+}
+
+// What's announced at the hammer.
+pub fn outcome(auction: Auction, collectors: [Collector]) -> Text {
+  match auction.outcome() {
+    :sold(buyer) => "Sold to {collectors[buyer].title} for {pounds(auction.price)}!"
+    :passed => "Passed at {pounds(auction.price)}. The reserve was {pounds(auction.reserve)}."
+    :unsold => "Unsold. You caught no bids."
+  }
 }

@@ -81,3 +81,18 @@ pub fn Auction.proceeds(self) -> Int {
 
   if @meets_reserve() { @price } else { 0 }
 }
+
+// A lot is passed if its bids fall short of the reserve, and unsold if none was caught.
+pub type Outcome = sold(buyer: Int) | passed | unsold
+
+// How the lot ends if the hammer falls now.
+pub fn Auction.outcome(self) -> Outcome {
+  claim match result {
+    :sold(buyer) => @leader == buyer and @price >= @reserve
+    :passed => @leader is not none and @price < @reserve
+    :unsold => @leader is none and @price < @reserve
+  }
+
+  if @buyer() is some(buyer) { return :sold(buyer) }
+  if @leader is none { :unsold } else { :passed }
+}

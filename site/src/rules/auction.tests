@@ -43,3 +43,13 @@ test "a wrong call takes off a raise, down to the opening price, and leaves the 
     == [(300, none), (300, a), (450, b), (300, b), (300, b), (450, c)]
   expect auction.buyer() is none and auction.proceeds() == 0
 }
+
+test "a lot is unsold until a bid is caught, and then passed until it meets its reserve" {
+  var auction = Auction(1, 2)
+  auction.hear_call(a, false)
+  expect auction.outcome() == :unsold
+  auction.hear_call(a, true)
+  expect auction.outcome() == :passed
+  auction.hear_call(b, true)
+  expect auction.outcome() == :sold(b)
+}

@@ -2,23 +2,25 @@
 import icons { Icon }
 import ../art/antique { Antique }
 import ../catalog { pounds }
+import ../rules/auction { Auction }
 import ../rules/evening { most_practice_lots, sale_lot_count }
 import ../rules/fee
 import ../saves
 import ../session { session }
+import ../wording
 
 pub view Desk(game: session) {
   live gesture_count = game.evening.bidders.sum(bidder => bidder.current_beats().size)
 
   <section class="desk" aria-label="The auctioneer's desk">
-    if game.is_sale { <Standing game={game}/> }
+    if game.lot_on_sale is some(lot) { <Standing game={game} auction={lot.auction}/> }
     <div class="lot">
-      if game.is_sale { <Antique item={game.item}/> }
+      if game.lot_on_sale is some(lot) { <Antique item={lot.item}/> }
       <div>
         <h2>
-          if game.is_sale {
-            "Lot {game.evening.lot_number} of {sale_lot_count} at "
-            <span class="price" key={game.auction.price}>{pounds(game.auction.price)}</span>
+          if game.lot_on_sale is some(lot) {
+            "Lot {lot.number} of {sale_lot_count} at "
+            <span class="price" key={lot.auction.price}>{pounds(lot.auction.price)}</span>
           } else {
             "Practice lot {game.evening.lot_number} of {most_practice_lots}"
           }
@@ -33,33 +35,33 @@ pub view Desk(game: session) {
 }
 
 // How the lot would go if the hammer fell now.
-view Standing(game: session) {
-  live is_met = game.auction.meets_reserve()
-  live is_unsold = game.evening.scene() == :sold and not @is_met
+view Standing(game: session, auction: Auction) {
+  live is_met = auction.meets_reserve()
+  live has_fetched_nothing = game.evening.scene() == :sold and auction.outcome() is not :sold(_)
 
   <ul class="standing" aria-label="How the lot stands">
     <li class="reserve" class.good={@is_met}>
-      "Reserve {pounds(game.auction.reserve)} {if @is_met { "met" } else { "not met" }}"
+      "Reserve {pounds(auction.reserve)} {if @is_met { "met" } else { "not met" }}"
     </li>
     <li class="leader">
-      if game.auction.leader is some(seat) {
+      if auction.leader is some(seat) {
         "{game.collectors[seat].title} leads"
       } else {
         "Nobody leads"
       }
     </li>
-    <li class="commission" class.good={game.is_nonstop and not @is_unsold}>
+    <li class="commission" class.good={game.is_nonstop and not @has_fetched_nothing}>
       if game.evening.scene() != :sold {
         if game.is_nonstop {
           "Commission: a fifth, if nonstop"
         } else {
           "Commission: a tenth, fifth lost"
         }
-      } else if @is_unsold {
+      } else if @has_fetched_nothing {
         "No commission"
       } else {
         share = if game.is_nonstop { "a fifth" } else { "a tenth" }
-        "Commission {pounds(fee.commission(game.auction, game.is_nonstop))}, {share}"
+        "Commission {pounds(fee.commission(auction, game.is_nonstop))}, {share}"
       }
     </li>
   </ul>
@@ -130,7 +132,10 @@ fn narration(game: session) -> Text {
     :waiting => "Press Play, and watch them closely."
     :going_once => "Going once…"
     :going_twice => "Going twice…"
-    :sold => game.outcome
+    :sold => {
+      lot = game.lot_on_sale else panic("practice has no hammer")
+      wording.outcome(lot.auction, game.collectors)
+    }
     :gesture(seat) => {
       collector = game.collectors[seat]
       beat = game.evening.bidders[seat].current_beats().last() else return ""

@@ -1,7 +1,7 @@
 // How the fee adds up: what each lot fetched and paid, and what each collector tipped.
 import fields
 import extra/data_table
-import ../catalog { pounds }
+import ../catalog { Lot, pounds }
 import ../rules/fee
 import ../session { session }
 
@@ -16,7 +16,7 @@ const columns = [
 ]
 
 pub view Ledger(game: session) {
-  live lines = List.filled_by(game.evening.auctions.size, at => line(game, at))
+  live lines = game.sale_lots.map(lot => line(game, lot))
   live table = data_table.table(@lines, it => it.item, columns)
 
   <section class="ledger" aria-label="Your fee">
@@ -35,16 +35,14 @@ pub view Ledger(game: session) {
   </section>
 }
 
-fn line(game: session, at: Int) -> Line {
-  auction = game.evening.auctions[at]
-  Line {
-    item: game.items[at].title,
-    buyer: if auction.buyer() is some(seat) { game.collectors[seat].title } else { "Nobody" },
-    price: match (auction.buyer(), auction.leader) {
-      (some(_), _) => pounds(auction.price)
-      (none, some(_)) => "Passed at {pounds(auction.price)}"
-      (none, none) => "Unsold"
-    },
-    commission: pounds(game.commissions[at]),
+fn line(game: session, lot: Lot) -> Line {
+  price = pounds(lot.auction.price)
+  (buyer, ending): (Text, Text) = match lot.auction.outcome() {
+    :sold(seat) => (game.collectors[seat].title, price)
+    :passed => ("Nobody", "Passed at {price}")
+    :unsold => ("Nobody", "Unsold")
   }
+
+  commission = pounds(game.commissions[lot.number - 1])
+  Line { item: lot.item.title, buyer, price: ending, commission }
 }

@@ -66,6 +66,6 @@ view Room(game: session) {
     <div class="seats">
       for seat in 0..game.collectors.size { <Seat game={game} seat={seat}/> }
     </div>
-    if game.is_sale { <Placard game={game}/> }
+    if game.lot_on_sale is some(lot) { <Placard game={game} lot={lot}/> }
   </section>
 }
