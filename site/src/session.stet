@@ -1,19 +1,18 @@
 // The state of the evening that's being played, and the clock that moves it along.
 import tab
-import widgets/dialog
 import widgets/toasts
 import ./cast
 import ./catalog { Lot }
+import ./dialogs
 import ./rules/book { Entry, Style }
 import ./rules/evening { Evening, Move }
 import ./rules/fee
 import ./rules/programme { Programme }
 import ./rules/score
 import ./saves
-import ./season { Rival }
+import ./season
 import ./sound { Effect }
 import ./tickets
-import ./wording
 
 pub helper session(programme: Programme, seed: u32) {
   live saved = saves.load(programme, seed)
@@ -87,7 +86,7 @@ pub helper session(programme: Programme, seed: u32) {
 
     other = @rival else return
     @is_running = false
-    if not await will_give_up(programme, other, is_same_seed: other.seed == seed) {
+    if not await dialogs.will_give_up(programme, other, is_same_seed: other.seed == seed) {
       if other.is_out_of_date { return tickets.return_to_foyer() }
       return tickets.open_instead(programme, other.seed)
     }
@@ -133,10 +132,10 @@ pub helper session(programme: Programme, seed: u32) {
     skip if running
 
     @is_running = false
-    (bidder, title) = (@evening.bidders[seat], @collectors[seat].title)
+    (bidder, collector) = (@evening.bidders[seat], @collectors[seat])
     if not @evening.allows(:excuse(seat)) {
       if not bidder.is_excused {
-        toasts.show("{title} has to finish the first lot, so that you see every kind of signal.")
+        toasts.show("{collector.title} has to finish the first lot, so that you see every kind of signal.")
       }
 
       return
@@ -144,15 +143,7 @@ pub helper session(programme: Programme, seed: u32) {
 
     suspect_count = bidder.suspects().size
     if suspect_count > 1 and bidder.patience > 0 {
-      if not await dialog.confirm(
-        "Excuse {title}?",
-        detail: "{suspect_count} signals still fit, and you won't be able to ask them again. They'll be back for the sale.",
-        accept: "Excuse",
-        decline: "Keep them",
-        is_destructive: true,
-      ) {
-        return
-      }
+      if not await dialogs.will_excuse(collector, suspect_count) { return }
     }
 
     play(:excuse(seat))
@@ -169,18 +160,7 @@ pub helper session(programme: Programme, seed: u32) {
 
     if not @evening.allows(:open_sale) { return }
     @is_running = false
-    if @evening.has_more_to_learn() {
-      detail = "More than one signal still fits somebody, and there are no questions once the sale is open."
-      if not await dialog.confirm(
-        "Open the sale already?",
-        detail: detail,
-        accept: "Open it",
-        decline: "Keep practicing",
-      ) {
-        return
-      }
-    }
-
+    if @evening.has_more_to_learn() and not await dialogs.will_open_sale_early() { return }
     play(:open_sale)
     return_to_room()
   }
@@ -206,25 +186,6 @@ pub helper session(programme: Programme, seed: u32) {
     if theory(seat)?.style == style { return set_theory(seat, none) }
     set_theory(seat, Entry { style, order: theory(seat)?.order else book.usual_order })
   }
-}
-
-fn will_give_up(programme: Programme, rival: Rival, is_same_seed: Bool) -> Bool {
-  if rival.is_out_of_date {
-    return await dialog.confirm(
-      "This game was saved by an earlier version, and can't be resumed.",
-      accept: if is_same_seed { "Start it again" } else { "Start the new game" },
-      decline: "Not now",
-      is_destructive: true,
-    )
-  }
-
-  await dialog.confirm(
-    "Give up your unfinished game?",
-    detail: "You have another game of {wording.evening_name(programme)} under way, and only one can be kept.",
-    accept: "Give it up",
-    decline: "Resume it",
-    is_destructive: true,
-  )
 }
 
 // The player may have scrolled down to their notes, and a lot is about to start.
