@@ -3,6 +3,7 @@ import tab
 import widgets/toasts
 import ./cast
 import ./catalog { Lot }
+import ./clock { room_clock }
 import ./dialogs
 import ./rules/book { Entry, Style }
 import ./rules/evening { Evening, Move }
@@ -22,12 +23,10 @@ pub helper session(programme: Programme, seed: u32) {
   var opened = season.open(programme, seed, @saved)
   var progress = @opened.0
   pub var evening = @opened.1
-  pub var is_running = false
+  live clock = room_clock(on.tick: play(:advance))
   pub var is_help_open = false
 
-  // Whether the latest run of the clock began with the lot, and has been in view ever since.
-  var is_first_run = false
-
+  pub live is_running = @clock.is_running
   pub live collectors = cast.invite(programme, seed)
   live items = catalog.choose(programme, seed)
   pub live is_sale = @evening.stage == :sale
@@ -44,28 +43,12 @@ pub helper session(programme: Programme, seed: u32) {
   pub live is_nonstop = match @evening.scene() {
     :waiting => true
     :sold => @progress.nonstop_lots.has(@evening.lot_number)
-    else => @is_running and @is_first_run
+    else => @clock.can_earn_fifth
   }
 
   pub live commissions = fee.commissions(@evening.auctions, @progress.nonstop_lots)
   pub live total_fee = fee.total(@evening, @progress.nonstop_lots)
   pub live fee_to_beat = @progress.fee_to_beat
-
-  // The room waits while the tab is hidden, so no bid goes by unseen.
-  task keep_time {
-    run while @is_running and tab.visible
-
-    loop {
-      await sleep(saves.pace.turn)
-      play(:advance)
-    }
-  }
-
-  task notice_hiding {
-    run while not tab.visible
-
-    @is_first_run = false
-  }
 
   // The same game may be open in another tab. If two tabs save at the same instant, an older copy
   // of this game can be written back, and that isn't followed.
@@ -76,7 +59,8 @@ pub helper session(programme: Programme, seed: u32) {
     latest = @saved else return
     if latest == @progress or @progress.is_ahead_of(latest) { return }
     resumed = latest.resume(programme) else return
-    (@progress, @evening, @is_running) = (latest, resumed, false)
+    (@progress, @evening) = (latest, resumed)
+    @clock.stop()
   }
 
   // The browser keeps one game of each evening, so the player has to choose if there are two.
@@ -85,7 +69,7 @@ pub helper session(programme: Programme, seed: u32) {
     restart on @rival
 
     other = @rival else return
-    @is_running = false
+    @clock.stop()
     if not await dialogs.will_give_up(programme, other, is_same_seed: other.seed == seed) {
       if other.is_out_of_date { return tickets.return_to_foyer() }
       return tickets.open_instead(programme, other.seed)
@@ -100,7 +84,7 @@ pub helper session(programme: Programme, seed: u32) {
     if not @evening.allows(move) { return }
     was_nonstop = @is_nonstop
     @evening.play(move)
-    if @evening.is_lot_over() { @is_running = false }
+    if @evening.is_lot_over() { @clock.stop() }
     if effect_of(move, @evening) is some(effect) { sound.play(effect) }
 
     @progress.record(move, @evening, was_nonstop)
@@ -112,26 +96,26 @@ pub helper session(programme: Programme, seed: u32) {
   }
 
   pub fn toggle() {
-    @is_running = not @is_running and @evening.allows(:advance)
-    @is_first_run = @evening.scene() == :waiting
-    if @is_running { play(:advance) }
+    if @is_running or not @evening.allows(:advance) { return @clock.stop() }
+    @clock.start(is_start_of_lot: @evening.scene() == :waiting)
+    play(:advance)
   }
 
   pub fn step() {
-    @is_running = false
+    @clock.stop()
     play(:advance)
   }
 
   // A question stops the room, but the sale waits for nobody.
   pub fn address(seat: Int) {
-    if not @is_sale { @is_running = false }
+    if not @is_sale { @clock.stop() }
     play(:address(seat))
   }
 
   pub action excuse(seat: Int) {
     skip if running
 
-    @is_running = false
+    @clock.stop()
     (bidder, collector) = (@evening.bidders[seat], @collectors[seat])
     if not @evening.allows(:excuse(seat)) {
       if not bidder.is_excused {
@@ -159,13 +143,16 @@ pub helper session(programme: Programme, seed: u32) {
     skip if running
 
     if not @evening.allows(:open_sale) { return }
-    @is_running = false
+    @clock.stop()
     if @evening.has_more_to_learn() and not await dialogs.will_open_sale_early() { return }
     play(:open_sale)
     return_to_room()
   }
 
-  pub fn open_help() { (@is_help_open, @is_running) = (true, false) }
+  pub fn open_help() {
+    @clock.stop()
+    @is_help_open = true
+  }
 
   pub fn close_help() { @is_help_open = false }
 
