@@ -139,13 +139,9 @@ test "every evening's saves come back as they were played, however long the prac
 
 // Even renaming a field of Sight would put every save out of date.
 test "a whole evening is saved with the digests that players' browsers have" {
-  var (progress, evening) = season.begin(:masque, 1)
-  for move in moves_for(:masque, 2, 4) {
-    evening.play(move)
-    progress.record(move, evening)
-  }
-
-  expect codec.hex(sha256.sha256(json.encode(progress.digests))[..8]) == "9b2f0cd228effc4f"
+  var game = season.begin(:masque, 1)
+  for move in moves_for(:masque, 2, 4) { game.play(move) }
+  expect codec.hex(sha256.sha256(json.encode(game.progress.digests))[..8]) == "9b2f0cd228effc4f"
 }
 
 table practice_digest(programme: Programme) -> Str {
@@ -162,14 +158,13 @@ test "every seed keeps its practice, and the digests that it's saved with" {
   programme = each(Programme.attic, :manor, :museum, :masque, :midnight)
   var digests = List<u32>()
   for at, seed in seeds {
-    var (progress, evening) = season.begin(programme, seed)
+    var game = season.begin(programme, seed)
     for move in moves_for(programme, 1 + at % 5, 2 + at % 7) {
       if move == :open_sale { break }
-      evening.play(move)
-      progress.record(move, evening)
+      game.play(move)
     }
 
-    digests.extend(progress.digests)
+    digests.extend(game.progress.digests)
   }
 
   expect codec.hex(sha256.sha256(json.encode(digests))[..8]) == practice_digest(programme)

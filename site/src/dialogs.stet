@@ -1,4 +1,5 @@
-// What the player is asked before a step that can't be undone. Each function waits for a yes or a no.
+// What the player is asked before a step that can't be undone. Each function waits for a yes or a
+// no.
 import widgets/dialog
 import ./cast { Collector }
 import ./rules/programme { Programme }

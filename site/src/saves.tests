@@ -186,13 +186,9 @@ test "a game can be given up for another when nothing can be saved" {
 
 // The field that ends a save of these moves with seed 1.
 fn digests_field(programme: Programme, moves: Str) -> Text {
-  var (progress, evening) = season.begin(programme, 1)
-  for saved in json.decode<List<SavedMove>>(moves) {
-    evening.play(saved.move())
-    progress.record(saved.move(), evening)
-  }
-
-  `,"digests":` + json.encode(progress.digests) + "}"
+  var game = season.begin(programme, 1)
+  for saved in json.decode<List<SavedMove>>(moves) { game.play(saved.move()) }
+  `,"digests":` + json.encode(game.progress.digests) + "}"
 }
 
 // The evening is the one in deals.tests.

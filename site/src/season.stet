@@ -54,23 +54,32 @@ pub data Progress is Json {
   fee_to_beat: Int? = none,
 }
 
+// An evening that's being played, with what's saved of it.
+pub data Game { progress: Progress, evening: Evening }
+
 // A game before its first move.
-pub fn begin(programme: Programme, seed: u32) -> (Progress, Evening) {
+pub fn begin(programme: Programme, seed: u32) -> Game {
   evening = Evening(programme, seed)
-  (Progress { seed, digests: [Sight(evening, seed).digest()] }, evening)
+  Game { progress: Progress { seed, digests: [Sight(evening, seed).digest()] }, evening }
 }
 
 // The saved game if there is one and it can be resumed, and otherwise a fresh one.
-pub fn open(programme: Programme, seed: u32, saved: Progress?) -> (Progress, Evening) {
+pub fn open(programme: Programme, seed: u32, saved: Progress?) -> Game {
   if saved is some(progress) and progress.resume(programme) is some(evening) {
-    return (progress, evening)
+    return Game { progress, evening }
   }
 
   begin(programme, seed)
 }
 
-// `is_nonstop` says whether the lot has run nonstop so far, and only matters at the hammer.
-pub fn Progress.record(edit self, move: Move, after: Evening, is_nonstop: Bool = false) {
+// Makes a move and records it. `is_nonstop` says whether the lot has run nonstop so far, and only
+// matters at the hammer.
+pub fn Game.play(edit self, move: Move, is_nonstop: Bool = false) {
+  @evening.play(move)
+  @progress.record(move, @evening, is_nonstop)
+}
+
+fn Progress.record(edit self, move: Move, after: Evening, is_nonstop: Bool) {
   if is_nonstop and move == :advance and after.scene() == :sold {
     @nonstop_lots.push(after.lot_number)
   }
@@ -83,14 +92,12 @@ pub fn Progress.record(edit self, move: Move, after: Evening, is_nonstop: Bool =
 // Plays the game again. It's none if the save is out of date, which means that at some point that
 // gives the player something other than they had.
 pub fn Progress.resume(self, programme: Programme) -> Evening? {
-  var (again, evening) = begin(programme, @seed)
+  var again = begin(programme, @seed)
   for saved in @moves {
-    move = saved.move()
-    evening.play(move)
-    again.record(move, evening, @nonstop_lots.has(evening.lot_number))
+    again.play(saved.move(), @nonstop_lots.has(again.evening.lot_number))
   }
 
-  if again.digests == @digests { evening } else { none }
+  if again.progress.digests == @digests { again.evening } else { none }
 }
 
 // Whether this is the other game, as it stands or played further.

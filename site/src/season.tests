@@ -5,14 +5,9 @@ import ./rules/auction { Auction }
 import ./rules/signals { Habit }
 
 // Makes this many moves at random, or stops at the end. It returns what the player had at each.
-fn play_at_random(
-  edit progress: Progress,
-  edit evening: Evening,
-  count: Int,
-  edit rng: Rng,
-) -> List<Sight> {
-  var sights: List<Sight> = [Sight(evening, progress.seed)]
-  while sights.size <= count and not progress.is_over {
+fn play_at_random(edit game: Game, count: Int, edit rng: Rng) -> List<Sight> {
+  var sights: List<Sight> = [Sight(game.evening, game.progress.seed)]
+  while sights.size <= count and not game.progress.is_over {
     choices = [Move.advance, :advance, :address(rng.below(3)), :next_lot, :open_sale]
     move = if rng.below(40) == 0 {
       Move.excuse(rng.below(3))
@@ -20,10 +15,9 @@ fn play_at_random(
       choices[rng.below(choices.size)]
     }
 
-    if not evening.allows(move) { continue }
-    evening.play(move)
-    progress.record(move, evening)
-    sights.push(Sight(evening, progress.seed))
+    if not game.evening.allows(move) { continue }
+    game.play(move)
+    sights.push(Sight(game.evening, game.progress.seed))
   }
 
   sights
@@ -34,8 +28,9 @@ test "a game that's saved at any point is resumed just as it stood" (
   seed: u32,
 ) {
   var rng = random.new(seed)
-  var (progress, evening) = begin(programme, seed)
-  _ = play_at_random(edit progress, edit evening, rng.below(200), edit rng)
+  var game = begin(programme, seed)
+  _ = play_at_random(edit game, rng.below(200), edit rng)
+  Game { progress, evening } = game
   resumed = progress.resume(programme) else panic("out of date")
   expect resumed.bidders == evening.bidders and resumed.scene() == evening.scene()
   expect resumed.auctions == evening.auctions
@@ -87,12 +82,12 @@ test "a save is out of date if the player had any one thing otherwise" (
   seed: u32,
 ) {
   var rng = random.new(seed)
-  var (progress, evening) = begin(programme, seed)
-  sights = play_at_random(edit progress, edit evening, rng.between(1, 200), edit rng)
+  var game = begin(programme, seed)
+  sights = play_at_random(edit game, rng.between(1, 200), edit rng)
   for difference in Difference.all {
     var at = 0
     while sights[at].scene is not :gesture(_) { at = rng.below(sights.size) }
-    var sight = copy sights[at], earlier = copy progress
+    var sight = copy sights[at], earlier = copy game.progress
     if sight.scene is :gesture(mover) { sight.alter(difference, mover) }
     earlier.digests[at] = sight.digest()
     expect earlier.resume(programme) is none
@@ -117,16 +112,13 @@ type EarlierMove = advance | address(seat: Int) | next_lot | open_sale
 EarlierMove is Json
 
 test "an earlier version can keep a game with an excuse, and can't mistake it for one without" {
-  var (progress, evening) = begin(:attic, 1)
-  for move in List.filled(16, Move.advance) + [Move.excuse(0)] {
-    evening.play(move)
-    progress.record(move, evening)
-  }
-
+  var game = begin(:attic, 1)
+  for move in List.filled(16, Move.advance) + [Move.excuse(0)] { game.play(move) }
+  var progress = copy game.progress
   kept = json.encode(json.decode<List<EarlierMove>>(json.encode(progress.moves)))
   expect kept.ends_with(`"advance",{"address":-1}]`)
   progress.moves = json.decode<List<SavedMove>>(kept)
-  expect progress.resume(:attic)?.bidders == evening.bidders
+  expect progress.resume(:attic)?.bidders == game.evening.bidders
 
   // It passes over that move, and so expects the digest to stay as it was.
   expect progress.digests[17] != progress.digests[16]
@@ -135,11 +127,12 @@ test "an earlier version can keep a game with an excuse, and can't mistake it fo
 // An edit may show only late in a game, so a fresh one can look just like the start of its save.
 test "a save that's out of date makes way once it's over or given up, and no sooner" {
   var rng = random.new(1)
-  var (saved, evening) = begin(:attic, 1)
-  fresh = copy saved
-  _ = play_at_random(edit saved, edit evening, each(30, 1000), edit rng)
-  var further = copy saved
-  _ = play_at_random(edit further, edit evening, 1, edit rng)
+  var game = begin(:attic, 1)
+  fresh = copy game.progress
+  _ = play_at_random(edit game, each(30, 1000), edit rng)
+  var saved = copy game.progress
+  _ = play_at_random(edit game, 1, edit rng)
+  further = game.progress
   saved.digests[saved.moves.size] ^= 1
 
   var season = Season()
@@ -159,11 +152,12 @@ test "a save that's out of date makes way once it's over or given up, and no soo
 
 test "a finished game that isn't out of date is safe from a tab that's behind" {
   var rng = random.new(1)
-  var (saved, evening) = begin(:attic, 1)
-  _ = play_at_random(edit saved, edit evening, 1000, edit rng)
+  var game = begin(:attic, 1)
+  _ = play_at_random(edit game, 1000, edit rng)
+  saved = game.progress
   var season = Season()
   season.keep(:attic, saved)
-  season.keep(:attic, begin(:attic, 1).0)
+  season.keep(:attic, begin(:attic, 1).progress)
   expect saved.is_over and season.latest.get(:attic) == saved
 }
 

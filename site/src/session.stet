@@ -1,31 +1,22 @@
-// The state of the evening that's being played, and the clock that moves it along.
-import tab
+// The evening that's being played: what the views show of it, and what each control does.
 import widgets/toasts
 import ./cast
 import ./catalog { Lot }
 import ./clock { room_clock }
 import ./dialogs
-import ./rules/book { Entry, Style }
+import ./rules/book { Entry }
 import ./rules/evening { Evening, Move }
 import ./rules/fee
 import ./rules/programme { Programme }
-import ./rules/score
-import ./saves
-import ./season
+import ./saved_game { saved_game }
 import ./sound { Effect }
-import ./tickets
 
 pub helper session(programme: Programme, seed: u32) {
-  live saved = saves.load(programme, seed)
-  live rival = saves.rival(programme, @progress)
-
-  // The game as this tab first had it.
-  var opened = season.open(programme, seed, @saved)
-  var progress = @opened.0
-  pub var evening = @opened.1
   live clock = room_clock(on.tick: play(:advance))
+  live saved = saved_game(programme, seed, on.interrupt: @clock.stop())
   pub var is_help_open = false
 
+  pub live evening = @saved.evening
   pub live is_running = @clock.is_running
   pub live collectors = cast.invite(programme, seed)
   live items = catalog.choose(programme, seed)
@@ -42,57 +33,19 @@ pub helper session(programme: Programme, seed: u32) {
   // reloading partway ends it with no need to save anything.
   pub live is_nonstop = match @evening.scene() {
     :waiting => true
-    :sold => @progress.nonstop_lots.has(@evening.lot_number)
+    :sold => @saved.progress.nonstop_lots.has(@evening.lot_number)
     else => @clock.can_earn_fifth
   }
 
-  pub live commissions = fee.commissions(@evening.auctions, @progress.nonstop_lots)
-  pub live total_fee = fee.total(@evening, @progress.nonstop_lots)
-  pub live fee_to_beat = @progress.fee_to_beat
-
-  // The same game may be open in another tab. If two tabs save at the same instant, an older copy
-  // of this game can be written back, and that isn't followed.
-  task follow_other_tabs {
-    run while tab.visible
-    restart on @saved
-
-    latest = @saved else return
-    if latest == @progress or @progress.is_ahead_of(latest) { return }
-    resumed = latest.resume(programme) else return
-    (@progress, @evening) = (latest, resumed)
-    @clock.stop()
-  }
-
-  // The browser keeps one game of each evening, so the player has to choose if there are two.
-  task choose_game {
-    run while @evening.stage != :over
-    restart on @rival
-
-    other = @rival else return
-    @clock.stop()
-    if not await dialogs.will_give_up(programme, other, is_same_seed: other.seed == seed) {
-      if other.is_out_of_date { return tickets.return_to_foyer() }
-      return tickets.open_instead(programme, other.seed)
-    }
-
-    saves.give_up(programme, other)
-    if other.seed == seed { (@progress, @evening) = season.begin(programme, seed) }
-    saves.save(programme, @progress)
-  }
+  pub live commissions = fee.commissions(@evening.auctions, @saved.progress.nonstop_lots)
+  pub live total_fee = @saved.total_fee
+  pub live fee_to_beat = @saved.progress.fee_to_beat
 
   fn play(move: Move) {
     if not @evening.allows(move) { return }
-    was_nonstop = @is_nonstop
-    @evening.play(move)
+    @saved.play(move, @is_nonstop)
     if @evening.is_lot_over() { @clock.stop() }
     if effect_of(move, @evening) is some(effect) { sound.play(effect) }
-
-    @progress.record(move, @evening, was_nonstop)
-    if @progress.is_over { @progress.fee_to_beat = saves.best_fee(programme) }
-    saves.save(programme, @progress)
-    if @progress.is_over {
-      saves.award(programme, score.of_sale(@evening.bidders).gavels(), @total_fee)
-    }
   }
 
   pub fn toggle() {
@@ -119,7 +72,9 @@ pub helper session(programme: Programme, seed: u32) {
     (bidder, collector) = (@evening.bidders[seat], @collectors[seat])
     if not @evening.allows(:excuse(seat)) {
       if not bidder.is_excused {
-        toasts.show("{collector.title} has to finish the first lot, so that you see every kind of signal.")
+        toasts.show(
+          "{collector.title} has to finish the first lot, so that you see every kind of signal."
+        )
       }
 
       return
@@ -156,23 +111,9 @@ pub helper session(programme: Programme, seed: u32) {
 
   pub fn close_help() { @is_help_open = false }
 
-  pub fn theory(seat: Int) -> Entry? { @progress.theories.get(seat) }
+  pub fn theory(seat: Int) -> Entry? { @saved.progress.theories.get(seat) }
 
-  pub fn set_theory(seat: Int, entry: Entry?) {
-    if entry is some(chosen) {
-      @progress.theories[seat] = chosen
-    } else {
-      _ = @progress.theories.swap_remove(seat)
-    }
-
-    saves.save(programme, @progress)
-  }
-
-  // Choosing the same style again rubs the theory out. Another style keeps its habits.
-  pub fn choose_style(seat: Int, style: Style) {
-    if theory(seat)?.style == style { return set_theory(seat, none) }
-    set_theory(seat, Entry { style, order: theory(seat)?.order else book.usual_order })
-  }
+  pub fn set_theory(seat: Int, entry: Entry?) { @saved.set_theory(seat, entry) }
 }
 
 // The player may have scrolled down to their notes, and a lot is about to start.

@@ -2,7 +2,7 @@
 import icons { Icon }
 import ../art/symbol { Symbol }
 import ../cast { Collector }
-import ../rules/book { Entry }
+import ../rules/book { Entry, Style }
 import ../rules/signals { Habit }
 import ../session { session }
 import ../wording
@@ -13,6 +13,12 @@ pub view TheoryEditor(game: session, seat: Int) {
   live suspects = @bidder.suspects()
   live theory = game.theory(seat)
 
+  // Choosing the same style again rubs the theory out. Another style keeps its habits.
+  fn choose_style(style: Style) {
+    if @theory?.style == style { return game.set_theory(seat, none) }
+    game.set_theory(seat, Entry { style, order: @theory?.order else book.usual_order })
+  }
+
   <div class="theory">
     <div class="styles" role="group" aria-label="Style of signal">
       for style in game.evening.programme.styles() {
@@ -20,7 +26,7 @@ pub view TheoryEditor(game: session, seat: Int) {
         <button
           class.ruled-out={count == 0}
           aria-pressed={@theory?.style == style}
-          on.click={game.choose_style(seat, style)}
+          on.click={choose_style(style)}
         >
           <span>{wording.style_name(style)}</span>" "<small>{count}</small>
         </button>
