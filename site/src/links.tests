@@ -3,7 +3,6 @@ import json
 import random { Rng }
 import test_tabs { BrowserTab, css, wait }
 import ./playing { open_muted, season_key, step }
-import ./rules/programme { Programme }
 import ./season { Season }
 import ./cast
 
@@ -53,7 +52,7 @@ test "a seed may have zeros in front, and a link with none deals seed 1" {
   expect seated(open_muted("/?evening=attic")) == ["Colonel Bagshot", "Professor Rao"]
 }
 
-// What a link may pick up as it's passed on, as it's written in an address.
+// What a link may pick up as it's passed on, as it's written in a URL.
 const strays: List<Text> = [".", ",", ")", "'", "!", "x", "e", "_", "/", "%20", "%0A", "%E2%80%A6"]
 
 fn with_stray(text: Str, edit rng: Rng) -> Text {

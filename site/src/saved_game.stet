@@ -1,6 +1,7 @@
 // This tab's game, kept in step with what the browser has saved.
 import tab
 import ./dialogs
+import ./links
 import ./rules/book { Entry }
 import ./rules/evening { Move }
 import ./rules/fee
@@ -8,7 +9,6 @@ import ./rules/programme { Programme }
 import ./rules/score
 import ./saves
 import ./season { Game }
-import ./tickets
 
 // `on.interrupt` is called when another tab or another game means that the room has to stop.
 pub helper saved_game(programme: Programme, seed: u32, on.interrupt) {
@@ -60,8 +60,8 @@ pub helper saved_game(programme: Programme, seed: u32, on.interrupt) {
     other = @rival else return
     on.interrupt()
     if not await dialogs.will_give_up(programme, other, is_same_seed: other.seed == seed) {
-      if other.is_out_of_date { return tickets.return_to_foyer() }
-      return tickets.open_instead(programme, other.seed)
+      if other.is_out_of_date { return links.return_to_foyer() }
+      return links.open_instead(programme, other.seed)
     }
 
     saves.give_up(programme, other)

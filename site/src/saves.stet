@@ -21,7 +21,7 @@ const settings_name = "was-that-a-bid.settings"
 
 live season = storage.slot(season_name, Season())
 live settings = storage.slot(settings_name, Settings {})
-live spare = backup.of([season_name, settings_name], on.restore: take_restored())
+live disk_backup = backup.of([season_name, settings_name], on.restore: take_restored())
 
 // Whether what a killed browser had lost has been put back, a moment after the page opened.
 pub var is_restored = false
@@ -34,12 +34,12 @@ fn take_restored() {
 
 fn change_season(make_change: pure fn(edit Season)) {
   @season.change(make_change)
-  @spare.update()
+  @disk_backup.update()
 }
 
 fn change_settings(make_change: pure fn(edit Settings)) {
   @settings.change(make_change)
-  @spare.update()
+  @disk_backup.update()
 }
 
 pub live pace = @settings.value.pace

@@ -19,10 +19,10 @@ pub data Sight is Json {
   item: Item?,
   auction: Auction?,
   commission: Int?,
-  seats: List<Seat>,
+  seats: List<SeatSight>,
 }
 
-pub data Seat is Json {
+pub data SeatSight is Json {
   collector: Collector,
   gestures: [Gesture; 4],
   secret: Rule,
@@ -45,7 +45,7 @@ pub fn Sight.new(evening: Evening, seed: u32, nonstop_lots: [Int] = []) -> Sight
     commission: evening.auctions.last().map(auction => fee.commission(auction, is_nonstop)),
     seats: List.filled_by(evening.bidders.size, seat => {
       (collector, bidder) = (collectors[seat], evening.bidders[seat])
-      Seat {
+      SeatSight {
         collector,
         gestures: collector.gestures,
         secret: bidder.secret.rule(),

@@ -3,10 +3,10 @@ import ../art/figure { Figure }
 import ../art/wall { Wall }
 import ../cast { Collector, Gesture }
 import ../catalog { pounds }
+import ../links
 import ../rules/programme { Programme }
 import ../rules/signals { Habit }
 import ../saves
-import ../tickets
 import ../wording
 import ./gavels { Gavels }
 
@@ -75,21 +75,17 @@ view Ticket(programme: Programme) {
     }
     <footer>
       if @unfinished is some(seed) {
-        <button
-          class="primary"
-          aria-label="Resume {@name}"
-          on.click={tickets.open(programme, seed)}
-        >
+        <button class="primary" aria-label="Resume {@name}" on.click={links.open(programme, seed)}>
           "Resume"
         </button>
-        <button aria-label="Restart {@name}" on.click={tickets.begin_afresh(programme)}>
+        <button aria-label="Restart {@name}" on.click={links.begin_afresh(programme)}>
           "Restart"
         </button>
       } else {
         <button
           class.primary={@is_up_next}
           aria-label="Begin {@name}"
-          on.click={tickets.begin_afresh(programme)}
+          on.click={links.begin_afresh(programme)}
         >
           "Begin"
         </button>

@@ -4,9 +4,9 @@ import icons { Icon }
 import widgets/toasts
 import ../art/figure { Figure }
 import ../catalog { pounds }
+import ../links
 import ../rules/score
 import ../session { session }
-import ../tickets
 import ../wording
 import ./crib { Crib }
 import ./gavels { Gavels }
@@ -39,11 +39,11 @@ pub view Results(game: session) {
       }
       <div class="choices">
         if @programme.next() is some(next) {
-          <button class="primary" on.click={tickets.begin_or_resume(next)}>
+          <button class="primary" on.click={links.begin_or_resume(next)}>
             "Next evening"<Icon name={icons.arrow_right}/>
           </button>
         }
-        <button on.click={tickets.begin_afresh(@programme)}>
+        <button on.click={links.begin_afresh(@programme)}>
           <Icon name={icons.shuffle}/>"Again, with new secrets"
         </button>
         <button on.click={await copy_link()}>

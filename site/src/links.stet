@@ -1,15 +1,15 @@
-// The address names the evening and its seed, so a link gives a friend the very same puzzle.
+// A link names the evening and its seed, so it gives a friend the very same puzzle.
 import router
 import ./rules/programme { Programme }
 import ./saves
 
 const seed_count = 1_000_000
 
-fn address(programme: Programme, seed: u32) -> Href { "/?evening={programme.name}&seed={seed}" }
+fn url(programme: Programme, seed: u32) -> Href { "/?evening={programme.name}&seed={seed}" }
 
 pub type Link = foyer | game(programme: Programme, seed: u32) | damaged
 
-// The address is read here, since a screen's parameter that can't be parsed is taken to be missing.
+// The URL is read here, since a screen's parameter that can't be parsed is taken to be missing.
 pub live link = read(router.query("evening"), router.query("seed"))
 
 fn read(evening: Str?, seed: Str?) -> Link {
@@ -19,10 +19,10 @@ fn read(evening: Str?, seed: Str?) -> Link {
   :game(programme, u32.of(number) else return :damaged)
 }
 
-pub fn open(programme: Programme, seed: u32) { router.push(address(programme, seed)) }
+pub fn open(programme: Programme, seed: u32) { router.push(url(programme, seed)) }
 
 // The game that was turned down leaves the history, so that Back doesn't offer it again.
-pub fn open_instead(programme: Programme, seed: u32) { router.replace(address(programme, seed)) }
+pub fn open_instead(programme: Programme, seed: u32) { router.replace(url(programme, seed)) }
 
 pub fn return_to_foyer() { router.replace("/") }
 
