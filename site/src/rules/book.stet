@@ -2,8 +2,8 @@
 import json { Json }
 import ./signals { Habit, Rule, Signal }
 
-// To the player, `following` is "Next", `alternate` is "Decoy" and `covered` is "Vetoed". These names
-// stay, since theories are saved by them.
+// To the player, `following` is "Next", `alternate` is "Decoy" and `covered` is "Vetoed". These
+// names stay, since theories are saved by them.
 pub table Style | role_count: Int {
   plain         | 1
   following     | 1

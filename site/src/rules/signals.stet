@@ -6,8 +6,8 @@ import json { Json }
 pub type Habit = a | b | c | d
 pub Habit is Json
 
-// To the player, `following` is "Next", `alternate` is "Decoy" and `covered` is "Vetoed". These names
-// stay, since they go into the digests of every save.
+// To the player, `following` is "Next", `alternate` is "Decoy" and `covered` is "Vetoed". These
+// names stay, since they go into the digests of every save.
 pub type Rule =
   | plain(sign: Habit)
   | following(cue: Habit)
