@@ -1,9 +1,23 @@
+// Running the room in practice, and asking questions there.
 import test_tabs { css, wait }
 import ./playing {
-  address, address_button, bagshot, gestures, narration, notebook, open_attic, patience, rao, step,
+  address, address_button, bagshot, gestures, narration, notebook, open_attic, open_muted, patience,
+  rao, step,
 }
 
 with test_tabs
+
+test "the README's example goes from a link to a first answer" {
+  tab = open_muted("/?evening=attic&seed=1")
+  expect tab.texts(css(".seat h2")) == ["Colonel Bagshot", "Professor Rao"]
+  step(tab, 5)
+  expect gestures(tab, rao) == ["tie tweak", "glasses fold", "glasses fold"]
+  expect tab.texts(css(".clerk"))[rao] == "Clerk: 3 in 12 that it's a bid"
+  expect patience(tab)[rao] == "Patience 8" and tab.texts(css(".fitting"))[rao] == "12 signals fit"
+  tab.press("2")
+  expect tab.texts(css(".speech")) == ["A bid. Full marks."]
+  expect patience(tab)[rao] == "Patience 7" and tab.texts(css(".fitting"))[rao] == "3 signals fit"
+}
 
 test "the room waits for Play, and then moves at the chosen pace until it's paused" {
   tab = open_attic()
