@@ -1,6 +1,6 @@
 # Was That a Bid
 
-This is a deduction game in a web page, for one player who likes working out a hidden rule from a few questions. You're the new auctioneer, and you've lost the book of private bidding signals. The collectors rub noses, fold glasses and cough, and each has a secret rule, such as "bids with the second gesture after a nose rub". You work out those rules in practice, and then run a real sale.
+This is a deduction game in a web page, for one player who likes working out a hidden rule from a few questions. You're the new auctioneer, and you've lost the book of private bidding signals. Each fidgeting collector has a secret rule, such as "bids with the second gesture after a nose rub".
 
 ## Run it
 
@@ -32,9 +32,9 @@ With the game running, this gets you a first answer.
 
 ## The rules
 
-The first three rules are those of SPEC.md. What's proved holds for every seed and every run of moves. The proofs cover site/src/rules and site/src/season.stet, and they all have these limits.
+The first three are those of SPEC.md. A proof holds for every seed and every run of moves, with these limits.
 
-- What the page draws and says, its clock, its keys and its use of storage are only tested.
+- The proofs cover site/src/rules and site/src/season.stet. What the page draws and says, its clock, its keys and its storage are only tested.
 - The deal is only tested: how many collectors there are, which secrets they get, and which rules are in each evening's book of signals. So is which rule each entry stands for, since the claims and the code share `Entry.rule`.
 - No proof rules out a panic.
 
@@ -43,7 +43,7 @@ The first three rules are those of SPEC.md. What's proved holds for every seed a
 Nothing stays armed or masked from one lot to the next. A bid stands until that collector's next gesture or the hammer. A cancel stops a bid that's on its way, and never takes back one that stood.
 
 These are proved.
-- A timeline has just the gestures that were made, in order. That collector's secret and their gestures so far in the lot decide each answer in practice and each mark in the sale. A gesture in practice has no mark unless you asked about it.
+- A timeline has just the gestures that were made, in order, and in practice marks only those that you asked about. That collector's secret and their gestures so far in the lot decide each answer and mark.
 - Each style of rule bids exactly where a separate, plain definition says. A collector who hasn't moved hasn't bid, and the gesture after a cancel or a veto is never a bid.
 - No move changes a rule, an earlier lot, a gesture that was made or an answer that was given. A turn moves only the collector whose turn it is, and speaking to one or excusing them does nothing to another.
 
@@ -52,16 +52,16 @@ It's only tested that the sentence for a secret describes its rule.
 ### Practice is chosen to separate the rules that still fit your questions
 
 These are proved.
-- For each wrong rule that still fits when a practice lot begins, that lot has a gesture at which a question would rule it out. You may lack the patience to ask, or open the sale or excuse the collector first. Two wrong rules may still answer alike.
-- Each answer is recorded, and the rules that still fit are exactly those in the book that agree with all your answers. The true one is always among them, since each secret is checked to be in the book as its collector is seated.
+- For each wrong rule that fits when a practice lot begins, that lot has a gesture at which a question would rule it out, if you stay for it and have the patience. Two wrong rules may still answer alike.
+- Each answer is recorded, and the rules that still fit are exactly those in the book that agree with all your answers. The true one is always among them, given a check as each collector is seated that it's in the book.
 - The clerk counts just those rules, and a theory has no clashes exactly when it agrees with every answer.
 
 These are only tested.
 - A wrong theory shows the right number of clashes, and lots that also tell the wrong rules apart are preferred.
-- Lots vary, so that a regular still has to ask. A lot's pattern is its gestures lettered in the order that they first appear, such as ABCDBACA. Over seeds 1 to 1,000 of each evening, at most one in ten of any style's collectors share a pattern in the first lot, the second with nothing asked, a third after one question, or the first of the sale. At most one in twenty repeats their first lot in the second. Each style's lots of the sale are at least as varied as an even draw from 1,000 patterns.
+- Lots vary, so a regular still has to ask. Over 1,000 seeds of each evening, at most one in ten of a style's collectors share a pattern of gestures, such as ABCDBACA, in any of the first three practice lots (with one question, before the third) or the first of the sale. At most one in twenty repeats their first lot next. A style's lots of the sale vary as much as an even draw from 1,000 patterns.
 - Somebody always has the evening's hardest style, and no two collectors share one. The page doesn't tell you this, and its counts don't use it.
 
-A lot that's chosen to expose a secret will always hint at it. Someone who worked out which lots each rule can be dealt could narrow the masked ball's 88 signals to about 7 from the first lot alone.
+A lot that's chosen to expose a secret also hints at it. Knowing which lots each rule can be dealt narrows the masked ball's 88 signals to about 7 from the first lot alone.
 
 ### The sale uses no kind of signal that practice never showed
 
@@ -101,7 +101,7 @@ These are proved.
 
 These are only tested.
 - A lot that passes that check is found for every two or three styles.
-- Over seeds 1 to 1,000 of each evening, the gestures and turns are the same whether you call everything or nothing. Everyone who can cancel, veto or disguise a bid does so, in the third lot if not before.
+- Over 1,000 seeds of each evening, the gestures and turns are the same whether you call everything or nothing. Everyone who can cancel, veto or disguise a bid does so, in the third lot if not before.
 
 ### Your calls decide the prices, the fee and the gavels
 
@@ -119,13 +119,13 @@ These are only tested.
 - The results add up the takings, record your fee and gavels, and say if you've beaten your best fee. An evening's first fee beats nothing, and nor does a tie.
 - Three gavels can come with a passed lot, if you catch its bids in time but out of order.
 
-### A link deals the same collectors and secrets
+### A link gives a friend the same collectors and secrets
 
-It's proved that the masked ball and the midnight sale, which have the same book, are never given the same number to deal from.
+It's proved that the masked ball and the midnight sale, which share a book, never get the same number to deal from.
 
 These are only tested.
-- Those two evenings do deal from that number, and get unrelated games.
-- A link gives a friend the same collectors and secrets. For the first four evenings they're pinned from one version to the next, though the lots may change.
+- Those two do deal from it, and get unrelated games.
+- A link to any of the first four evenings has the same collectors and secrets in every version, though its lots may change.
 - A link is damaged if its seed isn't a whole number from 0 to 4294967295, or its evening isn't one of the five. It then opens the foyer, says so and touches no save. A link with no seed deals seed 1.
 - A finished game can be played again with its secrets known, so a best fee needn't be honest.
 
@@ -140,10 +140,10 @@ These are proved.
 
 These are only tested.
 - Each move, theory and result is saved, and a game is marked finished only at its results. The dialog asks about the game that's dropped, and tabs with the same game open keep in step.
-- Whatever is five seconds old comes back after the browser is killed. Each save is copied to a backup on disk, which is put back a moment after the page next opens if anything was lost. Putting it back is outside the proofs.
+- Whatever is five seconds old comes back after the browser is killed. If anything was lost, a backup in IndexedDB is put back a moment after the page next opens, which no proof covers.
 
 You can still lose play in these ways.
-- A kill can lose the last five seconds. It can lose a minute or so if storage is full, if the browser refuses the IndexedDB that holds the backup, or if the tab was on an earlier version. After a kill, the backup also replaces anything that's played before it has been put back, in that first moment or on an earlier version.
+- A kill can lose five seconds, or about a minute if storage is full, IndexedDB is refused or the tab was on an earlier version. The backup then replaces anything that's played, on any version, before it's put back.
 - Clearing the site's data or closing a private window loses everything.
 - A damaged save hides every game and best result, without a word, and the next move saves over it.
 - If two tabs save within a few milliseconds, one's save may be missing until its next move.
@@ -151,7 +151,7 @@ You can still lose play in these ways.
 
 ### A saved game comes back exactly as it was played, or not at all
 
-A save has the seed, your moves, your theories and which lots ran nonstop, and opening it plays the moves again. It has no version number. It has a digest, or fingerprint, of the game at the start and after each move, which covers the collectors, secrets, gestures, turn, answers, patience, excuses, item, price, lead and commission. A save is *out of date* if it has no digests, or if one comes out differently. So an edit to the code that changes only gestures which are still to come leaves a save good.
+A save has the seed, your moves, your theories and which lots ran nonstop. In place of a version number, it has a digest, or fingerprint, of each moment: the collectors, secrets, gestures so far, turn, answers, patience, excuses, item, price, lead and commission. Opening it plays the moves again, and it's *out of date* if its digests are missing or come out differently. A change only to gestures that are still to come spoils no save.
 
 The digests are checked each time that a save is opened or arrives from another tab. Each is 32 bits, so a change to one moment could slip by once in four billion. It's proved that a saved move reads back as the same move, so an excuse never turns into a question.
 
