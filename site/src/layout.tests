@@ -230,7 +230,8 @@ test "on a phone that's on its side, the whole sale can be followed without scro
     step(tab, turns)
     expect_no_sideways_scroll(tab)
     expect_sale_in_view(tab, window)
-    expect tab.bounding_boxes(css(".standing, .price, #play")).count(box => box.height > 0.0) == 3
+    on_desk = tab.bounding_boxes(css(".standing, .price, #play"))
+    expect on_desk.count(box => box.height > 0.0 and box.y + box.height <= window.height) == 3
     expect tab.count(css(".address")) == seat_count and tab.count(css(".sale")) == seat_count
     expect is_in_view(tab, window, css(".sale")) and count_theories(tab, window) == seat_count
   }
